@@ -1,0 +1,4 @@
+# Clinic Opening Hours Intake
+
+An HTTP service that reads clinics' loosely written opening hours into calendars, and shows which
+districts would lose coverage before a directory update is accepted.
