@@ -1,0 +1,185 @@
+// Works out the minutes in which a schedule is open.
+import time
+import ./minutes { Minutes, Period }
+import ./schedule { Hours, minutes_per_day, Opening, Schedule, whole_day }
+
+// The days from `first` through `last`, as `time.Date.day_number` counts them.
+pub data Window { first: time.DayNumber, last: time.DayNumber } where first <= last
+
+pub fn Window.period(self) -> Period {
+  Period { start: @first * minutes_per_day, end: (@last + 1) * minutes_per_day }
+}
+
+// What a schedule means. A minute can fall in hours that started on its own day or the day before.
+pub spec fn is_open(schedule: Schedule, minute: Int) -> Bool {
+  day = minute.floor_div(1440)
+  (is_in_shift(schedule, day, minute) or is_in_shift(schedule, day - 1, minute))
+    and not is_in_closure(schedule, day, minute)
+    and not is_in_closure(schedule, day - 1, minute)
+}
+
+spec fn covers(hours: Hours, day: Int, minute: Int) -> Bool {
+  day * 1440 + hours.start <= minute < day * 1440 + hours.end
+}
+
+spec fn is_canceled(schedule: Schedule, day: Int) -> Bool {
+  any closure in schedule.closures { closure.hours is none and closure.days.includes(day) }
+}
+
+spec fn applies(schedule: Schedule, opening: Opening, day: Int) -> Bool {
+  opening.days.includes(day) and every other in schedule.openings {
+    if other.days.includes(day) { other.days.rank() <= opening.days.rank() }
+  }
+}
+
+spec fn is_in_shift(schedule: Schedule, day: Int, minute: Int) -> Bool {
+  not is_canceled(schedule, day) and any opening in schedule.openings {
+    applies(schedule, opening, day) and covers(opening.hours, day, minute)
+  }
+}
+
+spec fn is_in_closure(schedule: Schedule, day: Int, minute: Int) -> Bool {
+  any closure in schedule.closures {
+    closure.days.includes(day) and covers(closure.hours else whole_day, day, minute)
+  }
+}
+
+pub fn open_minutes(schedule: Schedule, window: Window) -> Minutes {
+  claim every minute: Int {
+    result.has(minute) == (window.period().has(minute) and is_open(schedule, minute))
+  }
+
+  var open = Minutes.empty()
+  for day in window.first..window.last + 1 {
+    invariant every minute: Int {
+      open.has(minute) == (window.first * 1440 <= minute < day * 1440 and is_open(schedule, minute))
+    }
+
+    open.append(open_on(schedule, day))
+  }
+
+  open
+}
+
+fn open_on(schedule: Schedule, day: time.DayNumber) -> Minutes {
+  claim every minute: Int {
+    result.has(minute) == (day * 1440 <= minute < (day + 1) * 1440 and is_open(schedule, minute))
+  }
+
+  whole = minutes_of(whole_day, day)
+  idle = without_shifts(without_shifts(whole, schedule, day - 1), schedule, day)
+  without_closures(without_closures(whole.without(idle), schedule, day - 1), schedule, day)
+}
+
+fn minutes_of(hours: Hours, day: Int) -> Minutes {
+  claim every minute: Int { result.has(minute) == covers(hours, day, minute) }
+
+  midnight = day * minutes_per_day
+  Minutes.of(Period { start: midnight + hours.start, end: midnight + hours.end })
+}
+
+// Leaves out the opening hours that start on `day`.
+fn without_shifts(from: Minutes, schedule: Schedule, day: Int) -> Minutes {
+  claim every minute: Int {
+    result.has(minute) == (from.has(minute) and not is_in_shift(schedule, day, minute))
+  }
+
+  if schedule.closures.any(closure => closure.hours is none and closure.days.includes(day)) {
+    return from
+  }
+
+  rank = top_rank(schedule.openings, day)
+  var rest = from
+  for at, opening in schedule.openings {
+    invariant every minute: Int {
+      rest.has(minute)
+        == (from.has(minute) and not any done in schedule.openings[..at] {
+          applies(schedule, done, day) and covers(done.hours, day, minute)
+        })
+    }
+
+    if opening.days.rank() == rank and opening.days.includes(day) {
+      rest = rest.without(minutes_of(opening.hours, day))
+    }
+  }
+
+  rest
+}
+
+// Returns none if no opening names the day.
+fn top_rank(openings: [Opening], day: Int) -> Int? {
+  claim every opening in openings {
+    if opening.days.includes(day) { result is some(rank) and opening.days.rank() <= rank }
+  }
+
+  claim if result is some(rank) {
+    any opening in openings { opening.days.includes(day) and opening.days.rank() == rank }
+  }
+
+  for rank in reverse 0..3 {
+    if openings.any(opening => opening.days.rank() == rank and opening.days.includes(day)) {
+      return rank
+    }
+  }
+
+  none
+}
+
+// Leaves out the closures that start on `day`.
+fn without_closures(from: Minutes, schedule: Schedule, day: Int) -> Minutes {
+  claim every minute: Int {
+    result.has(minute) == (from.has(minute) and not is_in_closure(schedule, day, minute))
+  }
+
+  var rest = from
+  for at, closure in schedule.closures {
+    invariant every minute: Int {
+      rest.has(minute)
+        == (from.has(minute) and not any done in schedule.closures[..at] {
+          done.days.includes(day) and covers(done.hours else whole_day, day, minute)
+        })
+    }
+
+    if closure.days.includes(day) {
+      rest = rest.without(minutes_of(closure.hours else whole_day, day))
+    }
+  }
+
+  rest
+}
+
+// Nobody is sent to a clinic on a date that it said it's closed, whatever its other hours are.
+pub proof fn a_closed_date_has_no_open_minute(
+  schedule: Schedule,
+  window: Window,
+  first: time.Date,
+  last: time.Date,
+  minute: Int,
+) {
+  require any closure in schedule.closures {
+    closure.hours is none and closure.days == :dated(first, last)
+  }
+
+  require first.day_number() * 1440 <= minute < (last.day_number() + 1) * 1440
+
+  claim not open_minutes(schedule, window).has(minute)
+}
+
+// Nor are they sent in the small hours of the next day, for a night that never started.
+pub proof fn the_next_day_needs_its_own_hours(
+  schedule: Schedule,
+  window: Window,
+  first: time.Date,
+  last: time.Date,
+  minute: Int,
+) {
+  require any closure in schedule.closures {
+    closure.hours is none and closure.days == :dated(first, last)
+  }
+
+  require first.day_number() <= last.day_number()
+  require minute.floor_div(1440) == last.day_number() + 1
+  require every opening in schedule.openings { minute.floor_mod(1440) < opening.hours.start }
+
+  claim not open_minutes(schedule, window).has(minute)
+}
