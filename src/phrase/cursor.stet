@@ -1,0 +1,29 @@
+// A position in a phrase's words, with what has been assumed so far.
+import ./findings { Assumption, Hold, Problem }
+import ./pieces { Span }
+import ./tokens { Token }
+import ./vocabulary { Word }
+
+pub data Cursor { tokens: [Token], at: Int = 0, assumptions: List<Assumption> = [] }
+
+pub fn Cursor.is_done(self) -> Bool { @at == @tokens.size }
+
+pub fn Cursor.peek(self, ahead: Int = 0) -> Word? { @tokens.get(@at + ahead)?.word }
+
+// Moves past the next word if it's this one.
+pub fn Cursor.skip(edit self, word: Word) -> Bool {
+  if @peek() != word { return false }
+  @at += 1
+  true
+}
+
+pub fn Cursor.assume(edit self, assumption: Assumption) { _ = @assumptions.push_unique(assumption) }
+
+// The words that have been read since position `first`, or the word there if none has.
+pub fn Cursor.span_since(self, first: Int) -> Span {
+  Span { start: @tokens[first].span.start, end: @tokens[max(first, @at - 1)].span.end }
+}
+
+pub fn Cursor.hold(self, problem: Problem, since: Int) -> Hold {
+  Hold { problem, marks: [@span_since(since)] }
+}

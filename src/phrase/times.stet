@@ -1,0 +1,126 @@
+// Reads a range of times, such as "9 to 5", "10pm-2am" or "de 8 h 30 à 17 h".
+import /src/schedule { Hours, minutes_per_day }
+import ./cursor { Cursor }
+
+const half_day = 12 * 60
+
+// How a time was written. A bare one, such as "9" or "5:30", may be before or after noon.
+type Style = bare | twelve_hour | twenty_four_hour
+
+// `minute` counts from midnight. A bare time has the earlier of its two meanings.
+data Time { minute: Int, style: Style }
+
+data Range { start: Time, end: Time, ends_next_day: Bool }
+
+// Returns none, and reads nothing, if no range of times is next.
+pub fn read_hours(edit cursor: Cursor) -> Hours? {
+  first = cursor.at
+  range = read_range(edit cursor) else {
+    cursor.at = first
+    return none
+  }
+
+  hours = range.hours() else fail cursor.hold(:unclear_time, since: first)
+  if range.needs_a_guess() { cursor.assume(:am_or_pm) }
+  hours
+}
+
+// Tells the 9 of "Dec 24, 9-12" from a second date.
+pub fn starts_hours(cursor: Cursor, ahead: Int = 0) -> Bool {
+  var trial = Cursor { tokens: cursor.tokens, at: cursor.at + ahead }
+  read_range(edit trial) is not none
+}
+
+fn read_range(edit cursor: Cursor) -> Range? {
+  is_between = not cursor.skip(:from) and cursor.skip(:between)
+  start = try read_time(edit cursor)
+  is_joined = if is_between { cursor.skip(:also) } else { cursor.skip(:to) or cursor.skip(:dash) }
+  if not is_joined { return none }
+  end = try read_time(edit cursor)
+  Range { start, end, ends_next_day: cursor.skip(:next_day) }
+}
+
+fn read_time(edit cursor: Cursor) -> Time? {
+  if cursor.skip(:noon) { return Time { minute: half_day, style: :twelve_hour } }
+  if cursor.skip(:midnight) { return Time { minute: 0, style: :twelve_hour } }
+  (hour, written_minute, digits) = match try cursor.peek() {
+    :number(value, size) if size <= 2 => (value, 0, size)
+    :clock(value, minutes, size) => (value, minutes, size)
+    else => return none
+  }
+
+  is_whole = cursor.peek() is some(:number(_, _))
+  cursor.at += 1
+  has_sign = cursor.skip(:hour_sign)
+  minute = if is_whole and has_sign { read_minutes(edit cursor) else 0 } else { written_minute }
+  if minute > 59 or hour * 60 + minute > minutes_per_day { return none }
+
+  since_twelve = hour % 12 * 60 + minute
+  if hour <= 12 and cursor.skip(:am) { return Time { minute: since_twelve, style: :twelve_hour } }
+  if 1 <= hour <= 12 and cursor.skip(:pm) {
+    return Time { minute: half_day + since_twelve, style: :twelve_hour }
+  }
+
+  if has_sign or hour == 0 or hour > 12 or (hour < 10 and digits == 2) {
+    Time { minute: hour * 60 + minute, style: :twenty_four_hour }
+  } else {
+    Time { minute: since_twelve, style: :bare }
+  }
+}
+
+// Reads the 30 of "8 h 30", but not the 13 of "9h-12h 13h-17h".
+fn read_minutes(edit cursor: Cursor) -> Int? {
+  some(:number(minutes, 2)) = cursor.peek() else return none
+  if cursor.peek(1) is some(:hour_sign) { return none }
+  cursor.at += 1
+  minutes
+}
+
+fn Range.has_style(self, style: Style) -> Bool { @start.style == style or @end.style == style }
+
+fn Range.needs_a_guess(self) -> Bool { @has_style(:bare) and not @has_style(:twenty_four_hour) }
+
+// Returns none unless the range has one clear meaning.
+fn Range.hours(self) -> Hours? {
+  if not @needs_a_guess() { return @exact_hours() }
+  if @ends_next_day { return none }
+
+  var readings = List<Hours>()
+  for start in @start.meanings() {
+    for end in @end.meanings() {
+      if until_next(start, end) is some(hours) { readings.push(hours) }
+    }
+  }
+
+  // The shorter reading of "8-10pm" lies within the longer one, so it promises less.
+  if @has_style(:twelve_hour) { return readings.min_by(hours => hours.end - hours.start) }
+  [only] = readings.filter(hours => hours.start >= 6 * 60 and hours.end <= 22 * 60) else return none
+  only
+}
+
+fn Time.meanings(self) -> List<Int> {
+  if @style is :bare { [@minute, @minute + half_day] } else { [@minute] }
+}
+
+fn Range.exact_hours(self) -> Hours? {
+  (start, end) = (@start.on_24_hour_clock(), @end.on_24_hour_clock())
+  if start == minutes_per_day { return none }
+  if @ends_next_day {
+    return if end <= start { Hours { start, end: end + minutes_per_day } } else { none }
+  }
+
+  // "9h à 5h" and "1h à 4h" are likelier to mean the afternoon than what they say.
+  fits_12_hour_clock = not @has_style(:twelve_hour) and [start, end].all(it => 60 <= it < 13 * 60)
+  if fits_12_hour_clock and (end < start or start < 6 * 60) { return none }
+  until_next(start, end)
+}
+
+fn Time.on_24_hour_clock(self) -> Int {
+  if @style is :bare and @minute < 60 { @minute + half_day } else { @minute }
+}
+
+// From `start` until the clock next shows `end`. "9am to 9am" is likely a slip, so it's none.
+fn until_next(start: Int, end: Int) -> Hours? {
+  if end == start and start != 0 { return none }
+  Hours { start, end: if end > start { end } else { end + minutes_per_day } }
+}

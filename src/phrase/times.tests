@@ -1,0 +1,54 @@
+import ./findings { Hold }
+import ./tokens { language_of, tokenize }
+
+fn clock(minute: Int) -> Text { "{minute / 60}:{(minute % 60).zero_pad(2)}" }
+
+// A time past 24:00 is on the next day, and a ? shows that am or pm was guessed.
+fn read(phrase: Str) -> Text {
+  tokens = tokenize(phrase, language_of(phrase))
+  var cursor = Cursor { tokens }
+  hours = read_hours(edit cursor) else return "no hours"
+  guessed = if cursor.assumptions.has(:am_or_pm) { "?" } else { "" }
+  "{clock(hours.start)}-{clock(hours.end)}{guessed}{if cursor.is_done() { "" } else { " and more" }}"
+}
+
+test "bare times are read if they fit between 6 am and 10 pm in just one way" {
+  expect read("9 to 5") == "9:00-17:00?"
+  expect read("8:30-12") == "8:30-12:00?"
+  expect read("12-1") == "12:00-13:00?"
+  expect read("between 9 and 9") == "9:00-21:00?"
+  expect read("de 5 à 9") == "17:00-21:00?"
+  expect read(each("7-9", "8-10", "5-11")) fails Hold { problem: :unclear_time, .. }
+}
+
+test "a bare time beside an exact one takes the shorter reading" {
+  expect read("9-5pm") == "9:00-17:00?"
+  expect read("8-10 p.m.") == "20:00-22:00?"
+  expect read("10pm-2") == "22:00-26:00?"
+  expect read("9 till noon") == "9:00-12:00?"
+}
+
+test "a time on the 24-hour clock puts the other one there too" {
+  expect read("9-22") == "9:00-22:00"
+  expect read("12:30-17:00") == "12:30-17:00"
+  expect read("07:00-9:00") == "7:00-9:00"
+  expect read("de 8 h 30 à 10 h") == "8:30-10:00"
+  expect read("9h-12h 13h-17h") == "9:00-12:00 and more"
+}
+
+test "hours run up to midnight and past it" {
+  expect read(each("6pm to midnight", "18:00-24:00", "18h à 0h", "6pm-12am")) == "18:00-24:00"
+  expect read(each("10pm-2am", "22h-2h", "de 10 h du soir à 2 h du matin")) == "22:00-26:00"
+  expect read(each("midnight to midnight", "0:00-24:00")) == "0:00-24:00"
+  expect read("8am to 8am the next day") == "8:00-32:00"
+  expect read("de 9 h à 5 h le lendemain") == "9:00-29:00"
+}
+
+test "hours that are probably a slip are held" {
+  phrase = each("9h à 5h", "09:00-05:00", "1h à 4h", "9am-9am", "8am to 9am next day", "24h-2h")
+  expect read(phrase) fails Hold { problem: :unclear_time, .. }
+}
+
+test "what no clock shows isn't a time" {
+  expect read(each("9-25", "9:60-17", "9-24:30", "9", "9 to", "between 9 to 5")) == "no hours"
+}
