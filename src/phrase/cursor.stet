@@ -17,6 +17,19 @@ pub fn Cursor.skip(edit self, word: Word) -> Bool {
   true
 }
 
+// Moves past words such as "on the".
+pub fn Cursor.skip_articles(edit self) {
+  while @skip(:the) {}
+}
+
+// Runs `step`, and goes back to where it began if that finds nothing.
+pub fn Cursor.attempt<T: Owned>(edit self, step: fn(edit Cursor) -> T?) -> T? {
+  first = @at
+  found = step(edit self)
+  if found is none { @at = first }
+  found
+}
+
 pub fn Cursor.assume(edit self, assumption: Assumption) { _ = @assumptions.push_unique(assumption) }
 
 // The words that have been read since position `first`, or the word there if none has.

@@ -15,11 +15,7 @@ data Range { start: Time, end: Time, ends_next_day: Bool }
 // Returns none, and reads nothing, if no range of times is next.
 pub fn read_hours(edit cursor: Cursor) -> Hours? {
   first = cursor.at
-  range = read_range(edit cursor) else {
-    cursor.at = first
-    return none
-  }
-
+  range = try cursor.attempt(read_range)
   hours = range.hours() else fail cursor.hold(:unclear_time, since: first)
   if range.needs_a_guess() { cursor.assume(:am_or_pm) }
   hours

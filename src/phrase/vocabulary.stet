@@ -88,7 +88,7 @@ const english: List<(Text, Word)> = [
 ]
 
 const french: List<(Text, Word)> = [
-  ("en semaine|la semaine|semaine|jours de semaine", :workweek),
+  ("en semaine|la semaine|jours de semaine", :workweek),
   ("fin de semaine|fins de semaine|week-end|week-ends|weekend|weekends", :weekend),
   ("tous les jours|chaque jour|7 jours sur 7|sept jours sur sept|7 jours/7|7j/7|7/7", :daily),
   ("dernier", :last),

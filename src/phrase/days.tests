@@ -1,0 +1,25 @@
+import ./tokens { language_of, tokenize }
+
+fn read(phrase: Str) -> List<Days>? {
+  tokens = tokenize(phrase, language_of(phrase))
+  var cursor = Cursor { tokens }
+  read_recurring_days(edit cursor)
+}
+
+test "weekdays come singly, in ranges and by name" {
+  expect read(each("Mon-Fri", "M-F", "on weekdays", "du lun. au ven."))
+    == [:weekly([1, 2, 3, 4, 5])]
+  expect read(each("every weekend", "la fin de semaine")) == [:weekly([6, 7])]
+  expect read(each("Sundays", "tous les dimanches")) == [:weekly([7])]
+  expect read("Friday through Monday") == [:weekly([1, 5, 6, 7])]
+}
+
+test "a weekday of the month" {
+  expect read(each("the first Monday", "le 1er lundi du mois")) == [:monthly(:first, 1)]
+  expect read("2nd and last Fridays") == [:monthly(:second, 5), :monthly(:last, 5)]
+  expect read("every second Monday of the month") == [:monthly(:second, 1)]
+}
+
+test "days that may mean something else aren't read" {
+  expect read(each("every second Monday", "from Monday", "Mon to Mon", "the 6th Monday")) is none
+}
