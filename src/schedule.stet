@@ -55,3 +55,8 @@ pub fn Days.rank(self) -> Int {
     :dated(_, _) => 2
   }
 }
+
+// It's empty unless the days come every week.
+pub fn Days.weekdays(self) -> List<Weekday> {
+  if self is :weekly(weekdays) { weekdays } else { [] }
+}

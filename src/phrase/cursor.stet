@@ -17,13 +17,19 @@ pub fn Cursor.skip(edit self, word: Word) -> Bool {
   true
 }
 
+pub fn Cursor.skip_any(edit self, words: [Word]) -> Bool {
+  if not (@peek() is some(word) and words.has(word)) { return false }
+  @at += 1
+  true
+}
+
 // Moves past words such as "on the".
 pub fn Cursor.skip_articles(edit self) {
   while @skip(:the) {}
 }
 
 // Runs `step`, and goes back to where it began if that finds nothing.
-pub fn Cursor.attempt<T: Owned>(edit self, step: fn(edit Cursor) -> T?) -> T? {
+pub fn Cursor.attempt<T: Owned, E>(edit self, step: fn(edit Cursor) -> T? fails E) -> T? {
   first = @at
   found = step(edit self)
   if found is none { @at = first }

@@ -34,6 +34,12 @@ pub fn read_dates(edit cursor: Cursor, today: Date) -> List<Days>? {
   dates
 }
 
+// Tells the "24-26" of "24-26 Dec" from a range of times.
+pub fn starts_dates(cursor: Cursor) -> Bool {
+  var trial = Cursor { tokens: cursor.tokens, at: cursor.at }
+  read_ranges(edit trial) is not none
+}
+
 // A single date is a range that ends where it starts.
 fn read_ranges(edit cursor: Cursor) -> List<(Written, Written)>? {
   has_from = cursor.skip(:from)
@@ -47,7 +53,7 @@ fn read_ranges(edit cursor: Cursor) -> List<(Written, Written)>? {
 }
 
 fn read_range_end(edit cursor: Cursor) -> Written? {
-  if not (cursor.skip(:to) or cursor.skip(:dash)) { return none }
+  if not cursor.skip_any([:to, :dash]) { return none }
   [last] = (try read_group(edit cursor)).dates() else return none
   last
 }
@@ -103,8 +109,7 @@ fn read_day_numbers(edit cursor: Cursor) -> DayNumbers? {
 }
 
 fn read_next_day(edit cursor: Cursor, joiners: [Word]) -> Int? {
-  if not joiners.has(try cursor.peek()) or starts_hours(cursor, ahead: 1) { return none }
-  cursor.at += 1
+  if not cursor.skip_any(joiners) or starts_hours(cursor) { return none }
   read_day_number(edit cursor)
 }
 

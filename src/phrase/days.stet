@@ -10,7 +10,7 @@ pub fn read_recurring_days(edit cursor: Cursor) -> List<Days>? {
 fn read_monthly(edit cursor: Cursor) -> List<Days>? {
   has_every = cursor.skip(:every)
   var nths: List<Nth> = [try read_nth(edit cursor)]
-  while cursor.skip(:comma) or cursor.skip(:also) { nths.push(try read_nth(edit cursor)) }
+  while cursor.skip_any([:comma, :also]) { nths.push(try read_nth(edit cursor)) }
   weekday = try read_weekday(edit cursor)
 
   // "Every second Monday" may mean every other week.
@@ -48,7 +48,7 @@ fn read_weekdays(edit cursor: Cursor) -> List<Weekday>? {
 }
 
 fn read_range_end(edit cursor: Cursor) -> Weekday? {
-  if cursor.skip(:to) or cursor.skip(:dash) { read_weekday(edit cursor) } else { none }
+  if cursor.skip_any([:to, :dash]) { read_weekday(edit cursor) } else { none }
 }
 
 fn read_weekday(edit cursor: Cursor) -> Weekday? {

@@ -22,15 +22,15 @@ pub fn read_hours(edit cursor: Cursor) -> Hours? {
 }
 
 // Tells the 9 of "Dec 24, 9-12" from a second date.
-pub fn starts_hours(cursor: Cursor, ahead: Int = 0) -> Bool {
-  var trial = Cursor { tokens: cursor.tokens, at: cursor.at + ahead }
+pub fn starts_hours(cursor: Cursor) -> Bool {
+  var trial = Cursor { tokens: cursor.tokens, at: cursor.at }
   read_range(edit trial) is not none
 }
 
 fn read_range(edit cursor: Cursor) -> Range? {
   is_between = not cursor.skip(:from) and cursor.skip(:between)
   start = try read_time(edit cursor)
-  is_joined = if is_between { cursor.skip(:also) } else { cursor.skip(:to) or cursor.skip(:dash) }
+  is_joined = if is_between { cursor.skip(:also) } else { cursor.skip_any([:to, :dash]) }
   if not is_joined { return none }
   end = try read_time(edit cursor)
   Range { start, end, ends_next_day: cursor.skip(:next_day) }

@@ -32,6 +32,7 @@ pub type Word =
   | closed
   | closed_for_good
   | except
+  | instead
   | lunch
   | pause
   | the
@@ -76,6 +77,7 @@ const english: List<(Text, Word)> = [
   ("closed", :closed),
   ("closed permanently|permanently closed|closed until further notice", :closed_for_good),
   ("except|except for|excluding|but not", :except),
+  ("instead|instead of the usual hours", :instead),
   ("lunch|for lunch|at lunch|during lunch|over lunch|lunch break|for lunch break", :lunch),
   ("break", :pause),
   ("the|on", :the),
@@ -107,6 +109,7 @@ const french: List<(Text, Word)> = [
   ("fermé définitivement|fermée définitivement|définitivement fermé", :closed_for_good),
   ("fermé jusqu'à nouvel ordre|fermée jusqu'à nouvel ordre", :closed_for_good),
   ("sauf|excepté", :except),
+  ("au lieu des heures habituelles", :instead),
   ("dîner|pour le dîner|pour dîner|pendant le dîner|pause dîner|pour le lunch", :lunch),
   ("à l'heure du dîner|sur l'heure du dîner|le midi|sur l'heure du midi|pause du midi", :lunch),
   ("pause", :pause),

@@ -1,0 +1,182 @@
+// Reads a phrase as clauses, each of which opens or closes some days or hours. Every word has to
+// fit in one, and where there are two ways to fit them, the phrase is held.
+import time { Date }
+import /src/schedule { Days, Hours, whole_day }
+import ./cursor { Cursor }
+import ./days { weekdays_between }
+import ./findings { Hold, Problem }
+import ./lists { Listed, read_day_list, read_hours_list }
+import ./pieces { Span }
+
+pub type Effect =
+  | opens
+  | opens_instead  // "except open Wednesday 6pm-9pm"
+  | closes
+  | excepts  // "except Wednesday", which doesn't say in so many words that it's closed
+  | closes_for_good
+
+// One that closes hours and has no days is a break in the hours before it.
+pub data Clause { effect: Effect, days: List<Days>, hours: List<Hours>, span: Span }
+
+const lunch_hour = Hours { start: 12 * 60, end: 13 * 60 }
+
+type Reader { cursor: Cursor, today: Date, since: Int = 0, clauses: List<Clause> = [] }
+
+pub fn read_clauses(edit cursor: Cursor, today: Date) -> List<Clause> {
+  var reader = Reader { cursor, today }
+  loop {
+    while reader.cursor.skip_any([:comma, :stop, :also]) {}
+    if reader.cursor.is_done() { break }
+    reader.since = reader.cursor.at
+    reader.read_clause()
+  }
+
+  cursor = reader.cursor
+  reader.clauses
+}
+
+fn Reader.read_clause(edit self) {
+  if @cursor.skip(:closed_for_good) { return @add(:closes_for_good, [], []) }
+  is_exception = @cursor.skip(:except)
+  if @cursor.skip(:closed) {
+    _ = @cursor.skip(:colon)
+    return @read_closure(:closes, @read_days())
+  }
+
+  if @cursor.peek() is some(:lunch | :pause) {
+    return @read_closure(if is_exception { :excepts } else { :closes }, none)
+  }
+
+  says_open = @cursor.skip(:open)
+  if says_open { _ = @cursor.skip(:colon) }
+  effect: Effect = match (is_exception, says_open) {
+    (false, _) => :opens
+    (true, true) => :opens_instead
+    (true, false) => :excepts
+  }
+
+  if @read_days() is some(days) {
+    @read_after_days(effect, days)
+  } else if effect is :excepts {
+    @read_closure(:excepts, none)
+  } else {
+    @read_hours_first(effect)
+  }
+}
+
+fn Reader.read_after_days(edit self, effect: Effect, days: Listed<Days>) {
+  has_sign = @cursor.skip_any([:colon, :dash])
+  if @cursor.skip(:closed) { return @read_closure(:closes, days) }
+  if effect is :excepts {
+    if @cursor.skip(:open) and not days.is_loose {
+      return @read_opening(:opens_instead, days.items)
+    }
+
+    // "Except Wednesday 12-2" may give the hours that it's open, or those that it's closed.
+    if has_sign or not @is_at_separator() { fail @hold_with_hours(:ambiguous) }
+    return @add(:excepts, days.items, [])
+  }
+
+  // This is for "every day except Sunday, 9 to 5".
+  _ = @cursor.skip(:comma)
+  left_out = if @cursor.skip(:except) {
+    @read_days() else fail @hold(:missing_days)
+  } else {
+    Listed<Days> {}
+  }
+
+  _ = @cursor.skip_any([:comma, :colon])
+  _ = @cursor.skip(:open)
+  @read_opening(effect, days.items)
+  if not left_out.items.is_empty() { @add(:excepts, left_out.items, []) }
+}
+
+fn Reader.read_opening(edit self, effect: Effect, days: [Days]) {
+  hours = read_hours_list(edit @cursor) else fail @hold(:missing_hours)
+
+  // A date's hours, or a month's, replace the usual ones whether it says so or not.
+  if days.all(each => each is not :weekly(_)) { _ = @cursor.skip(:instead) }
+  @add(effect, days, hours.items)
+}
+
+fn Reader.read_hours_first(edit self, effect: Effect) {
+  every_day: List<Days> = [:weekly(weekdays_between(1, 7))]
+  if @cursor.skip(:always) { return @add(effect, every_day, [whole_day]) }
+  hours = read_hours_list(edit @cursor) else fail @hold(:not_understood)
+  today = @today
+  days = @cursor.attempt(cursor => {
+    _ = cursor.skip_any([:comma, :colon])
+    read_day_list(edit cursor, today)
+  })
+
+  if days is some(named) {
+    if named.is_loose and not @is_at_separator() { fail @hold_with_hours(:ambiguous) }
+    return @add(effect, named.items, hours.items)
+  }
+
+  if hours.items != [whole_day] { fail @hold(:missing_days) }
+  @cursor.assume(:every_day)
+  @add(effect, every_day, hours.items)
+}
+
+// Reads what follows "closed", and the days beside it if there were any.
+fn Reader.read_closure(edit self, effect: Effect, days_before: Listed<Days>?) {
+  says_all_day = @cursor.skip(:all_day)
+  hours = if says_all_day { Listed<Hours> {} } else { @read_closed_hours() }
+  days = days_before else @read_days() else Listed<Days> {}
+
+  // In "closed Sunday, Saturday 9-1" and "closed 12-1, 2-4 Saturday", a new clause may have begun.
+  is_split = if days_before is none {
+    hours.is_loose and not days.items.is_empty()
+  } else {
+    days.is_loose and not hours.items.is_empty()
+  }
+
+  if is_split or (days.is_loose and not @is_at_separator()) { fail @hold_with_hours(:ambiguous) }
+  is_all_day = says_all_day or hours.items.has(whole_day)
+  if days.items.is_empty() {
+    if is_all_day { fail @hold(:missing_days) }
+    if hours.items.is_empty() {
+      if effect is :excepts { fail @hold(:missing_days) }
+      return @add(:closes_for_good, [], [])
+    }
+  }
+
+  @add(effect, days.items, if is_all_day { [] } else { hours.items })
+}
+
+fn Reader.read_closed_hours(edit self) -> Listed<Hours> {
+  is_lunch = @cursor.skip(:lunch)
+  is_break = is_lunch or @cursor.skip(:pause)
+  written = @cursor.attempt(cursor => {
+    has_comma = is_break and cursor.skip(:comma)
+    _ = cursor.skip_any([:colon, :dash])
+    hours = try read_hours_list(edit cursor)
+    Listed { items: hours.items, is_loose: hours.is_loose or has_comma }
+  })
+
+  if written is some(hours) { return hours }
+  if not is_break { return Listed<Hours> {} }
+  if not is_lunch { fail @hold(:missing_hours) }
+  @cursor.assume(:lunch_hour)
+  Listed<Hours> { items: [lunch_hour] }
+}
+
+fn Reader.read_days(edit self) -> Listed<Days>? { read_day_list(edit @cursor, @today) }
+
+fn Reader.is_at_separator(self) -> Bool {
+  @cursor.peek() is none | some(:comma | :stop | :also | :except)
+}
+
+fn Reader.add(edit self, effect: Effect, days: [Days], hours: [Hours]) {
+  span = @cursor.span_since(@since)
+  @clauses.push(Clause { effect, days: copy days, hours: copy hours, span })
+}
+
+fn Reader.hold(self, problem: Problem) -> Hold { @cursor.hold(problem, @since) }
+
+// Also marks the hours that come next, if any do.
+fn Reader.hold_with_hours(edit self, problem: Problem) -> Hold {
+  _ = read_hours_list(edit @cursor)
+  @hold(problem)
+}

@@ -1,0 +1,72 @@
+import ./tokens { language_of, tokenize }
+
+// Shows each clause as its effect, its weekdays or kind of day, and its whole hours.
+fn read(phrase: Str) -> Text {
+  tokens = tokenize(phrase, language_of(phrase))
+  var cursor = Cursor { tokens }
+  clauses = read_clauses(edit cursor, Date { year: 2027, month: 1, day: 6 }) catch hold {
+    return "{hold.problem.name}: {phrase[hold.marks[0].start..hold.marks[0].end]}"
+  }
+
+  clauses
+    .map(clause => {
+      days = clause.days.map(each => match each {
+        :weekly(weekdays) => " " + weekdays.map(day => "{day}").join("")
+        :monthly(_, _) => " monthly"
+        :dated(_, _) => " dated"
+      })
+
+      hours = clause.hours.map(each => " {each.start / 60}-{each.end / 60}")
+      "{clause.effect.name}{days.join("")}{hours.join("")}"
+    })
+    .join("; ")
+}
+
+test "days and hours come in either order, with or without signs between" {
+  phrase = each(
+    "Mon-Fri 9-5, Sat 10-2",
+    "Hours: weekdays: 9-5 Saturday - 10-2",
+    "9-5 weekdays and 10-2 on Saturdays",
+    "Mon, Tue, Wed/Thu & Fri, 9-5\nSat open 10-2.",
+  )
+  expect read(phrase) == "opens 12345 9-17; opens 6 10-14"
+  expect read("lun 9h-12h, 13h-17h, 24-26 déc. fermé") == "opens 1 9-12 13-17; closes dated"
+}
+
+test "closures, with and without hours" {
+  expect read(each("closed Sat, Sun", "weekends: closed", "closed all day weekends")) == "closes 67"
+  expect read(each("closed Wed 1-3", "Wed closed 1-3", "closed 1-3 on Wed")) == "closes 3 13-15"
+  expect read(each("closed for lunch", "lunch 12-1", "closed for lunch (12-1)")) == "closes 12-13"
+  expect read("closed Dec 25, Sat 9-1") == "closes dated; opens 6 9-13"
+  expect read("closed Sundays and the last Friday") == "closes 7 monthly"
+  expect read(each("closed", "fermé définitivement")) == "closes_for_good"
+}
+
+test "round the clock" {
+  phrase =
+    each("24/7", "open 24 hours", "24 hours a day, 7 days a week", "ouvert 24 h tous les jours")
+  expect read(phrase) == "opens 1234567 0-24"
+}
+
+test "an exception comes before the hours or after them" {
+  phrase = each("daily 9-5 except Sunday", "tous les jours sauf le dimanche, de 9 h à 17 h")
+  expect read(phrase) == "opens 1234567 9-17; excepts 7"
+  expect read("except Wed open 1-3") == "opens_instead 3 13-15"
+}
+
+test "words that fit together in two ways are held" {
+  expect read("closed Sunday, Saturday 9-1") == "ambiguous: closed Sunday, Saturday 9-1"
+  expect read("daily 9-5 except Wed 12-2") == "ambiguous: except Wed 12-2"
+  expect read("9-5 Mon-Fri, Sat 10-2") == "ambiguous: 9-5 Mon-Fri, Sat 10-2"
+  expect read("closed for lunch, 2-4 Sat") == "ambiguous: closed for lunch, 2-4 Sat"
+  expect read("daily Mon-Fri 9-5") == "ambiguous: daily Mon-Fri"
+}
+
+test "a word that fits nowhere isn't skipped" {
+  expect read("9 to 5") == "missing_days: 9 to 5"
+  expect read("closed Fridays, July 1 to Aug 31") == "missing_hours: July 1 to Aug 31"
+  expect read("closed the first Saturday and Sunday") == "missing_hours: Sunday"
+  expect read("closed until March 3") == "not_understood: until"
+  expect read("closed Dec 20 -") == "not_understood: -"
+  expect read("Sat 9-1, open for lunch") == "not_understood: open"
+}

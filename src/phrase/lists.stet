@@ -1,0 +1,72 @@
+// Reads lists of days and of hours, such as "Mon, Wed and Fri" and "9-12, 1-5".
+import time { Date }
+import /src/schedule { Days, Hours, whole_day }
+import ./cursor { Cursor }
+import ./dates { read_dates, starts_dates }
+import ./days { read_recurring_days }
+import ./times { read_hours }
+
+// A list is loose if its last item isn't joined by "and". That item may then start the next clause,
+// as Saturday does in "closed Sunday, Saturday 9-1".
+pub data Listed<T> { items: List<T> = [], is_loose: Bool = false }
+
+// The weekdays that it names become one item.
+pub fn read_day_list(edit cursor: Cursor, today: Date) -> Listed<Days>? {
+  since = cursor.at
+  var list = Listed<Days> { items: try read_days(edit cursor, today) }
+  while cursor.attempt(it => read_more_days(edit it, list.items[list.items.size - 1], today))
+      is some(more) {
+    list = Listed { items: list.items + more.items, is_loose: more.is_loose }
+  }
+
+  weekdays = list.items.flat_map(days => days.weekdays()).sorted()
+
+  // In "daily Mon-Fri", the second part narrows the first, and doesn't add to it.
+  if Set.of(weekdays).size < weekdays.size { fail cursor.hold(:ambiguous, since) }
+  list.items.retain(days => days is not :weekly(_))
+  if not weekdays.is_empty() { list.items.insert(0, :weekly(weekdays)) }
+  list
+}
+
+fn read_days(edit cursor: Cursor, today: Date) -> List<Days>? {
+  read_dates(edit cursor, today) else read_recurring_days(edit cursor)
+}
+
+fn read_more_days(edit cursor: Cursor, previous: Days, today: Date) -> Listed<Days>? {
+  _ = cursor.skip(:comma)
+  has_and = cursor.skip(:also)
+  items = try read_days(edit cursor, today)
+  joins = match (previous, items[0]) {
+    // "First" may cover both days of "the first Saturday and Sunday".
+    (:monthly(_, _), :weekly(_)) => false
+    // "Fridays, July 1 to August 31" isn't a list.
+    (_, next) => has_and or previous.rank() == next.rank()
+  }
+
+  if joins { Listed { items, is_loose: not has_and } } else { none }
+}
+
+pub fn read_hours_list(edit cursor: Cursor) -> Listed<Hours>? {
+  first = read_hours(edit cursor) else (try cursor.attempt(read_all_hours))
+  var list = Listed<Hours> { items: [first] }
+  while cursor.attempt(read_more_hours) is some((hours, has_and)) {
+    list.items.push(hours)
+    list.is_loose = not has_and
+  }
+
+  list
+}
+
+// "24 h" isn't in the vocabulary, since it also ends "de 18 h à 24 h".
+fn read_all_hours(edit cursor: Cursor) -> Hours? {
+  is_all_hours = cursor.skip(:all_hours)
+    or (cursor.skip(:number(value: 24, digits: 2)) and cursor.skip(:hour_sign))
+  if is_all_hours { whole_day } else { none }
+}
+
+fn read_more_hours(edit cursor: Cursor) -> (Hours, Bool)? {
+  _ = cursor.skip(:comma)
+  has_and = cursor.skip(:also)
+  if starts_dates(cursor) { return none }
+  (try read_hours(edit cursor), has_and)
+}
