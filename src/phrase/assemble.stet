@@ -1,0 +1,179 @@
+// Puts a phrase's clauses together as one schedule, and holds it if they contradict each other.
+import /src/schedule { Closure, Days, Hours, minutes_per_day, Opening, Schedule, Weekday }
+import ./clauses { Clause }
+import ./findings { Assumption, Hold, Problem }
+
+// A rule is one range of hours on one set of days. The limit bounds the work of a preview, and
+// keeps every restatement short enough to be uploaded.
+pub const max_rules = 64
+
+// An opening, and the clause that gave it.
+data Source { opening: Opening, clause: Clause }
+
+pub fn assemble(clauses: [Clause], edit assumptions: List<Assumption>) -> Schedule {
+  if clauses is [only] and only.effect is :closes_for_good { return Schedule {} }
+  if clauses.is_empty() { fail hold(:missing_hours, []) }
+  if clauses.sum(it => max(it.days.size, 1) * max(it.hours.size, 1)) > max_rules {
+    fail hold(:too_many_rules, [])
+  }
+
+  var sources = List<Source>(), closures = List<Closure>()
+  for at, clause in clauses {
+    check_exception(clauses[..at], clause, edit assumptions)
+    match clause.effect {
+      :opens | :opens_instead => for days in clause.days {
+        kept = remaining_days(days, clauses, at, edit assumptions)
+        for hours in clause.hours {
+          add_opening(edit sources, Opening { days: copy kept, hours }, clause)
+        }
+      }
+      :closes | :excepts => for closure in closures_of(clause, sources) {
+        _ = closures.push_unique(closure)
+      }
+      :closes_for_good => fail hold(:missing_days, [clause])
+    }
+  }
+
+  // "Closed Sundays" doesn't say when it's open.
+  if sources.is_empty() { fail hold(:missing_hours, clauses) }
+  if sources.size + closures.size > max_rules { fail hold(:too_many_rules, []) }
+  for source in sources { check_is_not_closed(source, clauses) }
+  Schedule { openings: sources.map(source => source.opening), closures }
+}
+
+fn hold(problem: Problem, clauses: [Clause]) -> Hold {
+  var marks = clauses.map(clause => clause.span).sorted_by(span => span.start)
+  marks.dedup()
+  Hold { problem, marks }
+}
+
+fn opens(clause: Clause) -> Bool { clause.effect is :opens | :opens_instead }
+
+fn closes_whole_days(clause: Clause) -> Bool { not opens(clause) and clause.hours.is_empty() }
+
+fn weekdays_of(clause: Clause) -> List<Weekday> { clause.days.flat_map(days => days.weekdays()) }
+
+// An exception that follows a closure may be an exception to the closure, and so mean "open".
+fn check_exception(earlier: [Clause], clause: Clause, edit assumptions: List<Assumption>) {
+  if clause.effect is not (:excepts | :opens_instead) { return }
+  previous = earlier.last() else fail hold(:ambiguous, [clause])
+  if opens(previous) or (opens(clause) and closes_whole_days(previous)) { return }
+
+  // The spec's own example is "closed for lunch, except the first Monday" (see NOTES.md).
+  is_like_example =
+    previous.days.is_empty() and closes_whole_days(clause) and weekdays_of(clause).is_empty()
+  if not is_like_example { fail hold(:ambiguous, [previous, clause]) }
+  _ = assumptions.push_unique(:except_means_closed)
+}
+
+// Takes out of a clause's weekdays those that are closed, or that a later clause gives other hours.
+fn remaining_days(
+  days: Days,
+  clauses: [Clause],
+  at: Int,
+  edit assumptions: List<Assumption>,
+) -> Days {
+  :weekly(named) = days else return days
+  var kept = copy named
+  for position, other in clauses {
+    is_replaced = position > at
+      and is_narrower(other, clauses[at])
+      and replaces_hours(other, clauses[..position])
+    if is_replaced { _ = assumptions.push_unique(:replaces_usual_hours) }
+    if is_replaced or closes_whole_days(other) {
+      taken = weekdays_of(other)
+      kept.retain(day => not taken.has(day))
+      if kept.is_empty() { fail hold(:conflict, [clauses[at], other]) }
+    }
+  }
+
+  :weekly(kept)
+}
+
+fn is_narrower(clause: Clause, broader: Clause) -> Bool {
+  (few, many) = (weekdays_of(clause), weekdays_of(broader))
+  opens(clause) and opens(broader) and 0 < few.size < many.size and few.all(day => many.has(day))
+}
+
+// After "Mon-Fri 9-5", "Wed 9-12" replaces Wednesday's hours, but "Wed 6pm-9pm" adds to them.
+fn replaces_hours(clause: Clause, earlier: [Clause]) -> Bool {
+  clause.effect is :opens_instead or earlier.any(broader => {
+    is_narrower(clause, broader)
+      and clause.hours.any(hours => broader.hours.any(usual => overlap(hours, usual)))
+  })
+}
+
+fn overlap(a: Hours, b: Hours) -> Bool { a.start < b.end and b.start < a.end }
+
+fn add_opening(edit sources: List<Source>, opening: Opening, clause: Clause) {
+  // "July 1 to August 31, 9-12" doesn't say whether the weekends are open too.
+  if opening.days is :dated(first, last) and first != last {
+    fail hold(:hours_for_a_range, [clause])
+  }
+
+  for earlier in sources {
+    weekdays = earlier.opening.days.weekdays()
+    shares_a_day =
+      earlier.opening.days == opening.days or opening.days.weekdays().any(day => weekdays.has(day))
+    if shares_a_day and overlap(earlier.opening.hours, opening.hours) {
+      fail hold(:conflict, [earlier.clause, clause])
+    }
+  }
+
+  sources.push(Source { opening, clause })
+}
+
+// A weekday that's closed all day needs no closure, since it was taken out of the openings. So
+// Saturday night still runs into a closed Sunday.
+fn closures_of(clause: Clause, earlier: [Source]) -> List<Closure> {
+  var closures = List<Closure>()
+  for days in clause.days {
+    if clause.hours.is_empty() and days is not :weekly(_) { closures.push(Closure { days }) }
+    for hours in clause.hours { closures.push(Closure { days, hours }) }
+  }
+
+  if clause.days.is_empty() {
+    for pause in clause.hours { closures.append(break_closures(pause, clause, earlier)) }
+  }
+
+  closures
+}
+
+// A break applies to the days of each earlier opening that it cuts into.
+fn break_closures(pause: Hours, clause: Clause, earlier: [Source]) -> List<Closure> {
+  var closures = List<Closure>()
+  for source in earlier {
+    Opening { days, hours } = source.opening
+
+    // Such a break would start on another day than the opening does.
+    meets_past_midnight =
+      pause.start + minutes_per_day < hours.end or hours.start + minutes_per_day < pause.end
+    if meets_past_midnight and days.weekdays().size < 7 {
+      fail hold(:ambiguous, [source.clause, clause])
+    }
+
+    if meets_past_midnight or overlap(pause, hours) {
+      closures.push(Closure { days, hours: pause })
+    }
+  }
+
+  // One that cuts into nothing is misread, as in "9-12, closed for lunch, 1-5", unless it only
+  // spells out the space between two openings.
+  is_between = earlier.any(it => it.opening.hours.end <= pause.start)
+    and earlier.any(it => it.opening.hours.start >= pause.end)
+  if closures.is_empty() and not is_between { fail hold(:ambiguous, [clause]) }
+  closures
+}
+
+// The closure would win, so hours for a day that's also closed must be a slip.
+fn check_is_not_closed(source: Source, clauses: [Clause]) {
+  for clause in clauses.filter(closes_whole_days) {
+    is_closed = clause.days.any(closed => match (source.opening.days, closed) {
+      (_, :weekly(_)) => false
+      (:dated(date, _), _) => closed.includes(date.day_number())
+      (days, _) => days == closed
+    })
+
+    if is_closed { fail hold(:conflict, [source.clause, clause]) }
+  }
+}

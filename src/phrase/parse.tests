@@ -1,0 +1,95 @@
+import /src/calendar { open_minutes, Window }
+
+const today = Date { year: 2027, month: 1, day: 6 }
+
+// The open hours from Monday 2027-03-01, the first Monday, through the Sunday after it. An end over
+// 24 is on a later day.
+fn week(phrase: Str) -> Text {
+  match parse(phrase, today).outcome {
+    :held(hold) =>
+      "{hold.problem.name}: {hold.marks.map(it => phrase[it.start..it.end]).join(" | ")}"
+    :clear(clear) => {
+      first = Date { year: 2027, month: 3, day: 1 }.day_number()
+      periods = open_minutes(clear.schedule, Window { first, last: first + 6 }).periods
+      periods
+        .map(period => {
+          day = period.start / 1440
+          name = ["Mo", "Tu", "We", "Th", "Fr", "Sa", "Su"][day - first]
+          "{name} {period.start / 60 - day * 24}-{period.end / 60 - day * 24}"
+        })
+        .join(", ")
+    }
+  }
+}
+
+test "the spec's example, in both languages" {
+  phrase = each(
+    "weekdays 9 to 5, closed for lunch, except the first Monday",
+    "en semaine de 9 à 5, fermé pour le dîner, sauf le premier lundi",
+  )
+  expect week(phrase)
+    == "Tu 9-12, Tu 13-17, We 9-12, We 13-17, Th 9-12, Th 13-17, Fr 9-12, Fr 13-17"
+  expect parse(phrase, today).outcome is :clear(clear)
+    and clear.assumptions == [:am_or_pm, :lunch_hour, :except_means_closed]
+}
+
+test "unknown words hold a phrase, however clear the rest is" {
+  expect week("Mon 9-5, not in summer") == "unknown_words: not | in | summer"
+}
+
+test "a dated closure beats hours that run past midnight, in whichever order they're written" {
+  expect week("Fri-Sat 10pm-2am") == "Fr 22-26, Sa 22-26"
+  expect week(each("Fri-Sat 10pm-2am, closed March 6", "closed March 6. Fri-Sat 10pm-2am"))
+    == "Fr 22-24"
+  expect week("24/7 except March 3") == "Mo 0-48, Th 0-96"
+}
+
+test "a closed weekday leaves the night before it alone" {
+  expect week("weekends 10pm-2am, closed Sunday") == "Sa 22-26"
+}
+
+test "later hours for fewer days replace those that they overlap, and add to others" {
+  expect week("Mon-Tue 9-5, Tue 9-12") == "Mo 9-17, Tu 9-12"
+  expect week("Mon-Tue 9-12, Mon-Tue 1-5, Tue 10-12") == "Mo 9-12, Mo 13-17, Tu 10-12"
+  expect week("Mon-Tue 9-5, Tue 6pm-9pm") == "Mo 9-17, Tu 9-17, Tu 18-21"
+  expect week("Mon-Tue 9-5 except open Tue 6pm-9pm") == "Mo 9-17, Tu 18-21"
+  expect week("Mon 9-5, closed Sundays except open March 7 10-2") == "Mo 9-17, Su 10-14"
+}
+
+test "a break cuts the hours that were written before it" {
+  expect week("Mon 9-5, closed 1-2. Sat 10-3") == "Mo 9-13, Mo 14-17, Sa 10-15"
+  expect week("Mon 9-12 and 1-5, closed for lunch") == "Mo 9-12, Mo 13-17"
+  expect week("daily 10pm-6am, closed 2am-3am").starts_with("Mo 0-2, Mo 3-6, Mo 22-26, Tu 3-6")
+  expect week("Fri 10pm-6am, closed 2am-3am") == "ambiguous: Fri 10pm-6am | closed 2am-3am"
+  expect week("Mon 9-12, closed for lunch, 1-5") == "ambiguous: closed for lunch, 1-5"
+}
+
+test "an exception to a closure is held" {
+  expect week("Mon-Fri 9-5, closed for lunch except Wed")
+    == "ambiguous: closed for lunch | except Wed"
+  expect week("24/7, closed Mar 1-5 except Mar 3") == "ambiguous: closed Mar 1-5 | except Mar 3"
+}
+
+test "clauses that contradict each other are held" {
+  expect week("Mon 9-5, closed Mondays") == "conflict: Mon 9-5 | closed Mondays"
+  expect week("Mon-Fri 9-5, Fri-Sat 9-1") == "conflict: Mon-Fri 9-5 | Fri-Sat 9-1"
+  expect week("Mon-Fri 9-5, 24/7") == "conflict: Mon-Fri 9-5 | 24/7"
+  expect week("closed Mar 1-5; Mar 3 9-12") == "conflict: closed Mar 1-5 | Mar 3 9-12"
+  expect week("Mon 9-5, July 1 to Aug 31 9-12") == "hours_for_a_range: July 1 to Aug 31 9-12"
+}
+
+test "only a phrase that just says closed is never open" {
+  expect week("Closed.") == ""
+  expect week(each("", " , ")) == "missing_hours: "
+  expect week("closed Sundays") == "missing_hours: closed Sundays"
+  expect week("Mon 9-5, closed") == "missing_days: closed"
+}
+
+fn with_closed_dates(count: Int) -> Text {
+  "Mon 9-5, closed " + List.filled_by(count, i => "{2030 + i}-01-01").join(", ")
+}
+
+test "a phrase has at most 64 rules" {
+  expect week(with_closed_dates(63)) == "Mo 9-17"
+  expect week(with_closed_dates(64)) == "too_many_rules: "
+}
