@@ -1,10 +1,10 @@
 // Reads lists of days and of hours, such as "Mon, Wed and Fri" and "9-12, 1-5".
 import time { Date }
-import /src/schedule { Days, Hours, whole_day }
+import /src/schedule { Days, Hours }
 import ./cursor { Cursor }
 import ./dates { read_dates, starts_dates }
 import ./days { read_recurring_days }
-import ./times { read_hours }
+import ./times { read_all_hours, read_hours }
 
 // A list is loose if its last item isn't joined by "and". That item may then start the next clause,
 // as Saturday does in "closed Sunday, Saturday 9-1".
@@ -55,13 +55,6 @@ pub fn read_hours_list(edit cursor: Cursor) -> Listed<Hours>? {
   }
 
   list
-}
-
-// "24 h" isn't in the vocabulary, since it also ends "de 18 h à 24 h".
-fn read_all_hours(edit cursor: Cursor) -> Hours? {
-  is_all_hours = cursor.skip(:all_hours)
-    or (cursor.skip(:number(value: 24, digits: 2)) and cursor.skip(:hour_sign))
-  if is_all_hours { whole_day } else { none }
 }
 
 fn read_more_hours(edit cursor: Cursor) -> (Hours, Bool)? {

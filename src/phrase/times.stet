@@ -1,5 +1,5 @@
 // Reads a range of times, such as "9 to 5", "10pm-2am" or "de 8 h 30 à 17 h".
-import /src/schedule { Hours, minutes_per_day }
+import /src/schedule { Hours, minutes_per_day, whole_day }
 import ./cursor { Cursor }
 
 const half_day = 12 * 60
@@ -21,10 +21,17 @@ pub fn read_hours(edit cursor: Cursor) -> Hours? {
   hours
 }
 
+// "24 h" isn't in the vocabulary, since it also ends "de 18 h à 24 h".
+pub fn read_all_hours(edit cursor: Cursor) -> Hours? {
+  is_all_hours = cursor.skip(:all_hours)
+    or (cursor.skip(:number(value: 24, digits: 2)) and cursor.skip(:hour_sign))
+  if is_all_hours { whole_day } else { none }
+}
+
 // Tells the 9 of "Dec 24, 9-12" from a second date.
 pub fn starts_hours(cursor: Cursor) -> Bool {
   var trial = Cursor { tokens: cursor.tokens, at: cursor.at }
-  read_range(edit trial) is not none
+  trial.attempt(read_range) is not none or read_all_hours(edit trial) is not none
 }
 
 fn read_range(edit cursor: Cursor) -> Range? {

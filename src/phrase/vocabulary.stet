@@ -1,7 +1,7 @@
 // The words that the service knows. Add one only if the grammar gives it its full meaning: a word
 // that's skipped, such as "not" or "alternate", would turn a held phrase into a wrong schedule.
 import time
-import /src/schedule { Weekday }
+import /src/schedule { Nth, Weekday }
 import ./pieces
 
 pub type Language = en | fr
@@ -155,6 +155,18 @@ fn Language.months(self) -> [Str; 12] {
 
 fn Language.ordinals(self) -> [Str; 5] {
   if self is :en { english_ordinals } else { french_ordinals }
+}
+
+pub fn Language.weekday_name(self, day: Weekday) -> Text { @weekdays()[day - 1].cut('|').0 }
+
+pub fn Language.month_name(self, month: time.Month) -> Text { @months()[month - 1].cut('|').0 }
+
+pub fn Language.nth_name(self, nth: Nth) -> Text {
+  if nth is :last { @choose("last", "dernier") } else { @ordinals()[Int(nth)] }
+}
+
+pub fn Language.choose(self, in_english: Str, in_french: Str) -> Text {
+  if self is :en { in_english } else { in_french }
 }
 
 // A key is the keys of a spelling's pieces, each followed by a space. The start of a longer
