@@ -3,6 +3,7 @@ import error
 import json { Json }
 import server/http { Anyone, Created, Reply, Request, Response, Staff }
 import server/verbs { Verbs }
+import ./paging { Paging }
 import ./state { Code, database, District, Name }
 
 pub fn add_routes(edit router: http.Router<Text>) {
@@ -21,8 +22,6 @@ fn add_district(editor: Staff<Text>, request: Request, new: NewDistrict) -> Resp
   })
 }
 
-type PageSize = Int where 1 <= it <= 200
-data Paging is http.Query { cursor: Text = "", limit: PageSize = 50 }
 data DistrictPage is Json { districts: List<DistrictView>, next: Text? }
 
 fn list_districts(_: Anyone, request: Request, paging: Paging) -> DistrictPage {

@@ -16,7 +16,13 @@ pub type Name = Text where not it.is_blank() and it.size <= 200, "must be 1 to 2
 
 pub data District { name: Name, region: Code }
 
-pub type State { pub districts: store.Table<Text, District> = store.Table() }
+pub data Clerk { region: Code }
+
+pub type State {
+  pub districts: store.Table<Text, District> = store.Table(),
+  pub clerks: store.Table<Text, Clerk> = store.Table(),  // by member id
+}
+
 pub State is store.Tables
 
 pub const database = saved_state.Database<State>.new()
@@ -26,10 +32,11 @@ pub State is saved_state.Stored {
 
   fn rules(before: State, after: State, edit tx: Tx) {
     // A new table won't compile until it's listed here.
-    State { districts } = after
+    State { districts, clerks } = after
 
     by_editor = tx.role >= editor_role
     only_editors = districts.all_changes(before.districts, (_, _, _) => by_editor)
-    tx.guard_rule("only an editor changes the directory", only_editors)
+      and clerks.all_changes(before.clerks, (_, _, _) => by_editor)
+    tx.guard_rule("only an editor changes the directory or its clerks", only_editors)
   }
 }

@@ -18,3 +18,9 @@ test "only an editor adds a district" {
   expect is_allowed(State {}, editor_role, state => add_district(edit state))
   expect not is_allowed(State {}, clerk_role, state => add_district(edit state))
 }
+
+test "only an editor gives a clerk a region" {
+  clerk = Clerk { region: "west" }
+  expect is_allowed(State {}, editor_role, state => state.clerks.put("ann", clerk))
+  expect not is_allowed(State {}, clerk_role, state => state.clerks.put("ann", clerk))
+}
