@@ -10,11 +10,14 @@ import server/members
 import server/saved_state
 import ./accounts
 import ./directory
+import ./local_time
 import ./state { database, editor_role }
+import ./uploads
 
 fn add_routes(edit router: http.Router<Text>) {
   accounts.add_routes(edit router)
   directory.add_routes(edit router)
+  uploads.add_routes(edit router)
   router.health("/healthz", () => true)
 }
 
@@ -26,11 +29,12 @@ fn main() {
   system.private_file_modes()  // so that this machine's other users can't read what it saves
   host = settings.host("HOST") else "127.0.0.1"
   port = settings.port("PORT") else 8080
+  zone = local_time.zone_from_settings()
   http_config = http.Config { max_body: 65_536, staff_role: editor_role, logged_params: ["id"] }
 
   // Check the settings first, since opening the data may upgrade it, and that can't be undone.
   http_config.validate(host)
-  with saved_state.Store = database.open() {
+  with saved_state.Store = database.open(), settings.Given = settings.give(zone) {
     members.add_admin_from_env("EDITOR_NAME", "EDITOR_PASSWORD", database, role: editor_role)
     cores.each(config.core_count(port), _ => {
       http.serve(

@@ -1,7 +1,7 @@
 // These tests run the real server on a simulated network, disk and clock. It starts on Monday
 // 2027-03-01, just after 09:00 UTC.
 import json
-import server/scenarios { Reply, TestClient, anonymous, as_user, kill, start }
+import server/scenarios { Reply, TestClient, anonymous, as_user, kill, start, wait }
 
 fn with_server(scene: fn()) {
   scenarios.run(main, settings: ["EDITOR_NAME=eve", "EDITOR_PASSWORD=eve password"], scene)
@@ -59,5 +59,36 @@ test "a clerk replaces the password that the editor gave them" with scenarios {
     expect log_in("ann").post("/password", change).status() == 200
     expect anonymous().post("/login", "name=ann&password=ann+password", :form).status() == 401
     expect anonymous().post("/login", "name=ann&password=known+only+to+ann", :form).status() == 200
+  })
+}
+
+fn try_phrase(client: TestClient, hours: Str) -> Reply {
+  client.post("/readings", json.object().put("hours", hours).finish())
+}
+
+test "a clerk can try a phrase, and is told its schedule or its unknown words" with scenarios {
+  with_server(() => {
+    eve = log_in("eve")
+    clear = try_phrase(eve, "Fri 10pm-2am, closed March 12 and the last Friday")
+    expect clear.json_at("schedule.open")
+      == `[{"weekdays":["friday"],"from":"22:00","to":"02:00","ends_next_day":true}]`
+    expect clear.json_at("schedule.closed")
+      == `[{"first_date":"2027-03-12","last_date":"2027-03-12"},{"weekdays":["friday"],"nth":"last"}]`
+    expect clear.text_at("assumptions.0.code") == "next_such_date"
+    again = try_phrase(eve, clear.text_at("schedule.restatement.fr"))
+    expect again.json_at("schedule") == clear.json_at("schedule")
+
+    held = try_phrase(eve, "lundi de 9 h à 17 h, fermé les jours fériés")
+    expect held.json_at("held.words") == `["jours","fériés"]`
+    expect held.text_at("held.marked") == "lundi de 9 h à 17 h, fermé les [[jours]] [[fériés]]"
+    expect held.text_at("held.message") == "Les mots marqués ne sont pas reconnus."
+  })
+}
+
+test "a date with no year goes by the province's clock" with scenarios {
+  with_server(() => {
+    wait(18h)  // It's March 2 in UTC, but still March 1 in Toronto.
+    reply = try_phrase(log_in("eve"), "24/7, closed March 1")
+    expect reply.text_at("schedule.closed.0.first_date") == "2027-03-01"
   })
 }

@@ -1,6 +1,7 @@
 import random
 import /src/schedule { Closure, Days, Hours, Opening, Weekday, whole_day }
 import ./assemble { max_rules }
+import ./explain { with_marks }
 import ./parse { Clear }
 import ./vocabulary { english_lexicon }
 
@@ -142,12 +143,17 @@ fn random_phrase(edit rng: random.Rng) -> Text {
 
 fn pick(edit rng: random.Rng, choices: [Text]) -> Text { choices[rng.below(choices.size)] }
 
-test "whatever a clear phrase is made of, its restatement reads back" {
+test "whatever a phrase is made of, it reads back if it's clear, and can be marked if it's held" {
   var rng = random.new(1), clear_count = 0
   for _ in 0..10_000 {
-    if read_phrase(random_phrase(edit rng), today).outcome is :clear(clear) {
-      expect_reads_back(clear.schedule)
-      clear_count += 1
+    phrase = random_phrase(edit rng)
+    match read_phrase(phrase, today).outcome {
+      :clear(clear) => {
+        expect_reads_back(clear.schedule)
+        clear_count += 1
+      }
+      :held(hold) =>
+        expect with_marks(phrase, hold.marks).replace("[[", "").replace("]]", "") == phrase
     }
   }
 
