@@ -92,3 +92,75 @@ test "a date with no year goes by the province's clock" with scenarios {
     expect reply.text_at("schedule.closed.0.first_date") == "2027-03-01"
   })
 }
+
+// Ann is the clerk of the west, which has hull and aylmer. Bob's is the east, which has gaspe.
+fn with_province(scene: fn(TestClient, TestClient, TestClient)) {
+  with_server(() => {
+    eve = log_in("eve")
+    for (id, region) in [("hull", "west"), ("aylmer", "west"), ("gaspe", "east")] {
+      expect add_district(eve, id, region).status() == 201
+    }
+
+    for (name, region) in [("ann", "west"), ("bob", "east")] {
+      expect add_clerk(eve, name, region).status() == 201
+    }
+
+    scene(eve, log_in("ann"), log_in("bob"))
+  })
+}
+
+data SentRow is json.Json { clinic: Text, name: Text, district: Text, hours: Text }
+
+// Each row is a clinic, its district and its hours.
+fn send(clerk: TestClient, rows: [(Str, Str, Str)]) -> Reply {
+  sent = rows.map(((clinic, district, hours)) => SentRow {
+    clinic,
+    name: "Clinic {clinic}",
+    district,
+    hours,
+  })
+
+  clerk.post("/uploads", json.object().put("rows", sent).finish())
+}
+
+fn upload(clerk: TestClient, rows: [(Str, Str, Str)]) -> Text { send(clerk, rows).text_at("id") }
+
+fn statuses(client: TestClient, id: Str) -> Text {
+  reply = client.get("/uploads/{id}/rows")
+  List.filled_by(reply.int_at("rows.size"), at => reply.text_at("rows.{at}.status")).join(" ")
+}
+
+test "each row of an upload is clear or held by itself" with scenarios {
+  with_province((eve, ann, _) => {
+    id = upload(ann, [
+      ("a", "hull", "weekdays 9 to 5"),
+      ("b", "hull", "weekdays 9 to 5, by appointment"),
+      ("c", "gaspe", "24/7"),
+      ("d", "nowhere", "24/7"),
+      ("e", "hull", "24/7"),
+      ("e", "aylmer", "24/7"),
+    ])
+
+    expect statuses(eve, id) == "clear held held held held held"
+    expect eve.get("/uploads/{id}").int_at("held") == 5
+    rows = ann.get("/uploads/{id}/rows")
+    expect rows.text_at("rows.1.reading.held.marked") == "weekdays 9 to 5, [[by]] [[appointment]]"
+    expect rows.text_at("rows.2.fault") == "district_not_in_region"
+    expect rows.text_at("rows.4.fault") == "clinic_listed_twice"
+    expect send(ann, []).status() == 400
+  })
+}
+
+test "a clerk sees only their region's uploads, and an editor sees all but sends none"
+    with scenarios {
+  with_province((eve, ann, bob) => {
+    id = upload(ann, [("a", "hull", "24/7")])
+    newer = upload(bob, [("a", "gaspe", "24/7")])
+    expect bob.get("/uploads/{id}").status() == 404
+      and bob.get("/uploads/{id}/rows").status() == 404
+    expect bob.get("/uploads").int_at("uploads.size") == 1
+    expect eve.get("/uploads").int_at("uploads.size") == 2
+    expect eve.get("/uploads").text_at("uploads.0.id") == newer
+    expect send(eve, [("a", "hull", "24/7")]).status() == 403
+  })
+}

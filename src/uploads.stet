@@ -1,16 +1,148 @@
-// The routes by which clerks send hours.
+// The routes by which clerks send hours, and follow what becomes of them.
+import error
 import json { Json }
-import server/http { SignedIn }
+import server/http { Created, Reply, Request, Response, SignedIn }
 import server/verbs { Verbs }
+import ./access
 import ./local_time
+import ./paging { Paging }
+import ./phrase/parse { Reading }
 import ./phrase/reading { Phrase, read_phrase }
+import ./state { Code, database, Name, Row, RowFault, State, Upload }
 import ./views { ReadingView, view_reading }
 
-pub fn add_routes(edit router: http.Router<Text>) { router.read("POST /readings", try_phrase) }
+const max_rows = 1_000
+
+pub fn add_routes(edit router: http.Router<Text>) {
+  router.read("POST /readings", try_phrase)
+  router.read("GET /uploads", list)
+  router.read("GET /uploads/:id", show)
+  router.read("GET /uploads/:id/rows", list_rows)
+  router.with(http.Options { max_body: 1 << 20, cpu: 10s }, group => {
+    group.write("POST /uploads", upload_json)
+  })
+}
 
 data Trial is Json { hours: Phrase }
 
 // Lets a clerk see how a phrase would be read, without saving anything.
 fn try_phrase(_: SignedIn<Text>, trial: Trial) -> ReadingView {
   view_reading(trial.hours, read_phrase(trial.hours, local_time.today()))
+}
+
+data NewRow is Json { clinic: Code, name: Name, district: Code, hours: Phrase }
+data NewUpload is Json { rows: List<NewRow> }
+
+fn upload_json(caller: SignedIn<Text>, request: Request, new: NewUpload) -> Response {
+  save_upload(caller, request, new.rows)
+}
+
+fn save_upload(caller: SignedIn<Text>, request: Request, sent: [NewRow]) -> Response {
+  error.check(1 <= sent.size <= max_rows, "an upload has 1 to 1,000 rows", code: "row_count")
+  today = local_time.today()
+  readings = request.compute(() => sent.map(row => read_phrase(row.hours, today)))
+  database.write(request, caller, (state, tx) => {
+    region = access.upload_region(state, tx)
+    rows = checked_rows(state, region, sent, readings)
+    id = tx.new_id()
+    held_count = rows.count(row => row.clear_schedule() is none)
+    upload = Upload { region, clerk: tx.user_id, sent_at: tx.now, row_count: rows.size, held_count }
+    state.uploads.insert(id, upload)
+    for at, row in take rows { state.rows.insert((id, at + 1), row) }
+    Created(view_upload(id, upload)).respond()
+  })
+}
+
+fn checked_rows(state: State, region: Str, sent: [NewRow], readings: [Reading]) -> List<Row> {
+  var times_listed = Map<Text, Int>()
+  for row in sent { times_listed.increment(row.clinic) }
+  List.filled_by(sent.size, at => {
+    NewRow { clinic, name, district, hours } = sent[at]
+    fault: RowFault? = if not (state.districts.get(district) is some(found)
+        and found.region == region) {
+      :district_not_in_region
+    } else if times_listed[clinic] > 1 {
+      :clinic_listed_twice
+    } else {
+      none
+    }
+
+    Row { clinic, name, district, phrase: hours, reading: readings[at], fault }
+  })
+}
+
+pub data UploadView is Json {
+  id: Text,
+  region: Text,
+  sent_at: Moment,
+  rows: Int,
+  clear: Int,
+  held: Int,
+}
+
+pub fn view_upload(id: Str, upload: Upload) -> UploadView {
+  UploadView {
+    id,
+    region: upload.region,
+    sent_at: upload.sent_at,
+    rows: upload.row_count,
+    clear: upload.row_count - upload.held_count,
+    held: upload.held_count,
+  }
+}
+
+data UploadPage is Json { uploads: List<UploadView>, next: Text? }
+
+// The newest come first.
+fn list(caller: SignedIn<Text>, request: Request, paging: Paging) -> UploadPage {
+  database.read(request, state => {
+    page = match access.scope(state, caller) {
+      :province => state.uploads.all().reversed().page(paging.cursor, paging.limit, view_upload)
+      :region(region) => state.uploads
+        .all_with_key(it => it.region, region)
+        .reversed()
+        .page(paging.cursor, paging.limit, view_upload)
+    }
+
+    UploadPage { uploads: page.items, next: page.next }
+  })
+}
+
+fn show(caller: SignedIn<Text>, id: Str) -> UploadView {
+  view_upload(id, access.upload(database.state(), caller, id))
+}
+
+type RowStatus = clear | held
+
+data RowView {
+  row: Int,
+  clinic: Text,
+  name: Text,
+  district: Text,
+  hours: Text,
+  status: RowStatus,
+  fault: RowFault?,
+  reading: ReadingView,
+}
+
+data RowPage is Json { rows: List<RowView>, next: Text? }
+
+fn list_rows(caller: SignedIn<Text>, request: Request, id: Str, paging: Paging) -> RowPage {
+  database.read(request, state => {
+    _ = access.upload(state, caller, id)
+    page = state.rows.all()
+      .under(id)
+      .page(paging.cursor, paging.limit, ((_, number), row) => RowView {
+        row: number,
+        clinic: row.clinic,
+        name: row.name,
+        district: row.district,
+        hours: row.phrase,
+        status: if row.clear_schedule() is none { :held } else { :clear },
+        fault: row.fault,
+        reading: view_reading(row.phrase, row.reading),
+      })
+
+    RowPage { rows: page.items, next: page.next }
+  })
 }
