@@ -11,6 +11,7 @@ import server/saved_state
 import ./accounts
 import ./directory
 import ./local_time
+import ./review
 import ./state { database, editor_role }
 import ./uploads
 
@@ -18,6 +19,7 @@ fn add_routes(edit router: http.Router<Text>) {
   accounts.add_routes(edit router)
   directory.add_routes(edit router)
   uploads.add_routes(edit router)
+  review.add_routes(edit router)
   router.health("/healthz", () => true)
 }
 

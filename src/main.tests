@@ -164,3 +164,45 @@ test "a clerk sees only their region's uploads, and an editor sees all but sends
     expect send(eve, [("a", "hull", "24/7")]).status() == 403
   })
 }
+
+fn accept(editor: TestClient, id: Str, exclude: [Int] = []) -> Reply {
+  editor.post("/uploads/{id}/accept", json.object().put("exclude", exclude).finish())
+}
+
+test "an editor accepts the clear rows and returns the rest, once" with scenarios {
+  with_province((eve, ann, _) => {
+    id = upload(ann, [("a", "hull", "24/7"), ("b", "hull", "soon"), ("c", "hull", "24/7")])
+    expect accept(ann, id).status() == 403
+    expect accept(eve, id, exclude: [4]).status() == 400
+    expect accept(eve, id, exclude: [3]).int_at("decision.accepted") == 1
+
+    expect statuses(ann, id) == "accepted returned returned"
+    rows = ann.get("/uploads/{id}/rows")
+    expect rows.text_at("rows.1.returned_as") == "held"
+    expect rows.text_at("rows.2.returned_as") == "excluded"
+    expect accept(eve, id).text_at("error") == "already_decided"
+  })
+}
+
+test "a row is returned if its clinic has hours from a later upload" with scenarios {
+  with_province((eve, ann, _) => {
+    older = upload(ann, [("a", "hull", "24/7"), ("b", "hull", "24/7")])
+    expect accept(eve, upload(ann, [("a", "hull", "closed")])).status() == 200
+    expect accept(eve, older).status() == 200
+    expect statuses(ann, older) == "returned accepted"
+    expect ann.get("/uploads/{older}/rows").text_at("rows.0.returned_as") == "superseded"
+  })
+}
+
+test "a region has at most 20 uploads waiting, and returning one makes room" with scenarios {
+  with_province((eve, ann, bob) => {
+    ids = List.filled_by(20, _ => upload(ann, [("a", "hull", "24/7")]))
+    expect send(ann, [("a", "hull", "24/7")]).text_at("error") == "too_many_pending"
+    expect send(bob, [("a", "gaspe", "24/7")]).status() == 201
+
+    expect eve.post("/uploads/{ids[0]}/return", `{"note":"Wrong file"}`).status() == 200
+    expect statuses(ann, ids[0]) == "returned"
+    expect ann.get("/uploads/{ids[0]}").text_at("decision.note") == "Wrong file"
+    expect send(ann, [("a", "hull", "24/7")]).status() == 201
+  })
+}

@@ -39,16 +39,51 @@ pub fn Row.clear_schedule(self) -> Schedule? {
   if @fault is none and @reading.outcome is :clear(clear) { clear.schedule } else { none }
 }
 
-pub data Upload { region: Code, clerk: Text, sent_at: Moment, row_count: Int, held_count: Int }
+// Every row that isn't accepted goes back to the clerk, and this says why.
+pub type Verdict =
+  | accepted
+  | held
+  | superseded  // The clinic already has hours from a later upload.
+  | excluded    // The row was clear, but the editor returned it.
 
-pub data UploadIndexes { region: store.Index<Text> }
+pub type Note = Text where it.size <= 2_000
+
+// It has a verdict for each row, in order.
+pub data Decision { editor: Text, at: Moment, verdicts: List<Verdict>, note: Note }
+
+pub data Upload {
+  region: Code,
+  clerk: Text,
+  sent_at: Moment,
+  row_count: Int,
+  held_count: Int,
+  decision: Decision? = none,
+}
+
+pub data UploadIndexes { region: store.Index<Text>, pending_in: store.Index<Text> }
 
 pub UploadIndexes is store.Indexes<Text, Upload> {
-  fn add_keys(edit self, _id: Text, upload: Upload) { @region.add(upload.region) }
+  fn add_keys(edit self, _id: Text, upload: Upload) {
+    @region.add(upload.region)
+    if upload.decision is none { @pending_in.add(upload.region) }
+  }
+}
+
+// A clinic's entry in the directory, with the upload and the row that it came from.
+pub data Clinic { name: Name, district: Code, schedule: Schedule, upload: Text, row: Int }
+
+// A clinic's region and id. Each region has its own ids, so no clerk can reach another's clinic.
+pub type ClinicKey = (Text, Text)
+
+pub data ClinicIndexes { district: store.Index<Text> }
+
+pub ClinicIndexes is store.Indexes<ClinicKey, Clinic> {
+  fn add_keys(edit self, _key: ClinicKey, clinic: Clinic) { @district.add(clinic.district) }
 }
 
 pub type State {
   pub districts: store.Table<Text, District> = store.Table(),
+  pub clinics: store.Table<ClinicKey, Clinic, store.InMemory, ClinicIndexes> = store.Table(),
   pub clerks: store.Table<Text, Clerk> = store.Table(),  // by member id
   // A later upload's id sorts after an earlier one's.
   pub uploads: store.Table<Text, Upload, store.InMemory, UploadIndexes> = store.Table(),
@@ -64,10 +99,11 @@ pub State is saved_state.Stored {
 
   fn rules(before: State, after: State, edit tx: Tx) {
     // A new table won't compile until it's listed here.
-    State { districts, clerks, uploads, rows } = after
+    State { districts, clinics, clerks, uploads, rows } = after
 
     by_editor = tx.role >= editor_role
     only_editors = districts.all_changes(before.districts, (_, _, _) => by_editor)
+      and clinics.all_changes(before.clinics, (_, _, _) => by_editor)
       and clerks.all_changes(before.clerks, (_, _, _) => by_editor)
     tx.guard_rule("only an editor changes the directory or its clerks", only_editors)
 
@@ -83,5 +119,29 @@ pub State is saved_state.Stored {
     rows_are_fixed =
       rows.all_changes(before.rows, ((upload, _), _, _) => not before.uploads.has(upload))
     tx.guard_rule("an upload's rows never change", rows_are_fixed)
+
+    decided_once = uploads.all_changes(before.uploads, (_, was, now) => match (was, now) {
+      (none, some(sent)) => sent.decision is none
+      (some(pending), some(_)) => by_editor and pending.decision is none
+      (_, none) => false
+    })
+
+    tx.guard_rule("an upload is decided once, by an editor", decided_once)
+
+    from_clear_rows = clinics.all_new_values(
+      before.clinics,
+      clinic => (clinic.upload, clinic.row, clinic.schedule),
+      ((upload, number, schedule)) => {
+        rows.get((upload, number)) is some(row) and row.clear_schedule() == schedule
+      },
+    )
+    tx.guard_rule("a clinic's hours are those of a clear row", from_clear_rows)
+
+    only_newer = clinics.all_changes(before.clinics, (_, was, now) => {
+      was is none
+        or (was is some(old_entry) and now is some(entry) and old_entry.upload <= entry.upload)
+    })
+
+    tx.guard_rule("older hours never replace newer ones", only_newer)
   }
 }

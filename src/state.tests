@@ -60,3 +60,44 @@ test "an upload's rows never change" {
   )
   expect not is_allowed(with_upload(), editor_role, it => it.rows.remove(("u1", 1)))
 }
+
+fn decide(edit state: State, note: Note) {
+  decision = Decision { editor: "eve", at: Moment.epoch(), verdicts: [:accepted], note }
+  _ = state.uploads.update("u1", upload => { upload.decision = decision })
+}
+
+test "an upload is decided once, by an editor" {
+  var state = with_upload()
+  expect is_allowed(state, editor_role, it => decide(edit it, ""))
+  expect not is_allowed(state, clerk_role, it => decide(edit it, ""))
+  decide(edit state, "")
+  expect not is_allowed(state, editor_role, it => decide(edit it, "again"))
+  expect not is_allowed(state, editor_role, it => it.uploads.remove("u1"))
+}
+
+fn list_clinic(edit state: State, upload: Str, hours: Str) {
+  schedule = row(hours).clear_schedule() else panic("those hours are clear")
+  state.clinics.put(("west", "main"), Clinic {
+    name: "Main",
+    district: "hull",
+    schedule,
+    upload,
+    row: 1,
+  })
+}
+
+test "a clinic gets only a clear row's hours, and only from an editor" {
+  var state = with_upload()
+  add_upload(edit state, "u2", "west", "Mon 9-5, perhaps")
+  expect is_allowed(state, editor_role, it => list_clinic(edit it, "u1", "Mon 9-5"))
+  expect not is_allowed(state, clerk_role, it => list_clinic(edit it, "u1", "Mon 9-5"))
+  expect not is_allowed(state, editor_role, it => list_clinic(edit it, "u1", "24/7"))
+  expect not is_allowed(state, editor_role, it => list_clinic(edit it, "u2", "Mon 9-5"))
+}
+
+test "older hours never replace newer ones" {
+  var state = with_upload()
+  add_upload(edit state, "u2", "west", "24/7")
+  list_clinic(edit state, "u2", "24/7")
+  expect not is_allowed(state, editor_role, it => list_clinic(edit it, "u1", "Mon 9-5"))
+}

@@ -8,10 +8,13 @@ import ./local_time
 import ./paging { Paging }
 import ./phrase/parse { Reading }
 import ./phrase/reading { Phrase, read_phrase }
-import ./state { Code, database, Name, Row, RowFault, State, Upload }
+import ./state { Code, database, Name, Row, RowFault, State, Upload, Verdict }
 import ./views { ReadingView, view_reading }
 
 const max_rows = 1_000
+
+// Only an editor's decision makes room for more, so a clerk can't fill the store.
+const max_pending_per_region = 20
 
 pub fn add_routes(edit router: http.Router<Text>) {
   router.read("POST /readings", try_phrase)
@@ -43,6 +46,10 @@ fn save_upload(caller: SignedIn<Text>, request: Request, sent: [NewRow]) -> Resp
   readings = request.compute(() => sent.map(row => read_phrase(row.hours, today)))
   database.write(request, caller, (state, tx) => {
     region = access.upload_region(state, tx)
+    if state.uploads.count_by(it => it.pending_in, region) >= max_pending_per_region {
+      fail error.conflict("20 uploads are already waiting for an editor", code: "too_many_pending")
+    }
+
     rows = checked_rows(state, region, sent, readings)
     id = tx.new_id()
     held_count = rows.count(row => row.clear_schedule() is none)
@@ -71,6 +78,8 @@ fn checked_rows(state: State, region: Str, sent: [NewRow], readings: [Reading]) 
   })
 }
 
+pub data DecisionView { at: Moment, accepted: Int, returned: Int, note: Text }
+
 pub data UploadView is Json {
   id: Text,
   region: Text,
@@ -78,6 +87,7 @@ pub data UploadView is Json {
   rows: Int,
   clear: Int,
   held: Int,
+  decision: DecisionView?,
 }
 
 pub fn view_upload(id: Str, upload: Upload) -> UploadView {
@@ -88,6 +98,15 @@ pub fn view_upload(id: Str, upload: Upload) -> UploadView {
     rows: upload.row_count,
     clear: upload.row_count - upload.held_count,
     held: upload.held_count,
+    decision: upload.decision.map(decision => {
+      accepted = decision.verdicts.count(verdict => verdict is :accepted)
+      DecisionView {
+        at: decision.at,
+        accepted,
+        returned: upload.row_count - accepted,
+        note: decision.note,
+      }
+    }),
   }
 }
 
@@ -112,7 +131,16 @@ fn show(caller: SignedIn<Text>, id: Str) -> UploadView {
   view_upload(id, access.upload(database.state(), caller, id))
 }
 
-type RowStatus = clear | held
+// A row is clear or held until its upload is decided, and then accepted or returned.
+type RowStatus = clear | held | accepted | returned
+
+fn row_status(row: Row, verdict: Verdict?) -> RowStatus {
+  match verdict {
+    none => if row.clear_schedule() is none { :held } else { :clear }
+    some(:accepted) => :accepted
+    some(:held | :superseded | :excluded) => :returned
+  }
+}
 
 data RowView {
   row: Int,
@@ -121,6 +149,7 @@ data RowView {
   district: Text,
   hours: Text,
   status: RowStatus,
+  returned_as: Verdict?,
   fault: RowFault?,
   reading: ReadingView,
 }
@@ -129,20 +158,25 @@ data RowPage is Json { rows: List<RowView>, next: Text? }
 
 fn list_rows(caller: SignedIn<Text>, request: Request, id: Str, paging: Paging) -> RowPage {
   database.read(request, state => {
-    _ = access.upload(state, caller, id)
-    page = state.rows.all()
-      .under(id)
-      .page(paging.cursor, paging.limit, ((_, number), row) => RowView {
-        row: number,
-        clinic: row.clinic,
-        name: row.name,
-        district: row.district,
-        hours: row.phrase,
-        status: if row.clear_schedule() is none { :held } else { :clear },
-        fault: row.fault,
-        reading: view_reading(row.phrase, row.reading),
-      })
+    upload = access.upload(state, caller, id)
+    page = state.rows.all().under(id).page(paging.cursor, paging.limit, ((_, number), row) => {
+      view_row(number, row, upload.decision.map(decision => decision.verdicts[number - 1]))
+    })
 
     RowPage { rows: page.items, next: page.next }
   })
+}
+
+fn view_row(number: Int, row: Row, verdict: Verdict?) -> RowView {
+  RowView {
+    row: number,
+    clinic: row.clinic,
+    name: row.name,
+    district: row.district,
+    hours: row.phrase,
+    status: row_status(row, verdict),
+    returned_as: if verdict is some(:accepted) { none } else { verdict },
+    fault: row.fault,
+    reading: view_reading(row.phrase, row.reading),
+  }
 }
