@@ -1,14 +1,25 @@
-// The routes for the directory, which anyone may read.
+// The routes for the directory. Anyone may read it, but finding gaps takes a login, since that's
+// far more work.
 import error
 import json { Json }
-import server/http { Anyone, Created, Reply, Request, Response, Staff }
+import time { Date }
+import server/http { Anyone, Created, Reply, Request, Response, SignedIn, Staff }
 import server/verbs { Verbs }
+import ./calendar { open_minutes }
+import ./coverage { gaps }
+import ./local_time { DayCount }
 import ./paging { Paging }
 import ./state { Code, database, District, Name }
+import ./views { PeriodView, ScheduleView, view_period, view_schedule }
 
 pub fn add_routes(edit router: http.Router<Text>) {
   router.write("POST /districts", add_district)
   router.read("GET /districts", list_districts)
+  router.read("GET /districts/:id/clinics", list_clinics)
+  router.read("GET /regions/:region/clinics/:id/calendar", show_calendar)
+  router.with(http.Options { cpu: 20s }, group => {
+    group.read("GET /districts/:id/gaps", list_gaps)
+  })
 }
 
 data NewDistrict is Json { id: Code, name: Name, region: Code }
@@ -31,5 +42,49 @@ fn list_districts(_: Anyone, request: Request, paging: Paging) -> DistrictPage {
     })
 
     DistrictPage { districts: page.items, next: page.next }
+  })
+}
+
+data ClinicView { region: Text, id: Text, name: Text, schedule: ScheduleView }
+data ClinicPage is Json { clinics: List<ClinicView>, next: Text? }
+
+fn list_clinics(_: Anyone, request: Request, id: Str, paging: Paging) -> ClinicPage {
+  database.read(request, state => {
+    if not state.districts.has(id) { fail error.not_found() }
+    clinics = state.clinics.all_with_key(it => it.district, id)
+    page = clinics.page(paging.cursor, paging.limit, (key, clinic) => {
+      ClinicView {
+        region: key.0,
+        id: key.1,
+        name: clinic.name,
+        schedule: view_schedule(clinic.schedule),
+      }
+    })
+
+    ClinicPage { clinics: page.items, next: page.next }
+  })
+}
+
+const default_days = 14
+
+data CalendarQuery is http.Query { from: Date?, days: DayCount = default_days }
+data CalendarView is Json { open: List<PeriodView> }
+
+fn show_calendar(_: Anyone, region: Str, id: Str, query: CalendarQuery) -> CalendarView {
+  clinic = error.found(database.state().clinics.get((region, id)))
+  window = local_time.window(query.from else local_time.today(), query.days)
+  CalendarView { open: open_minutes(clinic.schedule, window).periods.map(view_period) }
+}
+
+data GapsQuery is http.Query { days: DayCount = default_days }
+data GapsView is Json { minutes: Int, gaps: List<PeriodView> }
+
+fn list_gaps(_: SignedIn<Text>, request: Request, id: Str, query: GapsQuery) -> GapsView {
+  upcoming = local_time.upcoming(Clock.now(), query.days)
+  database.read(request, state => {
+    if not state.districts.has(id) { fail error.not_found() }
+    clinics = state.clinics.all_with_key(it => it.district, id).values()
+    found = gaps(clinics.map(clinic => clinic.schedule), upcoming)
+    GapsView { minutes: found.count(), gaps: found.periods.map(view_period) }
   })
 }

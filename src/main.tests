@@ -206,3 +206,46 @@ test "a region has at most 20 uploads waiting, and returning one makes room" wit
     expect send(ann, [("a", "hull", "24/7")]).status() == 201
   })
 }
+
+// Shows a list of periods in 2027, as in "03-01T09:00..03-01T17:00".
+fn periods(reply: Reply, path: Str) -> List<Text> {
+  List.filled_by(reply.int_at("{path}.size"), at => {
+    "{reply.text_at("{path}.{at}.from")}..{reply.text_at("{path}.{at}.to")}".replace("2027-", "")
+  })
+}
+
+test "anyone can read a clinic's hours and calendar once they're accepted" with scenarios {
+  with_province((eve, ann, _) => {
+    id = upload(ann, [("a", "hull", "ven-dim 22h-2h, fermé le 6 mars"), ("b", "hull", "bientôt")])
+    expect anonymous().get("/districts/hull/clinics").int_at("clinics.size") == 0
+    expect accept(eve, id).status() == 200
+
+    listed = anonymous().get("/districts/hull/clinics")
+    expect listed.int_at("clinics.size") == 1
+    expect listed.text_at("clinics.0.schedule.restatement.en")
+      == "Open Friday to Sunday from 10 pm to 2 am the next day. Closed on March 6, 2027."
+
+    calendar = "/regions/west/clinics/a/calendar"
+    expect periods(anonymous().get("{calendar}?from=2027-03-05&days=4"), "open")
+      == ["03-05T22:00..03-06T00:00", "03-07T22:00..03-08T02:00"]
+    expect periods(anonymous().get("{calendar}?days=1"), "open") == ["03-01T00:00..03-01T02:00"]
+    expect anonymous().get("{calendar}?from=0000-01-01").status() == 200
+    expect anonymous().get("{calendar}?from=9999-12-31").status() == 400
+    expect anonymous().get("/regions/west/clinics/b/calendar").status() == 404
+  })
+}
+
+test "a district's gaps start now, on the province's clock" with scenarios {
+  with_province((eve, ann, _) => {
+    id = upload(ann, [("a", "hull", "weekdays 9-5, closed for lunch"), ("b", "hull", "Tue 11-7")])
+    expect accept(eve, id).status() == 200
+    expect periods(ann.get("/districts/hull/gaps?days=2"), "gaps") == [
+      "03-01T04:00..03-01T09:00",
+      "03-01T12:00..03-01T13:00",
+      "03-01T17:00..03-02T09:00",
+      "03-02T19:00..03-03T00:00",
+    ]
+    expect ann.get("/districts/aylmer/gaps?days=1").int_at("minutes") == 20 * 60
+    expect ann.get("/districts/nowhere/gaps").status() == 404
+  })
+}

@@ -1,6 +1,7 @@
-// How schedules and readings look in JSON.
+// How schedules, readings and periods look in JSON.
 import json { Json }
 import time { Date }
+import ./minutes { Period }
 import ./phrase/explain { explain_assumption, explain_problem, with_marks }
 import ./phrase/parse { Reading }
 import ./phrase/restate { restate }
@@ -81,4 +82,20 @@ pub fn view_reading(phrase: Str, reading: Reading) -> ReadingView {
       },
     }
   }
+}
+
+// The times are local, as in 2027-03-01T09:00, and `to` is the first minute after the period.
+pub data PeriodView { from: Text, to: Text, minutes: Int }
+
+pub fn view_period(period: Period) -> PeriodView {
+  PeriodView {
+    from: minute_text(period.start),
+    to: minute_text(period.end),
+    minutes: period.end - period.start,
+  }
+}
+
+fn minute_text(minute: Int) -> Text {
+  date = Date.from_day_number(minute.floor_div(minutes_per_day))
+  "{date}T{clock_text(minute.floor_mod(minutes_per_day))}"
 }
