@@ -11,6 +11,7 @@ import server/saved_state
 import ./accounts
 import ./directory
 import ./local_time
+import ./previews
 import ./review
 import ./state { database, editor_role }
 import ./uploads
@@ -19,6 +20,7 @@ fn add_routes(edit router: http.Router<Text>) {
   accounts.add_routes(edit router)
   directory.add_routes(edit router)
   uploads.add_routes(edit router)
+  previews.add_routes(edit router)
   review.add_routes(edit router)
   router.health("/healthz", () => true)
 }

@@ -1,6 +1,7 @@
 // These tests run the real server on a simulated network, disk and clock. It starts on Monday
 // 2027-03-01, just after 09:00 UTC.
 import json
+import tasks
 import server/scenarios { Reply, TestClient, anonymous, as_user, kill, start, wait }
 
 fn with_server(scene: fn()) {
@@ -165,22 +166,31 @@ test "a clerk sees only their region's uploads, and an editor sees all but sends
   })
 }
 
+fn preview(client: TestClient, id: Str, exclude: [Int] = []) -> Reply {
+  client.get("/uploads/{id}/preview?{exclude.map(row => "exclude={row}").join("&")}")
+}
+
+fn accept_with(editor: TestClient, id: Str, token: Str, exclude: [Int] = []) -> Reply {
+  form = json.object().put("preview", token).put("exclude", exclude)
+  editor.post("/uploads/{id}/accept", form.finish())
+}
+
 fn accept(editor: TestClient, id: Str, exclude: [Int] = []) -> Reply {
-  editor.post("/uploads/{id}/accept", json.object().put("exclude", exclude).finish())
+  accept_with(editor, id, preview(editor, id, exclude).text_at("preview"), exclude)
 }
 
 test "an editor accepts the clear rows and returns the rest, once" with scenarios {
   with_province((eve, ann, _) => {
     id = upload(ann, [("a", "hull", "24/7"), ("b", "hull", "soon"), ("c", "hull", "24/7")])
     expect accept(ann, id).status() == 403
-    expect accept(eve, id, exclude: [4]).status() == 400
+    expect accept_with(eve, id, "", exclude: [4]).status() == 400
     expect accept(eve, id, exclude: [3]).int_at("decision.accepted") == 1
 
     expect statuses(ann, id) == "accepted returned returned"
     rows = ann.get("/uploads/{id}/rows")
     expect rows.text_at("rows.1.returned_as") == "held"
     expect rows.text_at("rows.2.returned_as") == "excluded"
-    expect accept(eve, id).text_at("error") == "already_decided"
+    expect accept_with(eve, id, "").text_at("error") == "already_decided"
   })
 }
 
@@ -247,5 +257,75 @@ test "a district's gaps start now, on the province's clock" with scenarios {
     ]
     expect ann.get("/districts/aylmer/gaps?days=1").int_at("minutes") == 20 * 60
     expect ann.get("/districts/nowhere/gaps").status() == 404
+  })
+}
+
+test "a preview shows the districts that would lose coverage, and changes nothing" with scenarios {
+  with_province((eve, ann, _) => {
+    first =
+      upload(ann, [("a", "hull", "daily 9-5"), ("b", "hull", "daily 9-3"), ("c", "aylmer", "24/7")])
+    expect preview(eve, first).int_at("losing.size") == 0
+    expect accept(eve, first).status() == 200
+
+    id = upload(ann, [("a", "hull", "daily 8-5, closed Dec 25"), ("c", "aylmer", "24/7")])
+    shown = preview(eve, id)
+    expect shown.json_at("losing") == `["hull"]`
+    expect shown.text_at("through") == "2028-02-29"
+    expect shown.text_at("districts.1.district") == "hull"
+    expect shown.int_at("districts.1.lost.minutes") == 120
+    expect periods(shown, "districts.1.lost.periods") == ["12-25T15:00..12-25T17:00"]
+    expect shown.int_at("districts.1.gained.count") == 365
+    expect shown.int_at("districts.1.gained.periods.size") == 10
+    expect preview(eve, id, exclude: [1]).int_at("losing.size") == 0
+
+    // The gaps that it foretells are those that accepting it leaves.
+    foretold = eve.get("/uploads/{id}/preview/hull").json_at("gaps.periods")
+    expect foretold != eve.get("/districts/hull/gaps?days=366").json_at("gaps")
+    expect accept(eve, id).status() == 200
+    expect foretold == eve.get("/districts/hull/gaps?days=366").json_at("gaps")
+  })
+}
+
+test "a clinic that moves is a loss to the district that it leaves" with scenarios {
+  with_province((eve, ann, _) => {
+    expect accept(eve, upload(ann, [("a", "hull", "24/7")])).status() == 200
+    id = upload(ann, [("a", "aylmer", "24/7")])
+    expect preview(eve, id).json_at("losing") == `["hull"]`
+    expect accept(eve, id).status() == 200
+    expect anonymous().get("/districts/hull/clinics").int_at("clinics.size") == 0
+  })
+}
+
+test "a preview only counts for its own rows, and on its own day" with scenarios {
+  with_province((eve, ann, bob) => {
+    id = upload(ann, [("a", "hull", "24/7"), ("b", "hull", "24/7")])
+    partial = preview(eve, id, exclude: [1]).text_at("preview")
+    expect accept_with(eve, id, partial).text_at("error") == "stale_preview"
+
+    yesterday = preview(eve, id).text_at("preview")
+    wait(24h)
+    expect accept_with(eve, id, yesterday).text_at("error") == "stale_preview"
+
+    // A change in another district doesn't matter.
+    token = preview(eve, id).text_at("preview")
+    expect accept(eve, upload(bob, [("a", "gaspe", "24/7")])).status() == 200
+    expect accept_with(eve, id, token).status() == 200
+  })
+}
+
+test "two closings that are harmless apart can't both be accepted unseen" with scenarios {
+  with_province((eve, ann, _) => {
+    expect accept(eve, upload(ann, [("a", "hull", "24/7"), ("b", "hull", "24/7")])).status() == 200
+    ids = [upload(ann, [("a", "hull", "closed")]), upload(ann, [("b", "hull", "closed")])]
+    shown = ids[..].map(id => preview(eve, id))
+    expect shown.all(reply => reply.int_at("losing.size") == 0)
+
+    results = simulate(only: [], () => tasks.map_index(2, at => {
+      accept_with(eve, ids[at], shown[at].text_at("preview")).status()
+    }))
+
+    expect results.sorted() == [200, 409]
+    refused = ids[if results[0] == 409 { 0 } else { 1 }]
+    expect preview(eve, refused).json_at("losing") == `["hull"]`
   })
 }

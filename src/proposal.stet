@@ -1,9 +1,36 @@
 // What accepting an upload would do to the directory as it now stands.
+import bytes { Bytes }
+import codec
 import error
+import sha256
+import time { Date }
+import ./schedule { Schedule }
 import ./state { Clinic, ClinicKey, Row, State, Upload, Verdict }
 
+// The schedules of all of a district's clinics, as they are and as they would be.
+pub data DistrictChange { district: Text, current: List<Schedule>, updated: List<Schedule> }
+
 // `entries` are the accepted rows, as they'd be listed.
-pub data Proposal { verdicts: List<Verdict>, entries: Map<ClinicKey, Clinic> }
+pub data Proposal {
+  upload: Text,
+  verdicts: List<Verdict>,
+  entries: Map<ClinicKey, Clinic>,
+  districts: List<DistrictChange>,
+}
+
+// All that a preview is worked out from.
+data Basis is Bytes {
+  today: Date,
+  upload: Text,
+  verdicts: List<Verdict>,
+  districts: List<DistrictChange>,
+}
+
+// If a proposal has a preview's token, it loses no coverage that the preview didn't show.
+pub fn Proposal.token(self, today: Date) -> Text {
+  basis = Basis { today, upload: @upload, verdicts: @verdicts, districts: @districts }
+  codec.hex(sha256.sha256(bytes.encode(basis)))
+}
 
 // `excluded` are the numbers of rows that the editor returns even if they're clear.
 pub fn propose(state: State, id: Str, upload: Upload, excluded: [Int]) -> Proposal {
@@ -15,15 +42,15 @@ pub fn propose(state: State, id: Str, upload: Upload, excluded: [Int]) -> Propos
   error.check(are_rows, "an excluded row isn't in the upload", code: "no_such_row")
 
   is_excluded = Set.of(excluded)
-  var proposal = Proposal { verdicts: [], entries: Map() }
+  var verdicts = List<Verdict>(), entries = Map<ClinicKey, Clinic>()
   for stored in state.rows.all().under(id) {
     (number, row) = (stored.key().1, stored.value())
     key: ClinicKey = (upload.region, row.clinic)
     verdict = verdict_on(row, id, state.clinics.get(key), is_excluded.has(number))
-    proposal.verdicts.push(verdict)
+    verdicts.push(verdict)
     if verdict is :accepted {
       schedule = row.clear_schedule() else panic("only a clear row is accepted")
-      proposal.entries[key] = Clinic {
+      entries[key] = Clinic {
         name: row.name,
         district: row.district,
         schedule,
@@ -33,7 +60,27 @@ pub fn propose(state: State, id: Str, upload: Upload, excluded: [Int]) -> Propos
     }
   }
 
-  proposal
+  districts = district_changes(state, entries)
+  Proposal { upload: id, verdicts, entries, districts }
+}
+
+// A clinic that moves changes the district that it leaves, as well as the one that it joins.
+fn district_changes(state: State, entries: Map<ClinicKey, Clinic>) -> List<DistrictChange> {
+  var arriving = Map<Text, List<Schedule>>()
+  for key, entry in entries {
+    arriving.get_or_insert(entry.district, []).push(entry.schedule)
+    if state.clinics.get(key) is some(listed) { _ = arriving.get_or_insert(listed.district, []) }
+  }
+
+  arriving.keys().sorted().map(district => {
+    listed = state.clinics.all_with_key(it => it.district, district).to_list()
+    untouched = listed.filter(((key, _)) => not entries.has(key))
+    DistrictChange {
+      district,
+      current: listed.map(((_, clinic)) => clinic.schedule),
+      updated: untouched.map(((_, clinic)) => clinic.schedule) + arriving[district],
+    }
+  })
 }
 
 fn verdict_on(row: Row, upload_id: Str, listed: Clinic?, is_excluded: Bool) -> Verdict {

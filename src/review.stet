@@ -4,6 +4,7 @@ import json { Json }
 import server/http { Request, Response, Staff }
 import server/saved_state { Tx }
 import server/verbs { Verbs }
+import ./local_time
 import ./proposal { Proposal, propose }
 import ./state { database, Decision, Note, State, Upload }
 import ./uploads { view_upload }
@@ -13,13 +14,18 @@ pub fn add_routes(edit router: http.Router<Text>) {
   router.write("POST /uploads/:id/return", return_all)
 }
 
-data Acceptance is Json { exclude: List<Int> = [], note: Note = "" }
+// `preview` is the token of a preview that had the same `exclude`.
+data Acceptance is Json { preview: Text, exclude: List<Int> = [], note: Note = "" }
 
 // Accepts the clear rows, and returns the rest.
 fn accept(editor: Staff<Text>, request: Request, id: Str, form: Acceptance) -> Response {
   database.write(request, editor, (state, tx) => {
     upload = error.found(state.uploads.get(id))
     proposal = propose(state, id, upload, form.exclude)
+    if proposal.token(local_time.at(tx.now).date) != form.preview {
+      fail error.conflict("preview these rows again, as things now stand", code: "stale_preview")
+    }
+
     decide(edit state, tx, id, upload, proposal, form.note)
   })
 }

@@ -1,0 +1,91 @@
+// The routes that show what accepting an upload would do to each district's coverage.
+import error
+import json { Json }
+import time { Date }
+import server/http { Request, SignedIn }
+import server/verbs { Verbs }
+import ./access
+import ./coverage { impact, Upcoming }
+import ./local_time { max_days }
+import ./minutes { Minutes }
+import ./proposal { DistrictChange, propose }
+import ./state { database }
+import ./views { PeriodView, view_period }
+
+// A year has hundreds of gaps, so the whole upload's preview lists only the first of each kind.
+const periods_in_summary = 10
+
+pub fn add_routes(edit router: http.Router<Text>) {
+  router.with(http.Options { cpu: 20s }, group => {
+    group.read("GET /uploads/:id/preview", preview)
+    group.read("GET /uploads/:id/preview/:district", preview_district)
+  })
+}
+
+data Choice is http.Query { exclude: List<Int> = [] }
+
+// `minutes` and `count` cover all of the periods, even if only the first are listed.
+data MinutesView { minutes: Int, count: Int, periods: List<PeriodView> }
+
+data ImpactView is Json {
+  district: Text,
+  lost: MinutesView,
+  gained: MinutesView,
+  gaps: MinutesView,
+}
+
+data PreviewView is Json {
+  preview: Text,
+  through: Date,
+  accepted_rows: Int,
+  returned_rows: Int,
+  losing: List<Text>,
+  districts: List<ImpactView>,
+}
+
+fn preview(caller: SignedIn<Text>, request: Request, id: Str, choice: Choice) -> PreviewView {
+  upcoming = local_time.upcoming(Clock.now(), max_days)
+  database.read(request, state => {
+    proposal = propose(state, id, access.upload(state, caller, id), choice.exclude)
+    districts = proposal.districts.map(change => view_impact(change, upcoming, periods_in_summary))
+    PreviewView {
+      preview: proposal.token(today: Date.from_day_number(upcoming.window.first)),
+      through: Date.from_day_number(upcoming.window.last),
+      accepted_rows: proposal.entries.size,
+      returned_rows: proposal.verdicts.size - proposal.entries.size,
+      losing: districts.filter(it => it.lost.count > 0).map(it => it.district),
+      districts,
+    }
+  })
+}
+
+fn preview_district(
+  caller: SignedIn<Text>,
+  request: Request,
+  id: Str,
+  district: Str,
+  choice: Choice,
+) -> ImpactView {
+  upcoming = local_time.upcoming(Clock.now(), max_days)
+  database.read(request, state => {
+    proposal = propose(state, id, access.upload(state, caller, id), choice.exclude)
+    change =
+      proposal.districts.first_where(it => it.district == district) else fail error.not_found()
+    view_impact(change, upcoming, max_periods: none)
+  })
+}
+
+fn view_impact(change: DistrictChange, upcoming: Upcoming, max_periods: Size?) -> ImpactView {
+  found = impact(change.current, change.updated, upcoming)
+  ImpactView {
+    district: change.district,
+    lost: view_minutes(found.lost, max_periods),
+    gained: view_minutes(found.gained, max_periods),
+    gaps: view_minutes(found.gaps, max_periods),
+  }
+}
+
+fn view_minutes(set: Minutes, max_periods: Size?) -> MinutesView {
+  listed = set.periods.first_items(max_periods else set.periods.size)
+  MinutesView { minutes: set.count(), count: set.periods.size, periods: listed.map(view_period) }
+}
