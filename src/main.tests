@@ -329,3 +329,33 @@ test "two closings that are harmless apart can't both be accepted unseen" with s
     expect preview(eve, refused).json_at("losing") == `["hull"]`
   })
 }
+
+test "a clerk uploads a spreadsheet, with commas or semicolons" with scenarios {
+  with_province((_, ann, _) => {
+    sheet = each(
+      "clinic,name,district,hours\na,Main,hull,\"Mon 9-5, Tue 9-1\"\nb,Park,hull,ask\n",
+      "\u{feff}hours;clinic;name;district\r\nlun 9h-17h, mar 9h-13h;a;Rivière;hull\r\n?;b;Parc;hull\r\n",
+    )
+    expect statuses(ann, ann.post("/uploads/csv", sheet, :text).text_at("id")) == "clear held"
+  })
+}
+
+test "a spreadsheet with a bad cell is refused, with its line and column" with scenarios {
+  with_province((_, ann, _) => {
+    reply = ann.post("/uploads/csv", "clinic,name,district,hours\nA 1,Main,hull,24/7\n", :text)
+    expect reply.status() == 400
+    expect reply.contains("line 2") and reply.contains("clinic")
+    expect ann.post("/uploads/csv", each("", "clinic,hours\n", "a,\"b"), :text).status() == 400
+  })
+}
+
+test "the list of pending uploads leaves out those that are decided" with scenarios {
+  with_province((eve, ann, _) => {
+    waiting = upload(ann, [("a", "hull", "24/7")])
+    expect accept(eve, upload(ann, [("b", "hull", "24/7")])).status() == 200
+    for client in [eve, ann] {
+      pending = client.get("/uploads?pending=true&limit=1")
+      expect pending.int_at("uploads.size") == 1 and pending.text_at("uploads.0.id") == waiting
+    }
+  })
+}

@@ -1,11 +1,12 @@
 // The routes by which clerks send hours, and follow what becomes of them.
+import csv
 import error
 import json { Json }
 import server/http { Created, Reply, Request, Response, SignedIn }
 import server/verbs { Verbs }
 import ./access
 import ./local_time
-import ./paging { Paging }
+import ./paging { default_page_size, PageSize, Paging }
 import ./phrase/parse { Reading }
 import ./phrase/reading { Phrase, read_phrase }
 import ./state { Code, database, Name, Row, RowFault, State, Upload, Verdict }
@@ -23,6 +24,7 @@ pub fn add_routes(edit router: http.Router<Text>) {
   router.read("GET /uploads/:id/rows", list_rows)
   router.with(http.Options { max_body: 1 << 20, cpu: 10s }, group => {
     group.write("POST /uploads", upload_json)
+    group.write("POST /uploads/csv", upload_csv)
   })
 }
 
@@ -33,11 +35,25 @@ fn try_phrase(_: SignedIn<Text>, trial: Trial) -> ReadingView {
   view_reading(trial.hours, read_phrase(trial.hours, local_time.today()))
 }
 
-data NewRow is Json { clinic: Code, name: Name, district: Code, hours: Phrase }
+data NewRow is Json, csv.Csv { clinic: Code, name: Name, district: Code, hours: Phrase }
 data NewUpload is Json { rows: List<NewRow> }
 
 fn upload_json(caller: SignedIn<Text>, request: Request, new: NewUpload) -> Response {
   save_upload(caller, request, new.rows)
+}
+
+// A French spreadsheet separates its cells with semicolons.
+fn upload_csv(caller: SignedIn<Text>, request: Request, body: http.Body) -> Response {
+  text = body.bytes.utf8() else fail error.bad_request("save the file as UTF-8", code: "not_utf8")
+  separator = csv.guess_separator(text.cut('\n').0)
+  rows = csv.decode<NewRow>(text, separator) catch failure {
+    fail match failure {
+      csv.ParseError(malformed) => malformed.error()
+      csv.RecordError(invalid) => invalid.error()
+    }
+  }
+
+  save_upload(caller, request, rows)
 }
 
 fn save_upload(caller: SignedIn<Text>, request: Request, sent: [NewRow]) -> Response {
@@ -112,19 +128,32 @@ pub fn view_upload(id: Str, upload: Upload) -> UploadView {
 
 data UploadPage is Json { uploads: List<UploadView>, next: Text? }
 
+data Filter is http.Query {
+  pending: Bool = false,
+  cursor: Text = "",
+  limit: PageSize = default_page_size,
+}
+
 // The newest come first.
-fn list(caller: SignedIn<Text>, request: Request, paging: Paging) -> UploadPage {
+fn list(caller: SignedIn<Text>, request: Request, filter: Filter) -> UploadPage {
   database.read(request, state => {
     page = match access.scope(state, caller) {
-      :province => state.uploads.all().reversed().page(paging.cursor, paging.limit, view_upload)
-      :region(region) => state.uploads
-        .all_with_key(it => it.region, region)
-        .reversed()
-        .page(paging.cursor, paging.limit, view_upload)
+      :province => {
+        uploads = state.uploads.all().reversed()
+        uploads.page(filter.cursor, filter.limit, (id, upload) => filter.view(id, upload))
+      }
+      :region(region) => {
+        uploads = state.uploads.all_with_key(it => it.region, region).reversed()
+        uploads.page(filter.cursor, filter.limit, (id, upload) => filter.view(id, upload))
+      }
     }
 
     UploadPage { uploads: page.items, next: page.next }
   })
+}
+
+fn Filter.view(self, id: Str, upload: Upload) -> UploadView? {
+  if @pending and upload.decision is not none { none } else { view_upload(id, upload) }
 }
 
 fn show(caller: SignedIn<Text>, id: Str) -> UploadView {
