@@ -2,6 +2,8 @@
 // 2027-03-01, just after 09:00 UTC.
 import json
 import tasks
+import server/access_test { Customer }
+import server/request_search
 import server/scenarios { Reply, TestClient, anonymous, as_user, kill, start, wait }
 
 fn with_server(scene: fn()) {
@@ -358,4 +360,85 @@ test "the list of pending uploads leaves out those that are decided" with scenar
       expect pending.int_at("uploads.size") == 1 and pending.text_at("uploads.0.id") == waiting
     }
   })
+}
+
+// This runs many times, with a crash, a power loss or a bad disk at each write and sync in turn.
+test "whatever fails, an acceptance is saved whole or not at all, and kept once it's acknowledged"
+    with scenarios {
+  with_province((eve, ann, _) => {
+    id = upload(ann, [("a", "hull", "24/7"), ("b", "hull", "Mon 9-5"), ("c", "hull", "ask")])
+    token = preview(eve, id).text_at("preview")
+    reply = simulate(() => accept_with(eve, id, token))
+
+    listed = anonymous().get("/districts/hull/clinics").int_at("clinics.size")
+    if reply.end is :status(200) or listed > 0 {
+      expect listed == 2 and statuses(ann, id) == "accepted accepted returned"
+    } else {
+      expect statuses(ann, id) == "clear clear held"
+    }
+  })
+}
+
+test "when one request accepts an upload and another returns it, only one succeeds" with scenarios {
+  with_province((eve, ann, _) => {
+    id = upload(ann, [("a", "hull", "24/7")])
+    token = preview(eve, id).text_at("preview")
+    results = simulate(only: [], () => tasks.map_index(2, at => {
+      reply = if at == 0 {
+        accept_with(eve, id, token)
+      } else {
+        eve.post("/uploads/{id}/return", `{}`)
+      }
+
+      reply.status()
+    }))
+
+    listed = anonymous().get("/districts/hull/clinics").int_at("clinics.size")
+    expect (results, listed) is ([200, 409], 1) | ([409, 200], 0)
+  })
+}
+
+// A customer is a region. It has a clinic in the directory, and uploads that are still pending.
+fn set_up_region(name: Str) -> Customer {
+  eve = log_in("eve")
+  district = "{name}-town"
+  _ = add_district(eve, district, name)
+  _ = add_clerk(eve, name, name)
+  spare_id = add_clerk(eve, "{name}2", name).text_at("id")
+  clerk = log_in(name)
+  _ = try_phrase(clerk, "24/7")
+  _ = accept(eve, upload(clerk, [("{name}-clinic", district, "Mon 9-5")]))
+  _ = anonymous().get("/regions/{name}/clinics/{name}-clinic/calendar")
+  sheet = "clinic,name,district,hours\n{name}-clinic,{name},{district},Tue 9-5\n"
+    + "{name}-annex,{name},{district},Wed 9-5\n"
+  pending = clerk.post("/uploads/csv", sheet, :text).text_at("id")
+  _ = clerk.get("/uploads/{pending}/preview/{district}?exclude=2")
+  Customer {
+    people: [clerk],
+    staff: [eve],
+    staff_only: [
+      "/clerks/*",
+      "POST /districts",
+      "POST /uploads/:id/accept",
+      "POST /uploads/:id/return",
+    ],
+    leavers: [(log_in("{name}2"), eve.new_request("DELETE", "/clerks/{spare_id}", ""))],
+  }
+}
+
+// This finds each route by itself, and fails if a clerk can see or change another region's uploads.
+test "each route keeps regions apart" with scenarios {
+  set_time_limit(5m)
+
+  // The directory is public, and trying a phrase reads no stored data.
+  access_test.run(with_server, set_up_region, [
+    :shared("GET /districts/*"),
+    :shared("/regions/*"),
+    :shared("POST /readings"),
+  ])
+}
+
+// This sends thousands of generated requests, and fails if one breaks a rule, panics or gets a 500.
+test "no sequence of requests breaks a rule" (seed: request_search.Seed) with scenarios {
+  request_search.run(with_server, seed, set_up_region)
 }
