@@ -1,6 +1,6 @@
 // Works out the minutes in which a schedule is open.
 import time
-import ./minutes { Minutes, Period }
+import ./minutes { is_in_any, Minutes, Period }
 import ./schedule { Hours, minutes_per_day, Opening, Schedule, whole_day }
 
 // The days from `first` through `last`, as `time.Date.day_number` counts them.
@@ -49,61 +49,59 @@ pub fn open_minutes(schedule: Schedule, window: Window) -> Minutes {
     result.has(minute) == (window.period().has(minute) and is_open(schedule, minute))
   }
 
-  var open = Minutes.empty()
-  for day in window.first..window.last + 1 {
+  // The night before the window can run into it, and its last night can run out of it.
+  (eve, after) = (window.first - 1, window.last + 1)
+  var shifts = List<Period>()
+  var closed: List<Period> = [period_of(whole_day, eve), period_of(whole_day, after)]
+  for day in eve..after {
     invariant every minute: Int {
-      open.has(minute) == (window.first * 1440 <= minute < day * 1440 and is_open(schedule, minute))
+      is_in_any(shifts, minute) == any done in eve..day { is_in_shift(schedule, done, minute) }
     }
 
-    open.append(open_on(schedule, day))
+    invariant every minute: Int {
+      is_in_any(closed, minute)
+        == (covers(whole_day, eve, minute)
+          or covers(whole_day, after, minute)
+          or any done in eve..day { is_in_closure(schedule, done, minute) })
+    }
+
+    shifts.append(shifts_on(schedule, day))
+    closed.append(closures_on(schedule, day))
   }
 
-  open
+  Minutes.union(shifts).without(Minutes.union(closed))
 }
 
-fn open_on(schedule: Schedule, day: time.DayNumber) -> Minutes {
-  claim every minute: Int {
-    result.has(minute) == (day * 1440 <= minute < (day + 1) * 1440 and is_open(schedule, minute))
-  }
-
-  whole = minutes_of(whole_day, day)
-  idle = without_shifts(without_shifts(whole, schedule, day - 1), schedule, day)
-  without_closures(without_closures(whole.without(idle), schedule, day - 1), schedule, day)
-}
-
-fn minutes_of(hours: Hours, day: Int) -> Minutes {
-  claim every minute: Int { result.has(minute) == covers(hours, day, minute) }
-
+fn period_of(hours: Hours, day: Int) -> Period {
   midnight = day * minutes_per_day
-  Minutes.of(Period { start: midnight + hours.start, end: midnight + hours.end })
+  Period { start: midnight + hours.start, end: midnight + hours.end }
 }
 
-// Leaves out the opening hours that start on `day`.
-fn without_shifts(from: Minutes, schedule: Schedule, day: Int) -> Minutes {
+// The opening hours that start on `day`.
+fn shifts_on(schedule: Schedule, day: Int) -> List<Period> {
   claim every minute: Int {
-    result.has(minute) == (from.has(minute) and not is_in_shift(schedule, day, minute))
+    is_in_any(result, minute) == is_in_shift(schedule, day, minute)
   }
 
   if schedule.closures.any(closure => closure.hours is none and closure.days.includes(day)) {
-    return from
+    return []
   }
 
   rank = top_rank(schedule.openings, day)
-  var rest = from
+  var shifts = List<Period>()
   for at, opening in schedule.openings {
     invariant every minute: Int {
-      rest.has(minute)
-        == (from.has(minute) and not any done in schedule.openings[..at] {
-          applies(schedule, done, day) and covers(done.hours, day, minute)
-        })
+      is_in_any(shifts, minute) == any done in schedule.openings[..at] {
+        applies(schedule, done, day) and covers(done.hours, day, minute)
+      }
     }
 
     if opening.days.rank() == rank and opening.days.includes(day) {
-      rest = rest.without(minutes_of(opening.hours, day))
+      shifts.push(period_of(opening.hours, day))
     }
   }
 
-  rest
+  shifts
 }
 
 // Returns none if no opening names the day.
@@ -125,27 +123,24 @@ fn top_rank(openings: [Opening], day: Int) -> Int? {
   none
 }
 
-// Leaves out the closures that start on `day`.
-fn without_closures(from: Minutes, schedule: Schedule, day: Int) -> Minutes {
+// The closures that start on `day`.
+fn closures_on(schedule: Schedule, day: Int) -> List<Period> {
   claim every minute: Int {
-    result.has(minute) == (from.has(minute) and not is_in_closure(schedule, day, minute))
+    is_in_any(result, minute) == is_in_closure(schedule, day, minute)
   }
 
-  var rest = from
+  var closed = List<Period>()
   for at, closure in schedule.closures {
     invariant every minute: Int {
-      rest.has(minute)
-        == (from.has(minute) and not any done in schedule.closures[..at] {
-          done.days.includes(day) and covers(done.hours else whole_day, day, minute)
-        })
+      is_in_any(closed, minute) == any done in schedule.closures[..at] {
+        done.days.includes(day) and covers(done.hours else whole_day, day, minute)
+      }
     }
 
-    if closure.days.includes(day) {
-      rest = rest.without(minutes_of(closure.hours else whole_day, day))
-    }
+    if closure.days.includes(day) { closed.push(period_of(closure.hours else whole_day, day)) }
   }
 
-  rest
+  closed
 }
 
 // Nobody is sent to a clinic on a date that it said it's closed, whatever its other hours are.

@@ -17,12 +17,6 @@ pub spec fn Minutes.has(self, minute: Int) -> Bool {
   any period in @periods { period.start <= minute < period.end }
 }
 
-pub fn Minutes.empty() -> Minutes {
-  claim every minute: Int { not result.has(minute) }
-
-  Minutes {}
-}
-
 pub fn Minutes.of(period: Period) -> Minutes {
   claim every minute: Int { result.has(minute) == period.has(minute) }
 
@@ -51,24 +45,34 @@ fn Minutes.push(edit self, period: Period) {
   }
 }
 
-// Adds minutes that all come after the set's own.
-pub fn Minutes.append(edit self, later: Minutes) {
-  proved require every a: Int, b: Int {
-    if @has(a) and later.has(b) { a < b }
-  }
+pub spec fn is_in_any(periods: [Period], minute: Int) -> Bool {
+  any period in periods { period.start <= minute < period.end }
+}
 
-  claim every minute: Int {
-    @has(minute) == ((old self).has(minute) or later.has(minute))
-  }
+// The periods may overlap, and be in any order.
+pub fn Minutes.union(periods: [Period]) -> Minutes {
+  claim every minute: Int { result.has(minute) == is_in_any(periods, minute) }
 
-  for at, period in later.periods {
+  sorted = periods.sorted_by(period => period.start)
+  var set = Minutes {}, reached = Int.min_value()
+  for at, period in sorted {
+    invariant every minute: Int { set.has(minute) == is_in_any(sorted[..at], minute) }
     invariant every minute: Int {
-      @has(minute) == ((old self).has(minute) or any i in 0..at { later.periods[i].has(minute) })
+      if set.has(minute) { minute < reached }
     }
 
-    prove later.has(period.start)
-    @push(period)
+    invariant every minute: Int {
+      if at < sorted.size and sorted[at].start <= minute < reached { set.has(minute) }
+    }
+
+    start = max(period.start, reached)
+    if start < period.end {
+      set.push(Period { start, end: period.end })
+      reached = period.end
+    }
   }
+
+  set
 }
 
 // Takes one pass over each set.

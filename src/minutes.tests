@@ -3,14 +3,7 @@ type Small = Int where 0 <= it <= 20
 fn contains(set: Minutes, minute: Int) -> Bool { set.periods.any(period => period.has(minute)) }
 
 fn set_of(members: [Small]) -> Minutes {
-  var set = Minutes.empty()
-  for minute in 0..=20 {
-    if members.has(minute) {
-      set.append(Minutes.of(Period { start: minute, end: minute + 1 }))
-    }
-  }
-
-  set
+  Minutes.union(members.map(minute => Period { start: minute, end: minute + 1 }))
 }
 
 test "periods that touch become one" {
@@ -26,5 +19,13 @@ test "one set without another has just the first one's other minutes" (a: [Small
   rest = set_of(a).without(set_of(b))
   for minute in 0..=20 {
     expect contains(rest, minute) == (a.has(minute) and not b.has(minute))
+  }
+}
+
+test "a union has the minutes of any of its periods" (ends: [(Small, Small)]) {
+  periods = ends.map(((start, end)) => Period { start, end })
+  set = Minutes.union(periods)
+  for minute in 0..=20 {
+    expect contains(set, minute) == periods.any(it => it.has(minute))
   }
 }
