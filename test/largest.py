@@ -1,0 +1,105 @@
+#!/usr/bin/env python3
+"""Runs the largest uploads through the built server, and kills it to see that they were saved."""
+import json
+import os
+import subprocess
+import time
+import urllib.request
+
+MAX_ROWS = 1000
+
+
+def start():
+    env = dict(os.environ, EDITOR_NAME="eve", EDITOR_PASSWORD="a long password")
+    server = subprocess.Popen([os.environ["PROGRAM"]], env=env, stdout=subprocess.PIPE)
+    assert server.stdout.readline(), "the server didn't start"
+    return server
+
+
+def call(path, token=None, body=None):
+    headers = {"content-type": "application/json"}
+    if token:
+        headers["authorization"] = f"Bearer {token}"
+    data = None if body is None else json.dumps(body).encode()
+    began = time.monotonic()
+    with urllib.request.urlopen(urllib.request.Request(os.environ["URL"] + path, data, headers)) as reply:
+        answer = json.load(reply)
+    if (took := time.monotonic() - began) > 0.2:
+        print(f"{took:.1f} s for {path}")
+    return answer
+
+
+def all_pages(path, key, token=None):
+    """A page of large items ends early, whatever its limit."""
+    items, cursor = [], ""
+    while cursor is not None:
+        page = call(f"{path}?limit=200&cursor={cursor}", token)
+        items += page[key]
+        cursor = page.get("next")
+    return items
+
+
+def log_in(name):
+    return call("/login", body={"name": name, "password": "a long password"})["token"]
+
+
+def upload(clerk, phrases):
+    rows = [{"clinic": f"c{n}", "name": f"Clinic {n}", "district": "hull", "hours": hours}
+            for n, hours in enumerate(phrases)]
+    return call("/uploads", clerk, {"rows": rows})
+
+
+def accept(editor, sent):
+    preview = call(f"/uploads/{sent['id']}/preview", editor)
+    call(f"/uploads/{sent['id']}/accept", editor, {"preview": preview["preview"]})
+    return preview
+
+
+def busiest_phrase(first_minute):
+    """Has the most rules that a schedule may have: 64 single minutes, on every day."""
+    starts = [13 * 60 + first_minute + 10 * n for n in range(64)]
+    return "daily " + ",".join(f"{m // 60}:{m % 60:02}-{m // 60}:{m % 60 + 1:02}" for m in starts)
+
+
+def check(editor, clerk):
+    sent = upload(clerk, [busiest_phrase(0)] * MAX_ROWS)
+    assert sent["clear"] == MAX_ROWS
+    assert accept(editor, sent)["losing"] == []
+
+    # Moving every opening by two minutes loses each one. Some of today's may be over already.
+    sent = upload(clerk, [busiest_phrase(2)] * MAX_ROWS)
+    lost = call(f"/uploads/{sent['id']}/preview/hull", editor)["lost"]
+    assert 64 * 365 <= len(lost["periods"]) == lost["minutes"] <= 64 * 366
+    assert accept(editor, sent)["losing"] == ["hull"]
+    assert len(call("/districts/hull/gaps?days=366", editor)["gaps"]) > 64 * 365
+    assert len(call("/regions/west/clinics/c0/calendar?days=366")["open"]) == 64 * 366
+
+    # These fill the body with the longest phrases: unknown signs, and then one endless list.
+    sent = upload(clerk, ["?" * 8000] * 128)
+    rows = all_pages(f"/uploads/{sent['id']}/rows", "rows", clerk)
+    assert [len(row["reading"]["held"]["words"]) for row in rows] == [8000] * 128
+    assert upload(clerk, ["closed " + "May 1," * 1330] * 128)["held"] == 128
+
+
+def main():
+    server = start()
+    try:
+        editor = log_in("eve")
+        call("/districts", editor, {"id": "hull", "name": "Hull", "region": "west"})
+        call("/clerks", editor, {"name": "ann", "password": "a long password", "region": "west"})
+        check(editor, log_in("ann"))
+
+        listed = all_pages("/districts/hull/clinics", "clinics")
+        server.kill()
+        server.wait()
+        server = start()
+        assert len(listed) == MAX_ROWS
+        assert all_pages("/districts/hull/clinics", "clinics") == listed
+
+        server.terminate()
+        assert server.wait(10) == 0, "the server didn't stop cleanly"
+    finally:
+        server.kill()
+
+
+main()
