@@ -7,6 +7,7 @@ import ./days { weekdays_between }
 import ./findings { Hold, Problem }
 import ./lists { Listed, read_day_list, read_hours_list }
 import ./pieces { Span }
+import ./times { starts_hours }
 
 pub type Effect =
   | opens
@@ -44,6 +45,12 @@ fn Reader.read_clause(edit self) {
   }
 
   if @cursor.peek() is some(:lunch | :pause) {
+    // "Open 9-5 and over lunch" doesn't close anything.
+    follows_opening = @clauses.last()?.effect is some(:opens | :opens_instead)
+    if follows_opening and not is_exception and not @has_break_hours() {
+      fail @hold(:missing_hours)
+    }
+
     return @read_closure(if is_exception { :excepts } else { :closes }, none)
   }
 
@@ -133,6 +140,7 @@ fn Reader.read_closure(edit self, effect: Effect, days_before: Listed<Days>?) {
   }
 
   if is_split or (days.is_loose and not @is_at_separator()) { fail @hold_with_hours(:ambiguous) }
+  if hours.items.size > 1 and hours.items.has(whole_day) { fail @hold(:conflict) }
   is_all_day = says_all_day or hours.items.has(whole_day)
   if days.items.is_empty() {
     if is_all_day { fail @hold(:missing_days) }
@@ -160,6 +168,13 @@ fn Reader.read_closed_hours(edit self) -> Listed<Hours> {
   if not is_lunch { fail @hold(:missing_hours) }
   @cursor.assume(:lunch_hour)
   Listed<Hours> { items: [lunch_hour] }
+}
+
+// Whether times follow the next word, as in "lunch: 12-1".
+fn Reader.has_break_hours(self) -> Bool {
+  var trial = Cursor { tokens: @cursor.tokens, at: @cursor.at + 1 }
+  _ = trial.skip_any([:comma, :colon, :dash])
+  starts_hours(trial)
 }
 
 fn Reader.read_days(edit self) -> Listed<Days>? { read_day_list(edit @cursor, @today) }

@@ -37,6 +37,7 @@ test "closures, with and without hours" {
   expect read(each("closed Sat, Sun", "weekends: closed", "closed all day weekends")) == "closes 67"
   expect read(each("closed Wed 1-3", "Wed closed 1-3", "closed 1-3 on Wed")) == "closes 3 13-15"
   expect read(each("closed for lunch", "lunch 12-1", "closed for lunch (12-1)")) == "closes 12-13"
+  expect read("Mon 9-5 (lunch: 1-2)") == "opens 1 9-17; closes 13-14"
   expect read("closed Dec 25, Sat 9-1") == "closes dated; opens 6 9-13"
   expect read("closed Sundays and the last Friday") == "closes 7 monthly"
   expect read(each("closed", "fermé définitivement")) == "closes_for_good"
@@ -69,4 +70,6 @@ test "a word that fits nowhere isn't skipped" {
   expect read("closed until March 3") == "not_understood: until"
   expect read("closed Dec 20 -") == "not_understood: -"
   expect read("Sat 9-1, open for lunch") == "not_understood: open"
+  expect read("open Sat 9-5 and over lunch") == "missing_hours: over lunch"
+  expect read("closed May 1 24 hours and 22-2") == "conflict: closed May 1 24 hours and 22-2"
 }

@@ -20,8 +20,10 @@ data Written { weekday: Weekday?, day: Int, month: time.Month, year: Int? }
 // from `today` on.
 pub fn read_dates(edit cursor: Cursor, today: Date) -> List<Days>? {
   since = cursor.at
+  ranges = try cursor.attempt(read_ranges)
+  _ = cursor.skip(:inclusive)  // A range always includes its last day.
   var dates = List<Days>()
-  for (from, to) in try cursor.attempt(read_ranges) {
+  for (from, to) in ranges {
     (first, last) = resolve(from, to, today) else fail cursor.hold(:impossible_date, since)
     if not from.fits_weekday(first) or not to.fits_weekday(last) {
       fail cursor.hold(:wrong_weekday, since)

@@ -22,7 +22,7 @@ test "a date can be written in many ways" {
 
 test "lists and ranges share a month and a year" {
   expect read(each("Dec 24 and 26, 2028", "les 24 et 26 décembre 2028")) == "2028-12-24 2028-12-26"
-  expect read(each("Dec 24-26", "du 24 au 26 décembre")) == "2027-12-24..2027-12-26"
+  expect read(each("Dec 24-26", "du 24 au 26 déc. inclusivement")) == "2027-12-24..2027-12-26"
   expect read(each("Dec 24 to Jan 2, 2029", "from Dec 24, 2028 to Jan 2"))
     == "2028-12-24..2029-01-02"
 }

@@ -50,8 +50,10 @@ pub fn unknown_spans(tokens: [Token]) -> List<Span> {
   tokens.filter(token => token.word is :unknown).map(token => token.span)
 }
 
-// A phrase is in the language that knows more of its words.
+// A phrase is in the language that knows more of its words. In a tie, as for "mar 9h-17h", only the
+// French way of writing a time makes it French.
 pub fn language_of(phrase: Str) -> Language {
-  in_english = unknown_spans(tokenize(phrase, :en)).size
-  if in_english > 0 and unknown_spans(tokenize(phrase, :fr)).size < in_english { :fr } else { :en }
+  (english, french) = (tokenize(phrase, :en), tokenize(phrase, :fr))
+  lead = unknown_spans(english).size - unknown_spans(french).size
+  if lead > 0 or (lead == 0 and french.any(token => token.word is :hour_sign)) { :fr } else { :en }
 }

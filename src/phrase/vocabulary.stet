@@ -41,6 +41,7 @@ pub type Word =
   | from
   | between
   | to
+  | inclusive
   | also
   | dash
   | colon
@@ -86,6 +87,7 @@ const english: List<(Text, Word)> = [
   ("from", :from),
   ("between", :between),
   ("to|till|til|until|through|thru", :to),
+  ("inclusive", :inclusive),
   ("and", :also),
 ]
 
@@ -118,6 +120,7 @@ const french: List<(Text, Word)> = [
   ("de|du", :from),
   ("entre", :between),
   ("à|au|jusqu'à|jusqu'au", :to),
+  ("inclusivement|inclus", :inclusive),
   ("et", :also),
 ]
 
