@@ -1,4 +1,5 @@
 import random
+import /src/calendar { open_minutes, Window }
 import /src/schedule { Closure, Days, Hours, Opening, Weekday, whole_day }
 import ./assemble { max_rules }
 import ./explain { with_marks }
@@ -170,3 +171,31 @@ test "known words in any order are read or held, with marks inside the phrase" (
 }
 
 test "any text at all is read or held" (phrase: Text, day: Date) { _ = read_phrase(phrase, day) }
+
+test "hours that start and end on any minute read back" (hours: Hours) {
+  expect_reads_back(Schedule { openings: [Opening { days: :weekly([2]), hours }] })
+}
+
+test "one unknown word, anywhere in any phrase, holds it and is marked" (seed: u32) {
+  var rng = random.new(seed)
+  var words = random_phrase(edit rng).words().map(word => copy word)
+  stranger = pick(edit rng, ["maybe", "not", "fériés", "*", "?", "🙂", "\u{200b}", "12345"])
+  words.insert(rng.below(words.size + 1), stranger)
+  phrase = words.join(" ")
+  expect read_phrase(phrase, today).outcome is :held(hold)
+    and hold.problem is :unknown_words
+    and with_marks(phrase, hold.marks).contains("[[{stranger}]]")
+}
+
+// The proofs start from a schedule, so this follows a closure there from the clerk's words.
+test "a phrase that closes a date is never read as open on it" (seed: u32) {
+  var rng = random.new(seed)
+  date = today.plus_days(rng.below(365)) else panic("that's within a year")
+  closure = "closed {Language.en.month_name(date.month)} {date.day}"
+  others = random_phrase(edit rng)
+  phrase = if rng.below(2) == 0 { "{closure}; {others}" } else { "{others}; {closure}" }
+  if read_phrase(phrase, today).outcome is :clear(clear) {
+    window = Window { first: date.day_number(), last: date.day_number() }
+    expect open_minutes(clear.schedule, window).periods.is_empty()
+  }
+}
