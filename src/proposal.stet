@@ -34,6 +34,10 @@ pub fn Proposal.token(self, today: Date) -> Text {
 
 // `excluded` are the numbers of rows that the editor returns even if they're clear.
 pub fn propose(state: State, id: Str, upload: Upload, excluded: [Int]) -> Proposal {
+  claim if succeeds {
+    every key, entry in result.entries { may_be_listed(state, key, entry) }
+  }
+
   if upload.decision is not none {
     fail error.conflict("that upload has been decided", code: "already_decided")
   }
@@ -44,6 +48,8 @@ pub fn propose(state: State, id: Str, upload: Upload, excluded: [Int]) -> Propos
   is_excluded = Set.of(excluded)
   var verdicts = List<Verdict>(), entries = Map<ClinicKey, Clinic>()
   for stored in state.rows.all().under(id) {
+    invariant every key, entry in entries { may_be_listed(state, key, entry) }
+
     (number, row) = (stored.key().1, stored.value())
     key: ClinicKey = (upload.region, row.clinic)
     verdict = verdict_on(row, id, state.clinics.get(key), is_excluded.has(number))
@@ -62,6 +68,13 @@ pub fn propose(state: State, id: Str, upload: Upload, excluded: [Int]) -> Propos
 
   districts = district_changes(state, entries)
   Proposal { upload: id, verdicts, entries, districts }
+}
+
+// Its hours are those of a clear row, and are no older than the ones that they'd replace.
+pub spec fn may_be_listed(state: State, key: ClinicKey, entry: Clinic) -> Bool {
+  state.rows.row((entry.upload, entry.row)) is some(row)
+    and row.clear_schedule() == entry.schedule
+    and if state.clinics.row(key) is some(listed) { listed.upload <= entry.upload }
 }
 
 // A clinic that moves changes the district that it leaves, as well as the one that it joins.

@@ -105,7 +105,9 @@ pub State is saved_state.Stored {
     only_editors = districts.all_changes(before.districts, (_, _, _) => by_editor)
       and clinics.all_changes(before.clinics, (_, _, _) => by_editor)
       and clerks.all_changes(before.clerks, (_, _, _) => by_editor)
-    tx.guard_rule("only an editor changes the directory or its clerks", only_editors)
+    kept_only_editors =
+      tx.keeps_rule("only an editor changes the directory or its clerks", only_editors)
+    proved require kept_only_editors
 
     own_region = uploads.all_new_values(
       before.uploads,
@@ -114,11 +116,13 @@ pub State is saved_state.Stored {
         clerks.get(tx.user_id) is some(clerk) and clerk.region == region
       },
     )
-    tx.guard_rule("a clerk uploads only for their own region", own_region)
+    kept_own_region = tx.keeps_rule("a clerk uploads only for their own region", own_region)
+    proved require kept_own_region
 
     rows_are_fixed =
       rows.all_changes(before.rows, ((upload, _), _, _) => not before.uploads.has(upload))
-    tx.guard_rule("an upload's rows never change", rows_are_fixed)
+    kept_rows_are_fixed = tx.keeps_rule("an upload's rows never change", rows_are_fixed)
+    proved require kept_rows_are_fixed
 
     decided_once = uploads.all_changes(before.uploads, (_, was, now) => match (was, now) {
       (none, some(sent)) => sent.decision is none
@@ -126,7 +130,8 @@ pub State is saved_state.Stored {
       (_, none) => false
     })
 
-    tx.guard_rule("an upload is decided once, by an editor", decided_once)
+    kept_decided_once = tx.keeps_rule("an upload is decided once, by an editor", decided_once)
+    proved require kept_decided_once
 
     from_clear_rows = clinics.all_new_values(
       before.clinics,
@@ -135,13 +140,16 @@ pub State is saved_state.Stored {
         rows.get((upload, number)) is some(row) and row.clear_schedule() == schedule
       },
     )
-    tx.guard_rule("a clinic's hours are those of a clear row", from_clear_rows)
+    kept_from_clear_rows =
+      tx.keeps_rule("a clinic's hours are those of a clear row", from_clear_rows)
+    proved require kept_from_clear_rows
 
     only_newer = clinics.all_changes(before.clinics, (_, was, now) => {
       was is none
         or (was is some(old_entry) and now is some(entry) and old_entry.upload <= entry.upload)
     })
 
-    tx.guard_rule("older hours never replace newer ones", only_newer)
+    kept_only_newer = tx.keeps_rule("older hours never replace newer ones", only_newer)
+    proved require kept_only_newer
   }
 }
