@@ -9,7 +9,8 @@
    of the night that starts on the closed date, even its hours on the next morning.
 4. **Is a date with no year a yearly closure?** We take only its next occurrence, and say so.
 5. **Which days are holidays?** The spec has no list, so "closed on holidays" is held.
-6. **How far ahead is "upcoming"?** An editor's preview covers the next 366 days.
+6. **How far ahead is "upcoming"?** An editor's preview covers the next 366 days. A closure
+   later than that shows in the row's restatement, but not yet as lost coverage.
 
 ## Rules that must always hold
 1. A clinic is never shown as open during a dated closure, even in hours that run past midnight.
@@ -21,3 +22,40 @@
    very rows and the directory as it then stands.
 6. Only an editor changes the directory. A clerk sees and sends only their own region's uploads.
 7. An upload is decided once, and older hours never replace newer ones.
+
+## Other rules
+Times
+- Times with no am or pm are read only if they fit between 6 am and 10 pm in just one way. So "9-5"
+  is read, and "7-9" is held. If just one end says am or pm, the shorter reading is taken.
+- "9h à 5h", "1h à 4h" and "9am-9am" are held as likely slips. "The next day" or "du matin" settles them.
+- Minutes are counted on the wall clock, so a day on which the clocks change still has 1,440.
+
+Days and dates
+- A range with no year that has already begun counts as the next one. Dates in the past are allowed,
+  back to the year 2000.
+- A date in digits has to be written as 2027-12-25, since 03/04 differs between the two languages.
+- A weekday that's written before a date has to match it.
+- Hours for a date, or for a day of the month, replace the usual hours that start on that day. Hours
+  for a range of dates are held.
+- Later hours for fewer weekdays replace the earlier hours that they overlap, and otherwise add to
+  them. Any other overlap, or hours for a day that's also closed, is held.
+
+Closures
+- A closure on a day of the month works as a dated one does. But "closed Sundays" only takes away
+  Sunday's own hours, so Saturday night still runs past midnight.
+- A closure with hours closes just those hours on the days named, and does so even on a date that
+  has special hours.
+- A break that names no days applies to the hours written before it.
+- A phrase with closures and no opening hours is held, unless it only says "closed".
+
+Uploads
+- Each phrase is in one language, which is found from its words. Its messages are in that language.
+- A row replaces all of its clinic's hours. Clinics that aren't in the upload stay as they are, and
+  one that's closed for good stays listed as closed.
+- An id has 1 to 64 lower-case letters, digits or hyphens, and a clinic's is its region's own. A bad
+  id, name or size refuses the whole upload.
+- A row is also held if its district isn't in the clerk's region, or its clinic is listed twice.
+- An upload has up to 1,000 rows and 1 MiB, and a phrase up to 8,000 bytes and 64 ranges of hours and
+  closures. A region can have 20 uploads waiting.
+- A preview's token lasts until midnight, or until the hours change in a district that it covers.
+- Losing coverage doesn't stop an editor from accepting an upload. Editors can't upload.

@@ -1,4 +1,96 @@
 # Clinic Opening Hours Intake
 
-An HTTP service that reads clinics' loosely written opening hours into calendars, and shows which
-districts would lose coverage before a directory update is accepted.
+An HTTP service that reads clinics' loosely written opening hours, in English or French, into
+calendars. Regional clerks upload rows. An editor previews which districts would lose coverage, and
+then accepts the clear rows and returns the rest.
+
+## Running it
+Build it with `stet build`, and start it with a first editor:
+
+    EDITOR_NAME=eve EDITOR_PASSWORD='a long password' tmp/main
+
+It listens on `HOST` and `PORT` (127.0.0.1:8080), and keeps its data in `DATA` (data/). All times
+are on the wall clock of `TIME_ZONE` (America/Toronto). To add another editor, start it once with
+another name and password.
+
+In a second shell, set up a district and its clerk:
+
+    api=127.0.0.1:8080
+    field() { python3 -c "import json, sys; print(json.load(sys.stdin)['$1'])"; }
+    post() { curl -s "$api$2" -H "Authorization: Bearer $1" -H 'Content-Type: application/json' -d "$3"; }
+    get() { curl -s "$api$2" -H "Authorization: Bearer $1"; }
+    log_in() { curl -s $api/login -d "name=$1&password=$2" | field token; }
+
+    eve=$(log_in eve 'a long password')
+    post $eve /districts '{"id": "hull", "name": "Hull", "region": "west"}'
+    post $eve /clerks '{"name": "ann", "password": "another password", "region": "west"}'
+    ann=$(log_in ann 'another password')
+
+Upload two rows, look at them, and accept the one that's clear:
+
+    id=$(post $ann /uploads '{"rows": [
+      {"clinic": "main", "name": "Main Street", "district": "hull",
+       "hours": "weekdays 9 to 5, closed for lunch, except the first Monday"},
+      {"clinic": "parc", "name": "Clinique du Parc", "district": "hull",
+       "hours": "samedi de 9 h à 13 h, sur rendez-vous"}]}' | field id)
+    get $eve /uploads/$id/rows
+    token=$(get $eve /uploads/$id/preview | field preview)
+    post $eve /uploads/$id/accept "{\"preview\": \"$token\"}"
+    get $eve '/districts/hull/gaps?days=7'
+
+The first row is restated as "Open Monday to Friday from 9 am to 5 pm. Closed Monday to Friday from
+noon to 1 pm. Closed the first Monday of each month.", with a list of what was assumed. The second
+is held, as `samedi de 9 h à 13 h, [[sur]] [[rendez]]-[[vous]]`.
+
+## Routes
+| Route | Who | What |
+|-|-|-|
+| `POST /login`, `/logout`, `/password` | anyone with an account | `name` and `password` give a `token`. To change one, send `password` and `new_password` |
+| `POST /clerks`, `GET /clerks`, `DELETE /clerks/:id` | editor | Each clerk has one region |
+| `POST /districts` | editor | Each district is in one region |
+| `POST /readings` | clerk, editor | Reads `{"hours": …}` and saves nothing |
+| `POST /uploads`, `/uploads/csv` | clerk | Rows or columns of `clinic`, `name`, `district` and `hours` |
+| `GET /uploads?pending=true`, `/uploads/:id`, `/uploads/:id/rows` | its region's clerks, editor | Each row's status, with its schedule and restatements, or its marked words |
+| `GET /uploads/:id/preview?exclude=2&exclude=5` | the same | The districts that are `losing`, and each changed district's first 10 `lost`, `gained` and `gaps` periods |
+| `GET /uploads/:id/preview/:district` | the same | All of one district's periods. It takes `exclude` too |
+| `POST /uploads/:id/accept` | editor | Takes the `preview` token, the same `exclude`, and perhaps a `note` |
+| `POST /uploads/:id/return` | editor | Returns every row, perhaps with a `note` |
+| `GET /districts/:id/gaps?days=14` | clerk, editor | When nothing will be open, for up to 366 days |
+| `GET /districts`, `/districts/:id/clinics` | anyone | The directory |
+| `GET /regions/:region/clinics/:id/calendar?from=2027-03-01&days=14` | anyone | A clinic's open periods |
+| `GET /healthz` | anyone | Whether it's up |
+
+A list takes `limit` and `cursor`, and has a `next` cursor until its last page.
+
+## Phrases
+| | English | French |
+|-|-|-|
+| Weekly | `Mon-Fri 8:30-12 and 1-5, Sat 9am-noon` | `du lundi au vendredi de 8 h 30 à 17 h` |
+| Nights | `Fri-Sat 10pm-2am`, `24/7` | `ven-sam 22h-2h`, `en tout temps` |
+| Breaks | `daily 9-5, closed for lunch` | `en semaine 9h-17h, fermé de midi à 13 h` |
+| Monthly | `weekdays 9-5 except the last Friday` | `le 1er samedi du mois de 9 h à midi` |
+| Dates | `24/7, Dec 24 9-12, closed Dec 25 to Jan 2` | `7j/7 8h-20h, fermé du 24 au 26 décembre 2027` |
+| Never open | `closed permanently` | `fermé jusqu'à nouvel ordre` |
+
+src/phrase/vocabulary.stet has every word, and NOTES.md says how the unclear cases are settled.
+
+## What's proved, and what isn't
+**Proved**
+- A schedule's calendar has exactly the minutes that its openings give and its closures leave. None
+  is on a closed date, or in a night that would have started on one. Which dates are Mondays or
+  first Mondays, and that a date's hours outrank the week's, are only tested.
+- For a list of clinics, the gaps are exactly the upcoming minutes with none open, and the lost
+  minutes are exactly those that are covered now and wouldn't be. Gathering a district's clinics,
+  and writing the periods as dates and times, are only tested.
+- If a word is found to be unknown, the phrase is held and that word is marked. Cutting a phrase
+  into words and looking them up is only tested.
+- Only an editor changes the directory, and a clinic's hours are always those of a clear row. They
+  are never replaced by an earlier upload's. An upload is decided once, and its rows never change.
+- A clerk uploads only for their own region, and looking up an upload by its id never gives them
+  another region's. That each route looks it up that way, and the list of uploads, are only tested.
+
+**Checked on every call:** before a phrase counts as clear, both of its restatements are parsed, and
+have to give the very same schedule. If one didn't, the request would fail with 500.
+
+**Only tested:** that a phrase is read as its writer meant it, that an acceptance needs a current
+preview, and what survives a crash.
