@@ -19,12 +19,9 @@ pub data Proposal {
 }
 
 // All that a preview is worked out from.
-data Basis is Bytes {
-  today: Date,
-  upload: Text,
-  verdicts: List<Verdict>,
-  districts: List<DistrictChange>,
-}
+data Basis { today: Date, upload: Text, verdicts: List<Verdict>, districts: List<DistrictChange> }
+
+Basis is Bytes { is_saved = false }
 
 // If a proposal has a preview's token, it loses no coverage that the preview didn't show.
 pub fn Proposal.token(self, today: Date) -> Text {

@@ -36,6 +36,11 @@ pub data Row {
 
 // Returns none if the row is held.
 pub fn Row.clear_schedule(self) -> Schedule? {
+  claim (result is none) == (@fault is not none or @reading.outcome is :held(_))
+  claim if result is some(hours) {
+    @reading.outcome is :clear(clear) and clear.schedule == hours
+  }
+
   if @fault is none and @reading.outcome is :clear(clear) { clear.schedule } else { none }
 }
 
