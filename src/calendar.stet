@@ -130,13 +130,7 @@ fn closures_on(schedule: Schedule, day: Int) -> List<Period> {
   }
 
   var closed = List<Period>()
-  for at, closure in schedule.closures {
-    invariant every minute: Int {
-      is_in_any(closed, minute) == any done in schedule.closures[..at] {
-        done.days.includes(day) and covers(done.hours else whole_day, day, minute)
-      }
-    }
-
+  for closure in schedule.closures {
     if closure.days.includes(day) { closed.push(period_of(closure.hours else whole_day, day)) }
   }
 

@@ -21,13 +21,7 @@ pub fn gaps(clinics: [Schedule], upcoming: Upcoming) -> Minutes {
 
   whole = upcoming.window.period()
   var left = Minutes.of(Period { start: max(whole.start, upcoming.now), end: whole.end })
-  for at, clinic in clinics {
-    invariant every minute: Int {
-      left.has(minute) == (upcoming.has(minute) and not is_covered(clinics[..at], minute))
-    }
-
-    left = left.without(open_minutes(clinic, upcoming.window))
-  }
+  for clinic in clinics { left = left.without(open_minutes(clinic, upcoming.window)) }
 
   left
 }

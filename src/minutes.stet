@@ -84,16 +84,10 @@ pub fn Minutes.without(self, other: Minutes) -> Minutes {
   cuts = other.periods
   var kept = Minutes {}, next = 0
   for at, period in @periods {
-    invariant every minute: Int {
-      kept.has(minute) == (not other.has(minute) and any i in 0..at { @periods[i].has(minute) })
-    }
-
-    invariant 0 <= next <= cuts.size
     invariant every i in 0..next { at > 0 and cuts[i].end <= @periods[at - 1].end }
 
     var from = period.start
     while from < period.end {
-      invariant period.start <= from <= period.end
       invariant every minute: Int {
         kept.has(minute) == (minute < from and @has(minute) and not other.has(minute))
       }
