@@ -18,8 +18,8 @@
    never reaches the directory.
 3. Reading the service's own restatement, in either language, gives exactly the same open minutes.
 4. A district's gaps are exactly the minutes in which none of its clinics is open.
-5. No update is accepted until an editor has been shown the coverage that it would lose, for those
-   very rows and the directory as it then stands.
+5. No update is accepted until the editor who accepts it has been shown the coverage that it would
+   lose, for those very rows and the directory as it then stands.
 6. Only an editor changes the directory. A clerk sees and sends only their own region's uploads.
 7. An upload is decided once, and older hours never replace newer ones.
 
@@ -57,5 +57,6 @@ Uploads
 - A row is also held if its district isn't in the clerk's region, or its clinic is listed twice.
 - An upload has up to 1,000 rows and 1 MiB, and a phrase up to 8,000 bytes and 64 ranges of hours and
   closures. A region can have 20 uploads waiting.
-- A preview's token lasts until midnight, or until the hours change in a district that it covers.
+- A preview's token only works for the editor who fetched it, and a clerk's preview has none. It
+  lasts until midnight, or until the hours change in a district that it covers.
 - Losing coverage doesn't stop an editor from accepting an upload. Editors can't upload.

@@ -53,7 +53,7 @@ is held, as `samedi de 9 h à 13 h, [[sur]] [[rendez]]-[[vous]]`.
 | `GET /uploads?pending=true`, `/uploads/:id`, `/uploads/:id/rows` | its region's clerks, editor | Each row's status, with its schedule and restatements, or its marked words |
 | `GET /uploads/:id/preview?exclude=2&exclude=5` | the same | The districts that are `losing`, and each changed district's first 10 `lost`, `gained` and `gaps` periods |
 | `GET /uploads/:id/preview/:district` | the same | All of one district's periods. It takes `exclude` too |
-| `POST /uploads/:id/accept` | editor | Takes the `preview` token, the same `exclude`, and perhaps a `note` |
+| `POST /uploads/:id/accept` | editor | Takes the `preview` token from their own preview, the same `exclude`, and perhaps a `note` |
 | `POST /uploads/:id/return` | editor | Returns every row, perhaps with a `note` |
 | `GET /districts/:id/gaps?days=14` | clerk, editor | When nothing will be open, for up to 366 days |
 | `GET /districts`, `/districts/:id/clinics` | anyone | The directory |

@@ -184,7 +184,7 @@ fn accept(editor: TestClient, id: Str, exclude: [Int] = []) -> Reply {
 test "an editor accepts the clear rows and returns the rest, once" with scenarios {
   with_province((eve, ann, _) => {
     id = upload(ann, [("a", "hull", "24/7"), ("b", "hull", "soon"), ("c", "hull", "24/7")])
-    expect accept(ann, id).status() == 403
+    expect accept_with(ann, id, preview(eve, id).text_at("preview")).status() == 403
     expect accept_with(eve, id, "", exclude: [4]).status() == 400
     expect accept(eve, id, exclude: [3]).int_at("decision.accepted") == 1
 
@@ -312,6 +312,23 @@ test "a preview only counts for its own rows, and on its own day" with scenarios
     token = preview(eve, id).text_at("preview")
     expect accept(eve, upload(bob, [("a", "gaspe", "24/7")])).status() == 200
     expect accept_with(eve, id, token).status() == 200
+  })
+}
+
+test "an editor can't accept a loss that only a clerk or another editor was shown" with scenarios {
+  with_province((eve, ann, _) => {
+    expect accept(eve, upload(ann, [("a", "hull", "24/7")])).status() == 200
+    id = upload(ann, [("a", "hull", "closed")])
+    by_clerk = preview(ann, id)
+    expect by_clerk.json_at("losing") == `["hull"]` and not by_clerk.body.contains(`"preview"`)
+
+    kill()
+    start(["EDITOR_NAME=ida", "EDITOR_PASSWORD=ida password"])
+    ida = log_in("ida")
+    token = preview(ida, id).text_at("preview")
+    expect accept_with(eve, id, token).text_at("error") == "stale_preview"
+    expect eve.get("/districts/hull/gaps").int_at("minutes") == 0
+    expect accept_with(ida, id, token).status() == 200
   })
 }
 

@@ -9,7 +9,7 @@ import ./coverage { impact, Upcoming }
 import ./local_time { max_days }
 import ./minutes { Minutes }
 import ./proposal { DistrictChange, propose }
-import ./state { database }
+import ./state { database, editor_role }
 import ./views { PeriodView, view_period }
 
 // A year has hundreds of gaps, so the whole upload's preview lists only the first of each kind.
@@ -34,8 +34,9 @@ data ImpactView is Json {
   gaps: MinutesView,
 }
 
+// Only an editor is given the `preview` token.
 data PreviewView is Json {
-  preview: Text,
+  preview: Text?,
   through: Date,
   accepted_rows: Int,
   returned_rows: Int,
@@ -48,8 +49,9 @@ fn preview(caller: SignedIn<Text>, request: Request, id: Str, choice: Choice) ->
   database.read(request, state => {
     proposal = propose(state, id, access.upload(state, caller, id), choice.exclude)
     districts = proposal.districts.map(change => view_impact(change, upcoming, periods_in_summary))
+    today = Date.from_day_number(upcoming.window.first)
     PreviewView {
-      preview: proposal.token(today: Date.from_day_number(upcoming.window.first)),
+      preview: if caller.role >= editor_role { proposal.token(caller.id, today) } else { none },
       through: Date.from_day_number(upcoming.window.last),
       accepted_rows: proposal.entries.size,
       returned_rows: proposal.verdicts.size - proposal.entries.size,

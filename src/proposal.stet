@@ -18,14 +18,20 @@ pub data Proposal {
   districts: List<DistrictChange>,
 }
 
-// All that a preview is worked out from.
-data Basis { today: Date, upload: Text, verdicts: List<Verdict>, districts: List<DistrictChange> }
+// All that a preview is worked out from, and who it's shown to.
+data Basis {
+  editor: Text,
+  today: Date,
+  upload: Text,
+  verdicts: List<Verdict>,
+  districts: List<DistrictChange>,
+}
 
 Basis is Bytes { is_saved = false }
 
-// If a proposal has a preview's token, it loses no coverage that the preview didn't show.
-pub fn Proposal.token(self, today: Date) -> Text {
-  basis = Basis { today, upload: @upload, verdicts: @verdicts, districts: @districts }
+// If a proposal has the token of an editor's preview, it loses no coverage that they weren't shown.
+pub fn Proposal.token(self, editor: Str, today: Date) -> Text {
+  basis = Basis { editor, today, upload: @upload, verdicts: @verdicts, districts: @districts }
   codec.hex(sha256.sha256(bytes.encode(basis)))
 }
 

@@ -14,7 +14,7 @@ pub fn add_routes(edit router: http.Router<Text>) {
   router.write("POST /uploads/:id/return", return_all)
 }
 
-// `preview` is the token of a preview that had the same `exclude`.
+// `preview` is the token of this editor's own preview, which had the same `exclude`.
 data Acceptance is Json { preview: Text, exclude: List<Int> = [], note: Note = "" }
 
 // Accepts the clear rows, and returns the rest.
@@ -22,7 +22,7 @@ fn accept(editor: Staff<Text>, request: Request, id: Str, form: Acceptance) -> R
   database.write(request, editor, (state, tx) => {
     upload = error.found(state.uploads.get(id))
     proposal = propose(state, id, upload, form.exclude)
-    if proposal.token(local_time.at(tx.now).date) != form.preview {
+    if proposal.token(tx.user_id, local_time.at(tx.now).date) != form.preview {
       fail error.conflict("preview these rows again, as things now stand", code: "stale_preview")
     }
 
