@@ -1,12 +1,16 @@
 // Works out the minutes in which a schedule is open.
 import time
 import ./minutes { is_in_any, Minutes, Period }
-import ./schedule { Hours, minutes_per_day, Opening, Schedule, whole_day }
+import ./schedule { days_follow_the_calendar, Hours, minutes_per_day, Opening, Schedule, whole_day }
 
 // The days from `first` through `last`, as `time.Date.day_number` counts them.
 pub data Window { first: time.DayNumber, last: time.DayNumber } where first <= last
 
 pub fn Window.period(self) -> Period {
+  claim every minute: Int {
+    result.has(minute) == (@first <= minute.floor_div(1440) <= @last)
+  }
+
   Period { start: @first * minutes_per_day, end: (@last + 1) * minutes_per_day }
 }
 
@@ -23,12 +27,12 @@ spec fn covers(hours: Hours, day: Int, minute: Int) -> Bool {
 }
 
 spec fn is_canceled(schedule: Schedule, day: Int) -> Bool {
-  any closure in schedule.closures { closure.hours is none and closure.days.includes(day) }
+  any closure in schedule.closures { closure.hours is none and closure.days.names(day) }
 }
 
 spec fn applies(schedule: Schedule, opening: Opening, day: Int) -> Bool {
-  opening.days.includes(day) and every other in schedule.openings {
-    if other.days.includes(day) { other.days.rank() <= opening.days.rank() }
+  opening.days.names(day) and every other in schedule.openings {
+    if other.days.names(day) { not other.days.replaces(opening.days) }
   }
 }
 
@@ -40,7 +44,8 @@ spec fn is_in_shift(schedule: Schedule, day: Int, minute: Int) -> Bool {
 
 spec fn is_in_closure(schedule: Schedule, day: Int, minute: Int) -> Bool {
   any closure in schedule.closures {
-    closure.days.includes(day) and covers(closure.hours else whole_day, day, minute)
+    closure.days.names(day)
+      and covers(closure.hours else Hours { start: 0, end: 1440 }, day, minute)
   }
 }
 
@@ -171,4 +176,26 @@ pub proof fn the_next_day_needs_its_own_hours(
   require every opening in schedule.openings { minute.floor_mod(1440) < opening.hours.start }
 
   claim not open_minutes(schedule, window).has(minute)
+}
+
+// A closure of some hours on a date, or on each date of a range, holds past midnight too.
+pub proof fn closed_hours_have_no_open_minute(
+  schedule: Schedule,
+  window: Window,
+  first: time.Date,
+  last: time.Date,
+  hours: Hours,
+  date: time.Date,
+  minute: Int,
+) {
+  require any closure in schedule.closures {
+    closure.hours == hours and closure.days == :dated(first, last)
+  }
+
+  require first <= date <= last
+  require hours.start <= minute - date.day_number() * 1440 < hours.end
+
+  claim not open_minutes(schedule, window).has(minute)
+
+  days_follow_the_calendar(:dated(first, last), date)
 }

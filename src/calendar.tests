@@ -51,7 +51,7 @@ test "a date's hours replace a month's, which replace the week's" {
     == [(10, 12), (24 + 18, 24 + 20), (48 + 9, 48 + 17)]
 }
 
-// The proofs take `Days.includes` as it is, so this checks it by counting through each month.
+// The claims find the second Monday by its day of the month, so this finds it by counting Mondays.
 test "weekly and monthly days agree with a walk through 28 years of months" {
   for month in date("2027-01-01").year_month().through(date("2054-12-01").year_month()) {
     for weekday in 1..=7 {

@@ -27,8 +27,43 @@ pub data Closure { days: Days, hours: Hours? = none }
 
 pub data Schedule { openings: List<Opening> = [], closures: List<Closure> = [] }
 
+// Which days are meant, in terms of their dates. The claims use this in place of `includes`, and it
+// shares nothing with that, so that one slip can't change both.
+pub spec fn Days.names(self, day: Int) -> Bool {
+  opaque
+  date = time.date_of_epoch_day(day)
+  has_date = time.epoch_day(date) == day
+  match self {
+    :weekly(weekdays) => any weekday in weekdays { falls_on(day, weekday) }
+    :monthly(nth, weekday) => has_date and falls_on(day, weekday) and match nth {
+      :first => 1 <= date.day <= 7
+      :second => 8 <= date.day <= 14
+      :third => 15 <= date.day <= 21
+      :fourth => 22 <= date.day <= 28
+      :fifth => 29 <= date.day
+      :last => time.month_length(date.year, date.month) - date.day < 7
+    }
+    :dated(first, last) => time.epoch_day(first) <= day <= time.epoch_day(last)
+  }
+}
+
+// Day 4 was Monday 1970-01-05.
+spec fn falls_on(day: Int, weekday: Int) -> Bool { (day - 4).floor_mod(7) == weekday - 1 }
+
+// The weekdays and the order of dates are those of the standard library's calendar.
+pub proof fn days_follow_the_calendar(days: Days, date: time.Date) {
+  claim match days {
+    :weekly(weekdays) => days.names(date.day_number())
+      == any weekday in weekdays { weekday == date.weekday() }
+    :monthly(_, weekday) => if days.names(date.day_number()) { weekday == date.weekday() }
+    :dated(first, last) => days.names(date.day_number()) == (first <= date <= last)
+  }
+}
+
 // `day` counts from 1970-01-01, which was a Thursday.
 pub fn Days.includes(self, day: Int) -> Bool {
+  claim result == @names(day) by { time.date_round_trip_from_day(day) }
+
   weekday = (day.floor_mod(7) + 3) % 7 + 1
   match self {
     :weekly(weekdays) => weekdays.any(each => each == weekday)
@@ -44,6 +79,12 @@ fn Nth.includes(self, date: time.Date) -> Bool {
     :last => date.day + 7 > time.days_in_month(date.year, date.month)
     else => (date.day - 1) / 7 == Int(self)
   }
+}
+
+// A date's hours replace a month's or the week's, and a month's replace the week's.
+pub spec fn Days.replaces(self, other: Days) -> Bool {
+  (self is :dated(_, _) and other is :monthly(_, _) | :weekly(_))
+    or (self is :monthly(_, _) and other is :weekly(_))
 }
 
 // On a day that several openings name, only those of the highest rank apply. So a date's own hours
