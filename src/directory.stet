@@ -6,7 +6,7 @@ import time { Date }
 import server/http { Anyone, Created, Reply, Request, Response, SignedIn, Staff }
 import server/verbs { Verbs }
 import ./calendar { open_minutes }
-import ./coverage { gaps }
+import ./districts { gaps_in }
 import ./local_time { DayCount }
 import ./paging { Paging }
 import ./state { Code, database, District, Name }
@@ -83,8 +83,7 @@ fn list_gaps(_: SignedIn<Text>, request: Request, id: Str, query: GapsQuery) -> 
   upcoming = local_time.upcoming(Clock.now(), query.days)
   database.read(request, state => {
     if not state.districts.has(id) { fail error.not_found() }
-    clinics = state.clinics.all_with_key(it => it.district, id).values()
-    found = gaps(clinics.map(clinic => clinic.schedule), upcoming)
+    found = gaps_in(state, id, upcoming)
     GapsView { minutes: found.count(), gaps: found.periods.map(view_period) }
   })
 }
