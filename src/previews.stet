@@ -5,11 +5,12 @@ import time { Date }
 import server/http { Request, SignedIn }
 import server/verbs { Verbs }
 import ./access
+import ./changes { are_all_changes, DistrictChange, no_loss_is_left_out, would_lose }
 import ./coverage { impact, Upcoming }
 import ./local_time { max_days }
 import ./minutes { Minutes }
-import ./proposal { DistrictChange, propose }
-import ./state { database, editor_role }
+import ./proposal { Proposal, propose }
+import ./state { database, editor_role, State }
 import ./views { PeriodView, view_period }
 
 // A year has hundreds of gaps, so the whole upload's preview lists only the first of each kind.
@@ -48,17 +49,46 @@ fn preview(caller: SignedIn<Text>, request: Request, id: Str, choice: Choice) ->
   upcoming = local_time.upcoming(Clock.now(), max_days)
   database.read(request, state => {
     proposal = propose(state, id, access.upload(state, caller, id), choice.exclude)
-    districts = proposal.districts.map(change => view_impact(change, upcoming, periods_in_summary))
-    today = Date.from_day_number(upcoming.window.first)
-    PreviewView {
-      preview: if caller.role >= editor_role { proposal.token(caller.id, today) } else { none },
-      through: Date.from_day_number(upcoming.window.last),
-      accepted_rows: proposal.entries.size,
-      returned_rows: proposal.verdicts.size - proposal.entries.size,
-      losing: districts.filter(it => it.lost.count > 0).map(it => it.district),
-      districts,
-    }
+    view_preview(state, caller, proposal, upcoming)
   })
+}
+
+fn view_preview(
+  state: State,
+  caller: SignedIn<Text>,
+  proposal: Proposal,
+  upcoming: Upcoming,
+) -> PreviewView {
+  proved require changes.are_all_changes(state, proposal.entries, proposal.districts)
+
+  // No district in the province loses a minute without being named, and no other is named.
+  claim every district: Text {
+    result.losing.has(district) == any minute: Int {
+      upcoming.has(minute) and changes.would_lose(state, proposal.entries, district, minute)
+    }
+  }
+
+  claim (result.preview is not none) == (caller.role >= editor_role)
+
+  districts = proposal.districts.map(change => view_impact(change, upcoming, periods_in_summary))
+  today = Date.from_day_number(upcoming.window.first)
+  prove every district: Text {
+    (any change in proposal.districts { change.district == district and change.loses(upcoming) })
+      == any minute: Int {
+        upcoming.has(minute) and changes.would_lose(state, proposal.entries, district, minute)
+      }
+  } by {
+    changes.no_loss_is_left_out(state, proposal.entries, proposal.districts, upcoming, district)
+  }
+
+  PreviewView {
+    preview: if caller.role >= editor_role { proposal.token(caller.id, today) } else { none },
+    through: Date.from_day_number(upcoming.window.last),
+    accepted_rows: proposal.entries.size,
+    returned_rows: proposal.verdicts.size - proposal.entries.size,
+    losing: districts.filter(it => it.lost.count > 0).map(it => it.district),
+    districts,
+  }
 }
 
 fn preview_district(
@@ -77,7 +107,13 @@ fn preview_district(
   })
 }
 
-fn view_impact(change: DistrictChange, upcoming: Upcoming, max_periods: Size?) -> ImpactView {
+fn view_impact(
+  change: changes.DistrictChange,
+  upcoming: Upcoming,
+  max_periods: Size?,
+) -> ImpactView {
+  claim result.district == change.district and (result.lost.count > 0) == change.loses(upcoming)
+
   found = impact(change.current, change.updated, upcoming)
   ImpactView {
     district: change.district,
@@ -88,6 +124,9 @@ fn view_impact(change: DistrictChange, upcoming: Upcoming, max_periods: Size?) -
 }
 
 fn view_minutes(set: Minutes, max_periods: Size?) -> MinutesView {
+  claim (result.count > 0) == any minute: Int { set.has(minute) }
+
+  prove if set.periods.size > 0 { set.has(set.periods[0].start) }
   listed = set.periods.first_items(max_periods else set.periods.size)
   MinutesView { minutes: set.count(), count: set.periods.size, periods: listed.map(view_period) }
 }
