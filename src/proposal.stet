@@ -7,12 +7,12 @@ import time { Date }
 import ./changes { are_all_changes, district_changes, DistrictChange, Entries }
 import ./state { Clinic, ClinicKey, Row, State, Upload, Verdict }
 
-// `entries` are the accepted rows, as they'd be listed.
-pub data Proposal {
+// `entries` are the accepted rows, as they'd be listed. Only `propose` makes one.
+pub type Proposal {
   upload: Text,
-  verdicts: List<Verdict>,
-  entries: Entries,
-  districts: List<DistrictChange>,
+  pub readonly verdicts: List<Verdict>,
+  pub readonly entries: Entries,
+  pub readonly districts: List<DistrictChange>,
 }
 
 // All that a preview is worked out from, and who it's shown to.

@@ -22,10 +22,7 @@ fn accept(editor: Staff<Text>, request: Request, id: Str, form: Acceptance) -> R
   database.write(request, editor, (state, tx) => {
     upload = error.found(state.uploads.get(id))
     proposal = propose(state, id, upload, form.exclude)
-    if proposal.token(tx.user_id, local_time.at(tx.now).date) != form.preview {
-      fail error.conflict("preview these rows again, as things now stand", code: "stale_preview")
-    }
-
+    state.publish(tx, proposal, local_time.at(tx.now).date, form.preview)
     decide(edit state, tx, id, upload, proposal, form.note)
   })
 }
@@ -48,7 +45,6 @@ fn decide(
   proposal: Proposal,
   note: Note,
 ) -> Response {
-  for key, clinic in proposal.entries { state.clinics.put(key, clinic) }
   decision = Decision { editor: tx.user_id, at: tx.now, verdicts: proposal.verdicts, note }
   decided = Upload { ..upload, decision }
   state.uploads.put(id, decided)

@@ -1,8 +1,12 @@
 // The stored data, and the rules that every change to it follows.
+import error
+import time { Date }
 import server/saved_state { Tx }
 import server/store
+import ./changes { are_all_changes, with_entries }
 import ./phrase/parse { Reading }
 import ./phrase/reading { Phrase }
+import ./proposal { Proposal }
 import ./schedule { Schedule }
 
 // Clerks have role 0.
@@ -88,7 +92,9 @@ pub ClinicIndexes is store.Indexes<ClinicKey, Clinic> {
 
 pub type State {
   pub districts: store.Table<Text, District> = store.Table(),
-  pub clinics: store.Table<ClinicKey, Clinic, store.InMemory, ClinicIndexes> = store.Table(),
+  // `publish` is the only way to change it.
+  pub readonly clinics: store.Table<ClinicKey, Clinic, store.InMemory, ClinicIndexes> =
+    store.Table(),
   pub clerks: store.Table<Text, Clerk> = store.Table(),  // by member id
   // A later upload's id sorts after an earlier one's.
   pub uploads: store.Table<Text, Upload, store.InMemory, UploadIndexes> = store.Table(),
@@ -96,6 +102,28 @@ pub type State {
 }
 
 pub State is store.Tables
+
+// Lists a proposal's entries, if `token` shows that the editor has previewed it today.
+pub fn State.publish(edit self, tx: Tx, proposal: Proposal, today: Date, token: Str) {
+  // The proposal is for the directory as it stands, and not as it once was.
+  proved require are_all_changes(self, proposal.entries, proposal.districts)
+
+  claim succeeds == (token == proposal.token(tx.user_id, today))
+  claim if fails { identical(self, old self) }
+
+  // The directory becomes just what the preview foretold.
+  claim if succeeds {
+    every key: ClinicKey {
+      @clinics.row(key) == with_entries(old self, proposal.entries).get(key)
+    }
+  }
+
+  if token != proposal.token(tx.user_id, today) {
+    fail error.conflict("preview these rows again, as things now stand", code: "stale_preview")
+  }
+
+  for key, clinic in proposal.entries { @clinics.put(key, clinic) }
+}
 
 pub const database = saved_state.Database<State>.new()
 
