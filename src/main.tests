@@ -1,6 +1,7 @@
 // These tests run the real server on a simulated network, disk and clock. It starts on Monday
 // 2027-03-01, just after 09:00 UTC.
 import json
+import random
 import tasks
 import server/access_test { Customer }
 import server/request_search
@@ -458,4 +459,115 @@ test "each route keeps regions apart" with scenarios {
 // This sends thousands of generated requests, and fails if one breaks a rule, panics or gets a 500.
 test "no sequence of requests breaks a rule" (seed: request_search.Seed) with scenarios {
   request_search.run(with_server, seed, set_up_region)
+}
+
+// A plain model of the west. All of its hours are the same each day, and start after the scene
+// does.
+table Shift | phrase: Str        | opens: Int | closes: Int {
+  morning   | "daily 7am-noon"   | 7          | 12
+  daytime   | "7j/7 de 9h à 17h" | 9          | 17
+  evening   | "daily 3pm-9pm"    | 15         | 21
+  closed    | "closed"           | 0          | 0
+  unclear   | "ask"              | 0          | 0
+}
+
+type Site = a | b | c
+type Town = aylmer | hull
+data Listing { town: Town, shift: Shift, upload: Int }
+type Listings = Map<Site, Listing>
+
+// `shown` is the token of the editor's last preview, with the listings as they were then.
+data Waiting { id: Text, rows: Listings, exclude: List<Int>, shown: (Text, Listings) }
+
+fn once_accepted(listings: Listings, waiting: Waiting) -> Listings {
+  var after = copy listings
+  for at, row in waiting.rows.entry_list() {
+    is_older = listings.get(row.key) is some(listed) and listed.upload > row.value.upload
+    if row.value.shift is not :unclear and not waiting.exclude.has(at + 1) and not is_older {
+      after[row.key] = row.value
+    }
+  }
+
+  after
+}
+
+fn open_hours(listings: Listings, town: Town) -> List<Int> {
+  List.filled_by(24, hour => Int(hour)).filter(hour => {
+    listings.any((_, it) => it.town == town and it.shift.opens <= hour < it.shift.closes)
+  })
+}
+
+fn lost_hours(listings: Listings, waiting: Waiting, town: Town) -> List<Int> {
+  kept = open_hours(once_accepted(listings, waiting), town)
+  open_hours(listings, town).filter(hour => not kept.has(hour))
+}
+
+// Returns the preview's token.
+fn check_preview(editor: TestClient, listings: Listings, waiting: Waiting) -> Text {
+  shown = preview(editor, waiting.id, waiting.exclude)
+  losing = Town.all.filter(town => not lost_hours(listings, waiting, town).is_empty())
+  expect shown.json_at("losing") == json.encode(losing.map(town => "{town.name}"))
+  for at in 0..shown.int_at("districts.size") {
+    town = Town.from_name(shown.text_at("districts.{at}.district")) else panic("it's in the west")
+    expect shown.int_at("districts.{at}.lost.minutes")
+      == lost_hours(listings, waiting, town).size * 60 * 366
+  }
+
+  shown.text_at("preview")
+}
+
+fn send_drawn_rows(edit rng: random.Rng, clerk: TestClient, number: Int) -> Waiting {
+  var rows = Map<Site, Listing>()
+  for _ in 0..=rng.below(3) {
+    listing = Listing {
+      town: Town.all[rng.below(2)],
+      shift: Shift.all[rng.below(5)],
+      upload: number,
+    }
+
+    rows[Site.all[rng.below(3)]] = listing
+  }
+
+  sheet = rows.map((site, it) => "{site.name},Clinic,{it.town.name},{it.shift.phrase}\n").join("")
+  id = clerk.post("/uploads/csv", "clinic,name,district,hours\n{sheet}", :text).text_at("id")
+  Waiting { id, rows, exclude: if rng.below(4) == 0 { [1] } else { [] }, shown: ("", Map()) }
+}
+
+test "previews and acceptances in any order agree with a plain model" (seed: u32) with scenarios {
+  set_time_limit(120s)
+  with_province((eve, ann, _) => {
+    var rng = random.new(seed), listings = Map<Site, Listing>(), queue = List<Waiting>()
+    for step in 0..12 {
+      if queue.is_empty() or rng.below(2) == 0 {
+        var sent = send_drawn_rows(edit rng, ann, step)
+        sent.shown = (check_preview(eve, listings, sent), copy listings)
+        queue.push(sent)
+        continue
+      }
+
+      waiting = queue.remove(rng.below(queue.size))
+      (token, seen) = waiting.shown
+      if rng.below(6) == 0 {
+        expect eve.post("/uploads/{waiting.id}/return", `{}`).status() == 200
+      } else {
+        reply = accept_with(eve, waiting.id, token, waiting.exclude)
+        if reply.status() == 200 {
+          expect Town.all.all(
+            town => lost_hours(listings, waiting, town) == lost_hours(seen, waiting, town)
+          )
+        } else {
+          expect reply.text_at("error") == "stale_preview" and seen != listings
+          fresh = check_preview(eve, listings, waiting)
+          expect accept_with(eve, waiting.id, fresh, waiting.exclude).status() == 200
+        }
+
+        listings = once_accepted(listings, waiting)
+      }
+
+      for town in Town.all {
+        expect eve.get("/districts/{town.name}/gaps?days=1").int_at("minutes")
+          == (20 - open_hours(listings, town).size) * 60
+      }
+    }
+  })
 }

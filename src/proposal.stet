@@ -38,6 +38,25 @@ pub fn propose(state: State, id: Str, upload: Upload, excluded: [Int]) -> Propos
     every key, entry in result.entries { may_be_listed(state, key, entry) }
   }
 
+  // Each entry is that of an acceptable row of this upload, and no acceptable row is left out.
+  claim if succeeds {
+    every key, entry in result.entries {
+      entry.upload == id
+        and acceptable_row(state, id, upload, excluded, entry.row) is some(row)
+        and key.0 == upload.region
+        and key.1 == row.clinic
+        and entry.district == row.district
+    }
+  }
+
+  claim if succeeds {
+    every number: Int {
+      if acceptable_row(state, id, upload, excluded, number) is some(row) {
+        result.entries.has((upload.region, row.clinic))
+      }
+    }
+  }
+
   claim if succeeds { are_all_changes(state, result.entries, result.districts) }
 
   if upload.decision is not none {
@@ -51,6 +70,11 @@ pub fn propose(state: State, id: Str, upload: Upload, excluded: [Int]) -> Propos
   var verdicts = List<Verdict>(), entries = Map<ClinicKey, Clinic>()
   for stored in state.rows.all().under(id) {
     invariant every key, entry in entries { may_be_listed(state, key, entry) }
+    invariant every done: Int {
+      if acceptable_row(state, id, upload, excluded, done) is some(accepted) {
+        _rest.rows_left().has((id, done)) or entries.has((upload.region, accepted.clinic))
+      }
+    }
 
     (number, row) = (stored.key().1, stored.value())
     key: ClinicKey = (upload.region, row.clinic)
@@ -69,6 +93,20 @@ pub fn propose(state: State, id: Str, upload: Upload, excluded: [Int]) -> Propos
   }
 
   Proposal { upload: id, verdicts, entries, districts: district_changes(state, entries) }
+}
+
+// The row with this number, if it's clear, isn't excluded, and no later upload has replaced it.
+pub spec fn acceptable_row(
+  state: State,
+  id: Str,
+  upload: Upload,
+  excluded: [Int],
+  number: Int,
+) -> Row? {
+  row = try state.rows.row((id, number))
+  is_replaced =
+    state.clinics.row((upload.region, row.clinic)) is some(listed) and id < listed.upload
+  if row.clear_schedule() is none or excluded.has(number) or is_replaced { none } else { row }
 }
 
 // Its hours are those of a clear row, and are no older than the ones that they'd replace.
