@@ -5,7 +5,8 @@ import ./assemble { assemble }
 import ./clauses { read_clauses }
 import ./cursor { Cursor }
 import ./findings { Assumption, Hold }
-import ./tokens { language_of, Token, tokenize, unknown_spans }
+import ./pieces { split }
+import ./tokens { is_recognized, language_of, Token, tokenize, unknown_spans }
 import ./vocabulary { Language }
 
 pub data Clear { schedule: Schedule, assumptions: List<Assumption> }
@@ -16,6 +17,12 @@ pub data Reading { language: Language, outcome: Outcome }
 pub fn parse(phrase: Str, today: Date) -> Reading {
   claim every token in tokenize(phrase, result.language) {
     if token.word is :unknown { marks_as_unknown(result.outcome, token) }
+  }
+
+  // The same, from the phrase itself. `split` claims that its pieces leave out only spaces.
+  claim every at, piece in split(phrase) {
+    is_recognized(split(phrase), at, result.language)
+      or marks_as_unknown(result.outcome, Token { word: :unknown, span: piece.span })
   }
 
   language = language_of(phrase)

@@ -11,26 +11,52 @@ pub data Piece { key: Text, span: Span }
 const number_shapes: List<Text> = ["####-##-##", "##:##", "#:##", "##.##", "#.##"]
 
 pub fn split(phrase: Str) -> List<Piece> {
+  // Every character but a space is in a piece.
+  claim every at in 0..phrase.size {
+    if starts_a_non_space(phrase, at) { is_in_a_piece(result, at) }
+  }
+
+  // A key is made from all of the text that its piece spans.
+  claim every piece in result { piece.key == key_of(phrase, piece.span) }
+
   var pieces = List<Piece>(), start = 0
-  while phrase[start..].decode_char(0) is some((first, size)) {
-    rest = phrase[start..]
-    text = if first.is_digit() {
-      rest[..number_size(rest.bytes)]
-    } else if unicode.is_letter(first) {
-      unicode.split_prefix_where(rest, c => unicode.is_letter(c) or is_accent(c)).0
-    } else {
-      rest[..size]
+  while start < phrase.size {
+    invariant every at in 0..start {
+      if starts_a_non_space(phrase, at) { is_in_a_piece(pieces, at) }
     }
+
+    invariant every piece in pieces { piece.key == key_of(phrase, piece.span) }
+
+    (first, size) = phrase.decode_char(start) else panic("a piece ends between two characters")
 
     // A line break separates, as a comma does.
-    if first == '\n' or not first.is_space() {
-      pieces.push(Piece { key: fold(text), span: Span { start, end: start + text.size } })
+    if first.is_space() and first != '\n' {
+      start += size
+      continue
     }
 
-    start += text.size
+    span = Span { start, end: start + piece_size(phrase[start..], first) }
+    pieces.push(Piece { key: key_of(phrase, span), span })
+    start = span.end
   }
 
   pieces
+}
+
+pub spec fn starts_a_non_space(phrase: Str, at: Int) -> Bool {
+  0 <= at < phrase.size and phrase.decode_char(at) is some((c, _)) and not c.is_space()
+}
+
+pub spec fn is_in_a_piece(pieces: [Piece], at: Int) -> Bool {
+  any piece in pieces { piece.span.start <= at < piece.span.end }
+}
+
+fn key_of(phrase: Str, span: Span) -> Text { fold(phrase[span.start..span.end]) }
+
+fn piece_size(rest: Str, first: Char) -> Size {
+  if first.is_digit() { return number_size(rest.bytes) }
+  if not unicode.is_letter(first) { return first.utf8_size() }
+  unicode.split_prefix_where(rest, c => unicode.is_letter(c) or is_accent(c)).0.size
 }
 
 fn number_size(text: [u8]) -> Size {

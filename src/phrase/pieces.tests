@@ -17,3 +17,12 @@ test "the pieces are the whole phrase, in order, but for its spaces" (phrase: Te
 
   expect phrase[done..].chars.all(c => c.is_space())
 }
+
+// The claims take `fold` as it is.
+test "no character of Unicode vanishes from a word, but for a space or a Latin accent" {
+  for code in 0..0x11_0000 {
+    c = Char.of(u32(code)) else continue
+    may_vanish = c.is_space() or code is 0x300..=0x308 | 0x327
+    expect (code, keys("a{c}") == "a") == (code, may_vanish and c != '\n')
+  }
+}

@@ -5,13 +5,52 @@ import ./vocabulary { english_lexicon, french_lexicon, Language, Lexicon, Word }
 
 pub data Token { word: Word, span: Span }
 
+// A piece is recognized if it's a number, or is part of a whole spelling in the vocabulary.
+pub spec fn is_recognized(all: [Piece], at: Int, language: Language) -> Bool {
+  (0 <= at < all.size and is_numeric(all[at].key)) or any first in 0..=at {
+    any end in at + 1..=all.size { spells_a_word(all[first..end], lexicon_of(language)) }
+  }
+}
+
+spec fn lexicon_of(language: Language) -> Lexicon {
+  if language is :en { english_lexicon } else { french_lexicon }
+}
+
+spec fn is_numeric(key: [u8]) -> Bool {
+  key.size > 0 and every byte in key { byte is '0'..='9' | ':' | '.' | '-' | '+' }
+}
+
+spec fn spells_a_word(run: [Piece], lexicon: Lexicon) -> Bool {
+  opaque
+  any key: Text {
+    key == spelling_of(run) and lexicon.get(key) is some(word) and word is not :unknown
+  }
+}
+
+spec fn spelling_of(run: [Piece]) -> [u8] { run.flat_map(piece => piece.key.bytes + [' ']) }
+
 pub fn tokenize(phrase: Str, language: Language) -> List<Token> {
+  claim every at, piece in pieces.split(phrase) {
+    is_recognized(pieces.split(phrase), at, language)
+      or result.has(Token { word: :unknown, span: piece.span })
+  }
+
   all = pieces.split(phrase)
   var tokens = List<Token>(), at = 0
   while at < all.size {
+    invariant 0 <= at <= all.size and every done in 0..at {
+      is_recognized(all, done, language)
+        or tokens.has(Token { word: :unknown, span: all[done].span })
+    }
+
     (word, size) = match language {
       :en => first_word(all[at..], english_lexicon)
       :fr => first_word(all[at..], french_lexicon)
+    }
+
+    prove all[at..][..size] == all[at..at + size]
+    prove if word is not :unknown {
+      every taken in at..at + size { is_recognized(all, taken, language) }
     }
 
     span = Span { start: all[at].span.start, end: all[at + size - 1].span.end }
@@ -24,8 +63,14 @@ pub fn tokenize(phrase: Str, language: Language) -> List<Token> {
 
 // Returns the word with the longest spelling that `rest` starts with, and how many pieces it takes.
 fn first_word(rest: [Piece], lexicon: Lexicon) -> (Word, Int) {
+  proved require not rest.is_empty()
+  claim is_first_word(rest, lexicon, result.0, result.1)
+
   var found = (number_word(rest[0].key) else Word.unknown, 1), key = ""
   for at, piece in rest {
+    invariant key == spelling_of(rest[..at])
+    invariant is_first_word(rest, lexicon, found.0, found.1)
+
     key.add("{piece.key} ")
     word = lexicon.get(key) else break
     if word is not :unknown { found = (word, at + 1) }
@@ -34,7 +79,15 @@ fn first_word(rest: [Piece], lexicon: Lexicon) -> (Word, Int) {
   found
 }
 
+spec fn is_first_word(rest: [Piece], lexicon: Lexicon, word: Word, size: Int) -> Bool {
+  1 <= size <= rest.size
+    and ((size == 1 and (word is :unknown or is_numeric(rest[0].key)))
+      or (word is not :unknown and spells_a_word(rest[..size], lexicon)))
+}
+
 fn number_word(key: Str) -> Word? {
+  claim if result is not none { is_numeric(key) }
+
   if time.Date.parse(key) is some(date) { return :iso_date(date) }
   (whole, minutes) = key.cut(if key.has(':') { ':' } else { '.' })
   if whole.size > 4 { return none }
