@@ -4,7 +4,9 @@ import /src/schedule { Closure, Days, Hours, Opening, Weekday, whole_day }
 import ./assemble { max_rules }
 import ./explain { with_marks }
 import ./parse { Clear }
+import ./plans { days_modeled, draw_plan, Plan, Times }
 import ./vocabulary { english_lexicon }
+import ./writer { Writer }
 
 const today = Date { year: 2027, month: 1, day: 6 }
 
@@ -197,5 +199,32 @@ test "a phrase that closes a date is never read as open on it" (seed: u32) {
   if read_phrase(phrase, today).outcome is :clear(clear) {
     window = Window { first: date.day_number(), last: date.day_number() }
     expect open_minutes(clear.schedule, window).periods.is_empty()
+  }
+}
+
+// In minutes from the start of `first`.
+fn open_times(schedule: Schedule, first: Date) -> List<Times> {
+  window = Window { first: first.day_number(), last: first.day_number() + days_modeled - 1 }
+  zero = window.period().start
+  open_minutes(schedule, window).periods
+    .map(it => Times { start: it.start - zero, end: it.end - zero })
+}
+
+fn expect_means(phrase: Str, schedule: Schedule, plan: Plan) {
+  expect (phrase, open_times(schedule, plan.today)) == (phrase, plan.open_times())
+  expect_reads_back(schedule)
+}
+
+test "a careful phrase, in either language, has the minutes that its writer meant and reads back" {
+  set_time_limit(120s)
+  var writer = Writer { rng: random.new(1), is_french: each(false, true), is_careful: true }
+  for _ in 0..3_000 {
+    plan = draw_plan(edit writer.rng)
+    phrase = writer.plan(plan)
+    match read_phrase(phrase, plan.today).outcome {
+      :clear(clear) => expect_means(phrase, clear.schedule, plan)
+      :held(hold) =>
+        expect (phrase, hold.problem, plan.contradicts_itself()) == (phrase, :conflict, true)
+    }
   }
 }
