@@ -34,7 +34,8 @@ Days and dates
 - A range with no year that has already begun counts as the next one. Dates in the past are allowed,
   back to the year 2000.
 - A date in digits has to be written as 2027-12-25, since 03/04 differs between the two languages.
-- A weekday that's written before a date has to match it.
+- A weekday that's written before a date is part of it, even across a comma, and has to match it.
+- "1-3 July 10-14" is held, since either range may be the days.
 - Hours for a date, or for a day of the month, replace the usual hours that start on that day. Hours
   for a range of dates are held.
 - Later hours for fewer weekdays replace the earlier hours that they overlap, and otherwise add to

@@ -81,11 +81,12 @@ fn read_group(edit cursor: Cursor) -> Group? {
     }
     :month(month) => {
       cursor.at += 1
-      days = try read_day_numbers(edit cursor)
+      days = try read_day_numbers(edit cursor, follows_month: true)
       Group { weekday, days, month, year: cursor.attempt(read_year) }
     }
     else => {
-      days = try read_day_numbers(edit cursor)
+      (since, may_be_hours) = (cursor.at, starts_hours(cursor))
+      days = try read_day_numbers(edit cursor, follows_month: false)
       _ = cursor.skip(:of)
       :month(month) = try cursor.peek() else return none
       cursor.at += 1
@@ -95,19 +96,50 @@ fn read_group(edit cursor: Cursor) -> Group? {
         return none
       }
 
+      // In "1-3 July 10-14", either range may be the days.
+      if may_be_hours and cursor.attempt(read_bare_range) is not none {
+        fail cursor.hold(:ambiguous, since)
+      }
+
       Group { weekday, days, month, year: cursor.attempt(read_year) }
     }
   }
 }
 
-fn read_day_numbers(edit cursor: Cursor) -> DayNumbers? {
+// Reads a range of two numbers, unless what follows them shows that they're times.
+fn read_bare_range(edit cursor: Cursor) -> DayNumbers? {
+  days = try read_day_numbers(edit cursor, follows_month: false)
+  is_time = cursor.peek() is some(:am | :pm | :hour_sign)
+  if days.is_range and days.all[0] < days.all[1] and not is_time { days } else { none }
+}
+
+fn read_day_numbers(edit cursor: Cursor, follows_month: Bool) -> DayNumbers? {
   var all: List<Int> = [try read_day_number(edit cursor)]
   if cursor.attempt(it => read_next_day(edit it, [:to, :dash])) is some(last) {
     return DayNumbers { all: all + [last], is_range: true }
   }
 
-  while cursor.attempt(it => read_next_day(edit it, [:comma, :also])) is some(day) { all.push(day) }
+  loop {
+    before = cursor.at
+    day = cursor.attempt(it => read_next_day(edit it, [:comma, :also])) else break
+
+    // "Dec 25 and the first Monday" doesn't name December 1, but "Dec 1 and 2nd Monday" may name
+    // both.
+    if follows_month and ends_with_nth_before_weekday(cursor) {
+      if day > all[all.size - 1] { fail cursor.hold(:ambiguous, since: before) }
+      cursor.at = before
+      break
+    }
+
+    all.push(day)
+  }
+
   DayNumbers { all }
+}
+
+fn ends_with_nth_before_weekday(cursor: Cursor) -> Bool {
+  cursor.peek(-1) is some(:ordinal(1..=5))
+    and cursor.peek() is some(:weekday(_) | :plural_weekday(_))
 }
 
 fn read_next_day(edit cursor: Cursor, joiners: [Word]) -> Int? {

@@ -78,6 +78,19 @@ test "clauses that contradict each other are held" {
   expect week("Mon 9-5, July 1 to Aug 31 9-12") == "hours_for_a_range: July 1 to Aug 31 9-12"
 }
 
+test "a weekday of the month isn't taken for one more date" {
+  expect week("Mon-Tue 9-5, closed Dec 25 and the first Monday") == "Tu 9-17"
+  expect week("Mon-Tue 9-5, Dec 7, the third Monday closed") == "missing_hours: Dec 7,"
+  expect week("Mon-Tue 9-5, closed March 9, the second Monday closed") == "Mo 9-17, Tu 9-17"
+  expect week("Mon 9-5, closed March 1, 2nd Monday closed") == "ambiguous: , 2nd"
+}
+
+test "a month between two ranges is held if either may be its days" {
+  expect week("24/7, closed 1-3 March 4-6") == "ambiguous: 1-3 March 4-6"
+  expect week("Mon 9-5, closed 1-3 March 2-4pm") == "Mo 9-14, Mo 16-17"
+  expect week("Mon 9-5, closed 1-3 March 11-2") == "Mo 9-11, Mo 14-17"
+}
+
 test "only a phrase that just says closed is never open" {
   expect week("Closed.") == ""
   expect week(each("", " , ")) == "missing_hours: "
