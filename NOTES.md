@@ -41,6 +41,11 @@ Days and dates
 - Later hours for fewer weekdays replace the earlier hours that they overlap, and otherwise add to
   them. Any other overlap, or hours for a day that's also closed, is held.
 
+Lists
+- "And" between two days, or two ranges of hours, makes one list, as in "closed Mon, Wed and Fri 12-1".
+- Clauses that run together are held if they can be cut apart in two ways, as in "Mon 9-12, 1-5 Tue,
+  Wed 8-4" or "closed Dec 25 and Wed closed 1-3". A line break counts as a comma.
+
 Closures
 - A closure on a day of the month works as a dated one does. But "closed Sundays" only takes away
   Sunday's own hours, so Saturday night still runs past midnight.

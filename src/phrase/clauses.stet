@@ -7,6 +7,7 @@ import ./days { weekdays_between }
 import ./findings { Hold, Problem }
 import ./lists { Listed, read_day_list, read_hours_list }
 import ./pieces { Span }
+import ./seams { Run, Seams }
 import ./times { starts_hours }
 
 pub type Effect =
@@ -21,7 +22,13 @@ pub data Clause { effect: Effect, days: List<Days>, hours: List<Hours>, span: Sp
 
 const lunch_hour = Hours { start: 12 * 60, end: 13 * 60 }
 
-type Reader { cursor: Cursor, today: Date, since: Int = 0, clauses: List<Clause> = [] }
+type Reader {
+  cursor: Cursor,
+  today: Date,
+  since: Int = 0,
+  clauses: List<Clause> = [],
+  seams: Seams = Seams(),
+}
 
 pub fn read_clauses(edit cursor: Cursor, today: Date) -> List<Clause> {
   var reader = Reader { cursor, today }
@@ -30,6 +37,7 @@ pub fn read_clauses(edit cursor: Cursor, today: Date) -> List<Clause> {
     if reader.cursor.is_done() { break }
     reader.since = reader.cursor.at
     reader.read_clause()
+    reader.seams.end_clause(reader.cursor, reader.since)
   }
 
   cursor = reader.cursor
@@ -80,7 +88,7 @@ fn Reader.read_after_days(edit self, effect: Effect, days: Listed<Days>) {
     }
 
     // "Except Wednesday 12-2" may give the hours that it's open, or those that it's closed.
-    if has_sign or not @is_at_separator() { fail @hold_with_hours(:ambiguous) }
+    if has_sign or not @cursor.is_at_separator() { fail @hold_with_hours(:ambiguous) }
     return @add(:excepts, days.items, [])
   }
 
@@ -99,7 +107,7 @@ fn Reader.read_after_days(edit self, effect: Effect, days: Listed<Days>) {
 }
 
 fn Reader.read_opening(edit self, effect: Effect, days: [Days]) {
-  hours = read_hours_list(edit @cursor) else fail @hold(:missing_hours)
+  hours = @read_hours() else fail @hold(:missing_hours)
 
   // A date's hours, or a month's, replace the usual ones whether it says so or not.
   if days.all(each => each is not :weekly(_)) { _ = @cursor.skip(:instead) }
@@ -109,15 +117,16 @@ fn Reader.read_opening(edit self, effect: Effect, days: [Days]) {
 fn Reader.read_hours_first(edit self, effect: Effect) {
   every_day: List<Days> = [:weekly(weekdays_between(1, 7))]
   if @cursor.skip(:always) { return @add(effect, every_day, [whole_day]) }
-  hours = read_hours_list(edit @cursor) else fail @hold(:not_understood)
-  today = @today
+  hours = @read_hours() else fail @hold(:not_understood)
+  (today, start) = (@today, @cursor.at)
   days = @cursor.attempt(cursor => {
     _ = cursor.skip_any([:comma, :colon])
     read_day_list(edit cursor, today)
   })
 
   if days is some(named) {
-    if named.is_loose and not @is_at_separator() { fail @hold_with_hours(:ambiguous) }
+    @note_list(start, is_days: true, has_seam: named.has_seam)
+    if named.is_loose and not @cursor.is_at_separator() { fail @hold_with_hours(:ambiguous) }
     return @add(effect, named.items, hours.items)
   }
 
@@ -139,7 +148,10 @@ fn Reader.read_closure(edit self, effect: Effect, days_before: Listed<Days>?) {
     days.is_loose and not hours.items.is_empty()
   }
 
-  if is_split or (days.is_loose and not @is_at_separator()) { fail @hold_with_hours(:ambiguous) }
+  if is_split or (days.is_loose and not @cursor.is_at_separator()) {
+    fail @hold_with_hours(:ambiguous)
+  }
+
   if hours.items.size > 1 and hours.items.has(whole_day) { fail @hold(:conflict) }
   is_all_day = says_all_day or hours.items.has(whole_day)
   if days.items.is_empty() {
@@ -156,14 +168,19 @@ fn Reader.read_closure(edit self, effect: Effect, days_before: Listed<Days>?) {
 fn Reader.read_closed_hours(edit self) -> Listed<Hours> {
   is_lunch = @cursor.skip(:lunch)
   is_break = is_lunch or @cursor.skip(:pause)
+  start = @cursor.at
   written = @cursor.attempt(cursor => {
     has_comma = is_break and cursor.skip(:comma)
     _ = cursor.skip_any([:colon, :dash])
     hours = try read_hours_list(edit cursor)
-    Listed { items: hours.items, is_loose: hours.is_loose or has_comma }
+    Listed { ..hours, is_loose: hours.is_loose or has_comma }
   })
 
-  if written is some(hours) { return hours }
+  if written is some(hours) {
+    @note_list(start, is_days: false, has_seam: hours.has_seam)
+    return hours
+  }
+
   if not is_break { return Listed<Hours> {} }
   if not is_lunch { fail @hold(:missing_hours) }
   @cursor.assume(:lunch_hour)
@@ -177,10 +194,22 @@ fn Reader.has_break_hours(self) -> Bool {
   starts_hours(trial)
 }
 
-fn Reader.read_days(edit self) -> Listed<Days>? { read_day_list(edit @cursor, @today) }
+fn Reader.read_days(edit self) -> Listed<Days>? {
+  start = @cursor.at
+  days = try read_day_list(edit @cursor, @today)
+  @note_list(start, is_days: true, has_seam: days.has_seam)
+  days
+}
 
-fn Reader.is_at_separator(self) -> Bool {
-  @cursor.peek() is none | some(:comma | :stop | :also | :except)
+fn Reader.read_hours(edit self) -> Listed<Hours>? {
+  start = @cursor.at
+  hours = try read_hours_list(edit @cursor)
+  @note_list(start, is_days: false, has_seam: hours.has_seam)
+  hours
+}
+
+fn Reader.note_list(edit self, start: Int, is_days: Bool, has_seam: Bool) {
+  @seams.add(Run { is_days, start, end: @cursor.at, has_seam })
 }
 
 fn Reader.add(edit self, effect: Effect, days: [Days], hours: [Hours]) {

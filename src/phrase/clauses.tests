@@ -63,6 +63,27 @@ test "words that fit together in two ways are held" {
   expect read("daily Mon-Fri 9-5") == "ambiguous: daily Mon-Fri"
 }
 
+test "clauses that can be cut apart in two ways are held" {
+  phrase = each(
+    "Mon 9-12, 1-5 Tue, Wed 8-4",
+    "closed Thursday, Sat, 24 hours",
+    "closed Dec 25 and Wed closed 1-3",
+    "9-5 Mon-Fri\nSat, 9-1\nJune 20 closed 3-6",
+    "Fri 9-12\n1-5 Mon closed May 10 1-3",
+    "lun-sam 9h-12h, 13h-17h dimanche\nmardi : fermé",
+    "fermé le 17 août 7h-14h du lun au sam fermé le 22 juillet 22h-3h",
+  )
+  expect read(phrase).starts_with("ambiguous: ")
+}
+
+test "clauses that run together are read if there's just one way to cut them" {
+  expect read("Mon 9-12, 1-5 Sat 9-1 Sun closed") == "opens 1 9-12 13-17; opens 6 9-13; closes 7"
+  expect read("Mon 9-12, 1-5\nSat, Sun 9-1") == "opens 1 9-12 13-17; opens 67 9-13"
+  expect read("closed Sat and Sun closed Dec 25") == "closes 67; closes dated"
+  expect read("closed Dec 25, Jan 1, open 24 hours") == "closes dated dated; opens 1234567 0-24"
+  expect read("9-5 Mon-Fri closed for lunch") == "opens 12345 9-17; closes 12-13"
+}
+
 test "a word that fits nowhere isn't skipped" {
   expect read("9 to 5") == "missing_days: 9 to 5"
   expect read("closed Fridays, July 1 to Aug 31") == "missing_hours: July 1 to Aug 31"

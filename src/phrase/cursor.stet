@@ -10,6 +10,10 @@ pub fn Cursor.is_done(self) -> Bool { @at == @tokens.size }
 
 pub fn Cursor.peek(self, ahead: Int = 0) -> Word? { @tokens.get(@at + ahead)?.word }
 
+pub fn Cursor.is_at_separator(self) -> Bool {
+  @peek() is none | some(:comma | :stop | :also | :except)
+}
+
 // Moves past the next word if it's this one.
 pub fn Cursor.skip(edit self, word: Word) -> Bool {
   if @peek() != word { return false }

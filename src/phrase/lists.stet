@@ -8,7 +8,8 @@ import ./times { read_all_hours, read_hours }
 
 // A list is loose if its last item isn't joined by "and". That item may then start the next clause,
 // as Saturday does in "closed Sunday, Saturday 9-1".
-pub data Listed<T> { items: List<T> = [], is_loose: Bool = false }
+// It has a seam if that's so of any item but the first.
+pub data Listed<T> { items: List<T> = [], is_loose: Bool = false, has_seam: Bool = false }
 
 // The weekdays that it names become one item.
 pub fn read_day_list(edit cursor: Cursor, today: Date) -> Listed<Days>? {
@@ -16,7 +17,11 @@ pub fn read_day_list(edit cursor: Cursor, today: Date) -> Listed<Days>? {
   var list = Listed<Days> { items: try read_days(edit cursor, today) }
   while cursor.attempt(it => read_more_days(edit it, list.items[list.items.size - 1], today))
       is some(more) {
-    list = Listed { items: list.items + more.items, is_loose: more.is_loose }
+    list = Listed {
+      items: list.items + more.items,
+      is_loose: more.is_loose,
+      has_seam: list.has_seam or more.is_loose,
+    }
   }
 
   weekdays = list.items.flat_map(days => days.weekdays()).sorted()
@@ -52,6 +57,7 @@ pub fn read_hours_list(edit cursor: Cursor) -> Listed<Hours>? {
   while cursor.attempt(read_more_hours) is some((hours, has_and)) {
     list.items.push(hours)
     list.is_loose = not has_and
+    if not has_and { list.has_seam = true }
   }
 
   list

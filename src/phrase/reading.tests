@@ -228,3 +228,19 @@ test "a careful phrase, in either language, has the minutes that its writer mean
     }
   }
 }
+
+test "a hasty phrase, in either language, is held or else has the minutes that its writer meant" {
+  set_time_limit(120s)
+  var writer = Writer { rng: random.new(2), is_french: each(false, true), is_careful: false }
+  var clear_count = 0
+  for _ in 0..10_000 {
+    plan = draw_plan(edit writer.rng)
+    phrase = writer.plan(plan)
+    if read_phrase(phrase, plan.today).outcome is :clear(clear) {
+      expect_means(phrase, clear.schedule, plan)
+      clear_count += 1
+    }
+  }
+
+  expect clear_count > 6_500
+}

@@ -17,29 +17,43 @@ fn Writer.say(edit self, english: Str, french: Str, a: Str = "", b: Str = "") ->
 fn Writer.is_hasty(edit self) -> Bool { not @is_careful and @rng.below(3) == 0 }
 
 pub fn Writer.plan(edit self, plan: Plan) -> Text {
-  var phrase = "", previous = ""
+  var phrase = "", previous: Clause? = none
   for rule in plan.rules {
-    shape = @shape(rule)
-    if not previous.is_empty() { phrase.add(@separator(previous, shape)) }
-    phrase.add(@clause(rule, shape))
-    previous = shape
+    clause = @clause(rule)
+    if previous is some(before) { phrase.add(@separator(before, clause)) }
+    phrase.add(clause.text)
+    previous = clause
   }
 
   phrase
 }
 
-// "And" between two days, or two ranges of hours, makes one list, so no writer means two clauses.
-fn Writer.separator(edit self, previous: Str, next: Str) -> Text {
-  if @is_careful { return "; " }
-  if previous.last_bytes(1) != next.first_bytes(1) and @rng.below(6) == 0 {
-    return @say(" and ", " et ")
-  }
+pub data Clause { rule: Rule, shape: Text, days: Text, text: Text }
 
+fn Writer.separator(edit self, before: Clause, after: Clause) -> Text {
+  if @is_careful or would_be_one_list(before, after) { return "; " }
+
+  // "And" between two days, or two ranges of hours, makes one list too.
+  meets_its_kind = before.shape.last_bytes(1) == after.shape.first_bytes(1)
+  if not meets_its_kind and @rng.below(6) == 0 { return @say(" and ", " et ") }
   @say(", |. |; |\n| ", ", |. |; |\n| ")
 }
 
+// Run together, these are word for word how something else is written, which NOTES.md says that
+// they mean: "closed Monday, March 1" and "closed Mon, Wed and Fri 12-1".
+fn would_be_one_list(before: Clause, after: Clause) -> Bool {
+  before.shape.ends_with("D")
+    and after.shape.starts_with("D")
+    and match (before.rule.when, after.rule.when) {
+      (:weekdays(days), :dates(first, _)) => days.last() == first.weekday()
+      (:weekdays(_), :weekdays(_)) => before.rule.times.is_empty()
+        and [" and ", " & ", " et "].any(word => after.days.contains(word))
+      else => false
+    }
+}
+
 // D stands for the days, and H for the hours.
-pub fn Writer.shape(edit self, rule: Rule) -> Text {
+fn Writer.shape(edit self, rule: Rule) -> Text {
   if rule.times.is_empty() {
     @say(
       "closed D|D: closed|closed all day D|D closed",
@@ -55,11 +69,12 @@ pub fn Writer.shape(edit self, rule: Rule) -> Text {
   }
 }
 
-pub fn Writer.clause(edit self, rule: Rule, shape: Str) -> Text {
+pub fn Writer.clause(edit self, rule: Rule) -> Clause {
+  (shape, days) = (@shape(rule), @when(rule.when))
   joiner = @say(" and |, | & ", " et |, ")
   hours = rule.times.map(times => @times(times)).join(joiner)
   form = shape.replace("D", "$1").replace("H", "$2")
-  @say(form, form, @when(rule.when), hours)
+  Clause { rule, shape, days, text: @say(form, form, days, hours) }
 }
 
 fn Writer.when(edit self, when: When) -> Text {

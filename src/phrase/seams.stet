@@ -1,0 +1,73 @@
+// Finds clauses that run into each other, so that they can be cut apart in two ways. In
+// "Mon 9-12, 1-5 Tue, Wed 8-4", the 1-5 may be Monday's or Tuesday's. If one clause gives up the
+// end of a list, each one after it has to as well, until one can do without its own start.
+import ./cursor { Cursor }
+import ./times { starts_hours }
+import ./tokens { Token }
+import ./vocabulary { Word }
+
+// Where a list of days or hours is among the words. See `Listed` for `has_seam`.
+pub data Run { is_days: Bool, start: Int, end: Int, has_seam: Bool }
+
+// `runs` are those of the clause being read. `doubt` is where an earlier one starts, if it can
+// spare its end and the clauses have run together since.
+pub type Seams { runs: List<Run> = [], doubt: Int? = none }
+
+pub fn Seams.new() -> Seams { Seams {} }
+
+pub fn Seams.add(edit self, run: Run) { @runs.push(run) }
+
+// Takes the clause from `since` up to the cursor, and holds the phrase if there's now a second way.
+pub fn Seams.end_clause(edit self, cursor: Cursor, since: Int) {
+  runs = replace(edit @runs, [])
+  if @doubt is some(first) and can_spare_start(cursor, since, runs) {
+    fail cursor.hold(:ambiguous, first)
+  }
+
+  if not (runs.last() is some(last) and runs_on(cursor, last)) {
+    @doubt = none
+  } else if can_spare_end(cursor, since, runs) {
+    @doubt = since
+  }
+}
+
+// Whether the clause's last list could belong with the words that follow it.
+fn runs_on(cursor: Cursor, last: Run) -> Bool {
+  if last.end != cursor.at { return false }
+  if not last.is_days {
+    return not cursor.is_at_separator()
+      and cursor.peek() is not some(:open | :closed | :lunch | :pause)
+  }
+
+  var trial = Cursor { tokens: cursor.tokens, at: cursor.at }
+  if trial.skip(:closed) { return true }
+  _ = trial.skip(:comma)
+  starts_hours(trial)
+}
+
+fn can_spare_end(cursor: Cursor, since: Int, runs: [Run]) -> Bool {
+  last = runs[runs.size - 1]
+  if last.has_seam { return true }
+
+  // "And" makes one list, but for "closed Dec 25 and Wed closed 1-3".
+  if last.is_days {
+    return cursor.peek() is some(:closed) and has_word(cursor.tokens[last.start..last.end], :also)
+  }
+
+  // "Closed Wed 1-3" is still a clause without its hours.
+  runs[0].is_days and has_word(cursor.tokens[since..last.start], :closed)
+}
+
+fn can_spare_start(cursor: Cursor, since: Int, runs: [Run]) -> Bool {
+  // One with no days, such as "24 hours" or "closed 12-1", could take some.
+  if runs.all(run => not run.is_days) { return true }
+  first = runs[0]
+  if first.start != since { return runs.size > 1 }
+  if first.has_seam { return true }
+
+  // Its "closed" could go with what follows it.
+  says_closed = has_word(cursor.tokens[first.end..cursor.at], :closed)
+  says_closed and (runs.size > 1 or not cursor.is_at_separator())
+}
+
+fn has_word(tokens: [Token], word: Word) -> Bool { tokens.any(token => token.word == word) }
