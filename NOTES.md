@@ -51,7 +51,8 @@ Closures
   Sunday's own hours, so Saturday night still runs past midnight.
 - A closure with hours closes just those hours on the days named, and does so even on a date that
   has special hours.
-- A break that names no days applies to the hours written before it.
+- A break that names no days applies to the hours written before it. Times straight after "closed
+  for lunch" are the lunch's own.
 - A phrase with closures and no opening hours is held, unless it only says "closed".
 
 Uploads

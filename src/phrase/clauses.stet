@@ -7,7 +7,7 @@ import ./days { weekdays_between }
 import ./findings { Hold, Problem }
 import ./lists { Listed, read_day_list, read_hours_list }
 import ./pieces { Span }
-import ./seams { Run, Seams }
+import ./seams { is_at_a_list, Run, Seams }
 import ./times { starts_hours }
 
 pub type Effect =
@@ -81,7 +81,14 @@ fn Reader.read_clause(edit self) {
 
 fn Reader.read_after_days(edit self, effect: Effect, days: Listed<Days>) {
   has_sign = @cursor.skip_any([:colon, :dash])
-  if @cursor.skip(:closed) { return @read_closure(:closes, days) }
+  if @cursor.skip(:closed) {
+    @read_closure(:closes, days)
+
+    // In "except Thu closed May 14 9-1", either of the two may be what's closed.
+    if effect is :excepts and is_at_a_list(@cursor) { fail @hold(:ambiguous) }
+    return
+  }
+
   if effect is :excepts {
     if @cursor.skip(:open) and not days.is_loose {
       return @read_opening(:opens_instead, days.items)
@@ -143,7 +150,7 @@ fn Reader.read_closure(edit self, effect: Effect, days_before: Listed<Days>?) {
 
   // In "closed Sunday, Saturday 9-1" and "closed 12-1, 2-4 Saturday", a new clause may have begun.
   is_split = if days_before is none {
-    hours.is_loose and not days.items.is_empty()
+    (hours.is_loose or hours.has_seam) and not days.items.is_empty()
   } else {
     days.is_loose and not hours.items.is_empty()
   }

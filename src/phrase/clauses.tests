@@ -67,6 +67,11 @@ test "clauses that can be cut apart in two ways are held" {
   phrase = each(
     "Mon 9-12, 1-5 Tue, Wed 8-4",
     "closed Thursday, Sat, 24 hours",
+    "closed 12-1, 8-12 and 1-8 Sat",
+    "closed 12-1 Friday closed Sat 8-5",
+    "except Thu closed May 14 9-1",
+    "except May 1 open 8-5 Sat Mon-Fri 9-5",
+    "Tue closed 11-3, 11-5 weekdays, except Sun, Sat 9-12",
     "closed Dec 25 and Wed closed 1-3",
     "9-5 Mon-Fri\nSat, 9-1\nJune 20 closed 3-6",
     "Fri 9-12\n1-5 Mon closed May 10 1-3",

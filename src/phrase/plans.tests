@@ -9,8 +9,8 @@ pub type When = weekdays(List<Int>) | monthly(nth: Int, weekday: Int) | dates(Da
 // In minutes from midnight, so an `end` over 1440 is on the next day.
 pub data Times { start: Int, end: Int }
 
-// A closure with no times is for the whole day.
-pub data Rule { opens: Bool, when: When, times: List<Times> }
+// A closure with no times is for the whole day. A lunch has the days of the rule before it.
+pub data Rule { opens: Bool, when: When, times: List<Times>, is_lunch: Bool = false }
 
 // Its dates are all within `days_modeled` of `today`.
 pub data Plan { today: Date, rules: List<Rule> }
@@ -39,6 +39,23 @@ pub fn draw_plan(edit rng: random.Rng) -> Plan {
 
   for _ in 0..rng.below(4) { rules.push(draw_closure(edit rng, today)) }
   if rng.below(3) == 0 { rng.shuffle(edit rules) }
+
+  lunch = Times { start: 12 * 60, end: 13 * 60 }
+  if rules[0].opens
+      and rules[0].times.any(it => it.start < lunch.end and lunch.start < it.end)
+      and rng.below(2) == 0 {
+    var when = copy rules[0].when
+
+    // It's a break in those hours, so a weekday that's closed has none.
+    if edit when is :weekdays(days) {
+      days.retain(
+        day => not rules.any(rule => rule.times.is_empty() and rule.when == :weekdays([day]))
+      )
+    }
+
+    rules.insert(1, Rule { opens: false, when, times: [lunch], is_lunch: true })
+  }
+
   Plan { today, rules }
 }
 

@@ -4,8 +4,8 @@ import /src/schedule { Closure, Days, Hours, Opening, Weekday, whole_day }
 import ./assemble { max_rules }
 import ./explain { with_marks }
 import ./parse { Clear }
-import ./plans { days_modeled, draw_plan, Plan, Times }
-import ./vocabulary { english_lexicon }
+import ./plans { days_modeled, draw_dated_closure, draw_plan, Plan, Times }
+import ./vocabulary { english_lexicon, french_lexicon }
 import ./writer { Writer }
 
 const today = Date { year: 2027, month: 1, day: 6 }
@@ -122,15 +122,77 @@ const clause_shapes: List<Text> = [
   "except D", "except open D H", "D except D H", "except H", "D", "H", "closed", "24/7",
 ]
 
-fn random_phrase(edit rng: random.Rng) -> Text {
+const french_day_parts: List<Text> = [
+  "lun",
+  "mar-jeu",
+  "du ven. au lun.",
+  "en semaine",
+  "la fin de semaine",
+  "7j/7",
+  "le mercredi et le samedi",
+  "les dimanches",
+  "le premier lundi",
+  "2e et dernier vendredi",
+  "le 24 déc.",
+  "les 24 et 26 décembre",
+  "du 24 au 26 déc",
+  "2027-03-01",
+  "du 31 déc au 2 janv",
+  "le dimanche et le 25 déc",
+  "1er mars 2027",
+  "29 février 2028",
+]
+
+const french_hour_parts: List<Text> = [
+  "de 9 à 5",
+  "9h-12h, 13h-17h",
+  "de 8 h 15 à 12 h 45",
+  "18h-21h",
+  "22h-2h",
+  "24 h sur 24",
+  "de midi à 13 h",
+  "de 2 h à 3 h du matin",
+  "de 8 h à 8 h le lendemain",
+  "de 18 h à 24 h",
+  "0h30-0h10",
+  "entre minuit et 6 h",
+  "23h-1h et 15h-16h",
+]
+
+const french_clause_shapes: List<Text> = [
+  "D H",
+  "D H",
+  "D H",
+  "H D",
+  "fermé D",
+  "fermé D H",
+  "D fermé",
+  "fermé H",
+  "fermé pour le dîner",
+  "sauf D",
+  "sauf ouvert D H",
+  "D sauf D H",
+  "sauf H",
+  "D",
+  "H",
+  "fermé",
+  "en tout temps",
+]
+
+fn random_phrase(edit rng: random.Rng, language: Language) -> Text {
+  (shapes, days, hours) = match language {
+    :en => (clause_shapes[..], day_parts[..], hour_parts[..])
+    :fr => (french_clause_shapes[..], french_day_parts[..], french_hour_parts[..])
+  }
+
   var phrase = ""
   for at in 0..rng.below(5) + 1 {
-    shape = if at == 0 { "D H" } else { pick(edit rng, clause_shapes) }
+    shape = if at == 0 { "D H" } else { pick(edit rng, shapes) }
     for word in shape.words() {
       part = if word == "D" {
-        pick(edit rng, day_parts)
+        pick(edit rng, days)
       } else if word == "H" {
-        pick(edit rng, hour_parts)
+        pick(edit rng, hours)
       } else {
         copy word
       }
@@ -138,7 +200,7 @@ fn random_phrase(edit rng: random.Rng) -> Text {
       phrase.add("{part} ")
     }
 
-    phrase.add(pick(edit rng, [", ", ". ", "; ", "and ", ""]))
+    phrase.add(pick(edit rng, [", ", ". ", "; ", language.choose("and ", "et "), ""]))
   }
 
   phrase
@@ -147,9 +209,10 @@ fn random_phrase(edit rng: random.Rng) -> Text {
 fn pick(edit rng: random.Rng, choices: [Text]) -> Text { choices[rng.below(choices.size)] }
 
 test "whatever a phrase is made of, it reads back if it's clear, and can be marked if it's held" {
+  language = each(Language.all)
   var rng = random.new(1), clear_count = 0
   for _ in 0..10_000 {
-    phrase = random_phrase(edit rng)
+    phrase = random_phrase(edit rng, language)
     match read_phrase(phrase, today).outcome {
       :clear(clear) => {
         expect_reads_back(clear.schedule)
@@ -163,8 +226,16 @@ test "whatever a phrase is made of, it reads back if it's clear, and can be mark
   expect clear_count > 3_000
 }
 
-test "known words in any order are read or held, with marks inside the phrase" (seed: u32) {
-  spellings = english_lexicon.keys() + day_parts + hour_parts + ["closed", "1", "24", "9999", ","]
+test "known words in any order are read or held, with marks inside the phrase" (
+  seed: u32,
+  language: Language,
+) {
+  words = match language {
+    :en => english_lexicon.keys() + day_parts + hour_parts
+    :fr => french_lexicon.keys() + french_day_parts + french_hour_parts
+  }
+
+  spellings = words + [language.choose("closed", "fermé"), "1", "24", "9999", ","]
   var rng = random.new(seed)
   phrase = List.filled_by(rng.below(8), _ => pick(edit rng, spellings)).join(" ")
   if read_phrase(phrase, today).outcome is :held(hold) {
@@ -178,15 +249,19 @@ test "hours that start and end on any minute read back" (hours: Hours) {
   expect_reads_back(Schedule { openings: [Opening { days: :weekly([2]), hours }] })
 }
 
-test "one unknown word, anywhere in any phrase, holds it and is marked" (seed: u32) {
-  var rng = random.new(seed)
-  var words = random_phrase(edit rng).words().map(word => copy word)
-  stranger = pick(edit rng, ["maybe", "not", "fériés", "*", "?", "🙂", "\u{200b}", "12345"])
-  words.insert(rng.below(words.size + 1), stranger)
-  phrase = words.join(" ")
-  expect read_phrase(phrase, today).outcome is :held(hold)
-    and hold.problem is :unknown_words
-    and with_marks(phrase, hold.marks).contains("[[{stranger}]]")
+test "one unknown word, anywhere in any phrase, holds it and is marked" {
+  language = each(Language.all)
+  var rng = random.new(3)
+  for _ in 0..5_000 {
+    var words = random_phrase(edit rng, language).words().map(word => copy word)
+    stranger =
+      pick(edit rng, ["maybe", "not", "pas", "été", "fériés", "*", "?", "🙂", "\u{200b}", "12345"])
+    words.insert(rng.below(words.size + 1), stranger)
+    phrase = words.join(" ")
+    expect read_phrase(phrase, today).outcome is :held(hold)
+      and hold.problem is :unknown_words
+      and with_marks(phrase, hold.marks).contains("[[{stranger}]]")
+  }
 }
 
 // The proofs start from a schedule, so this follows a closure there from the clerk's words.
@@ -194,12 +269,38 @@ test "a phrase that closes a date is never read as open on it" (seed: u32) {
   var rng = random.new(seed)
   date = today.plus_days(rng.below(365)) else panic("that's within a year")
   closure = "closed {Language.en.month_name(date.month)} {date.day}"
-  others = random_phrase(edit rng)
+  others = random_phrase(edit rng, :en)
   phrase = if rng.below(2) == 0 { "{closure}; {others}" } else { "{others}; {closure}" }
   if read_phrase(phrase, today).outcome is :clear(clear) {
     window = Window { first: date.day_number(), last: date.day_number() }
     expect open_minutes(clear.schedule, window).periods.is_empty()
   }
+}
+
+test "nor is one that closes a range of dates, or hours past midnight, in either language" {
+  set_time_limit(120s)
+  language = each(Language.all)
+  var writer = Writer { rng: random.new(4), is_french: language is :fr, is_careful: true }
+  var nights_in_ranges = 0
+  for _ in 0..5_000 {
+    rule = draw_dated_closure(edit writer.rng, today)
+    :dates(first, last) = rule.when else panic("it's dated")
+    (closure, others) = (writer.clause(rule).text, random_phrase(edit writer.rng, language))
+    phrase = if writer.rng.below(2) == 0 { "{closure}; {others}" } else { "{others}; {closure}" }
+    :clear(clear) = read_phrase(phrase, today).outcome else continue
+    open = open_times(clear.schedule, first)
+    closed = rule.closed_times()[0]
+    for day in 0..first.through(last).size {
+      clash = open.first_where(
+        it => it.start < day * 1440 + closed.end and day * 1440 + closed.start < it.end
+      )
+      expect (phrase, clash is none) == (phrase, true)
+    }
+
+    if first != last and closed.end > 1440 { nights_in_ranges += 1 }
+  }
+
+  expect nights_in_ranges > 100
 }
 
 // In minutes from the start of `first`.
@@ -211,7 +312,9 @@ fn open_times(schedule: Schedule, first: Date) -> List<Times> {
 }
 
 fn expect_means(phrase: Str, schedule: Schedule, plan: Plan) {
-  expect (phrase, open_times(schedule, plan.today)) == (phrase, plan.open_times())
+  (found, meant) = (open_times(schedule, plan.today), plan.open_times())
+  if found != meant { Log.line("{phrase} was read as {restate(schedule, :en)}") }
+  expect found == meant
   expect_reads_back(schedule)
 }
 

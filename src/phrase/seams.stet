@@ -34,10 +34,7 @@ pub fn Seams.end_clause(edit self, cursor: Cursor, since: Int) {
 // Whether the clause's last list could belong with the words that follow it.
 fn runs_on(cursor: Cursor, last: Run) -> Bool {
   if last.end != cursor.at { return false }
-  if not last.is_days {
-    return not cursor.is_at_separator()
-      and cursor.peek() is not some(:open | :closed | :lunch | :pause)
-  }
+  if not last.is_days { return is_at_a_list(cursor) }
 
   var trial = Cursor { tokens: cursor.tokens, at: cursor.at }
   if trial.skip(:closed) { return true }
@@ -45,17 +42,29 @@ fn runs_on(cursor: Cursor, last: Run) -> Bool {
   starts_hours(trial)
 }
 
+// Whether days or hours come straight after, with no sign or keyword to start a clause.
+pub fn is_at_a_list(cursor: Cursor) -> Bool {
+  not cursor.is_at_separator() and cursor.peek() is not some(:open | :closed | :lunch | :pause)
+}
+
 fn can_spare_end(cursor: Cursor, since: Int, runs: [Run]) -> Bool {
   last = runs[runs.size - 1]
   if last.has_seam { return true }
+
+  // "Closed for lunch Sat" and "closed 12-1 Sat" are still clauses without their days.
+  if last.is_days and runs[0].start != since {
+    lead = cursor.tokens[since..last.start]
+    if has_word(lead, :lunch) or (runs.size > 1 and not has_word(lead, :open)) { return true }
+  }
 
   // "And" makes one list, but for "closed Dec 25 and Wed closed 1-3".
   if last.is_days {
     return cursor.peek() is some(:closed) and has_word(cursor.tokens[last.start..last.end], :also)
   }
 
-  // "Closed Wed 1-3" is still a clause without its hours.
-  runs[0].is_days and has_word(cursor.tokens[since..last.start], :closed)
+  // "Closed Wed 1-3" and "except Wed open 1-3" are still clauses without their hours.
+  before_hours = cursor.tokens[since..last.start]
+  runs[0].is_days and (has_word(before_hours, :closed) or has_word(before_hours, :except))
 }
 
 fn can_spare_start(cursor: Cursor, since: Int, runs: [Run]) -> Bool {
@@ -63,11 +72,11 @@ fn can_spare_start(cursor: Cursor, since: Int, runs: [Run]) -> Bool {
   if runs.all(run => not run.is_days) { return true }
   first = runs[0]
   if first.start != since { return runs.size > 1 }
-  if first.has_seam { return true }
+  rest = cursor.tokens[first.end..cursor.at]
+  if first.has_seam or has_word(rest, :except) { return true }
 
   // Its "closed" could go with what follows it.
-  says_closed = has_word(cursor.tokens[first.end..cursor.at], :closed)
-  says_closed and (runs.size > 1 or not cursor.is_at_separator())
+  has_word(rest, :closed) and (runs.size > 1 or not cursor.is_at_separator())
 }
 
 fn has_word(tokens: [Token], word: Word) -> Bool { tokens.any(token => token.word == word) }

@@ -19,7 +19,7 @@ fn Writer.is_hasty(edit self) -> Bool { not @is_careful and @rng.below(3) == 0 }
 pub fn Writer.plan(edit self, plan: Plan) -> Text {
   var phrase = "", previous: Clause? = none
   for rule in plan.rules {
-    clause = @clause(rule)
+    clause = @clause(rule, follows_hours: previous?.rule.opens == true)
     if previous is some(before) { phrase.add(@separator(before, clause)) }
     phrase.add(clause.text)
     previous = clause
@@ -32,6 +32,11 @@ pub data Clause { rule: Rule, shape: Text, days: Text, text: Text }
 
 fn Writer.separator(edit self, before: Clause, after: Clause) -> Text {
   if @is_careful or would_be_one_list(before, after) { return "; " }
+
+  // "Closed for lunch 12-2 Fridays" gives the hours of the lunch.
+  if before.rule.is_lunch and not before.shape.ends_with("H") and after.shape.starts_with("H") {
+    return ", "
+  }
 
   // "And" between two days, or two ranges of hours, makes one list too.
   meets_its_kind = before.shape.last_bytes(1) == after.shape.first_bytes(1)
@@ -53,8 +58,11 @@ fn would_be_one_list(before: Clause, after: Clause) -> Bool {
 }
 
 // D stands for the days, and H for the hours.
-fn Writer.shape(edit self, rule: Rule) -> Text {
-  if rule.times.is_empty() {
+fn Writer.shape(edit self, rule: Rule, follows_hours: Bool) -> Text {
+  if rule.is_lunch {
+    @say("closed for lunch|closed H|lunch H", "fermé pour le dîner|fermé H|pause H")
+  } else if rule.times.is_empty() {
+    if follows_hours and @rng.below(3) == 0 { return @say("except D", "sauf D") }
     @say(
       "closed D|D: closed|closed all day D|D closed",
       "fermé D|D : fermé|fermé toute la journée D|D fermé",
@@ -69,8 +77,9 @@ fn Writer.shape(edit self, rule: Rule) -> Text {
   }
 }
 
-pub fn Writer.clause(edit self, rule: Rule) -> Clause {
-  (shape, days) = (@shape(rule), @when(rule.when))
+pub fn Writer.clause(edit self, rule: Rule, follows_hours: Bool = false) -> Clause {
+  shape = @shape(rule, follows_hours)
+  days = if rule.is_lunch { "" } else { @when(rule.when) }
   joiner = @say(" and |, | & ", " et |, ")
   hours = rule.times.map(times => @times(times)).join(joiner)
   form = shape.replace("D", "$1").replace("H", "$2")
