@@ -62,6 +62,7 @@ Uploads
 - An id has 1 to 64 lower-case letters, digits or hyphens, and a clinic's is its region's own. A bad
   id, name or size refuses the whole upload.
 - A row is also held if its district isn't in the clerk's region, or its clinic is listed twice.
+- If a restatement ever fails to read back, just that row is held, as `cannot_restate`.
 - An upload has up to 1,000 rows and 1 MiB, and a phrase up to 8,000 bytes and 64 ranges of hours and
   closures. A region can have 20 uploads waiting.
 - A preview's token only works for the editor who fetched it, and a clerk's preview has none. It

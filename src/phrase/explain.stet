@@ -48,6 +48,10 @@ pub fn explain_problem(problem: Problem, language: Language) -> Text {
       "A schedule can have up to {max_rules} ranges of hours and closures.",
       "Un horaire peut compter jusqu'à {max_rules} plages d'heures et fermetures.",
     )
+    :cannot_restate => language.choose(
+      "The service couldn't restate these hours exactly. Try writing them another way.",
+      "Le service n'a pas pu reformuler cet horaire avec exactitude. Essayez de l'écrire autrement.",
+    )
   }
 }
 

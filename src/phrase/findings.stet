@@ -13,6 +13,7 @@ pub type Problem =
   | ambiguous
   | conflict
   | too_many_rules
+  | cannot_restate
 
 // `marks` are the parts of the phrase that are at fault, in order.
 pub data Hold { problem: Problem, marks: List<Span> }

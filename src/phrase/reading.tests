@@ -10,8 +10,15 @@ import ./writer { Writer }
 
 const today = Date { year: 2027, month: 1, day: 6 }
 
+// Such a hold is the service's own fault, so no test may take it for an ordinary one.
+fn read_checked(phrase: Str, day: Date) -> Reading {
+  reading = read_phrase(phrase, day)
+  expect reading.outcome is not :held(Hold { problem: :cannot_restate, .. })
+  reading
+}
+
 fn said(phrase: Str, language: Language) -> Text {
-  :clear(clear) = read_phrase(phrase, today).outcome else return "held"
+  :clear(clear) = read_checked(phrase, today).outcome else return "held"
   restate(clear.schedule, language)
 }
 
@@ -77,6 +84,17 @@ test "the wordiest schedule that's allowed can be uploaded again" {
   })
 
   expect_reads_back(Schedule { openings: [Opening { days: :weekly([1]), hours }], closures })
+}
+
+test "a schedule that doesn't read back is held" {
+  // The parser never gives weekdays out of order, or closures with no openings.
+  schedule = each(
+    Schedule { openings: [Opening { days: :weekly([2, 1]), hours: whole_day }] },
+    Schedule { closures: [Closure { days: :monthly(:first, 1) }] },
+  )
+  reading = Reading { language: :fr, outcome: :clear(Clear { schedule, assumptions: [] }) }
+  expect held_unless_it_reads_back(reading, today).outcome
+    is :held(Hold { problem: :cannot_restate, .. })
 }
 
 const day_parts: List<Text> = [
@@ -213,7 +231,7 @@ test "whatever a phrase is made of, it reads back if it's clear, and can be mark
   var rng = random.new(1), clear_count = 0
   for _ in 0..10_000 {
     phrase = random_phrase(edit rng, language)
-    match read_phrase(phrase, today).outcome {
+    match read_checked(phrase, today).outcome {
       :clear(clear) => {
         expect_reads_back(clear.schedule)
         clear_count += 1
@@ -238,12 +256,12 @@ test "known words in any order are read or held, with marks inside the phrase" (
   spellings = words + [language.choose("closed", "fermé"), "1", "24", "9999", ","]
   var rng = random.new(seed)
   phrase = List.filled_by(rng.below(8), _ => pick(edit rng, spellings)).join(" ")
-  if read_phrase(phrase, today).outcome is :held(hold) {
+  if read_checked(phrase, today).outcome is :held(hold) {
     expect hold.marks.all(mark => phrase.slice(mark.start, mark.end) is not none)
   }
 }
 
-test "any text at all is read or held" (phrase: Text, day: Date) { _ = read_phrase(phrase, day) }
+test "any text at all is read or held" (phrase: Text, day: Date) { _ = read_checked(phrase, day) }
 
 test "hours that start and end on any minute read back" (hours: Hours) {
   expect_reads_back(Schedule { openings: [Opening { days: :weekly([2]), hours }] })
@@ -258,7 +276,7 @@ test "one unknown word, anywhere in any phrase, holds it and is marked" {
       pick(edit rng, ["maybe", "not", "pas", "été", "fériés", "*", "?", "🙂", "\u{200b}", "12345"])
     words.insert(rng.below(words.size + 1), stranger)
     phrase = words.join(" ")
-    expect read_phrase(phrase, today).outcome is :held(hold)
+    expect read_checked(phrase, today).outcome is :held(hold)
       and hold.problem is :unknown_words
       and with_marks(phrase, hold.marks).contains("[[{stranger}]]")
   }
@@ -271,7 +289,7 @@ test "a phrase that closes a date is never read as open on it" (seed: u32) {
   closure = "closed {Language.en.month_name(date.month)} {date.day}"
   others = random_phrase(edit rng, :en)
   phrase = if rng.below(2) == 0 { "{closure}; {others}" } else { "{others}; {closure}" }
-  if read_phrase(phrase, today).outcome is :clear(clear) {
+  if read_checked(phrase, today).outcome is :clear(clear) {
     window = Window { first: date.day_number(), last: date.day_number() }
     expect open_minutes(clear.schedule, window).periods.is_empty()
   }
@@ -287,7 +305,7 @@ test "nor is one that closes a range of dates, or hours past midnight, in either
     :dates(first, last) = rule.when else panic("it's dated")
     (closure, others) = (writer.clause(rule).text, random_phrase(edit writer.rng, language))
     phrase = if writer.rng.below(2) == 0 { "{closure}; {others}" } else { "{others}; {closure}" }
-    :clear(clear) = read_phrase(phrase, today).outcome else continue
+    :clear(clear) = read_checked(phrase, today).outcome else continue
     open = open_times(clear.schedule, first)
     closed = rule.closed_times()[0]
     for day in 0..first.through(last).size {
@@ -324,7 +342,7 @@ test "a careful phrase, in either language, has the minutes that its writer mean
   for _ in 0..3_000 {
     plan = draw_plan(edit writer.rng)
     phrase = writer.plan(plan)
-    match read_phrase(phrase, plan.today).outcome {
+    match read_checked(phrase, plan.today).outcome {
       :clear(clear) => expect_means(phrase, clear.schedule, plan)
       :held(hold) =>
         expect (phrase, hold.problem, plan.contradicts_itself()) == (phrase, :conflict, true)
@@ -339,7 +357,7 @@ test "a hasty phrase, in either language, is held or else has the minutes that i
   for _ in 0..10_000 {
     plan = draw_plan(edit writer.rng)
     phrase = writer.plan(plan)
-    if read_phrase(phrase, plan.today).outcome is :clear(clear) {
+    if read_checked(phrase, plan.today).outcome is :clear(clear) {
       expect_means(phrase, clear.schedule, plan)
       clear_count += 1
     }
