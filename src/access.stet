@@ -19,9 +19,41 @@ pub fn upload(state: State, caller: SignedIn<Text>, id: Str) -> Upload {
       or (state.clerks.get(caller.id) is some(clerk) and clerk.region == result.region)
   }
 
+  claim if state.uploads.get(id) is some(stored)
+      and (caller.role >= editor_role
+        or (state.clerks.get(caller.id) is some(clerk) and clerk.region == stored.region)) {
+    succeeds and result == stored
+  }
+
+  allowed = scope(state, caller)
   found = error.found(state.uploads.get(id))
-  if scope(state, caller) is :region(region) and region != found.region { fail error.not_found() }
+  if allowed is :region(region) and region != found.region { fail error.not_found() }
   found
+}
+
+type Lookup = found(Upload) | refused(error.Error)
+
+fn look_up(state: State, caller: SignedIn<Text>, id: Str) -> Lookup {
+  :found(upload(state, caller, id) catch refusal { return :refused(refusal) })
+}
+
+// Whatever id a clerk asks for, another region's new upload changes neither what's found nor how
+// it's refused. This is only here to be proved.
+pub fn hides_other_regions(
+  edit state: State,
+  caller: SignedIn<Text>,
+  asked_id: Str,
+  id: Str,
+  sent: Upload,
+) -> ProofOnly<Bool> fails nothing {
+  claim result
+
+  is_own = state.clerks.get(caller.id) is some(clerk) and clerk.region == sent.region
+  if caller.role >= editor_role or is_own or state.uploads.has(id) { return proof_only(true) }
+  before = look_up(state, caller, asked_id)
+  state.uploads.put(id, sent)
+  after = look_up(state, caller, asked_id)
+  proof_only(identical(before, after))
 }
 
 // An editor has no region, so nobody both sends hours and accepts them.

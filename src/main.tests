@@ -6,6 +6,7 @@ import tasks
 import server/access_test { Customer }
 import server/request_search
 import server/scenarios { Reply, TestClient, anonymous, as_user, kill, start, wait }
+import server/two_worlds
 
 fn with_server(scene: fn()) {
   scenarios.run(main, settings: ["EDITOR_NAME=eve", "EDITOR_PASSWORD=eve password"], scene)
@@ -454,6 +455,24 @@ test "each route keeps regions apart" with scenarios {
     :shared("/regions/*"),
     :shared("POST /readings"),
   ])
+}
+
+test "nobody outside a region can tell that it has an upload waiting" with scenarios {
+  set_time_limit(5m)
+  two_worlds.run(with_server, worlds => {
+    eve = log_in("eve")
+    for (clerk, district, region) in [("ann", "hull", "west"), ("bob", "gaspe", "east")] {
+      _ = add_district(eve, district, region)
+      _ = add_clerk(eve, clerk, region)
+    }
+
+    (ann, bob) = (log_in("ann"), log_in("bob"))
+    _ = upload(bob, [("a", "gaspe", "24/7")])
+    _ = worlds.secretly(owner: ann, outsiders: [bob, anonymous()], () => send(ann, [
+      ("a", "hull", "Mon 9-5"),
+    ]))
+    worlds.also_get(["/uploads?limit=1", "/uploads?pending=true"])
+  })
 }
 
 // This sends thousands of generated requests, and fails if one breaks a rule, panics or gets a 500.
