@@ -77,20 +77,34 @@ src/phrase/vocabulary.stet has every word, and NOTES.md says how the unclear cas
 ## What's proved, and what isn't
 **Proved**
 - A schedule's calendar has exactly the minutes that its openings give and its closures leave. None
-  is on a closed date, or in a night that would have started on one. Which dates are Mondays or
-  first Mondays, and that a date's hours outrank the week's, are only tested.
-- For a list of clinics, the gaps are exactly the upcoming minutes with none open, and the lost
-  minutes are exactly those that are covered now and wouldn't be. Gathering a district's clinics,
-  and writing the periods as dates and times, are only tested.
-- If a word is found to be unknown, the phrase is held and that word is marked. Cutting a phrase
-  into words and looking them up is only tested.
+  is on a closed date, in a night that would have started on one, or in a date's closed hours, even
+  past midnight. That includes which days a rule names, and that a date's hours replace a month's,
+  which replace the week's.
+- A district's gaps are exactly the upcoming minutes in which none of its listed clinics is open.
+- A preview is worked out from just the upload's clear rows that aren't excluded or superseded. It
+  covers each district that one of those clinics is in or would move to, with just the clinics that
+  it has now and would have. It names as `losing` exactly the districts that would lose an upcoming
+  minute. Reading the clock, and counting and writing out the periods, are only tested.
+- Clinics' hours change in one place only. That succeeds exactly when it's given the token for this
+  editor, this day, these rows and these districts as they stand, and it leaves just the directory
+  that the preview is worked out for. A clerk's preview has no token. That the routes pass on the
+  right editor and day, and that a stale token differs from a current one, are only tested. A token
+  is a hash and not a secret, so an editor who was set on not looking could work out their own.
+- Every character of a phrase but a space is part of a number or of a whole spelling in the
+  vocabulary, or else the phrase is held and its word is marked. Folding case and accents, and
+  building the vocabulary from its lists, are only tested.
 - Only an editor changes the directory, and a clinic's hours are always those of a clear row. They
   are never replaced by an earlier upload's. An upload is decided once, and its rows never change.
-- A clerk uploads only for their own region, and looking up an upload by its id never gives them
-  another region's. That each route looks it up that way, and the list of uploads, are only tested.
+- A clerk uploads only for their own region. Looking up an upload by its id gives them their
+  region's, and refuses another's just as if it didn't exist. That each route looks it up that way,
+  and that no list or other reply gives one away, are only tested.
+
+The proofs are about calls that return, and take the store's word for what its tables do.
 
 **Checked on every call:** before a phrase counts as clear, both of its restatements are parsed, and
-have to give the very same schedule. If one didn't, the request would fail with 500.
+have to give the very same schedule. If one didn't, that row would be held. That no phrase is held
+this way is only tested, on drawn phrases in both languages.
 
-**Only tested:** that a phrase is read as its writer meant it, that an acceptance needs a current
-preview, and what survives a crash.
+**Only tested:** that a phrase is read as its writer meant it, and what survives a crash. For the
+first, src/phrase/plans.tests draws what a writer means, writer.tests puts it in English or French,
+and reading.tests compares six weeks of open minutes.
