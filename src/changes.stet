@@ -101,6 +101,7 @@ fn district_change(
     updated: schedules_of(updated),
   }
 
+  // Each list has just the right clinics, and so just the right schedules.
   proof have_their_schedules(state.clinics.contents(), district, listed, change.current)
   proof have_their_schedules(with_entries(state, entries), district, updated, change.updated)
   change
@@ -155,6 +156,7 @@ pub proof fn a_change_has_the_lost_minutes(state: State, entries: Entries, chang
       == (is_covered(change.current, minute) and not is_covered(change.updated, minute))
   }
 
+  // Before and after, the district is served just when one of the list's schedules is open.
   served_if_covered(state.clinics.contents(), change.district, change.current)
   served_if_covered(with_entries(state, entries), change.district, change.updated)
 }

@@ -93,6 +93,8 @@ pub fn gaps_in(state: State, district: Str, upcoming: Upcoming) -> Minutes {
 
   clinics = clinics_in(state, district)
   schedules = schedules_of(clinics)
+
+  // These are just the district's schedules, so their gaps are its gaps.
   proof have_their_schedules(state.clinics.contents(), district, clinics, schedules)
   proof served_if_covered(state.clinics.contents(), district, schedules)
   gaps(schedules, upcoming)

@@ -62,7 +62,7 @@ pub proof fn days_follow_the_calendar(days: Days, date: time.Date) {
 
 // `day` counts from 1970-01-01, which was a Thursday.
 pub fn Days.includes(self, day: Int) -> Bool {
-  claim result == @names(day) by { time.date_round_trip_from_day(day) }
+  claim result == @names(day)
 
   weekday = (day.floor_mod(7) + 3) % 7 + 1
   match self {

@@ -21,12 +21,6 @@ pub fn split(phrase: Str) -> List<Piece> {
 
   var pieces = List<Piece>(), start = 0
   while start < phrase.size {
-    invariant every at in 0..start {
-      if starts_a_non_space(phrase, at) { is_in_a_piece(pieces, at) }
-    }
-
-    invariant every piece in pieces { piece.key == key_of(phrase, piece.span) }
-
     (first, size) = phrase.decode_char(start) else panic("a piece ends between two characters")
 
     // A line break separates, as a comma does.

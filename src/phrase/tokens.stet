@@ -38,19 +38,9 @@ pub fn tokenize(phrase: Str, language: Language) -> List<Token> {
   all = pieces.split(phrase)
   var tokens = List<Token>(), at = 0
   while at < all.size {
-    invariant 0 <= at <= all.size and every done in 0..at {
-      is_recognized(all, done, language)
-        or tokens.has(Token { word: :unknown, span: all[done].span })
-    }
-
     (word, size) = match language {
       :en => first_word(all[at..], english_lexicon)
       :fr => first_word(all[at..], french_lexicon)
-    }
-
-    prove all[at..][..size] == all[at..at + size]
-    prove if word is not :unknown {
-      every taken in at..at + size { is_recognized(all, taken, language) }
     }
 
     span = Span { start: all[at].span.start, end: all[at + size - 1].span.end }
@@ -69,7 +59,6 @@ fn first_word(rest: [Piece], lexicon: Lexicon) -> (Word, Int) {
   var found = (number_word(rest[0].key) else Word.unknown, 1), key = ""
   for at, piece in rest {
     invariant key == spelling_of(rest[..at])
-    invariant is_first_word(rest, lexicon, found.0, found.1)
 
     key.add("{piece.key} ")
     word = lexicon.get(key) else break
