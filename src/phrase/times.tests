@@ -49,6 +49,18 @@ test "hours that are probably a slip are held" {
   expect read(phrase) fails Hold { problem: :unclear_time, .. }
 }
 
+test "hours that may be twelve hours off are held" {
+  phrase = each(
+    "de midi à 5 h",
+    "de 1 h à 5 h de l'après-midi",
+    "de 9 h du matin à 5 h",
+    "01:00-05:00 PM",
+    "de 18 h à 12 h du soir",
+    "de 9 h à 12 h du matin",
+  )
+  expect read(phrase) fails Hold { problem: :unclear_time, .. }
+}
+
 test "what no clock shows isn't a time" {
   expect read(each("9-25", "9:60-17", "9-24:30", "9", "9 to", "between 9 to 5")) == "no hours"
 }
