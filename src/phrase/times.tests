@@ -64,3 +64,43 @@ test "hours that may be twelve hours off are held" {
 test "what no clock shows isn't a time" {
   expect read(each("9-25", "9:60-17", "9-24:30", "9", "9 to", "between 9 to 5")) == "no hours"
 }
+
+// Ways to write a time as a 12-hour clock shows it, which don't say what half of the day it's in.
+fn without_its_half(minute: Int) -> List<Text> {
+  (hour, minutes) = ((minute / 60 + 11) % 12 + 1, (minute % 60).zero_pad(2))
+  ["{hour}:{minutes}", "{hour.zero_pad(2)}:{minutes}", "{hour} h {minutes}"]
+}
+
+// In French, 12 h may be noon in the morning, and midnight in the morning or the evening.
+// "Minuit" is left out, since NOTES.md takes "de 8 h à minuit" to start in the morning.
+fn with_its_half(minute: Int) -> List<Text> {
+  time_of_day = minute % 1440
+  halves: List<Text> = match time_of_day / 60 {
+    0 => ["am", "du matin", "du soir"]
+    1..=11 => ["am", "du matin"]
+    12 => ["pm", "du matin", "de l'après-midi"]
+    13..=17 => ["pm", "de l'après-midi"]
+    else => ["pm", "du soir"]
+  }
+
+  forms = without_its_half(minute).flat_map(time => halves.map(half => "{time} {half}"))
+  if time_of_day == 720 { forms + ["noon", "midi"] } else { forms }
+}
+
+test "if one end says its half of the day, a range under 12 hours is read as meant, or held" {
+  var read_count = 0
+  for start in 0..1440 by 30 {
+    for end in start + 30..start + 720 by 90 {
+      phrases = with_its_half(start)
+          .flat_map(from => without_its_half(end).map(to => "{from}-{to}"))
+        + without_its_half(start).flat_map(from => with_its_half(end).map(to => "{from}-{to}"))
+      for phrase in phrases {
+        found = read(phrase) catch _ { continue }
+        expect "{phrase}: {found.trim_suffix("?")}" == "{phrase}: {clock(start)}-{clock(end)}"
+        read_count += 1
+      }
+    }
+  }
+
+  expect read_count > 8_000
+}
