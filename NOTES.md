@@ -28,6 +28,9 @@ Times
 - Times with no am or pm are read only if they fit between 6 am and 10 pm in just one way. So "9-5"
   is read, and "7-9" is held. If just one end says am or pm, the shorter reading is taken.
 - "9h à 5h", "1h à 4h" and "9am-9am" are held as likely slips. "The next day" or "du matin" settles them.
+- So is a range of over 12 hours in which one end says its half of the day, and the other is written
+  like "5 h" or "05:00", as in "de midi à 5 h" or "01:00-05:00 pm". But beside "minuit" or "le
+  lendemain", a time from 6 h on is on the 24-hour clock. "12 h du matin" and "12 h du soir" are held.
 - Minutes are counted on the wall clock, so a day on which the clocks change still has 1,440.
 
 Days and dates

@@ -5,7 +5,12 @@ import ./cursor { Cursor }
 const half_day = 12 * 60
 
 // How a time was written. A bare one, such as "9" or "5:30", may be before or after noon.
-type Style = bare | twelve_hour | twenty_four_hour
+type Style =
+  | bare
+  | twelve_hour
+  | twenty_four_hour
+  | midnight
+  | unclear  // French writes "12 h du matin" for noon, as well as for midnight.
 
 // `minute` counts from midnight. A bare time has the earlier of its two meanings.
 data Time { minute: Int, style: Style }
@@ -45,7 +50,7 @@ fn read_range(edit cursor: Cursor) -> Range? {
 
 fn read_time(edit cursor: Cursor) -> Time? {
   if cursor.skip(:noon) { return Time { minute: half_day, style: :twelve_hour } }
-  if cursor.skip(:midnight) { return Time { minute: 0, style: :twelve_hour } }
+  if cursor.skip(:midnight) { return Time { minute: 0, style: :midnight } }
   (hour, written_minute, digits) = match try cursor.peek() {
     :number(value, size) if size <= 2 => (value, 0, size)
     :clock(value, minutes, size) => (value, minutes, size)
@@ -59,8 +64,15 @@ fn read_time(edit cursor: Cursor) -> Time? {
   if minute > 59 or hour * 60 + minute > minutes_per_day { return none }
 
   since_twelve = hour % 12 * 60 + minute
-  if hour <= 12 and cursor.skip(:am) { return Time { minute: since_twelve, style: :twelve_hour } }
-  if 1 <= hour <= 12 and cursor.skip(:pm) {
+  if hour == 12 and cursor.skip_any([:morning, :evening]) {
+    return Time { minute: since_twelve, style: :unclear }
+  }
+
+  if hour <= 12 and cursor.skip_any([:am, :morning]) {
+    return Time { minute: since_twelve, style: :twelve_hour }
+  }
+
+  if 1 <= hour <= 12 and cursor.skip_any([:pm, :evening]) {
     return Time { minute: half_day + since_twelve, style: :twelve_hour }
   }
 
@@ -81,10 +93,13 @@ fn read_minutes(edit cursor: Cursor) -> Int? {
 
 fn Range.has_style(self, style: Style) -> Bool { @start.style == style or @end.style == style }
 
+fn Range.names_a_half(self) -> Bool { @has_style(:twelve_hour) or @has_style(:midnight) }
+
 fn Range.needs_a_guess(self) -> Bool { @has_style(:bare) and not @has_style(:twenty_four_hour) }
 
 // Returns none unless the range has one clear meaning.
 fn Range.hours(self) -> Hours? {
+  if @has_style(:unclear) { return none }
   if not @needs_a_guess() { return @exact_hours() }
   if @ends_next_day { return none }
 
@@ -96,7 +111,7 @@ fn Range.hours(self) -> Hours? {
   }
 
   // The shorter reading of "8-10pm" lies within the longer one, so it promises less.
-  if @has_style(:twelve_hour) { return readings.min_by(hours => hours.end - hours.start) }
+  if @names_a_half() { return readings.min_by(hours => hours.end - hours.start) }
   [only] = readings.filter(hours => hours.start >= 6 * 60 and hours.end <= 22 * 60) else return none
   only
 }
@@ -113,9 +128,25 @@ fn Range.exact_hours(self) -> Hours? {
   }
 
   // "9h à 5h" and "1h à 4h" are likelier to mean the afternoon than what they say.
-  fits_12_hour_clock = not @has_style(:twelve_hour) and [start, end].all(it => 60 <= it < 13 * 60)
-  if fits_12_hour_clock and (end < start or start < 6 * 60) { return none }
-  until_next(start, end)
+  is_early = start < 6 * 60
+  if @start.may_be_12_hours_off() and @end.may_be_12_hours_off() and (end < start or is_early) {
+    return none
+  }
+
+  // So are "de midi à 5 h" and "01:00-05:00 pm", where that would make them 12 hours shorter.
+  hours = try until_next(start, end)
+  is_doubtful = if @has_style(:midnight) {
+    is_early and @start.may_be_12_hours_off()
+  } else {
+    @has_style(:twelve_hour) and (@start.may_be_12_hours_off() or @end.may_be_12_hours_off())
+  }
+
+  if is_doubtful and hours.end - hours.start > half_day { none } else { hours }
+}
+
+// Whether a 12-hour clock shows it too, and it doesn't say what half of the day it's in.
+fn Time.may_be_12_hours_off(self) -> Bool {
+  @style is :bare | :twenty_four_hour and 60 <= @on_24_hour_clock() < 13 * 60
 }
 
 fn Time.on_24_hour_clock(self) -> Int {

@@ -21,6 +21,8 @@ pub type Word =
   | clock(hour: Int, minute: Int, digits: Int)
   | am
   | pm
+  | morning
+  | evening
   | hour_sign
   | noon
   | midnight
@@ -97,8 +99,9 @@ const french: List<(Text, Word)> = [
   ("tous les jours|chaque jour|7 jours sur 7|sept jours sur sept|7 jours/7|7j/7|7/7", :daily),
   ("dernier", :last),
   ("du mois|de chaque mois|chaque mois", :of_month),
-  ("du matin", :am),
-  ("du soir|de l'après-midi", :pm),
+  ("du matin", :morning),
+  ("de l'après-midi", :pm),
+  ("du soir", :evening),
   ("heure|heures", :hour_sign),
   ("midi", :noon),
   ("minuit", :midnight),

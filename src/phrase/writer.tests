@@ -208,7 +208,9 @@ fn Writer.on_12_hours(edit self, minute: Int) -> Text {
   if time_of_day == 720 { return @say("noon|12pm|12 noon", "midi") }
   french = if minute % 60 == 0 { "{bare(minute)} h" } else { bare(minute).replace(":", " h ") }
   if time_of_day < 720 {
-    return @say("$1am|$1 AM|$1 a.m.", "$2 du matin", bare(minute), french)
+    // "12 h 30 du matin" may mean half past noon.
+    morning = if @is_careful { french.replace("12 h", "0 h") } else { french }
+    return @say("$1am|$1 AM|$1 a.m.", "$2 du matin", bare(minute), morning)
   }
 
   @say(
