@@ -70,6 +70,30 @@ test "an exception to a closure is held" {
   expect week("24/7, closed Mar 1-5 except Mar 3") == "ambiguous: closed Mar 1-5 | except Mar 3"
 }
 
+test "an exception that may be to one clause or to them all is held" {
+  expect week("Mon-Fri 9-5, Sat 9-1 except July 1 to August 31")
+    == "ambiguous: Mon-Fri 9-5 | except July 1 to August 31"
+  expect week("sam 9h-13h (fermé du 1er juillet au 31 août), lun-ven 9h-17h")
+    == "ambiguous: fermé du 1er juillet au 31 août | lun-ven 9h-17h"
+  expect week("weekdays 9-5, weekdays 6pm-9pm except Friday")
+    == "ambiguous: weekdays 9-5 | except Friday"
+  expect week("Mon 9-5, Mon 6pm-9pm except the first Monday")
+    == "ambiguous: Mon 9-5 | except the first Monday"
+}
+
+test "an exception is read if it closes the same days either way, or can only be to all clauses" {
+  expect week("Mon 9-5, Sat 9-1 except the first Saturday") == "Mo 9-17"
+  expect week("Mon 9-5, Sat 9-1, except March 1 and 6") == ""
+  expect week("Mon 9-5, Sat 9-1, closed March 1-6") == ""
+  expect week("weekends 9-5 except Sunday, first Sunday 10-2") == "Sa 9-17, Su 10-14"
+}
+
+test "hours that have their own break don't get a later clause's too" {
+  expect week("Mon 9-5, closed 12-1, Tue 9-5, closed 1-2") == "Mo 9-12, Mo 13-17, Tu 9-13, Tu 14-17"
+  expect week("Mon 9-5, Tue 9-2, closed 12-1, closed 3-4")
+    == "Mo 9-12, Mo 13-15, Mo 16-17, Tu 9-12, Tu 13-14"
+}
+
 test "clauses that contradict each other are held" {
   expect week("Mon 9-5, closed Mondays") == "conflict: Mon 9-5 | closed Mondays"
   expect week("Mon-Fri 9-5, Fri-Sat 9-1") == "conflict: Mon-Fri 9-5 | Fri-Sat 9-1"
