@@ -1,10 +1,11 @@
 import random
 import /src/calendar { open_minutes, Window }
+import /src/minutes { Minutes }
 import /src/schedule { Closure, Days, Hours, Opening, Weekday, whole_day }
 import ./assemble { max_rules }
 import ./explain { with_marks }
 import ./parse { Clear }
-import ./plans { days_modeled, draw_dated_closure, draw_plan, Plan, Times }
+import ./plans { days_modeled, draw_dated_closure, draw_plan, later, Plan, Rule, Times, When }
 import ./vocabulary { english_lexicon, french_lexicon }
 import ./writer { Writer }
 
@@ -364,4 +365,65 @@ test "a hasty phrase, in either language, is held or else has the minutes that i
   }
 
   expect clear_count > 6_500
+}
+
+// Some days that include at least one of these weekdays.
+fn draw_days_among(edit rng: random.Rng, weekdays: [Int]) -> When {
+  weekday = weekdays[rng.below(weekdays.size)]
+  date = later(today, 7 * rng.below(4) + 7 + weekday - today.weekday())
+  match rng.below(4) {
+    0 => :weekdays([weekday])
+    1 => :monthly(nth: rng.below(6) + 1, weekday: weekday)
+    2 => :dates(date, date)
+    else => :dates(date, later(date, 1 + rng.below(9)))
+  }
+}
+
+// Three hours from `hour` on some weekdays, with a break or perhaps an exception of their own.
+fn write_part(edit writer: Writer, weekdays: [Int], hour: Int, has_break: Bool) -> Text {
+  times: List<Times> = [Times { start: hour * 60, end: (hour + 3) * 60 }]
+  opening = writer.clause(Rule { opens: true, when: :weekdays(copy weekdays), times }).text
+  if has_break {
+    start = hour * 60 + 30 * (1 + writer.rng.below(4))
+    pause = writer.times(Times { start, end: start + 30 })
+    return writer.say("$1, closed $2|$1 (break $2)", "$1, fermé $2|$1 (pause $2)", opening, pause)
+  }
+
+  days = writer.when(draw_days_among(edit writer.rng, weekdays))
+  writer.say("$1|$1 except $2|$1 (closed $2)", "$1|$1 sauf $2|$1 (fermé $2)", opening, days)
+}
+
+fn open_minutes_of(phrase: Str) -> Minutes? {
+  :clear(clear) = read_checked(phrase, today).outcome else return none
+  window = Window { first: today.day_number(), last: today.day_number() + days_modeled }
+  open_minutes(clear.schedule, window)
+}
+
+test "a clause's own exception or break takes nothing from another clause, or the phrase is held" {
+  set_time_limit(120s)
+  var writer = Writer { rng: random.new(5), is_french: each(false, true), is_careful: true }
+  var clear_count = 0
+  for _ in 0..2_000 {
+    var week: List<Int> = [1, 2, 3, 4, 5, 6, 7]
+    writer.rng.shuffle(edit week)
+    (size, has_break) = (1 + writer.rng.below(6), writer.rng.below(3) == 0)
+
+    // The second has other days, or else later hours.
+    first = write_part(edit writer, week[..size], 13, has_break)
+    second = if writer.rng.below(2) == 0 {
+      write_part(edit writer, week[size..], 13, has_break)
+    } else {
+      write_part(edit writer, week[writer.rng.below(size)..], 18, has_break)
+    }
+
+    phrase = "{first}; {second}"
+    (some(one), some(other)) = (open_minutes_of(first), open_minutes_of(second)) else continue
+    both = open_minutes_of(phrase) else continue
+    meant = Minutes.union(one.periods + other.periods)
+    if both != meant { Log.line("{phrase} was read as {said(phrase, :en)}") }
+    expect both == meant
+    clear_count += 1
+  }
+
+  expect clear_count > 1_000
 }

@@ -9,7 +9,7 @@ import ./plans { Plan, Rule, Times, When }
 pub data Writer { rng: random.Rng, is_french: Bool, is_careful: Bool }
 
 // Picks one of the forms between the bars, and puts `a` and `b` in place of its $1 and $2.
-fn Writer.say(edit self, english: Str, french: Str, a: Str = "", b: Str = "") -> Text {
+pub fn Writer.say(edit self, english: Str, french: Str, a: Str = "", b: Str = "") -> Text {
   forms = (if @is_french { french } else { english }).split('|').list()
   forms[@rng.below(forms.size)].replace("$1", a).replace("$2", b)
 }
@@ -86,7 +86,7 @@ pub fn Writer.clause(edit self, rule: Rule, follows_hours: Bool = false) -> Clau
   Clause { rule, shape, days, text: @say(form, form, days, hours) }
 }
 
-fn Writer.when(edit self, when: When) -> Text {
+pub fn Writer.when(edit self, when: When) -> Text {
   match when {
     :weekdays(weekdays) => @weekdays(weekdays)
     :dates(first, last) => @dates(first, last)
@@ -169,7 +169,7 @@ fn Writer.date(edit self, date: Date, order: Str) -> Text {
   weekday + @say(order, "$1 $2", day, @month(date)) + @say("|| $1|, $1", "| $1", "{date.year}")
 }
 
-fn Writer.times(edit self, times: Times) -> Text {
+pub fn Writer.times(edit self, times: Times) -> Text {
   Times { start, end } = times
   if end - start == 1440 {
     return @say("24 hours|around the clock|00:00-24:00", "24 h sur 24|24h/24|jour et nuit")
