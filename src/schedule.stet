@@ -97,6 +97,27 @@ pub fn Days.rank(self) -> Int {
   }
 }
 
+// Whether some day is among both.
+pub fn Days.meets(self, other: Days) -> Bool {
+  match (self, other) {
+    (:dated(first, last), :dated(from, to)) => first <= to and from <= last
+    // Days that recur come within four months, so a long range takes no longer.
+    (:dated(first, last), recurring) | (recurring, :dated(first, last)) => {
+      for day in first.day_number()..=last.day_number() {
+        if recurring.includes(day) { return true }
+      }
+
+      false
+    }
+    (:monthly(nth, weekday), :monthly(other_nth, other_weekday)) => weekday == other_weekday
+      and (nth == other_nth
+        or (nth, other_nth) is (:fourth | :fifth, :last) | (:last, :fourth | :fifth))
+    (:monthly(_, weekday), :weekly(weekdays)) | (:weekly(weekdays), :monthly(_, weekday)) =>
+      weekdays.has(weekday)
+    (:weekly(weekdays), :weekly(others)) => weekdays.any(weekday => others.has(weekday))
+  }
+}
+
 // It's empty unless the days come every week.
 pub fn Days.weekdays(self) -> List<Weekday> {
   if self is :weekly(weekdays) { weekdays } else { [] }

@@ -18,8 +18,14 @@ pub fn assemble(clauses: [Clause], edit assumptions: List<Assumption>) -> Schedu
   }
 
   var sources = List<Source>(), closures = List<Closure>()
+
+  // A break doesn't reach back past hours that had their own. These count `sources`.
+  var out_of_reach = 0, before_last_break = 0
   for at, clause in clauses {
     check_exception(clauses[..at], clause, edit assumptions)
+    check_scope(clauses, at)
+    if opens(clause) { out_of_reach = before_last_break }
+    if clause.days.is_empty() { before_last_break = sources.size }
     match clause.effect {
       :opens | :opens_instead => for days in clause.days {
         kept = remaining_days(days, clauses, at, edit assumptions)
@@ -27,7 +33,7 @@ pub fn assemble(clauses: [Clause], edit assumptions: List<Assumption>) -> Schedu
           add_opening(edit sources, Opening { days: copy kept, hours }, clause)
         }
       }
-      :closes | :excepts => for closure in closures_of(clause, sources) {
+      :closes | :excepts => for closure in closures_of(clause, sources[out_of_reach..]) {
         _ = closures.push_unique(closure)
       }
       :closes_for_good => fail hold(:missing_days, [clause])
@@ -64,6 +70,30 @@ fn check_exception(earlier: [Clause], clause: Clause, edit assumptions: List<Ass
     previous.days.is_empty() and closes_whole_days(clause) and weekdays_of(clause).is_empty()
   if not is_like_example { fail hold(:ambiguous, [previous, clause]) }
   _ = assumptions.push_unique(:except_means_closed)
+}
+
+// In "Mon-Fri 9-5, Sat 9-1 except July 1 to August 31", the summer may be closed only on Saturdays.
+fn check_scope(clauses: [Clause], at: Int) {
+  exception = clauses[at]
+  is_attached = exception.effect is :excepts or exception.is_in_brackets
+  if not (is_attached and closes_whole_days(exception)) { return }
+  own = clauses[..at].find_last_where(opens) else return
+
+  // Days on which that clause has no hours show that the exception is to all of them.
+  if not exception.days.all(days => takes_hours_from(days, clauses[own])) { return }
+  for position, other in clauses {
+    if position != own and exception.days.any(days => takes_hours_from(days, other)) {
+      fail hold(:ambiguous, [other, exception])
+    }
+  }
+}
+
+// A closed weekday only loses its weekly hours.
+fn takes_hours_from(closed: Days, clause: Clause) -> Bool {
+  opens(clause)
+    and clause.days.any(
+      days => closed.meets(days) and (closed is not :weekly(_) or days is :weekly(_))
+    )
 }
 
 // Takes out of a clause's weekdays those that are closed, or that a later clause gives other hours.

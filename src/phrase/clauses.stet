@@ -18,7 +18,13 @@ pub type Effect =
   | closes_for_good
 
 // One that closes hours and has no days is a break in the hours before it.
-pub data Clause { effect: Effect, days: List<Days>, hours: List<Hours>, span: Span }
+pub data Clause {
+  effect: Effect,
+  days: List<Days>,
+  hours: List<Hours>,
+  span: Span,
+  is_in_brackets: Bool,
+}
 
 const lunch_hour = Hours { start: 12 * 60, end: 13 * 60 }
 
@@ -221,7 +227,8 @@ fn Reader.note_list(edit self, start: Int, is_days: Bool, has_seam: Bool) {
 
 fn Reader.add(edit self, effect: Effect, days: [Days], hours: [Hours]) {
   span = @cursor.span_since(@since)
-  @clauses.push(Clause { effect, days: copy days, hours: copy hours, span })
+  is_in_brackets = @cursor.tokens.get(@since - 1)?.opens_bracket == true
+  @clauses.push(Clause { effect, days: copy days, hours: copy hours, span, is_in_brackets })
 }
 
 fn Reader.hold(self, problem: Problem) -> Hold { @cursor.hold(problem, @since) }

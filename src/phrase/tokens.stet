@@ -3,7 +3,8 @@ import time
 import ./pieces { Piece, Span }
 import ./vocabulary { english_lexicon, french_lexicon, Language, Lexicon, Word }
 
-pub data Token { word: Word, span: Span }
+// A bracket is read as a comma, but also shows where a clause starts.
+pub data Token { word: Word, span: Span, opens_bracket: Bool = false }
 
 // A piece is recognized if it's a number, or is part of a whole spelling in the vocabulary.
 pub spec fn is_recognized(all: [Piece], at: Int, language: Language) -> Bool {
@@ -44,7 +45,7 @@ pub fn tokenize(phrase: Str, language: Language) -> List<Token> {
     }
 
     span = Span { start: all[at].span.start, end: all[at + size - 1].span.end }
-    tokens.push(Token { word, span })
+    tokens.push(Token { word, span, opens_bracket: word is :comma and all[at].key == "(" })
     at += size
   }
 

@@ -18,8 +18,11 @@ fn Writer.is_hasty(edit self) -> Bool { not @is_careful and @rng.below(3) == 0 }
 
 pub fn Writer.plan(edit self, plan: Plan) -> Text {
   var phrase = "", previous: Clause? = none
+
+  // Among several openings, an exception may be to just the one before it.
+  may_except = not @is_careful or plan.rules.count(rule => rule.opens) == 1
   for rule in plan.rules {
-    clause = @clause(rule, follows_hours: previous?.rule.opens == true)
+    clause = @clause(rule, follows_hours: may_except and previous?.rule.opens == true)
     if previous is some(before) { phrase.add(@separator(before, clause)) }
     phrase.add(clause.text)
     previous = clause
