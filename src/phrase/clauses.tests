@@ -81,6 +81,23 @@ test "clauses that can be cut apart in two ways are held" {
   expect read(phrase).starts_with("ambiguous: ")
 }
 
+test "a list isn't cut in one place if it could be cut in another" {
+  phrase = each(
+    "Mon-Fri 9-5, closed Wed, Sat and Sun 10-2",
+    "Mon-Fri 9-5 (closed Wed) Sat and Sun 10-2",
+    "Wed-Sat 9-5. Closed Sun. Mon and Tue 10-4.",
+    "daily 9-5 except Wed\nSat and Sun open 10-2",
+    "daily 9-5\nclosed Monday\nMarch 1 9-5",
+    "Closed Dec 25, Sat and Sun\nMon-Fri 9-5",
+    "Mon-Sat 9-5, closed Sundays, Dec 25, Jan 1\nDec 24 9-12",
+    "closed the first Saturday and Sunday, Mon-Fri 9-5",
+    "closed the first Saturday and Sunday 9-1",
+    "closed Sundays, Dec 25, open 24 hours",
+    "en tout temps du lundi au vendredi, samedi 9h-17h",
+  )
+  expect read(phrase).starts_with("ambiguous: ")
+}
+
 test "clauses that run together are read if there's just one way to cut them" {
   expect read("Mon 9-12, 1-5 Sat 9-1 Sun closed") == "opens 1 9-12 13-17; opens 6 9-13; closes 7"
   expect read("Mon 9-12, 1-5\nSat, Sun 9-1") == "opens 1 9-12 13-17; opens 67 9-13"
@@ -95,6 +112,8 @@ test "a word that fits nowhere isn't skipped" {
   expect read("closed the first Saturday and Sunday") == "missing_hours: Sunday"
   expect read("closed until March 3") == "not_understood: until"
   expect read("closed Dec 20 -") == "not_understood: -"
+  expect read("open Sat, Sun closed") == "missing_hours: open Sat, Sun closed"
+  expect read("Hours: Sat, Sun closed") == "closes 67"
   expect read("Sat 9-1, open for lunch") == "not_understood: open"
   expect read("open Sat 9-5 and over lunch") == "missing_hours: over lunch"
   expect read("closed May 1 24 hours and 22-2") == "conflict: closed May 1 24 hours and 22-2"
