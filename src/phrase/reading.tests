@@ -7,7 +7,7 @@ import ./explain { with_marks }
 import ./parse { Clear }
 import ./plans { days_modeled, draw_dated_closure, draw_plan, later, Plan, Rule, Times, When }
 import ./vocabulary { english_lexicon, french_lexicon }
-import ./writer { Writer }
+import ./writer { would_be_one_date, Writer }
 
 const today = Date { year: 2027, month: 1, day: 6 }
 
@@ -422,6 +422,69 @@ test "a clause's own exception or break takes nothing from another clause, or th
     meant = Minutes.union(one.periods + other.periods)
     if both != meant { Log.line("{phrase} was read as {said(phrase, :en)}") }
     expect both == meant
+    clear_count += 1
+  }
+
+  expect clear_count > 1_000
+}
+
+// A clause about one to three days of any kind, and the same with a sentence for each day.
+data ListClause { days: List<When>, text: Text, sentences: Text }
+
+// In a form, $1 stands for the days.
+fn write_list(edit writer: Writer, english: Str, french: Str) -> ListClause {
+  form = writer.say(english, french, "$1")
+  var days = List<When>(), list = "", sentences = ""
+  for _ in 0..=writer.rng.below(3) {
+    when = draw_days_among(edit writer.rng, [1, 2, 3, 4, 5, 6, 7])
+    if days.last() is some(before) {
+      if would_be_one_date(before, when) { continue }
+      list.add(writer.say(", |/| and ", ", |/| et "))
+    }
+
+    words = writer.when(when)
+    list.add(words)
+    sentences.add("{form.replace("$1", words)}; ")
+    days.push(when)
+  }
+
+  ListClause { days, text: form.replace("$1", list), sentences }
+}
+
+// The first ends with its days, and the second starts with its own.
+fn write_two_lists(edit writer: Writer) -> (ListClause, ListClause) {
+  if writer.rng.below(8) == 0 {
+    open = write_list(edit writer, "open $1", "ouvert $1")
+    return (open, write_list(edit writer, "$1 closed", "$1 fermé"))
+  }
+
+  closed = write_list(edit writer, "closed $1", "fermé $1")
+  next = write_list(
+    edit writer,
+    "$1 9am-1pm|$1, 9am-1pm|$1 open 9am-1pm|$1 closed",
+    "$1 9h-13h|$1, 9h-13h|$1 ouvert 9h-13h|$1 fermé",
+  )
+  (closed, next)
+}
+
+test "two lists of days that meet are read as a sentence for each day would be, or are held" {
+  set_time_limit(120s)
+  var writer = Writer { rng: random.new(6), is_french: each(false, true), is_careful: true }
+  var clear_count = 0
+  for _ in 0..10_000 {
+    usual = writer.say("|daily 8am-6pm; ", "|7j/7 8h-18h; ")
+    (first, second) = write_two_lists(edit writer)
+    joins = if would_be_one_date(first.days[first.days.size - 1], second.days[0]) {
+      "$1\n$2|($1) $2"
+    } else {
+      "$1\n$2|($1) $2|$1, $2|$1. $2|$1 $2"
+    }
+
+    phrase = usual + writer.say(joins, joins, first.text, second.text)
+    found = open_minutes_of(phrase) else continue
+    meant = open_minutes_of(usual + first.sentences + second.sentences)
+    if meant != found { Log.line("{phrase} was read as {said(phrase, :en)}") }
+    expect meant == found
     clear_count += 1
   }
 

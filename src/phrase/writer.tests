@@ -31,10 +31,15 @@ pub fn Writer.plan(edit self, plan: Plan) -> Text {
   phrase
 }
 
-pub data Clause { rule: Rule, shape: Text, days: Text, text: Text }
+pub data Clause { rule: Rule, shape: Text, text: Text }
 
 fn Writer.separator(edit self, before: Clause, after: Clause) -> Text {
-  if @is_careful or would_be_one_list(before, after) { return "; " }
+  if @is_careful { return "; " }
+  if before.shape.ends_with("D")
+      and after.shape.starts_with("D")
+      and would_be_one_date(before.rule.when, after.rule.when) {
+    return @say("; |\n", "; |\n")
+  }
 
   // "Closed for lunch 12-2 Fridays" gives the hours of the lunch.
   if before.rule.is_lunch and not before.shape.ends_with("H") and after.shape.starts_with("H") {
@@ -47,17 +52,9 @@ fn Writer.separator(edit self, before: Clause, after: Clause) -> Text {
   @say(", |. |; |\n| ", ", |. |; |\n| ")
 }
 
-// Run together, these are word for word how something else is written, which NOTES.md says that
-// they mean: "closed Monday, March 1" and "closed Mon, Wed and Fri 12-1".
-fn would_be_one_list(before: Clause, after: Clause) -> Bool {
-  before.shape.ends_with("D")
-    and after.shape.starts_with("D")
-    and match (before.rule.when, after.rule.when) {
-      (:weekdays(days), :dates(first, _)) => days.last() == first.weekday()
-      (:weekdays(_), :weekdays(_)) => before.rule.times.is_empty()
-        and [" and ", " & ", " et "].any(word => after.days.contains(word))
-      else => false
-    }
+// On one line, they're word for word a date with its weekday: "closed Monday, March 1".
+pub fn would_be_one_date(before: When, after: When) -> Bool {
+  before is :weekdays(days) and after is :dates(first, _) and days.last() == first.weekday()
 }
 
 // D stands for the days, and H for the hours.
@@ -86,7 +83,7 @@ pub fn Writer.clause(edit self, rule: Rule, follows_hours: Bool = false) -> Clau
   joiner = @say(" and |, | & ", " et |, ")
   hours = rule.times.map(times => @times(times)).join(joiner)
   form = shape.replace("D", "$1").replace("H", "$2")
-  Clause { rule, shape, days, text: @say(form, form, days, hours) }
+  Clause { rule, shape, text: @say(form, form, days, hours) }
 }
 
 pub fn Writer.when(edit self, when: When) -> Text {
