@@ -38,6 +38,7 @@ Days and dates
   back to the year 2000.
 - A date in digits has to be written as 2027-12-25, since 03/04 differs between the two languages.
 - A weekday that's written before a date is part of it, even across a comma, and has to match it.
+  Across a line break or a closing bracket, the two are held.
 - "1-3 July 10-14" is held, since either range may be the days.
 - Hours for a date, or for a day of the month, replace the usual hours that start on that day. Hours
   for a range of dates are held.
@@ -45,9 +46,12 @@ Days and dates
   them. Any other overlap, or hours for a day that's also closed, is held.
 
 Lists
-- "And" between two days, or two ranges of hours, makes one list, as in "closed Mon, Wed and Fri 12-1".
+- "And" between two days, or two ranges of hours, makes one list, as in "closed Wed and Fri 12-1".
 - Clauses that run together are held if they can be cut apart in two ways, as in "Mon 9-12, 1-5 Tue,
-  Wed 8-4" or "closed Dec 25 and Wed closed 1-3". A line break counts as a comma.
+  Wed 8-4", "closed Dec 25 and Wed closed 1-3" or "closed Dec 25, Sundays, Mon-Fri 9-5". A line
+  break counts as a comma, so that a list can go on after it.
+- So "closed Wed, Sat and Sun 10-2" is held. To close the same hours on a list of days, write the
+  hours first, as a restatement does.
 
 Closures
 - A closure on a day of the month works as a dated one does. But "closed Sundays" only takes away

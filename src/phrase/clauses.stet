@@ -55,7 +55,7 @@ fn Reader.read_clause(edit self) {
   is_exception = @cursor.skip(:except)
   if @cursor.skip(:closed) {
     _ = @cursor.skip(:colon)
-    return @read_closure(:closes, @read_days())
+    return @read_closure(:closes, @read_days().map(days => days.after_a_keyword()))
   }
 
   if @cursor.peek() is some(:lunch | :pause) {
@@ -68,7 +68,8 @@ fn Reader.read_clause(edit self) {
     return @read_closure(if is_exception { :excepts } else { :closes }, none)
   }
 
-  says_open = @cursor.skip(:open)
+  is_heading = @cursor.peek() is some(:heading)
+  says_open = @cursor.skip_open()
   if says_open { _ = @cursor.skip(:colon) }
   effect: Effect = match (is_exception, says_open) {
     (false, _) => :opens
@@ -77,7 +78,13 @@ fn Reader.read_clause(edit self) {
   }
 
   if @read_days() is some(days) {
-    @read_after_days(effect, days)
+    // "Open Sat, Sun closed" doesn't close Saturday, though "Hours: Sat, Sun closed" does.
+    may_close = is_heading or not says_open
+    @read_after_days(
+      effect,
+      if effect is :excepts { days.after_a_keyword() } else { days },
+      may_close,
+    )
   } else if effect is :excepts {
     @read_closure(:excepts, none)
   } else {
@@ -85,9 +92,10 @@ fn Reader.read_clause(edit self) {
   }
 }
 
-fn Reader.read_after_days(edit self, effect: Effect, days: Listed<Days>) {
+fn Reader.read_after_days(edit self, effect: Effect, days: Listed<Days>, may_close: Bool) {
   has_sign = @cursor.skip_any([:colon, :dash])
   if @cursor.skip(:closed) {
+    if not may_close { fail @hold(:missing_hours) }
     @read_closure(:closes, days)
 
     // In "except Thu closed May 14 9-1", either of the two may be what's closed.
@@ -96,7 +104,7 @@ fn Reader.read_after_days(edit self, effect: Effect, days: Listed<Days>) {
   }
 
   if effect is :excepts {
-    if @cursor.skip(:open) and not days.is_loose {
+    if @cursor.skip_open() and not days.is_loose {
       return @read_opening(:opens_instead, days.items)
     }
 
@@ -114,7 +122,7 @@ fn Reader.read_after_days(edit self, effect: Effect, days: Listed<Days>) {
   }
 
   _ = @cursor.skip_any([:comma, :colon])
-  _ = @cursor.skip(:open)
+  _ = @cursor.skip_open()
   @read_opening(effect, days.items)
   if not left_out.items.is_empty() { @add(:excepts, left_out.items, []) }
 }
@@ -129,7 +137,12 @@ fn Reader.read_opening(edit self, effect: Effect, days: [Days]) {
 
 fn Reader.read_hours_first(edit self, effect: Effect) {
   every_day: List<Days> = [:weekly(weekdays_between(1, 7))]
-  if @cursor.skip(:always) { return @add(effect, every_day, [whole_day]) }
+  if @cursor.skip(:always) {
+    // In "24/7 Mon-Fri, Sat 9-1", the days may narrow it.
+    if is_at_a_list(@cursor) { fail @hold(:ambiguous) }
+    return @add(effect, every_day, [whole_day])
+  }
+
   hours = @read_hours() else fail @hold(:not_understood)
   (today, start) = (@today, @cursor.at)
   days = @cursor.attempt(cursor => {
@@ -227,7 +240,7 @@ fn Reader.note_list(edit self, start: Int, is_days: Bool, has_seam: Bool) {
 
 fn Reader.add(edit self, effect: Effect, days: [Days], hours: [Hours]) {
   span = @cursor.span_since(@since)
-  is_in_brackets = @cursor.tokens.get(@since - 1)?.opens_bracket == true
+  is_in_brackets = @cursor.edge(@since - 1 - @cursor.at) is some(:bracket_start)
   @clauses.push(Clause { effect, days: copy days, hours: copy hours, span, is_in_brackets })
 }
 

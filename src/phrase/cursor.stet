@@ -1,7 +1,7 @@
 // A position in a phrase's words, with what has been assumed so far.
 import ./findings { Assumption, Hold, Problem }
 import ./pieces { Span }
-import ./tokens { Token }
+import ./tokens { Edge, Token }
 import ./vocabulary { Word }
 
 pub data Cursor { tokens: [Token], at: Int = 0, assumptions: List<Assumption> = [] }
@@ -9,6 +9,8 @@ pub data Cursor { tokens: [Token], at: Int = 0, assumptions: List<Assumption> = 
 pub fn Cursor.is_done(self) -> Bool { @at == @tokens.size }
 
 pub fn Cursor.peek(self, ahead: Int = 0) -> Word? { @tokens.get(@at + ahead)?.word }
+
+pub fn Cursor.edge(self, ahead: Int = 0) -> Edge? { @tokens.get(@at + ahead)?.edge }
 
 pub fn Cursor.is_at_separator(self) -> Bool {
   @peek() is none | some(:comma | :stop | :also | :except)
@@ -26,6 +28,9 @@ pub fn Cursor.skip_any(edit self, words: [Word]) -> Bool {
   @at += 1
   true
 }
+
+// Moves past "open" or "hours".
+pub fn Cursor.skip_open(edit self) -> Bool { @skip_any([:open, :heading]) }
 
 // Moves past words such as "on the".
 pub fn Cursor.skip_articles(edit self) {

@@ -66,14 +66,20 @@ fn Group.dates(self) -> List<Written> {
 
 fn read_group(edit cursor: Cursor) -> Group? {
   cursor.skip_articles()
-  var weekday: Weekday? = none
-  if cursor.peek() is some(:weekday(named)) {
-    weekday = named
-    cursor.at += 1
-    _ = cursor.skip(:comma)
-    cursor.skip_articles()
-  }
+  since = cursor.at
+  some(:weekday(weekday)) = cursor.peek() else return read_group_after(edit cursor, none)
+  cursor.at += 1
+  is_set_apart = cursor.edge() is some(:line_end | :bracket_end)
+  _ = cursor.skip(:comma)
+  cursor.skip_articles()
+  group = try read_group_after(edit cursor, weekday)
 
+  // "Closed Monday" above "March 1 9-5" may be two clauses, or one that didn't fit on a line.
+  if is_set_apart { fail cursor.hold(:ambiguous, since) }
+  group
+}
+
+fn read_group_after(edit cursor: Cursor, weekday: Weekday?) -> Group? {
   match try cursor.peek() {
     :iso_date(date) => {
       cursor.at += 1

@@ -11,6 +11,10 @@ import ./times { read_all_hours, read_hours }
 // It has a seam if that's so of any item but the first.
 pub data Listed<T> { items: List<T> = [], is_loose: Bool = false, has_seam: Bool = false }
 
+// After "closed" or "except", the first item is a clause by itself, so the next may start at any
+// seam, as in "closed Wed, Sat and Sun 10-2".
+pub fn Listed.after_a_keyword(take self) -> Listed<T> { Listed { ..self, is_loose: @has_seam } }
+
 // The weekdays that it names become one item.
 pub fn read_day_list(edit cursor: Cursor, today: Date) -> Listed<Days>? {
   since = cursor.at

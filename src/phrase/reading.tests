@@ -46,6 +46,12 @@ test "nights, dates and lists are restated plainly" {
   expect said("permanently closed", :fr) == "Fermé."
 }
 
+test "a closure's hours come before a long list of days, so that they're plainly for them all" {
+  phrase = "Mon, Wed and Fri 9-5, closed for lunch"
+  expect said(phrase, :en).ends_with("Closed from noon to 1 pm on Monday, Wednesday and Friday.")
+  expect said(phrase, :fr).ends_with("Fermé de midi à 13 h le lundi, le mercredi et le vendredi.")
+}
+
 // A restatement has to mean the same years later, with nothing assumed.
 fn expect_reads_back(schedule: Schedule) {
   for language in Language.all {
@@ -75,11 +81,12 @@ test "every range of half hours, and every set of weekdays, reads back" {
 
 test "the wordiest schedule that's allowed can be uploaded again" {
   hours = Hours { start: 5 * 60 + 59, end: 29 * 60 + 58 }
+  is_all_weekly = each(false, true)
   closures = List.filled_by(max_rules - 1, i => {
     first = Date { year: 2030 + i, month: 9, day: 30 }
     dates = Days.dated(first, Date { ..first, year: first.year + 1 })
     Closure {
-      days: if i % 2 == 0 { :weekly([1, 2, 4, 5, 7]) } else { dates },
+      days: if i % 2 == 0 or is_all_weekly { :weekly([1, 2, 4, 5, 7]) } else { dates },
       hours: Hours { ..hours, start: hours.start - i, end: hours.end - i },
     }
   })
@@ -474,6 +481,10 @@ test "two lists of days that meet are read as a sentence for each day would be, 
   for _ in 0..10_000 {
     usual = writer.say("|daily 8am-6pm; ", "|7j/7 8h-18h; ")
     (first, second) = write_two_lists(edit writer)
+
+    // In "closed Fri; Fri, Sat 9-1" the closure wins, but a sentence that opens just Friday is
+    // held.
+    if first.days.any(when => when is :weekdays(_) and second.days.has(when)) { continue }
     joins = if would_be_one_date(first.days[first.days.size - 1], second.days[0]) {
       "$1\n$2|($1) $2"
     } else {

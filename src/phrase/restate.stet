@@ -20,13 +20,21 @@ pub fn restate(schedule: Schedule, language: Language) -> Text {
 
   for closures in schedule.closures.chunks_by(closure => (closure.days, closure.hours is none)) {
     hours = closures.filter_map(closure => closure.hours)
-    ending = if hours.is_empty() { "" } else { " {say_hours(hours, language)}" }
-    sentences.push(
-      "{language.choose("Closed", "Fermé")} {say_days(closures[0].days, language)}{ending}."
-    )
+    sentences.push(say_closed(closures[0].days, hours, language))
   }
 
   sentences.join(" ")
+}
+
+fn say_closed(days: Days, hours: [Hours], language: Language) -> Text {
+  (closed, when) = (language.choose("Closed", "Fermé"), say_days(days, language))
+  if hours.is_empty() { return "{closed} {when}." }
+  is_long_list = days is :weekly(_) and when.contains(",")
+  if not is_long_list { return "{closed} {when} {say_hours(hours, language)}." }
+
+  // "Closed Monday, Wednesday and Friday from noon to 1 pm" may close all of Monday.
+  on = language.choose("on ", "")
+  hours.map(times => "{closed} {say_hours([times], language)} {on}{when}.").join(" ")
 }
 
 fn say_days(days: Days, language: Language) -> Text {

@@ -2,7 +2,7 @@
 // "Mon 9-12, 1-5 Tue, Wed 8-4", the 1-5 may be Monday's or Tuesday's. If one clause gives up the
 // end of a list, each one after it has to as well, until one can do without its own start.
 import ./cursor { Cursor }
-import ./times { starts_hours }
+import ./times { read_all_hours, starts_hours }
 import ./tokens { Token }
 import ./vocabulary { Word }
 
@@ -10,8 +10,8 @@ import ./vocabulary { Word }
 pub data Run { is_days: Bool, start: Int, end: Int, has_seam: Bool }
 
 // `runs` are those of the clause being read. `doubt` is where an earlier one starts, if it can
-// spare its end and the clauses have run together since.
-pub type Seams { runs: List<Run> = [], doubt: Int? = none }
+// spare its end and the clauses have run together since. `last_days` end the clause before.
+pub type Seams { runs: List<Run> = [], doubt: Int? = none, last_days: Run? = none }
 
 pub fn Seams.new() -> Seams { Seams {} }
 
@@ -24,11 +24,32 @@ pub fn Seams.end_clause(edit self, cursor: Cursor, since: Int) {
     fail cursor.hold(:ambiguous, first)
   }
 
+  if @last_days is some(before) and may_share_a_list(cursor, before, since, runs) {
+    fail cursor.hold(:ambiguous, before.start)
+  }
+
+  @last_days = runs.first_where(run => run.is_days and run.end == cursor.at)
   if not (runs.last() is some(last) and runs_on(cursor, last)) {
     @doubt = none
   } else if can_spare_end(cursor, since, runs) {
     @doubt = since
   }
+}
+
+// Whether the clause's days and those `before` it could be cut apart somewhere else. They were cut
+// where the kind of day changes, which may be too soon in "closed Dec 25, Sundays, Mon-Fri 9-5".
+fn may_share_a_list(cursor: Cursor, before: Run, since: Int, runs: [Run]) -> Bool {
+  first = runs.first() else return false
+  joiner = cursor.tokens[since - 1]
+  is_set_apart = joiner.word is :stop or joiner.edge is some(:line_end | :bracket_end)
+  if not first.is_days or first.start != since or is_set_apart { return false }
+  if before.has_seam or first.has_seam or joiner.word is :also { return true }
+
+  // "Open 24 hours" needs no days.
+  var trial = Cursor { tokens: cursor.tokens, at: first.end }
+  if not trial.skip(:comma) { return false }
+  _ = trial.skip_open()
+  read_all_hours(edit trial) is not none
 }
 
 // Whether the clause's last list could belong with the words that follow it.
@@ -44,7 +65,8 @@ fn runs_on(cursor: Cursor, last: Run) -> Bool {
 
 // Whether days or hours come straight after, with no sign or keyword to start a clause.
 pub fn is_at_a_list(cursor: Cursor) -> Bool {
-  not cursor.is_at_separator() and cursor.peek() is not some(:open | :closed | :lunch | :pause)
+  not cursor.is_at_separator()
+    and cursor.peek() is not some(:open | :heading | :closed | :lunch | :pause)
 }
 
 fn can_spare_end(cursor: Cursor, since: Int, runs: [Run]) -> Bool {

@@ -3,8 +3,10 @@ import time
 import ./pieces { Piece, Span }
 import ./vocabulary { english_lexicon, french_lexicon, Language, Lexicon, Word }
 
-// A bracket is read as a comma, but also shows where a clause starts.
-pub data Token { word: Word, span: Span, opens_bracket: Bool = false }
+// A bracket or a line break is read as a comma, but says more about where a clause starts or ends.
+pub type Edge = bracket_start | bracket_end | line_end
+
+pub data Token { word: Word, span: Span, edge: Edge? = none }
 
 // A piece is recognized if it's a number, or is part of a whole spelling in the vocabulary.
 pub spec fn is_recognized(all: [Piece], at: Int, language: Language) -> Bool {
@@ -45,11 +47,23 @@ pub fn tokenize(phrase: Str, language: Language) -> List<Token> {
     }
 
     span = Span { start: all[at].span.start, end: all[at + size - 1].span.end }
-    tokens.push(Token { word, span, opens_bracket: word is :comma and all[at].key == "(" })
+    tokens.push(Token {
+      word,
+      span,
+      edge: if word is :comma { edge_of(all[at].key) } else { none },
+    })
+
     at += size
   }
 
   tokens
+}
+
+table edge_of(key: Str) -> Edge? {
+  "("  => :bracket_start
+  ")"  => :bracket_end
+  "\n" => :line_end
+  else => none
 }
 
 // Returns the word with the longest spelling that `rest` starts with, and how many pieces it takes.

@@ -31,6 +31,7 @@ pub type Word =
   | all_day
   | always
   | open
+  | heading
   | closed
   | closed_for_good
   | except
@@ -76,7 +77,8 @@ const english: List<(Text, Word)> = [
   ("24 hours|24 hrs|24 hours a day|around the clock", :all_hours),
   ("all day", :all_day),
   ("always open", :always),
-  ("open|hours|opening hours", :open),
+  ("open", :open),
+  ("hours|opening hours", :heading),
   ("closed", :closed),
   ("closed permanently|permanently closed|closed until further notice", :closed_for_good),
   ("except|except for|excluding|but not", :except),
@@ -109,7 +111,8 @@ const french: List<(Text, Word)> = [
   ("24 heures sur 24|24 h sur 24|24h/24|24/24|jour et nuit", :all_hours),
   ("toute la journée", :all_day),
   ("en tout temps|toujours ouvert", :always),
-  ("ouvert|ouverte|horaire|horaires|heures d'ouverture", :open),
+  ("ouvert|ouverte", :open),
+  ("horaire|horaires|heures d'ouverture", :heading),
   ("fermé|fermée|fermés|fermeture", :closed),
   ("fermé définitivement|fermée définitivement|définitivement fermé", :closed_for_good),
   ("fermé jusqu'à nouvel ordre|fermée jusqu'à nouvel ordre", :closed_for_good),
