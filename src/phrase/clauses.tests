@@ -52,12 +52,16 @@ test "round the clock" {
 test "an exception comes before the hours or after them" {
   phrase = each("daily 9-5 except Sunday", "tous les jours sauf le dimanche, de 9 h à 17 h")
   expect read(phrase) == "opens 1234567 9-17; excepts 7"
+  expect read(each("except 12-1", "except over lunch")) == "excepts 12-13"
+  expect read("except over lunch on Wed") == "excepts 3 12-13"
   expect read("except Wed open 1-3") == "opens_instead 3 13-15"
 }
 
 test "words that fit together in two ways are held" {
   expect read("closed Sunday, Saturday 9-1") == "ambiguous: closed Sunday, Saturday 9-1"
   expect read("daily 9-5 except Wed 12-2") == "ambiguous: except Wed 12-2"
+  expect read("weekdays 9-5 except 9-12 on Fridays") == "ambiguous: except 9-12 on Fridays"
+  expect read("daily 9-5 except 24 hours on Saturday") == "ambiguous: except 24 hours on Saturday"
   expect read("9-5 Mon-Fri, Sat 10-2") == "ambiguous: 9-5 Mon-Fri, Sat 10-2"
   expect read("closed for lunch, 2-4 Sat") == "ambiguous: closed for lunch, 2-4 Sat"
   expect read("daily Mon-Fri 9-5") == "ambiguous: daily Mon-Fri"
