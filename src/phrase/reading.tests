@@ -501,3 +501,19 @@ test "two lists of days that meet are read as a sentence for each day would be, 
 
   expect clear_count > 1_000
 }
+
+test "an exception with days and hours is held, unless it says whether they're open or closed" {
+  var writer = Writer { rng: random.new(7), is_french: each(false, true), is_careful: true }
+  for _ in 0..500 {
+    days = writer.when(draw_days_among(edit writer.rng, [1, 2, 3, 4, 5, 6, 7]))
+    hours = writer.times(Times { start: 9 * 60, end: (10 + writer.rng.below(12)) * 60 })
+    order = "$1 $2|$1: $2|$2 $1"
+    (usual, both) = (writer.say("24/7", "en tout temps"), writer.say(order, order, days, hours))
+    phrase = writer.say("$1 except $2", "$1 sauf $2", usual, both)
+    expect "{phrase}: {said(phrase, :en)}" == "{phrase}: held"
+
+    word = writer.say("open|closed", "ouvert|fermé")
+    expect said(writer.say("$1 except $2", "$1 sauf $2", usual, "{word} {both}"), :en)
+      == said("{usual}; {word} {both}", :en)
+  }
+}
