@@ -60,6 +60,7 @@ Closures
   has special hours.
 - A break that names no days applies to the days of the hours written before it, back to the last
   hours that had their own break. Times straight after "closed for lunch" are the lunch's own.
+- "Except Friday 9-12" and "except 9-12 on Friday" are held, since they don't say open or closed.
 - Days after "except", or closed in brackets, are held if they could be an exception to just the
   hours before them and would close other hours too, as in "Mon-Fri 9-5, Sat 9-1 except July 1-31".
 - A phrase with closures and no opening hours is held, unless it only says "closed".

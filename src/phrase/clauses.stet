@@ -163,6 +163,7 @@ fn Reader.read_hours_first(edit self, effect: Effect) {
 
 // Reads what follows "closed", and the days beside it if there were any.
 fn Reader.read_closure(edit self, effect: Effect, days_before: Listed<Days>?) {
+  is_break = @cursor.peek() is some(:lunch | :pause)
   says_all_day = @cursor.skip(:all_day)
   hours = if says_all_day { Listed<Hours> {} } else { @read_closed_hours() }
   days = days_before else @read_days() else Listed<Days> {}
@@ -178,6 +179,9 @@ fn Reader.read_closure(edit self, effect: Effect, days_before: Listed<Days>?) {
     fail @hold_with_hours(:ambiguous)
   }
 
+  // "Except 9-12 on Fridays" may give the hours that it's open, or those that it's closed.
+  has_both = not hours.items.is_empty() and not days.items.is_empty()
+  if effect is :excepts and has_both and not is_break { fail @hold(:ambiguous) }
   if hours.items.size > 1 and hours.items.has(whole_day) { fail @hold(:conflict) }
   is_all_day = says_all_day or hours.items.has(whole_day)
   if days.items.is_empty() {
