@@ -115,6 +115,21 @@ test "a month between two ranges is held if either may be its days" {
   expect week("Mon 9-5, closed 1-3 March 11-2") == "Mo 9-11, Mo 14-17"
 }
 
+test "a day's number that may belong to the words beside it is held" {
+  expect week("lun-ven 9h-17h 24 et 25 décembre fermé") == "ambiguous: 9h-17h 24"
+  expect week("daily 9-5, closed Dec 25, 2 Jan 9-12") == "ambiguous: , 2"
+  expect week("7j/7 9h-17h, fermé les 31 et 1er janvier") == "ambiguous: les 31 et 1er janvier"
+}
+
+test "minutes before a date are read if they can't be one of its days" {
+  phrase = each(
+    "lun 9h-17h24, 25 déc. fermé",
+    "lun 9 h à 17 h 30, 25 déc. fermé",
+    "lun 9 h-17 h 00, 2 mai fermé",
+  )
+  expect week(phrase) == "Mo 9-17"
+}
+
 test "only a phrase that just says closed is never open" {
   expect week("Closed.") == ""
   expect week(each("", " , ")) == "missing_hours: "
