@@ -517,3 +517,40 @@ test "an exception with days and hours is held, unless it says whether they're o
       == said("{usual}; {word} {both}", :en)
   }
 }
+
+// Two dates that share the second one's month, as in "24 and 25 Dec", and then each with its own.
+fn write_two_dates(edit writer: Writer) -> (Text, Text) {
+  first = later(today, writer.rng.below(35))
+  second = later(first, 1 + writer.rng.below(4))
+  joined = writer.say("$1 and $2|$1, $2", "$1 et $2|$1, $2", "{first.day}", "{second.day}")
+  ("{joined} {writer.month(second)}", "{first} & {second}")
+}
+
+test "days that share a month are read as whole dates would be, or are held, whatever is before" {
+  var writer = Writer { rng: random.new(8), is_french: each(false, true), is_careful: true }
+  var clear_count = 0
+  for _ in 0..3_000 {
+    before = if writer.rng.below(2) == 0 {
+      writer.say("daily $1", "7j/7 $1", writer.times(Times { start: 8 * 60, end: 18 * 60 }))
+    } else {
+      writer.say("24/7; closed $1", "24/7; fermé $1", writer.when(:dates(today, today)))
+    }
+
+    (dates, whole_dates) = write_two_dates(edit writer)
+    after = writer.say("closed|9-12", "fermé|9-12")
+    phrase = writer.say("$1 $2|$1, $2", "$1 $2|$1, $2", before, "{dates} {after}")
+
+    // NOTES.md takes "18 h 30, 2 février" for half past six.
+    if dates.starts_with("30") and not dates.contains("31") and not phrase.contains(", 30") {
+      continue
+    }
+
+    found = open_minutes_of(phrase) else continue
+    meant = open_minutes_of("{before}; {whole_dates} {after}")
+    if meant != found { Log.line("{phrase} was read as {said(phrase, :en)}") }
+    expect meant == found
+    clear_count += 1
+  }
+
+  expect clear_count > 1_000
+}

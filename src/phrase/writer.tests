@@ -136,7 +136,7 @@ fn Writer.weekday(edit self, day: Int) -> Text {
   @say(weekday_names[day - 1].0, weekday_names[day - 1].1)
 }
 
-fn Writer.month(edit self, date: Date) -> Text {
+pub fn Writer.month(edit self, date: Date) -> Text {
   @say(month_names[date.month - 1].0, month_names[date.month - 1].1)
 }
 
