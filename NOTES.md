@@ -39,7 +39,8 @@ Days and dates
 - A date in digits has to be written as 2027-12-25, since 03/04 differs between the two languages.
 - A weekday that's written before a date is part of it, even across a comma, and has to match it.
   Across a line break or a closing bracket, the two are held.
-- "1-3 July 10-14" is held, since either range may be the days.
+- "1-3 July 10-14" is held, since either range may be the days. So are "Dec 25, 2 Jan 9-12", "31 et
+  1er janvier" and "17 h 24 et 25 décembre". But "17 h 30" is half past, unless the 31st comes next.
 - Hours for a date, or for a day of the month, replace the usual hours that start on that day. Hours
   for a range of dates are held.
 - Later hours for fewer weekdays replace the earlier hours that they overlap, and otherwise add to

@@ -22,6 +22,9 @@ pub fn read_dates(edit cursor: Cursor, today: Date) -> List<Days>? {
   since = cursor.at
   ranges = try cursor.attempt(read_ranges)
   _ = cursor.skip(:inclusive)  // A range always includes its last day.
+
+  // The 31 of "les 31 et 1er janvier" is likely December's.
+  if not ranges.map(((from, _)) => from.day).is_sorted() { fail cursor.hold(:ambiguous, since) }
   var dates = List<Days>()
   for (from, to) in ranges {
     (first, last) = resolve(from, to, today) else fail cursor.hold(:impossible_date, since)
@@ -40,6 +43,18 @@ pub fn read_dates(edit cursor: Cursor, today: Date) -> List<Days>? {
 pub fn starts_dates(cursor: Cursor) -> Bool {
   var trial = Cursor { tokens: cursor.tokens, at: cursor.at }
   read_ranges(edit trial) is not none
+}
+
+// Whether the minutes just read may be a day instead, as in "17 h 24 et 25 décembre".
+pub fn minutes_may_start_dates(cursor: Cursor) -> Bool {
+  [.., sign, number] = cursor.tokens[..cursor.at] else return false
+  :number(day, _) = number.word else return false
+  if sign.word is not :hour_sign or sign.span.end == number.span.start { return false }
+  var trial = Cursor { tokens: cursor.tokens, at: cursor.at - 1 }
+  ranges = read_ranges(edit trial) else return false
+
+  // Half past is too common to hold, unless the 31st comes next.
+  1 <= day <= 31 and (day != 30 or ranges.any(((from, _)) => from.day == 31))
 }
 
 // A single date is a range that ends where it starts.
@@ -137,10 +152,20 @@ fn read_day_numbers(edit cursor: Cursor, follows_month: Bool) -> DayNumbers? {
       break
     }
 
+    // In "Dec 25, 2 Jan 9-12", the 2 may be either month's.
+    if follows_month and is_at_month_before_hours(cursor) {
+      fail cursor.hold(:ambiguous, since: before)
+    }
+
     all.push(day)
   }
 
   DayNumbers { all }
+}
+
+fn is_at_month_before_hours(cursor: Cursor) -> Bool {
+  cursor.peek() is some(:month(_))
+    and starts_hours(Cursor { tokens: cursor.tokens, at: cursor.at + 1 })
 }
 
 fn ends_with_nth_before_weekday(cursor: Cursor) -> Bool {

@@ -2,7 +2,7 @@
 import time { Date }
 import /src/schedule { Days, Hours }
 import ./cursor { Cursor }
-import ./dates { read_dates, starts_dates }
+import ./dates { minutes_may_start_dates, read_dates, starts_dates }
 import ./days { read_recurring_days }
 import ./times { read_all_hours, read_hours }
 
@@ -56,6 +56,7 @@ fn read_more_days(edit cursor: Cursor, previous: Days, today: Date) -> Listed<Da
 }
 
 pub fn read_hours_list(edit cursor: Cursor) -> Listed<Hours>? {
+  since = cursor.at
   first = read_hours(edit cursor) else (try cursor.attempt(read_all_hours))
   var list = Listed<Hours> { items: [first] }
   while cursor.attempt(read_more_hours) is some((hours, has_and)) {
@@ -64,6 +65,7 @@ pub fn read_hours_list(edit cursor: Cursor) -> Listed<Hours>? {
     if not has_and { list.has_seam = true }
   }
 
+  if minutes_may_start_dates(cursor) { fail cursor.hold(:ambiguous, since) }
   list
 }
 
