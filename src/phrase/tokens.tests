@@ -14,7 +14,7 @@ test "the longest spelling wins" {
 test "the other words decide whether mar is March or mardi" {
   expect words("closed mar") == [:closed, :month(3)]
   expect words("fermé mar") == [:closed, :weekday(2)]
-  expect words("mar 9h-17h")[0] == :weekday(2)
+  expect words(each("mar 9h-17h", "mar 24h/24"))[0] == :weekday(2)
 }
 
 test "each unknown word is found as it was written" {
