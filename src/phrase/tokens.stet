@@ -112,5 +112,9 @@ pub fn unknown_spans(tokens: [Token]) -> List<Span> {
 pub fn language_of(phrase: Str) -> Language {
   (english, french) = (tokenize(phrase, :en), tokenize(phrase, :fr))
   lead = unknown_spans(english).size - unknown_spans(french).size
-  if lead > 0 or (lead == 0 and french.any(token => token.word is :hour_sign)) { :fr } else { :en }
+  if lead > 0 or (lead == 0 and french.any(token => token.word is :hour_sign | :all_hours)) {
+    :fr
+  } else {
+    :en
+  }
 }
