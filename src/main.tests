@@ -370,6 +370,17 @@ test "a spreadsheet with a bad cell is refused, with its line and column" with s
   })
 }
 
+test "a spreadsheet is refused if it has words outside its four columns" with scenarios {
+  with_province((_, ann, _) => {
+    for extra in ["", "closures"] {
+      sheet = "clinic,name,district,hours,{extra}\na,Main,hull,Mon-Fri 9-5, closed Dec 25\n"
+      reply = ann.post("/uploads/csv", sheet, :text)
+      expect reply.status() == 400 and reply.text_at("error") == "unknown_column"
+      expect reply.contains("column 5, on line 2")
+    }
+  })
+}
+
 test "the list of pending uploads leaves out those that are decided" with scenarios {
   with_province((eve, ann, _) => {
     waiting = upload(ann, [("a", "hull", "24/7")])
