@@ -381,6 +381,35 @@ test "a spreadsheet is refused if it has words outside its four columns" with sc
   })
 }
 
+test "whatever a sheet's columns are, it's taken just when each cell with words is kept" (seed: u32)
+    with scenarios {
+  with_province((_, ann, _) => {
+    var rng = random.new(seed)
+    var columns: List<(Text, Text)> = [
+      ("clinic", "a"),
+      ("name", "Main"),
+      ("district", "hull"),
+      ("hours", "Mon 9-5"),
+    ]
+    for heading in ["", "notes", "Hours"] {
+      if rng.below(2) == 0 {
+        columns.push((heading, ["", " ", "closed Dec 25"][rng.below(3)]))
+      }
+    }
+
+    rng.shuffle(edit columns)
+    separator = [",", ";"][rng.below(2)]
+    (header, cells) = (columns.map(it => it.0), columns.map(it => it.1))
+    reply = ann.post("/uploads/csv", "{header.join(separator)}\n{cells.join(separator)}\n", :text)
+    if reply.status() == 201 {
+      stored = ann.get("/uploads/{reply.text_at("id")}/rows")
+      expect cells.all(cell => cell.is_blank() or stored.contains(`"` + cell + `"`))
+    } else {
+      expect reply.status() == 400 and cells.count(cell => not cell.is_blank()) > 4
+    }
+  })
+}
+
 test "the list of pending uploads leaves out those that are decided" with scenarios {
   with_province((eve, ann, _) => {
     waiting = upload(ann, [("a", "hull", "24/7")])
