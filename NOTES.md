@@ -72,6 +72,7 @@ Uploads
   one that's closed for good stays listed as closed.
 - An id has 1 to 64 lower-case letters, digits or hyphens, and a clinic's is its region's own. A bad
   id, name or size refuses the whole upload.
+- A spreadsheet is refused if it has words in any column but `clinic`, `name`, `district` and `hours`.
 - A row is also held if its district isn't in the clerk's region, or its clinic is listed twice.
 - If a restatement ever fails to read back, just that row is held, as `cannot_restate`.
 - An upload has up to 1,000 rows and 1 MiB, and a phrase up to 8,000 bytes and 64 ranges of hours and

@@ -45,15 +45,37 @@ fn upload_json(caller: SignedIn<Text>, request: Request, new: NewUpload) -> Resp
 // A French spreadsheet separates its cells with semicolons.
 fn upload_csv(caller: SignedIn<Text>, request: Request, body: http.Body) -> Response {
   text = body.bytes.utf8() else fail error.bad_request("save the file as UTF-8", code: "not_utf8")
-  separator = csv.guess_separator(text.cut('\n').0)
-  rows = csv.decode<NewRow>(text, separator) catch failure {
+  rows = read_sheet(text) catch failure {
     fail match failure {
       csv.ParseError(malformed) => malformed.error()
       csv.RecordError(invalid) => invalid.error()
+      StrayCell(stray) => error.bad_request(
+        "nothing would read the words in column {stray.column}, on line {stray.line}",
+        code: "unknown_column",
+      )
     }
   }
 
   save_upload(caller, request, rows)
+}
+
+data StrayCell { line: Int, column: Int }
+
+// Words in another column may be a closure, or the rest of a phrase that a comma cut in two.
+fn read_sheet(text: Str) -> List<NewRow> {
+  separator = csv.guess_separator(text.cut('\n').0)
+  rows = csv.decode<NewRow>(text, separator)
+  known = csv.column_names<NewRow>()
+  var reader = csv.named_reader(text, separator)
+  while reader.next() {
+    for at, cell in reader.row {
+      if not cell.is_blank() and not known.has(reader.names[at]) {
+        fail StrayCell { line: reader.line, column: at + 1 }
+      }
+    }
+  }
+
+  rows
 }
 
 fn save_upload(caller: SignedIn<Text>, request: Request, sent: [NewRow]) -> Response {
