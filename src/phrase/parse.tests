@@ -88,6 +88,14 @@ test "an exception is read if it closes the same days either way, or can only be
   expect week("weekends 9-5 except Sunday, first Sunday 10-2") == "Sa 9-17, Su 10-14"
 }
 
+test "a season that follows some hours isn't taken for the start of a closure" {
+  expect week("Mon 9-5; Sat 9-1 Sept 1 to June 30, Dec 25 closed")
+    == "ambiguous: Sat 9-1 Sept 1 to June 30"
+  expect week("sam 9h-13h (du 1er sept. au 30 juin) 25 déc. fermé")
+    == "ambiguous: sam 9h-13h (du 1er sept. au 30 juin)"
+  expect week(each("Mon-Thu 9-5, Mar 1-3 closed", "Mon-Thu 9-5 (Mar 1-3 closed)")) == "Th 9-17"
+}
+
 test "hours that have their own break don't get a later clause's too" {
   expect week("Mon 9-5, closed 12-1, Tue 9-5, closed 1-2") == "Mo 9-12, Mo 13-17, Tu 9-13, Tu 14-17"
   expect week("Mon 9-5, Tue 9-2, closed 12-1, closed 3-4")
