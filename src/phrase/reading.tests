@@ -554,3 +554,18 @@ test "days that share a month are read as whole dates would be, or are held, wha
 
   expect clear_count > 1_000
 }
+
+// A schedule has no way to say it, so any reading would be wrong.
+test "hours for a season are held, whatever clause comes next" {
+  var writer = Writer { rng: random.new(9), is_french: each(false, true), is_careful: false }
+  for _ in 0..3_000 {
+    plan = draw_plan(edit writer.rng)
+    first = later(plan.today, writer.rng.below(300))
+    season = writer.when(:dates(first, later(first, 30 + writer.rng.below(200))))
+    hours = writer.say("Sat 9am-1pm $1|Sat 9am-1pm ($1)", "sam 9h-13h $1|sam 9h-13h ($1)", season)
+    phrase = writer.say("$1, $2|$1\n$2|$1 $2", "$1, $2|$1\n$2|$1 $2", hours, writer.plan(plan))
+    is_held = read_checked(phrase, plan.today).outcome is :held(_)
+    if not is_held { Log.line("{phrase} wasn't held") }
+    expect is_held
+  }
+}
