@@ -42,7 +42,7 @@ Days and dates
 - "1-3 July 10-14" is held, since either range may be the days. So are "Dec 25, 2 Jan 9-12", "31 et
   1er janvier" and "17 h 24 et 25 décembre". But "17 h 30" is half past, unless the 31st comes next.
 - Hours for a date, or for a day of the month, replace the usual hours that start on that day. Hours
-  for a range of dates are held.
+  for a range of dates are held, and so is a range straight after hours, as in "Sat 9-1 May 1-31".
 - Later hours for fewer weekdays replace the earlier hours that they overlap, and otherwise add to
   them. Any other overlap, or hours for a day that's also closed, is held.
 

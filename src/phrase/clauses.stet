@@ -3,6 +3,7 @@
 import time { Date }
 import /src/schedule { Days, Hours, whole_day }
 import ./cursor { Cursor }
+import ./dates { read_dates }
 import ./days { weekdays_between }
 import ./findings { Hold, Problem }
 import ./lists { Listed, read_day_list, read_hours_list }
@@ -129,10 +130,22 @@ fn Reader.read_after_days(edit self, effect: Effect, days: Listed<Days>, may_clo
 
 fn Reader.read_opening(edit self, effect: Effect, days: [Days]) {
   hours = @read_hours() else fail @hold(:missing_hours)
+  if @skip_season() { fail @hold(:ambiguous) }
 
   // A date's hours, or a month's, replace the usual ones whether it says so or not.
   if days.all(each => each is not :weekly(_)) { _ = @cursor.skip(:instead) }
   @add(effect, days, hours.items)
+}
+
+// Moves past dates that may limit the hours before them, as in "Sat 9-1 (Sept 1 to June 30)".
+fn Reader.skip_season(edit self) -> Bool {
+  var trial = Cursor { tokens: @cursor.tokens, at: @cursor.at }
+  is_in_brackets = trial.edge() is some(:bracket_start)
+  if is_in_brackets { trial.at += 1 }
+  some([:dated(first, last)]) = read_dates(edit trial, @today) else return false
+  if first == last or (is_in_brackets and trial.edge() is not some(:bracket_end)) { return false }
+  @cursor.at = if is_in_brackets { trial.at + 1 } else { trial.at }
+  true
 }
 
 fn Reader.read_hours_first(edit self, effect: Effect) {
