@@ -11,6 +11,20 @@
 5. **Which days are holidays?** The spec has no list, so "closed on holidays" is held.
 6. **How far ahead is "upcoming"?** An editor's preview covers the next 366 days. A closure
    later than that shows in the row's restatement, but not yet as lost coverage.
+7. **Should stored rows be read again when the parser is mended?** They aren't. A waiting row that
+   an earlier release misread is still clear, and a listed clinic keeps its misread hours until
+   it's uploaded again. We could instead hold each waiting row that would now be read differently.
+8. **Whose hours does a closure or a break at the end of a phrase cut?** All those before it. So
+   "Mon-Fri 9-5; Sat 9-3, closed July 1-31" closes the weekdays too, as "(closed for lunch)" would.
+   A weekly break also cuts a date's special hours, even ones written after it. We could hold these.
+9. **Is "closed Sundays and Dec 24 12-5" one closure?** We take it for one, so Sunday mornings stay
+   open. "Closed Monday, March 1" and "closed Mon. March 1" close just that date. We could hold
+   these.
+10. **Does "closed Dec 24 until Jan 3" close January 3?** We close it.
+11. **Should "9am-5am" or "13h-5h" be held as a slip?** Both ends are plain, so we read a long night.
+12. **Who removes an editor?** Nobody can, so one who leaves keeps their access.
+13. **Should a preview's token be a secret?** It's a hash, which an editor could work out. With a
+    key they'd have to fetch the preview, though they still wouldn't have to read it.
 
 ## Rules that must always hold
 1. A clinic is never shown as open during a dated closure, even in hours that run past midnight.
@@ -27,10 +41,11 @@
 Times
 - Times with no am or pm are read only if they fit between 6 am and 10 pm in just one way. So "9-5"
   is read, and "7-9" is held. If just one end says am or pm, the shorter reading is taken.
-- "9h à 5h", "1h à 4h" and "9am-9am" are held as likely slips. "The next day" or "du matin" settles them.
-- So is a range of over 12 hours in which one end says its half of the day, and the other is written
+- "9h à 5h", "1h à 4h" and "9am-9am" are held as likely slips. "The next day" settles the first and
+  the last, and "du matin" the second.
+- A range of over 12 hours is held if one end says its half of the day, and the other is written
   like "5 h" or "05:00", as in "de midi à 5 h" or "01:00-05:00 pm". But beside "minuit" or "le
-  lendemain", a time from 6 h on is on the 24-hour clock. "12 h du matin" and "12 h du soir" are held.
+  lendemain", a time from 6 h on is on the 24-hour clock. "12 h du matin" or "du soir" is held.
 - Minutes are counted on the wall clock, so a day on which the clocks change still has 1,440.
 
 Days and dates
@@ -72,7 +87,7 @@ Uploads
   one that's closed for good stays listed as closed.
 - An id has 1 to 64 lower-case letters, digits or hyphens, and a clinic's is its region's own. A bad
   id, name or size refuses the whole upload.
-- A spreadsheet is refused if it has words in any column but `clinic`, `name`, `district` and `hours`.
+- A spreadsheet is refused if it has words outside its four columns.
 - A row is also held if its district isn't in the clerk's region, or its clinic is listed twice.
 - If a restatement ever fails to read back, just that row is held, as `cannot_restate`.
 - An upload has up to 1,000 rows and 1 MiB, and a phrase up to 8,000 bytes and 64 ranges of hours and

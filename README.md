@@ -95,6 +95,8 @@ src/phrase/vocabulary.stet has every word, and NOTES.md says how the unclear cas
   building the vocabulary from its lists, are only tested.
 - Only an editor changes the directory, and a clinic's hours are always those of a clear row. They
   are never replaced by an earlier upload's. An upload is decided once, and its rows never change.
+  That a row is stored with the reading of its whole phrase, that it's held for a wrong district or
+  a repeated clinic, and that a clerk is told truly what became of it, are only tested.
 - A clerk uploads only for their own region. Looking up an upload by its id gives them their
   region's, and refuses another's just as if it didn't exist. That each route looks it up that way,
   and that no list or other reply gives one away, are only tested.
@@ -107,4 +109,6 @@ this way is only tested, on drawn phrases in both languages.
 
 **Only tested:** that a phrase is read as its writer meant it, and what survives a crash. For the
 first, src/phrase/plans.tests draws what a writer means, writer.tests puts it in English or French,
-and reading.tests compares six weeks of open minutes.
+and reading.tests compares six weeks of open minutes. It also compares clauses that run together
+with the same clauses set apart. A wording that those tests don't draw may still be misread, so an
+editor should compare each restatement with its phrase.

@@ -133,7 +133,8 @@ fn Range.exact_hours(self) -> Hours? {
     return none
   }
 
-  // So are "de midi à 5 h" and "01:00-05:00 pm", where that would make them 12 hours shorter.
+  // So are "de midi à 5 h" and "01:00-05:00 pm", where that would make them 12 hours shorter. But
+  // "de 8 h à minuit" is how a long day is written.
   hours = try until_next(start, end)
   is_doubtful = if @has_style(:midnight) {
     is_early and @start.may_be_12_hours_off()
