@@ -1,30 +1,10 @@
 # Notes
 
 ## Open questions
-1. **What does "except the first Monday" except, in "weekdays 9 to 5, closed for lunch, except the
-   first Monday"?** It could be the opening hours or the lunch break. We close the whole day, so
-   that nobody is sent to a locked door, and tell the editor that we assumed it.
-2. **When is lunch?** With no times given, we take noon to 1 pm, and say so.
-3. **Which night does a dated closure cancel?** We close both: the end of the night before, and all
-   of the night that starts on the closed date, even its hours on the next morning.
-4. **Is a date with no year a yearly closure?** We take only its next occurrence, and say so.
-5. **Which days are holidays?** The spec has no list, so "closed on holidays" is held.
-6. **How far ahead is "upcoming"?** An editor's preview covers the next 366 days. A closure
-   later than that shows in the row's restatement, but not yet as lost coverage.
-7. **Should stored rows be read again when the parser is mended?** They aren't. A waiting row that
-   an earlier release misread is still clear, and a listed clinic keeps its misread hours until
-   it's uploaded again. We could instead hold each waiting row that would now be read differently.
-8. **Whose hours does a closure or a break at the end of a phrase cut?** All those before it. So
-   "Mon-Fri 9-5; Sat 9-3, closed July 1-31" closes the weekdays too, as "(closed for lunch)" would.
-   A weekly break also cuts a date's special hours, even ones written after it. We could hold these.
 9. **Is "closed Sundays and Dec 24 12-5" one closure?** We take it for one, so Sunday mornings stay
-   open. "Closed Monday, March 1" and "closed Mon. March 1" close just that date. We could hold
-   these.
-10. **Does "closed Dec 24 until Jan 3" close January 3?** We close it.
+   open. The owner says to hold it.
 11. **Should "9am-5am" or "13h-5h" be held as a slip?** Both ends are plain, so we read a long night.
-12. **Who removes an editor?** Nobody can, so one who leaves keeps their access.
-13. **Should a preview's token be a secret?** It's a hash, which an editor could work out. With a
-    key they'd have to fetch the preview, though they still wouldn't have to read it.
+    The owner says to hold it.
 
 ## Rules that must always hold
 1. A clinic is never shown as open during a dated closure, even in hours that run past midnight.
@@ -36,6 +16,9 @@
    lose, for those very rows and the directory as it then stands.
 6. Only an editor changes the directory. A clerk sees and sends only their own region's uploads.
 7. An upload is decided once, and older hours never replace newer ones.
+8. A removed editor can do nothing, even after a restart. Starting the service with their name makes
+   a new account, which none of their old sessions opens.
+9. At least one editor always remains, even if two remove each other at once.
 
 ## Other rules
 Times
@@ -49,11 +32,15 @@ Times
 - Minutes are counted on the wall clock, so a day on which the clocks change still has 1,440.
 
 Days and dates
-- A range with no year that has already begun counts as the next one. Dates in the past are allowed,
-  back to the year 2000.
+- A date with no year isn't yearly. It's only its next occurrence, and the reading says so.
+- A range with no year is the one that's under way, if there is one, and otherwise the next. Dates
+  in the past are allowed, back to the year 2000.
+- A range includes its last day, so "closed Dec 24 until Jan 3" closes January 3.
+- There's no list of holidays, so "closed on holidays" is held.
 - A date in digits has to be written as 2027-12-25, since 03/04 differs between the two languages.
 - A weekday that's written before a date is part of it, even across a comma, and has to match it.
-  Across a line break or a closing bracket, the two are held.
+  So "closed Monday, March 1" and "closed Mon. March 1" close just that date. Across a line break or
+  a closing bracket, the two are held.
 - "1-3 July 10-14" is held, since either range may be the days. So are "Dec 25, 2 Jan 9-12", "31 et
   1er janvier" and "17 h 24 et 25 décembre". But "17 h 30" is half past, unless the 31st comes next.
 - Hours for a date, or for a day of the month, replace the usual hours that start on that day. Hours
@@ -70,12 +57,21 @@ Lists
   hours first, as a restatement does.
 
 Closures
+- A closed date loses both of its nights: the end of the night before, and all of the night that
+  starts on it, even its hours on the next morning.
 - A closure on a day of the month works as a dated one does. But "closed Sundays" only takes away
   Sunday's own hours, so Saturday night still runs past midnight.
 - A closure with hours closes just those hours on the days named, and does so even on a date that
   has special hours.
+- A closure at the end of a phrase cuts all the hours before it, so "Mon-Fri 9-5; Sat 9-3, closed
+  July 1-31" closes the weekdays too.
 - A break that names no days applies to the days of the hours written before it, back to the last
-  hours that had their own break. Times straight after "closed for lunch" are the lunch's own.
+  hours that had their own break. On those days it also cuts a date's special hours, even ones
+  written after it. If it cuts the hours of two or more clauses, the reading lists `shared_break`.
+- Lunch is noon to 1 pm, and the reading says so. But times straight after "closed for lunch" are
+  the lunch's own.
+- In "weekdays 9 to 5, closed for lunch, except the first Monday", the exception closes that whole
+  day, so that nobody is sent to a locked door. The reading says that this was assumed.
 - "Except Friday 9-12" and "except 9-12 on Friday" are held, since they don't say open or closed.
 - Days after "except", or closed in brackets, are held if they could be an exception to just the
   hours before them and would close other hours too, as in "Mon-Fri 9-5, Sat 9-1 except July 1-31".
@@ -92,6 +88,13 @@ Uploads
 - If a restatement ever fails to read back, just that row is held, as `cannot_restate`.
 - An upload has up to 1,000 rows and 1 MiB, and a phrase up to 8,000 bytes and 64 ranges of hours and
   closures. A region can have 20 uploads waiting.
+- A stored row is never read again. It keeps its reading when the parser changes, and a listed
+  clinic keeps its hours until it's uploaded again.
+- A preview covers the next 366 days. A closure later than that shows in the row's restatement, but
+  not yet as lost coverage.
 - A preview's token only works for the editor who fetched it, and a clerk's preview has none. It
-  lasts until midnight, or until the hours change in a district that it covers.
+  lasts until midnight, or until the hours change in a district that it covers. It isn't a secret.
 - Losing coverage doesn't stop an editor from accepting an upload. Editors can't upload.
+
+Editors
+- Any editor can remove any other, whose past decisions stay as they are.
