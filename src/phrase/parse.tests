@@ -64,6 +64,18 @@ test "a break cuts the hours that were written before it" {
   expect week("Mon 9-12, closed for lunch, 1-5") == "ambiguous: closed for lunch, 1-5"
 }
 
+test "hours after a list of closed days are held" {
+  closure = each(
+    "closed Dec 25 and Dec 31 12-5",
+    "closed Dec 24 and 31 12-5",
+    "closed Sundays and Dec 24 12-5",
+    "closed Sunday and Wednesday 1-5",
+  )
+  expect week("daily 9-5, {closure}") == "ambiguous: {closure}"
+  expect week("tous les jours 9h-17h, fermé le dimanche et le mercredi de 13 h à 17 h")
+    == "ambiguous: fermé le dimanche et le mercredi de 13 h à 17 h"
+}
+
 test "an exception to a closure is held" {
   expect week("Mon-Fri 9-5, closed for lunch except Wed")
     == "ambiguous: closed for lunch | except Wed"
