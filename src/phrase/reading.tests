@@ -569,3 +569,45 @@ test "hours for a season are held, whatever clause comes next" {
     expect is_held
   }
 }
+
+// A weekday, a range of them, a day of the month, a date or a range of dates.
+fn write_days_from(edit writer: Writer, weekday: Int) -> Text {
+  if writer.rng.below(5) == 0 { return writer.when(:weekdays([weekday, weekday + 1])) }
+  writer.when(draw_days_among(edit writer.rng, [weekday]))
+}
+
+// Two or three of those, or two dates that share a month, and then each one by itself.
+fn write_several_days(edit writer: Writer) -> (Text, List<Text>) {
+  if writer.rng.below(5) == 0 {
+    (dates, whole_dates) = write_two_dates(edit writer)
+    return (dates, whole_dates.split('&').map(date => copy date.trim()))
+  }
+
+  var weekdays: List<Int> = [2, 4, 6]
+  writer.rng.shuffle(edit weekdays)
+  parts = weekdays[..2 + writer.rng.below(2)].map(day => write_days_from(edit writer, day))
+  (parts.join(writer.say(" and | & ", " et ")), parts)
+}
+
+// The clerk may mean all of the first day, so any reading could send someone to a locked door.
+test "closed hours are held after several days, and read after one day or before them all" {
+  set_time_limit(120s)
+  var writer = Writer { rng: random.new(10), is_french: each(false, true), is_careful: true }
+  var clear_count = 0
+  for _ in 0..2_000 {
+    (list, parts) = write_several_days(edit writer)
+    hours = writer.say("1pm-3pm|from 1 to 3|for lunch", "13h-15h|de 13 h à 15 h|pour le dîner")
+    closed = writer.say("24/7; closed|24/7 except closed:", "en tout temps; fermé")
+    phrase = "{closed} {list} {hours}"
+    expect "{phrase}: {said(phrase, :en)}" == "{phrase}: held"
+
+    sentences = parts.map(part => "{part} {hours}").join(writer.say("; closed ", "; fermé "))
+    meant = open_minutes_of("{closed} {sentences}")
+    expect (sentences, meant is none) == (sentences, false)
+    found = open_minutes_of("{closed} {hours} {list}") else continue
+    expect (list, found == meant) == (list, true)
+    clear_count += 1
+  }
+
+  expect clear_count > 1_500
+}
