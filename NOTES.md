@@ -1,8 +1,6 @@
 # Notes
 
 ## Open questions
-9. **Is "closed Sundays and Dec 24 12-5" one closure?** We take it for one, so Sunday mornings stay
-   open. The owner says to hold it.
 11. **Should "9am-5am" or "13h-5h" be held as a slip?** Both ends are plain, so we read a long night.
     The owner says to hold it.
 
@@ -49,12 +47,12 @@ Days and dates
   them. Any other overlap, or hours for a day that's also closed, is held.
 
 Lists
-- "And" between two days, or two ranges of hours, makes one list, as in "closed Wed and Fri 12-1".
+- "And" between two days, or two ranges of hours, makes one list, as in "closed 12-1 Wed and Fri".
 - Clauses that run together are held if they can be cut apart in two ways, as in "Mon 9-12, 1-5 Tue,
   Wed 8-4", "closed Dec 25 and Wed closed 1-3" or "closed Dec 25, Sundays, Mon-Fri 9-5". A line
   break counts as a comma, so that a list can go on after it.
-- So "closed Wed, Sat and Sun 10-2" is held. To close the same hours on a list of days, write the
-  hours first, as a restatement does.
+- After a list of closed days, "for lunch" and "24 hours" count as hours, and are held. "The first
+  and third Monday" is such a list. "Sun and Wed closed 1-5" is read, and closes 1-5 on both.
 
 Closures
 - A closed date loses both of its nights: the end of the night before, and all of the night that

@@ -75,7 +75,7 @@ pub fn view_reading(phrase: Str, reading: Reading) -> ReadingView {
     :held(hold) => ReadingView {
       language,
       held: HoldView {
-        code: hold.problem.name,
+        code: hold.problem.code(),
         message: explain_problem(hold.problem, language),
         words: hold.marks.map(mark => phrase[mark.start..mark.end]),
         marked: with_marks(phrase, hold.marks),

@@ -56,7 +56,14 @@ fn Reader.read_clause(edit self) {
   is_exception = @cursor.skip(:except)
   if @cursor.skip(:closed) {
     _ = @cursor.skip(:colon)
-    return @read_closure(:closes, @read_days().map(days => days.after_a_keyword()))
+    days = @read_days()
+
+    // "Closed Dec 25 and Dec 31 12-5" may close all of December 25.
+    if days?.names_several_days == true and not @read_closed_hours().items.is_empty() {
+      fail @hold(:hours_after_a_list)
+    }
+
+    return @read_closure(:closes, days.map(list => list.after_a_keyword()))
   }
 
   if @cursor.peek() is some(:lunch | :pause) {

@@ -5,7 +5,7 @@ fn read(phrase: Str) -> Text {
   tokens = tokenize(phrase, language_of(phrase))
   var cursor = Cursor { tokens }
   clauses = read_clauses(edit cursor, Date { year: 2027, month: 1, day: 6 }) catch hold {
-    return "{hold.problem.name}: {phrase[hold.marks[0].start..hold.marks[0].end]}"
+    return "{hold.problem.code()}: {phrase[hold.marks[0].start..hold.marks[0].end]}"
   }
 
   clauses

@@ -40,6 +40,12 @@ pub fn explain_problem(problem: Problem, language: Language) -> Text {
       "This can be read in two ways. Write a sentence for each part, starting with Open or Closed.",
       "Il y a deux sens possibles. Faites une phrase par partie, commençant par Ouvert ou Fermé.",
     )
+    :hours_after_a_list => language.choose(
+      "These hours may be for each day or only the last. "
+        + "Put the hours first, or write a closure for each day.",
+      "Ces heures peuvent viser chaque jour ou seulement le dernier. "
+        + "Mettez les heures en premier, ou écrivez une fermeture pour chaque jour.",
+    )
     :conflict => language.choose(
       "The marked parts overlap or contradict each other.",
       "Les parties marquées se chevauchent ou se contredisent.",

@@ -14,6 +14,12 @@ pub type Problem =
   | conflict
   | too_many_rules
   | cannot_restate
+  | hours_after_a_list
+
+// Hours after a list of closed days are one kind of ambiguity, with advice of their own.
+pub fn Problem.code(self) -> Text {
+  if self is :hours_after_a_list { "ambiguous" } else { @name }
+}
 
 // `marks` are the parts of the phrase that are at fault, in order.
 pub data Hold { problem: Problem, marks: List<Span> }

@@ -9,7 +9,13 @@ import ./times { read_all_hours, read_hours }
 // A list is loose if its last item isn't joined by "and". That item may then start the next clause,
 // as Saturday does in "closed Sunday, Saturday 9-1".
 // It has a seam if that's so of any item but the first.
-pub data Listed<T> { items: List<T> = [], is_loose: Bool = false, has_seam: Bool = false }
+// `names_several_days` is about the words, so it's true of "Sat and Sun", but not of "weekends".
+pub data Listed<T> {
+  items: List<T> = [],
+  is_loose: Bool = false,
+  has_seam: Bool = false,
+  names_several_days: Bool = false,
+}
 
 // After "closed" or "except", the first item is a clause by itself, so the next may start at any
 // seam, as in "closed Wed, Sat and Sun 10-2".
@@ -28,6 +34,7 @@ pub fn read_day_list(edit cursor: Cursor, today: Date) -> Listed<Days>? {
     }
   }
 
+  list.names_several_days = list.items.size > 1
   weekdays = list.items.flat_map(days => days.weekdays()).sorted()
 
   // In "daily Mon-Fri", the second part narrows the first, and doesn't add to it.

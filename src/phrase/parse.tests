@@ -7,7 +7,7 @@ const today = Date { year: 2027, month: 1, day: 6 }
 fn week(phrase: Str) -> Text {
   match parse(phrase, today).outcome {
     :held(hold) =>
-      "{hold.problem.name}: {hold.marks.map(it => phrase[it.start..it.end]).join(" | ")}"
+      "{hold.problem.code()}: {hold.marks.map(it => phrase[it.start..it.end]).join(" | ")}"
     :clear(clear) => {
       first = Date { year: 2027, month: 3, day: 1 }.day_number()
       periods = open_minutes(clear.schedule, Window { first, last: first + 6 }).periods
@@ -70,10 +70,27 @@ test "hours after a list of closed days are held" {
     "closed Dec 24 and 31 12-5",
     "closed Sundays and Dec 24 12-5",
     "closed Sunday and Wednesday 1-5",
+    "closed Mon-Wed and Fri 1-5",
+    "closed the first and third Monday 1-5",
+    "closed Sat and Sun for lunch",
   )
   expect week("daily 9-5, {closure}") == "ambiguous: {closure}"
   expect week("tous les jours 9h-17h, fermé le dimanche et le mercredi de 13 h à 17 h")
     == "ambiguous: fermé le dimanche et le mercredi de 13 h à 17 h"
+}
+
+test "closed hours are read before a list, or after one day, one range or one word" {
+  expect week(
+    each(
+      "daily 9-5, closed 1-5 on Sunday and Wednesday",
+      "daily 9-5, Sunday and Wednesday closed 1-5",
+    )
+  ) == "Mo 9-17, Tu 9-17, We 9-13, Th 9-17, Fr 9-17, Sa 9-17, Su 9-13"
+  expect week("Fri-Sun 9-5, closed weekends 12-1")
+    == "Fr 9-17, Sa 9-12, Sa 13-17, Su 9-12, Su 13-17"
+  expect week("Mon-Wed 9-5, closed March 1-2 12-5") == "Mo 9-12, Tu 9-12, We 9-17"
+  expect week("Mon-Wed 9-5, closed Monday, March 1 12-5") == "Mo 9-12, Tu 9-17, We 9-17"
+  expect week("Mon-Wed 9-5, closed March 1; closed March 3 12-5") == "Tu 9-17, We 9-12"
 }
 
 test "an exception to a closure is held" {

@@ -46,10 +46,14 @@ test "nights, dates and lists are restated plainly" {
   expect said("permanently closed", :fr) == "Fermé."
 }
 
-test "a closure's hours come before a long list of days, so that they're plainly for them all" {
+test "a closure's hours come before a list of days, so that they're plainly for them all" {
   phrase = "Mon, Wed and Fri 9-5, closed for lunch"
   expect said(phrase, :en).ends_with("Closed from noon to 1 pm on Monday, Wednesday and Friday.")
   expect said(phrase, :fr).ends_with("Fermé de midi à 13 h le lundi, le mercredi et le vendredi.")
+
+  pair = "daily 9-5, closed 1-5 on Sunday and Wednesday"
+  expect said(pair, :en).ends_with("Closed from 1 pm to 5 pm on Wednesday and Sunday.")
+  expect said(pair, :fr).ends_with("Fermé de 13 h à 17 h le mercredi et le dimanche.")
 }
 
 // A restatement has to mean the same years later, with nothing assumed.

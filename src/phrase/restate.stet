@@ -29,10 +29,10 @@ pub fn restate(schedule: Schedule, language: Language) -> Text {
 fn say_closed(days: Days, hours: [Hours], language: Language) -> Text {
   (closed, when) = (language.choose("Closed", "Fermé"), say_days(days, language))
   if hours.is_empty() { return "{closed} {when}." }
-  is_long_list = days is :weekly(_) and when.contains(",")
-  if not is_long_list { return "{closed} {when} {say_hours(hours, language)}." }
+  is_list = when.contains(language.choose(" and ", " et "))
+  if not is_list { return "{closed} {when} {say_hours(hours, language)}." }
 
-  // "Closed Monday, Wednesday and Friday from noon to 1 pm" may close all of Monday.
+  // "Closed Monday and Friday from noon to 1 pm" may close all of Monday.
   on = language.choose("on ", "")
   hours.map(times => "{closed} {say_hours([times], language)} {on}{when}.").join(" ")
 }
