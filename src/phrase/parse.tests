@@ -44,6 +44,21 @@ test "a dated closure beats hours that run past midnight, in whichever order the
   expect week("24/7 except March 3") == "Mo 0-48, Th 0-96"
 }
 
+test "a range that may be a slip of am and pm is held and marked, open or closed" {
+  (day, range) = each(
+    ("Mon", "9am-5am"),
+    ("Mon", "9pm-5pm"),
+    ("lundi", "13h-5h"),
+    ("Fri", "6pm-8am"),
+    ("Mon", "12am-5pm"),
+    ("Sat", "9am-12am"),
+    ("Sat", "9-12am"),
+    ("Sat", "8:30-12:30am"),
+  )
+  closed = if day == "lundi" { "fermé" } else { "closed" }
+  expect week(each("{day} {range}", "24/7, {closed} {day} {range}")) == "unclear_time: {range}"
+}
+
 test "a closed weekday leaves the night before it alone" {
   expect week("weekends 10pm-2am, closed Sunday") == "Sa 22-26"
 }
