@@ -99,6 +99,11 @@ fn Range.needs_a_guess(self) -> Bool { @has_style(:bare) and not @has_style(:twe
 
 // Returns none unless the range has one clear meaning.
 fn Range.hours(self) -> Hours? {
+  // A clinic is never listed for over 12 hours and past midnight, unless the clerk said so.
+  claim if result is some(hours) and hours.end > 24 * 60 and hours.end - hours.start > 12 * 60 {
+    @ends_next_day
+  }
+
   if @has_style(:unclear) { return none }
   if not @needs_a_guess() { return @exact_hours() }
   if @ends_next_day { return none }

@@ -104,3 +104,59 @@ test "if one end says its half of the day, a range under 12 hours is read as mea
 
   expect read_count > 8_000
 }
+
+// As a 12-hour clock shows it, with am or pm.
+fn with_am_or_pm(minute: Int) -> Text {
+  "{without_its_half(minute)[0]}{if minute % 1440 < 720 { "am" } else { "pm" }}"
+}
+
+test "a day's hours are held if noon or the afternoon is written with am" {
+  for start in 6 * 60..=12 * 60 by 30 {
+    for end in start + 30..start + 720 by 30 {
+      var phrases = List<Text>()
+      if end >= 720 and start < 720 {
+        phrases.push("{with_am_or_pm(start)}-{with_am_or_pm(end + 720)}")
+      }
+
+      if end / 60 == 12 {
+        phrases.push("{without_its_half(start)[0]}-{with_am_or_pm(end + 720)}")
+      }
+
+      if start == 720 { phrases.push("12am-{with_am_or_pm(end)}") }
+      for phrase in phrases {
+        expect "{phrase}: {read(phrase) catch hold { hold.problem.name }}"
+          == "{phrase}: unclear_time"
+      }
+    }
+  }
+}
+
+// Ways to write a time that each say what half of the day it's in.
+fn plain_forms(minute: Int) -> List<Text> {
+  time_of_day = minute % 1440
+  var forms: List<Text> = [with_am_or_pm(minute)]
+  if time_of_day < 60 or time_of_day >= 13 * 60 { forms.push(clock(time_of_day)) }
+  if time_of_day == 0 { forms.push("midnight") }
+  if time_of_day == 720 { forms.push("noon") }
+  forms
+}
+
+test "a range with two plain ends is read as written, unless README.md calls it a slip" {
+  for start in 0..1440 by 30 {
+    for end in start + 30..=start + 1440 by 30 {
+      for from in plain_forms(start) {
+        for to in plain_forms(end) {
+          is_long = end - start > 720
+          has_12_am = (from == "12:00am") != (to == "12:00am")
+          for ending in if end < 1440 { [""][..] } else { ["", " the next day"][..] } {
+            is_slip = is_long and (has_12_am or (end > 1440 and ending == ""))
+            phrase = "{from}-{to}{ending}"
+            found = read(phrase) catch hold { hold.problem.name }
+            meant = if is_slip { "unclear_time" } else { "{clock(start)}-{clock(end)}" }
+            expect "{phrase}: {found}" == "{phrase}: {meant}"
+          }
+        }
+      }
+    }
+  }
+}
