@@ -1,8 +1,7 @@
 # Notes
 
 ## Open questions
-11. **Should "9am-5am" or "13h-5h" be held as a slip?** Both ends are plain, so we read a long night.
-    The owner says to hold it.
+None.
 
 ## Rules that must always hold
 1. A clinic is never shown as open during a dated closure, even in hours that run past midnight.
@@ -27,6 +26,8 @@ Times
 - A range of over 12 hours is held if one end says its half of the day, and the other is written
   like "5 h" or "05:00", as in "de midi à 5 h" or "01:00-05:00 pm". But beside "minuit" or "le
   lendemain", a time from 6 h on is on the 24-hour clock. "12 h du matin" or "du soir" is held.
+- "The next day" doesn't settle "9am-12am", or a bare start, as in "9-12:30am". "12am-midnight" is
+  held too, since it may start at noon.
 - Minutes are counted on the wall clock, so a day on which the clocks change still has 1,440.
 
 Days and dates

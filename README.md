@@ -77,6 +77,14 @@ or dates, and then hours, as in `closed Dec 25 and Dec 31 12-5`. Put the hours f
 `closed 12-5 on Dec 25 and Dec 31`, or write a closure for each. A single range, or one word such as
 `weekends`, is no list.
 
+**Likely slips of am and pm are held** as `unclear_time`, in closures too:
+- A range of over 12 hours that runs past midnight, as in `9am-5am`, unless it says `the next day`
+  or `le lendemain`.
+- A range of over 12 hours that starts or ends at exactly 12 am, written with "am", as in
+  `9am-12am`. Write `midnight`. `12am-12am` is still the whole day.
+- A range that ends from 12 am to 12:59 am, written with "am", whose start could be in either half
+  of the day, as in `9-12am`, unless it says `the next day`.
+
 src/phrase/vocabulary.stet has every word, and NOTES.md says how the unclear cases are settled.
 
 ## What's proved, and what isn't

@@ -21,8 +21,10 @@ pub fn explain_problem(problem: Problem, language: Language) -> Text {
       "Précisez les heures, par exemple de 9 h à 17 h.",
     )
     :unclear_time => language.choose(
-      "Add am and pm, and “the next day” if the hours end then.",
-      "Écrivez 17 h pour 5 h du soir. Sinon, ajoutez « du matin » ou « le lendemain ».",
+      "Add am and pm, and “the next day” if the hours end then. "
+        + "For 12 o'clock, write “noon” or “midnight”.",
+      "Écrivez 17 h pour 5 h du soir. Sinon, ajoutez « du matin » ou « le lendemain ». "
+        + "Pour 12 h, écrivez « midi » ou « minuit ».",
     )
     :impossible_date => language.choose(
       "That date doesn't exist, or the range ends before it starts.",

@@ -66,6 +66,26 @@ fn expect_reads_back(schedule: Schedule) {
   }
 }
 
+test "long hours that aren't slips are clear, and read back" {
+  (phrase, start, end) = each(
+    ("Fri 8pm-8am", 20 * 60, 32 * 60),
+    ("Fri 6pm-8am the next day", 18 * 60, 32 * 60),
+    ("ven 18h-8h le lendemain", 18 * 60, 32 * 60),
+    ("Fri 9pm-12am", 21 * 60, 24 * 60),
+    ("Mon 21:00-12am", 21 * 60, 24 * 60),
+    ("Mon 12am-8am", 0, 8 * 60),
+    ("Mon 12am-12am", 0, 24 * 60),
+    ("Mon 9am-midnight", 9 * 60, 24 * 60),
+    ("lun 8h-24h", 8 * 60, 24 * 60),
+    ("lun 0h30-17h", 30, 17 * 60),
+    ("lun de 9 h à 0 h du matin le lendemain", 9 * 60, 24 * 60),
+    ("Mon 09:00-12:30am the next day", 9 * 60, 24 * 60 + 30),
+  )
+  :clear(clear) = read_checked(phrase, today).outcome else panic("it was held")
+  expect clear.schedule.openings.map(opening => opening.hours) == [Hours { start, end }]
+  expect_reads_back(clear.schedule)
+}
+
 test "every range of half hours, and every set of weekdays, reads back" {
   for start in 0..48 {
     for length in 1..=48 {
@@ -142,6 +162,7 @@ const hour_parts: List<Text> = [
   "8am to 8am next day",
   "18:00-24:00",
   "0:30-0:10",
+  "0:30-0:10 the next day",
   "midnight to 6am",
   "11pm-1am and 3-4",
 ]
@@ -185,6 +206,7 @@ const french_hour_parts: List<Text> = [
   "de 8 h à 8 h le lendemain",
   "de 18 h à 24 h",
   "0h30-0h10",
+  "0h30-0h10 le lendemain",
   "entre minuit et 6 h",
   "23h-1h et 15h-16h",
 ]

@@ -13,7 +13,7 @@ type Style =
   | unclear  // French writes "12 h du matin" for noon, as well as for midnight.
 
 // `minute` counts from midnight. A bare time has the earlier of its two meanings.
-data Time { minute: Int, style: Style }
+data Time { minute: Int, style: Style, says_am: Bool = false }
 
 data Range { start: Time, end: Time, ends_next_day: Bool }
 
@@ -68,8 +68,9 @@ fn read_time(edit cursor: Cursor) -> Time? {
     return Time { minute: since_twelve, style: :unclear }
   }
 
+  says_am = cursor.peek() is some(:am)
   if hour <= 12 and cursor.skip_any([:am, :morning]) {
-    return Time { minute: since_twelve, style: :twelve_hour }
+    return Time { minute: since_twelve, style: :twelve_hour, says_am }
   }
 
   if 1 <= hour <= 12 and cursor.skip_any([:pm, :evening]) {
@@ -104,6 +105,26 @@ fn Range.hours(self) -> Hours? {
     @ends_next_day
   }
 
+  hours = try @hours_as_written()
+  if @may_be_a_slip(hours) { none } else { hours }
+}
+
+// Clerks write "9am-5am" for a day's hours, and "12 am" for noon.
+fn Range.may_be_a_slip(self, hours: Hours) -> Bool {
+  is_long = hours.end - hours.start > half_day
+
+  // With 12 am at both ends, it's the whole day.
+  if is_long and @start.is_12_am() != @end.is_12_am() { return true }
+  if @ends_next_day { return false }
+  if is_long and hours.end > minutes_per_day { return true }
+
+  // "8:30-12:30am" may be a morning or an evening.
+  @end.says_am and @end.minute < 60 and @start.may_be_12_hours_off()
+}
+
+fn Time.is_12_am(self) -> Bool { @says_am and @minute == 0 }
+
+fn Range.hours_as_written(self) -> Hours? {
   if @has_style(:unclear) { return none }
   if not @needs_a_guess() { return @exact_hours() }
   if @ends_next_day { return none }
