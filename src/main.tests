@@ -177,6 +177,16 @@ test "each row of an upload is clear or held by itself" with scenarios {
   })
 }
 
+test "an editor is told when a row's break was taken to be for several clauses" with scenarios {
+  with_province((eve, ann, _) => {
+    id = upload(ann, [("a", "hull", "Mon-Fri 9am-5pm; Sat 9am-3pm (closed noon-1pm)")])
+    kill()
+    start([])
+    expect eve.get("/uploads/{id}/rows").text_at("rows.0.reading.assumptions.0.code")
+      == "shared_break"
+  })
+}
+
 test "a clerk sees only their region's uploads, and an editor sees all but sends none"
     with scenarios {
   with_province((eve, ann, bob) => {

@@ -1,5 +1,7 @@
 // Puts a phrase's clauses together as one schedule, and holds it if they contradict each other.
-import /src/schedule { Closure, Days, Hours, minutes_per_day, Opening, Schedule, Weekday }
+import /src/schedule {
+  Closure, Days, Hours, minutes_per_day, Opening, Schedule, Weekday, whole_day,
+}
 import ./clauses { Clause }
 import ./findings { Assumption, Hold, Problem }
 
@@ -19,6 +21,9 @@ pub fn assemble(clauses: [Clause], edit assumptions: List<Assumption>) -> Schedu
 
   var sources = List<Source>(), closures = List<Closure>()
 
+  // What each break that names no days closes.
+  var breaks = List<List<Closure>>()
+
   // A break doesn't reach back past hours that had their own. These count `sources`.
   var out_of_reach = 0, before_last_break = 0
   for at, clause in clauses {
@@ -33,8 +38,10 @@ pub fn assemble(clauses: [Clause], edit assumptions: List<Assumption>) -> Schedu
           add_opening(edit sources, Opening { days: copy kept, hours }, clause)
         }
       }
-      :closes | :excepts => for closure in closures_of(clause, sources[out_of_reach..]) {
-        _ = closures.push_unique(closure)
+      :closes | :excepts => {
+        added = closures_of(clause, sources[out_of_reach..])
+        for closure in added { _ = closures.push_unique(closure) }
+        if clause.days.is_empty() { breaks.push(added) }
       }
       :closes_for_good => fail hold(:missing_days, [clause])
     }
@@ -44,6 +51,7 @@ pub fn assemble(clauses: [Clause], edit assumptions: List<Assumption>) -> Schedu
   if sources.is_empty() { fail hold(:missing_hours, clauses) }
   if sources.size + closures.size > max_rules { fail hold(:too_many_rules, []) }
   for source in sources { check_is_not_closed(source, clauses) }
+  if breaks.any(pause => is_shared(pause, sources)) { assumptions.push(:shared_break) }
   Schedule { openings: sources.map(source => source.opening), closures }
 }
 
@@ -193,6 +201,36 @@ fn break_closures(pause: Hours, clause: Clause, earlier: [Source]) -> List<Closu
     and earlier.any(it => it.opening.hours.start >= pause.end)
   if closures.is_empty() and not is_between { fail hold(:ambiguous, [clause]) }
   closures
+}
+
+// Whether a break cuts the hours of two or more clauses, even ones that are written after it.
+fn is_shared(pause: [Closure], sources: [Source]) -> Bool {
+  cut = sources.filter_map(source => {
+    if pause.any(closure => cuts(closure, source.opening)) { source.clause.span } else { none }
+  })
+
+  cut.any(span => span != cut[0])
+}
+
+fn cuts(pause: Closure, opening: Opening) -> Bool {
+  (closed, open) = (pause.hours else whole_day, opening.hours)
+
+  // A break has the days of its own hours, and those replace any of a lower rank.
+  is_in_force = pause.days.rank() <= opening.days.rank()
+  (is_in_force and overlap(closed, open) and pause.days.meets(opening.days))
+    or (closed.start + minutes_per_day < open.end and may_follow(pause.days, opening.days))
+    or (open.start + minutes_per_day < closed.end and may_follow(opening.days, pause.days))
+}
+
+// Whether one of the days can be the day after one of the `eves`. An opening's dates are single
+// days. For two days of the month, it goes by their weekdays alone.
+fn may_follow(days: Days, eves: Days) -> Bool {
+  match (days, eves) {
+    (_, :dated(eve, _)) => days.includes(eve.day_number() + 1)
+    (:dated(day, _), _) => eves.includes(day.day_number() - 1)
+    (_, :weekly(weekdays)) => weekdays.any(weekday => days.meets(:weekly([weekday % 7 + 1])))
+    (_, :monthly(_, weekday)) => days.meets(:weekly([weekday % 7 + 1]))
+  }
 }
 
 // The closure would win, so hours for a day that's also closed must be a slip.

@@ -87,6 +87,10 @@ pub fn explain_assumption(assumption: Assumption, language: Language) -> Text {
       "Hours for fewer days replaced the earlier hours on those days.",
       "Les heures données pour certains jours y remplacent les heures précédentes.",
     )
+    :shared_break => language.choose(
+      "A break named no days, and was taken to cut the hours of more than one part of the phrase.",
+      "Une pause ne nommait aucun jour, et coupe les heures de plusieurs parties de la phrase.",
+    )
   }
 }
 

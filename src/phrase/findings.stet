@@ -31,3 +31,4 @@ pub type Assumption =
   | except_means_closed
   | every_day
   | replaces_usual_hours
+  | shared_break

@@ -146,6 +146,44 @@ test "hours that have their own break don't get a later clause's too" {
     == "Mo 9-12, Mo 13-15, Mo 16-17, Tu 9-12, Tu 13-14"
 }
 
+fn lists_shared_break(phrase: Str) -> Bool {
+  :clear(clear) = parse(phrase, today).outcome else panic("it was held")
+  clear.assumptions.has(:shared_break)
+}
+
+test "a break that names no days says so if it cuts the hours of several clauses" {
+  expect week("Mon-Fri 9-5; Sat 9-3 (closed 12-1)")
+    == "Mo 9-12, Mo 13-17, Tu 9-12, Tu 13-17, We 9-12, We 13-17, Th 9-12, Th 13-17, "
+      + "Fr 9-12, Fr 13-17, Sa 9-12, Sa 13-15"
+  expect lists_shared_break(
+    each(
+      "Mon-Fri 9-5; Sat 9-3 (closed 12-1)",
+      "lun-ven 9h-17h, sam 9h-15h, fermé pour le dîner",
+      "Mon 9-12; Tue 1-5, closed 10-11 and 2-3",
+      "Mon-Fri 9-5, closed 12-1; Dec 24 9-3",
+      "Mon-Fri 9-5, closed 12-1; first Monday 9-3",
+      "daily 10pm-6am, closed 2am-3am; Dec 24 8pm-4am",
+      "Mon 6am-5pm, closed 7am-8am; Sun 10pm-8am",
+    )
+  )
+}
+
+test "a break that cuts one clause's hours, or names its days, isn't shared" {
+  expect not lists_shared_break(
+    each(
+      "Mon-Fri 9-5, closed 12-1; Sat 9-3",
+      "Mon-Fri 9-5; Sat 9-12, closed for lunch",
+      "Mon and Dec 24 9-12:30 and 12:45-5, closed 12-1",
+      "Mon 9-5, closed 12-1, Tue 9-5, closed 12-1",
+      "Mon-Fri 9-5; Sat 9-3; closed Mon-Sat 12-1",
+      "Mon-Fri 9-5, closed 12-1; Wed 10-3",
+      "Mon-Fri 9-5, closed 12-1; Dec 25 9-3",
+      "Dec 24 9-3, closed 12-1; Mon-Fri 9-5",
+      "Mon 6am-5pm, closed 7am-8am; Sat 10pm-8am",
+    )
+  )
+}
+
 test "clauses that contradict each other are held" {
   expect week("Mon 9-5, closed Mondays") == "conflict: Mon 9-5 | closed Mondays"
   expect week("Mon-Fri 9-5, Fri-Sat 9-1") == "conflict: Mon-Fri 9-5 | Fri-Sat 9-1"
