@@ -10,6 +10,7 @@ import server/members
 import server/saved_state
 import ./accounts
 import ./directory
+import ./editors
 import ./local_time
 import ./previews
 import ./review
@@ -18,6 +19,7 @@ import ./uploads
 
 fn add_routes(edit router: http.Router<Text>) {
   accounts.add_routes(edit router)
+  editors.add_routes(edit router)
   directory.add_routes(edit router)
   uploads.add_routes(edit router)
   previews.add_routes(edit router)

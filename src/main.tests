@@ -57,6 +57,35 @@ test "an editor adds and removes clerks, who can't do so themselves" with scenar
   })
 }
 
+fn start_with_editor(name: Str) -> TestClient {
+  kill()
+  start(["EDITOR_NAME={name}", "EDITOR_PASSWORD={name} password"])
+  log_in(name)
+}
+
+fn editor_names(page: Reply) -> List<Text> {
+  List.filled_by(page.int_at("editors.size"), at => page.text_at("editors.{at}.name"))
+}
+
+test "an editor lists the editors in full pages, which have no clerks" with scenarios {
+  with_server(() => {
+    eve = log_in("eve")
+    _ = add_clerk(eve, "ann", "west")
+    _ = start_with_editor("max")
+    _ = start_with_editor("ida")
+    _ = add_clerk(eve, "bob", "east")
+    expect editor_names(eve.get("/editors")) == ["eve", "max", "ida"]
+
+    first = eve.get("/editors?limit=2")
+    expect editor_names(first) == ["eve", "max"]
+    last = eve.get("/editors?limit=1&cursor={first.text_at("next")}")
+    expect editor_names(last) == ["ida"] and not last.body.contains(`"next"`)
+
+    expect log_in("ann").get("/editors").status() == 403
+    expect anonymous().get("/editors").status() == 401
+  })
+}
+
 test "a clerk replaces the password that the editor gave them" with scenarios {
   with_server(() => {
     _ = add_clerk(log_in("eve"), "ann", "west")
@@ -355,9 +384,7 @@ test "an editor can't accept a loss that only a clerk or another editor was show
     by_clerk = preview(ann, id)
     expect by_clerk.json_at("losing") == `["hull"]` and not by_clerk.body.contains(`"preview"`)
 
-    kill()
-    start(["EDITOR_NAME=ida", "EDITOR_PASSWORD=ida password"])
-    ida = log_in("ida")
+    ida = start_with_editor("ida")
     token = preview(ida, id).text_at("preview")
     expect accept_with(eve, id, token).text_at("error") == "stale_preview"
     expect eve.get("/districts/hull/gaps").int_at("minutes") == 0
@@ -508,6 +535,7 @@ fn set_up_region(name: Str) -> Customer {
     staff: [eve],
     staff_only: [
       "/clerks/*",
+      "/editors/*",
       "POST /districts",
       "POST /uploads/:id/accept",
       "POST /uploads/:id/return",
