@@ -47,7 +47,7 @@ is held, as `samedi de 9 h à 13 h, [[sur]] [[rendez]]-[[vous]]`.
 |-|-|-|
 | `POST /login`, `/logout`, `/password` | anyone with an account | `name` and `password` give a `token`. To change one, send `password` and `new_password` |
 | `POST /clerks`, `GET /clerks`, `DELETE /clerks/:id` | editor | Each clerk has one region |
-| `GET /editors` | editor | Each editor's `id` and `name` |
+| `GET /editors`, `DELETE /editors/:id` | editor | Each has an `id` and a `name`. Removing one ends their password and sessions at once. Removing oneself gets 409 `own_account` |
 | `POST /districts` | editor | Each district is in one region |
 | `POST /readings` | clerk, editor | Reads `{"hours": …}` and saves nothing |
 | `POST /uploads`, `/uploads/csv` | clerk | Rows or columns of `clinic`, `name`, `district` and `hours` |

@@ -12,10 +12,11 @@ fn with_server(scene: fn()) {
   scenarios.run(main, settings: ["EDITOR_NAME=eve", "EDITOR_PASSWORD=eve password"], scene)
 }
 
-fn log_in(name: Str) -> TestClient {
-  as_user(name)
-    .with_login(anonymous().post("/login", "name={name}&password={name}+password", :form))
+fn try_log_in(name: Str) -> Reply {
+  anonymous().post("/login", "name={name}&password={name}+password", :form)
 }
+
+fn log_in(name: Str) -> TestClient { as_user(name).with_login(try_log_in(name)) }
 
 fn add_district(editor: TestClient, id: Str, region: Str) -> Reply {
   district = json.object().put("id", id).put("name", "District {id}").put("region", region)
@@ -515,6 +516,86 @@ test "when one request accepts an upload and another returns it, only one succee
   })
 }
 
+fn editor_id(editor: TestClient, name: Str) -> Text {
+  page = editor.get("/editors")
+  at = editor_names(page).find(name) else panic("they're an editor")
+  page.text_at("editors.{at}.id")
+}
+
+test "a removed editor can do nothing, even after a restart, and their decisions stay"
+    with scenarios {
+  with_province((eve, ann, _) => {
+    max = start_with_editor("max")
+    (first, second) = (upload(ann, [("a", "hull", "24/7")]), upload(ann, [("b", "hull", "24/7")]))
+    decided = accept(eve, first).body
+    token = preview(eve, second).text_at("preview")
+    expect editor_names(max.get("/editors")) == ["eve", "max"]
+    (eve_id, max_id) = (editor_id(max, "eve"), editor_id(max, "max"))
+    expect max.delete("/editors/{eve_id}").status() == 204
+
+    for _ in 0..2 {
+      expect accept_with(eve, second, token).status() == 401
+      expect eve.delete("/editors/{max_id}").status() == 401
+      expect eve.get("/uploads").status() == 401
+      expect try_log_in("eve").status() == 401
+      expect max.get("/uploads/{first}").body == decided
+      expect statuses(ann, first) == "accepted" and statuses(ann, second) == "clear"
+      expect editor_names(max.get("/editors")) == ["max"]
+      _ = start_with_editor("max")
+    }
+
+    expect max.delete("/editors/{eve_id}").status() == 404
+  })
+}
+
+test "only an editor removes an editor, and only another one" with scenarios {
+  with_province((eve, ann, _) => {
+    (own, clerk) = (editor_id(eve, "eve"), eve.get("/clerks").text_at("clerks.0.id"))
+    refused = eve.delete("/editors/{own}")
+    expect refused.status() == 409 and refused.text_at("error") == "own_account"
+    expect eve.delete("/editors/{clerk}").status() == 404
+    expect eve.delete("/editors/nobody").status() == 404
+    expect ann.delete("/editors/{own}").status() == 403
+    expect anonymous().delete("/editors/{own}").status() == 401
+    expect editor_names(eve.get("/editors")) == ["eve"] and ann.get("/uploads").status() == 200
+  })
+}
+
+test "when two editors remove each other at once, one of them remains" with scenarios {
+  with_server(() => {
+    editors = [log_in("eve"), start_with_editor("max")]
+    ids = [editor_id(editors[0], "eve"), editor_id(editors[0], "max")]
+    results = simulate(only: [], () => tasks.map_index(2, at => {
+      editors[at].delete("/editors/{ids[1 - at]}").status()
+    }))
+
+    expect results.sorted() == [204, 401]
+    winner = if results[0] == 204 { 0 } else { 1 }
+    expect editor_names(editors[winner].get("/editors")) == [["eve", "max"][winner]]
+    expect editors[1 - winner].get("/editors").status() == 401
+  })
+}
+
+test "whatever fails, a removal that's acknowledged is kept" with scenarios {
+  with_server(() => {
+    (eve, max) = (log_in("eve"), start_with_editor("max"))
+    id = editor_id(max, "eve")
+    reply = simulate(() => max.delete("/editors/{id}"))
+
+    is_listed = editor_names(max.get("/editors")).has("eve")
+    expect not (is_listed and reply.end is :status(204))
+    expect eve.get("/editors").status() == if is_listed { 200 } else { 401 }
+  })
+}
+
+// Each customer's set-up gets an editor to remove, since adding one takes a restart.
+fn with_spare_editors(scene: fn()) {
+  with_server(() => {
+    for name in access_test.names { _ = start_with_editor("{name}3") }
+    scene()
+  })
+}
+
 // A customer is a region. It has a clinic in the directory, and uploads that are still pending.
 fn set_up_region(name: Str) -> Customer {
   eve = log_in("eve")
@@ -540,7 +621,10 @@ fn set_up_region(name: Str) -> Customer {
       "POST /uploads/:id/accept",
       "POST /uploads/:id/return",
     ],
-    leavers: [(log_in("{name}2"), eve.new_request("DELETE", "/clerks/{spare_id}", ""))],
+    leavers: [
+      (log_in("{name}2"), eve.new_request("DELETE", "/clerks/{spare_id}", "")),
+      (log_in("{name}3"), eve.new_request("DELETE", "/editors/{editor_id(eve, "{name}3")}", "")),
+    ],
   }
 }
 
@@ -549,7 +633,7 @@ test "each route keeps regions apart" with scenarios {
   set_time_limit(5m)
 
   // The directory is public, and trying a phrase reads no stored data.
-  access_test.run(with_server, set_up_region, [
+  access_test.run(with_spare_editors, set_up_region, [
     :shared("GET /districts/*"),
     :shared("/regions/*"),
     :shared("POST /readings"),
@@ -576,7 +660,7 @@ test "nobody outside a region can tell that it has an upload waiting" with scena
 
 // This sends thousands of generated requests, and fails if one breaks a rule, panics or gets a 500.
 test "no sequence of requests breaks a rule" (seed: request_search.Seed) with scenarios {
-  request_search.run(with_server, seed, set_up_region)
+  request_search.run(with_spare_editors, seed, set_up_region)
 }
 
 // A plain model of the west. All of its hours are the same each day, and start after the scene
