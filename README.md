@@ -13,6 +13,9 @@ It listens on `HOST` and `PORT` (127.0.0.1:8080), and keeps its data in `DATA` (
 are on the wall clock of `TIME_ZONE` (America/Toronto). To add another editor, start it once with
 another name and password.
 
+**After removing an editor, take their name out of `EDITOR_NAME`.** Starting the service with a
+removed editor's name and a password adds them afresh, though without their old sessions.
+
 In a second shell, set up a district and its clerk:
 
     api=127.0.0.1:8080

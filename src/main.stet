@@ -41,7 +41,7 @@ fn main() {
   // Check the settings first, since opening the data may upgrade it, and that can't be undone.
   http_config.validate(host)
   with saved_state.Store = database.open(), settings.Given = settings.give(zone) {
-    members.add_admin_from_env("EDITOR_NAME", "EDITOR_PASSWORD", database, role: editor_role)
+    editors.add_from_settings()
     cores.each(config.core_count(port), _ => {
       http.serve(
         host,

@@ -548,6 +548,40 @@ test "a removed editor can do nothing, even after a restart, and their decisions
   })
 }
 
+test "starting with a removed editor's name adds them afresh, without their old sessions"
+    with scenarios {
+  with_province((eve, ann, _) => {
+    max = start_with_editor("max")
+    id = upload(ann, [("a", "hull", "24/7")])
+    (old_id, token) = (editor_id(max, "eve"), preview(eve, id).text_at("preview"))
+    expect max.delete("/editors/{old_id}").status() == 204
+
+    // A password that's refused adds nobody, and doesn't stop the service.
+    start(["EDITOR_NAME=eve", "EDITOR_PASSWORD={each("", "short")}"])
+    expect editor_names(max.get("/editors")) == ["max"]
+
+    start(["EDITOR_NAME=eve", "EDITOR_PASSWORD=another password"])
+    expect eve.get("/editors").status() == 401 and try_log_in("eve").status() == 401
+    login = anonymous().post("/login", "name=eve&password=another+password", :form)
+    afresh = as_user("eve").with_login(login)
+    expect editor_id(afresh, "eve") != old_id
+    expect accept_with(afresh, id, token).text_at("error") == "stale_preview"
+    expect accept(afresh, id).status() == 200
+  })
+}
+
+test "starting with a name that's in use changes neither its password nor its role" with scenarios {
+  with_server(() => {
+    max = start_with_editor("max")
+    expect max.delete("/editors/{editor_id(max, "eve")}").status() == 204
+    expect add_clerk(max, "eve", "west").status() == 201
+
+    start(["EDITOR_NAME={each("eve", "max", "MAX")}", "EDITOR_PASSWORD=another password"])
+    expect log_in("eve").get("/editors").status() == 403
+    expect editor_names(log_in("max").get("/editors")) == ["max"]
+  })
+}
+
 test "only an editor removes an editor, and only another one" with scenarios {
   with_province((eve, ann, _) => {
     (own, clerk) = (editor_id(eve, "eve"), eve.get("/clerks").text_at("clerks.0.id"))
