@@ -61,6 +61,13 @@ def busiest_phrase(first_minute):
     return "daily " + ",".join(f"{m // 60}:{m % 60:02}-{m // 60}:{m % 60 + 1:02}" for m in starts)
 
 
+def most_breaks():
+    """Has 32 ranges of hours in one clause, and 32 breaks that each cut all of them."""
+    hours = ",".join(f"13:{m:02}-13:{m + 1:02}" for m in range(32))
+    breaks = ",".join(f"13:00-14:{m:02}" for m in range(32))
+    return f"daily {hours}; closed {breaks}"
+
+
 def check(editor, clerk):
     sent = upload(clerk, [busiest_phrase(0)] * MAX_ROWS)
     assert sent["clear"] == MAX_ROWS
@@ -73,6 +80,8 @@ def check(editor, clerk):
     assert accept(editor, sent)["losing"] == ["hull"]
     assert len(call("/districts/hull/gaps?days=366", editor)["gaps"]) > 64 * 365
     assert len(call("/regions/west/clinics/c0/calendar?days=366")["open"]) == 64 * 366
+
+    assert upload(clerk, [most_breaks()] * MAX_ROWS)["clear"] == MAX_ROWS
 
     # These fill the body with the longest phrases: unknown signs, and then one endless list.
     sent = upload(clerk, ["?" * 8000] * 128)
