@@ -45,6 +45,9 @@ The first row is restated as "Open Monday to Friday from 9 am to 5 pm. Closed Mo
 noon to 1 pm. Closed the first Monday of each month.", with a list of what was assumed. The second
 is held, as `samedi de 9 h à 13 h, [[sur]] [[rendez]]-[[vous]]`.
 
+**Before upgrading the service, return the uploads that are waiting.** A stored row keeps the
+reading that it was given, so one that the new release would hold could still be accepted.
+
 ## Routes
 | Route | Who | What |
 |-|-|-|
@@ -110,6 +113,9 @@ src/phrase/vocabulary.stet has every word, and NOTES.md says how the unclear cas
 - Every character of a phrase but a space is part of a number or of a whole spelling in the
   vocabulary, or else the phrase is held and its word is marked. Folding case and accents, and
   building the vocabulary from its lists, are only tested.
+- A range of times is never read as over 12 hours and past midnight, unless it was found to say "the
+  next day". Finding those words, the rules about 12 am, and holding hours after a list of closed
+  days, are only tested.
 - Only an editor changes the directory, and a clinic's hours are always those of a clear row. They
   are never replaced by an earlier upload's. An upload is decided once, and its rows never change.
   That a row is stored with the reading of its whole phrase, that it's held for a wrong district or
@@ -129,3 +135,7 @@ first, src/phrase/plans.tests draws what a writer means, writer.tests puts it in
 and reading.tests compares six weeks of open minutes. It also compares clauses that run together
 with the same clauses set apart. A wording that those tests don't draw may still be misread, so an
 editor should compare each restatement with its phrase.
+
+It's also only tested that a removed editor can do nothing, even after a restart, and that one of
+two editors who remove each other remains. Both rest on the store, which refuses a change whose
+caller has been removed.
