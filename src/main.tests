@@ -694,6 +694,7 @@ test "nobody outside a region can tell that it has an upload waiting" with scena
 
 // This sends thousands of generated requests, and fails if one breaks a rule, panics or gets a 500.
 test "no sequence of requests breaks a rule" (seed: request_search.Seed) with scenarios {
+  set_time_limit(120s)
   request_search.run(with_spare_editors, seed, set_up_region)
 }
 
