@@ -97,3 +97,4 @@ Uploads
 
 Editors
 - Any editor can remove any other, whose past decisions stay as they are.
+- Starting the service with a name that's in use changes nothing, even if it's now a clerk's.

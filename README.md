@@ -79,8 +79,8 @@ A list takes `limit` and `cursor`, and has a `next` cursor until its last page.
 | Dates | `24/7, Dec 24 9-12, closed Dec 25 to Jan 2` | `7j/7 8h-20h, fermé du 24 au 26 décembre 2027` |
 | Never open | `closed permanently` | `fermé jusqu'à nouvel ordre` |
 
-**Hours after a list of closed days are held** as `ambiguous`. That's "closed", then two or more days
-or dates, and then hours, as in `closed Dec 25 and Dec 31 12-5`. Put the hours first, as in
+**Hours after a list of closed days are held** as `ambiguous`. That's "closed", then two or more
+days or dates, and then hours, as in `closed Dec 25 and Dec 31 12-5`. Put the hours first, as in
 `closed 12-5 on Dec 25 and Dec 31`, or write a closure for each. A single range, or one word such as
 `weekends`, is no list.
 
