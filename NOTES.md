@@ -1,21 +1,29 @@
 # Notes
 
 ## Open questions
-None.
+1. Should "holidays 10-2 except Sundays" be read? Holiday hours apply on any weekday, so the reading
+   would open the very Sundays that the clerk left out. For now it's held as `ambiguous`.
 
 ## Rules that must always hold
 1. A clinic is never shown as open during a dated closure, even in hours that run past midnight.
 2. A phrase with a word that the service doesn't know is held, with each such word marked, and
    never reaches the directory.
-3. Reading the service's own restatement, in either language, gives exactly the same open minutes.
+3. Reading the service's own restatement, in either language, gives exactly the same open minutes,
+   whatever the list of holidays holds.
 4. A district's gaps are exactly the minutes in which none of its clinics is open.
-5. No update is accepted until the editor who accepts it has been shown the coverage that it would
-   lose, for those very rows and the directory as it then stands.
-6. Only an editor changes the directory. A clerk sees and sends only their own region's uploads.
+5. No upload is accepted, and the list of holidays never changes, until that editor has been shown
+   the coverage that would be lost, for those very rows or dates, and for the list and the directory
+   as they then stand.
+6. Only an editor changes the directory or the list of holidays. A clerk sees and sends only their
+   own region's uploads.
 7. An upload is decided once, and older hours never replace newer ones.
 8. A removed editor can do nothing, even after a restart. Starting the service with their name makes
    a new account, which none of their old sessions opens.
 9. At least one editor always remains, even if two remove each other at once.
+10. A clinic that's closed on holidays is never shown as open on a listed date, even in a night that
+    runs into it, unless it gave that date its own hours.
+11. A phrase reads the same whatever the list holds, and one that doesn't mention holidays has the
+    same minutes whatever it holds.
 
 ## Other rules
 Times
@@ -35,7 +43,6 @@ Days and dates
 - A range with no year is the one that's under way, if there is one, and otherwise the next. Dates
   in the past are allowed, back to the year 2000.
 - A range includes its last day, so "closed Dec 24 until Jan 3" closes January 3.
-- There's no list of holidays, so "closed on holidays" is held.
 - A date in digits has to be written as 2027-12-25, since 03/04 differs between the two languages.
 - A weekday that's written before a date is part of it, even across a comma, and has to match it.
   So "closed Monday, March 1" and "closed Mon. March 1" close just that date. Across a line break or
@@ -76,6 +83,34 @@ Closures
   hours before them and would close other hours too, as in "Mon-Fri 9-5, Sat 9-1 except July 1-31".
 - A phrase with closures and no opening hours is held, unless it only says "closed".
 
+Holidays in a phrase
+- A holiday closure works as a dated one does, with both of its nights.
+- Holiday hours replace the week's and the month's hours that start that day. A closure of a date or
+  of a day of the month beats them, and the phrase isn't held for that.
+- Holiday hours apply on any weekday, even one that the phrase says is closed. If some weekday has
+  no weekly hours, the reading lists `holiday_any_weekday`, and so does that of its restatement.
+- A date that has its own hours is no holiday for that clinic. Neither its holiday hours nor its
+  holiday closures start on that date.
+- Holiday hours together with a whole-day holiday closure are held as `conflict`. That includes
+  "daily 9-5 except holidays; holidays 10-2".
+- "The holidays" is held as `ambiguous`, but "the statutory holidays" is read. Weekdays with only a
+  space before holidays are held too, as in "Monday holidays" or "weekend public holidays". "Tous
+  les jours fériés" is just the holidays. "Holiday", "férié" and "Christmas" are unknown words.
+- In lists, breaks and exceptions, holidays follow the rules for dates, and may fall on any day. So
+  "Mon-Fri 9-5, Sat 9-1 except holidays" and "daily 9-5; holidays 10-2 except Dec 25" are held.
+- Unlike a date, holidays make one list with weekdays across a comma or a slash, if that list starts
+  its clause or ends its sentence, as in "Sat, Sun, holidays 9-4" or "closed weekends/holidays". But
+  "closed holidays, Sat 9-1" is two clauses.
+
+The list of holidays
+- A change has 1 to 50 dates, each from today to the preview's last day, so a past date stays listed.
+  No date may be repeated, added if it's listed, or removed if it isn't. That's checked before the
+  token is. So renaming a holiday takes two changes.
+- A change reaches listed clinics and waiting uploads at once.
+- A change's preview covers each district that has a clinic whose hours mention holidays. It ends
+  with its last day, so for a holiday on that day, it leaves out the next morning.
+- `last_holiday` is the latest date of the list as it stands, even in the preview of a change.
+
 Uploads
 - Each phrase is in one language, which is found from its words. Its messages are in that language.
 - A row replaces all of its clinic's hours. Clinics that aren't in the upload stay as they are, and
@@ -92,7 +127,8 @@ Uploads
 - A preview covers the next 366 days. A closure later than that shows in the row's restatement, but
   not yet as lost coverage.
 - A preview's token only works for the editor who fetched it, and a clerk's preview has none. It
-  lasts until midnight, or until the hours change in a district that it covers. It isn't a secret.
+  lasts until midnight, until the hours change in a district that it covers or would now cover, or
+  until the list of holidays differs, even in a name. It isn't a secret.
 - Losing coverage doesn't stop an editor from accepting an upload. Editors can't upload.
 
 Editors
