@@ -11,6 +11,7 @@ import server/saved_state
 import ./accounts
 import ./directory
 import ./editors
+import ./holidays
 import ./local_time
 import ./previews
 import ./review
@@ -21,6 +22,7 @@ fn add_routes(edit router: http.Router<Text>) {
   accounts.add_routes(edit router)
   editors.add_routes(edit router)
   directory.add_routes(edit router)
+  holidays.add_routes(edit router)
   uploads.add_routes(edit router)
   previews.add_routes(edit router)
   review.add_routes(edit router)

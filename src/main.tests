@@ -622,6 +622,12 @@ test "whatever fails, a removal that's acknowledged is kept" with scenarios {
   })
 }
 
+test "anyone can read the list of holidays, which is empty at first" with scenarios {
+  with_server(() => {
+    expect anonymous().get("/holidays").json_at("holidays") == "[]"
+  })
+}
+
 // Each customer's set-up gets an editor to remove, since adding one takes a restart.
 fn with_spare_editors(scene: fn()) {
   with_server(() => {
@@ -666,10 +672,11 @@ fn set_up_region(name: Str) -> Customer {
 test "each route keeps regions apart" with scenarios {
   set_time_limit(5m)
 
-  // The directory is public, and trying a phrase reads no stored data.
+  // The directory and the holidays are public, and trying a phrase reads no stored data.
   access_test.run(with_spare_editors, set_up_region, [
     :shared("GET /districts/*"),
     :shared("/regions/*"),
+    :shared("GET /holidays"),
     :shared("POST /readings"),
   ])
 }

@@ -1,6 +1,6 @@
 // The stored data, and the rules that every change to it follows.
 import error
-import time { Date }
+import time { Date, DayNumber }
 import server/saved_state { Tx }
 import server/store
 import ./changes { are_all_changes, with_entries }
@@ -90,6 +90,8 @@ pub ClinicIndexes is store.Indexes<ClinicKey, Clinic> {
   fn add_keys(edit self, _key: ClinicKey, clinic: Clinic) { @district.add(clinic.district) }
 }
 
+pub data Holiday { name: Name }
+
 pub type State {
   pub districts: store.Table<Text, District> = store.Table(),
   // `publish` is the only way to change it.
@@ -99,6 +101,7 @@ pub type State {
   // A later upload's id sorts after an earlier one's.
   pub uploads: store.Table<Text, Upload, store.InMemory, UploadIndexes> = store.Table(),
   pub rows: store.Table<(Text, Int), Row> = store.Table(),  // by upload, and number from 1
+  pub readonly holidays: store.Table<DayNumber, Holiday> = store.Table(),
 }
 
 pub State is store.Tables
@@ -132,14 +135,15 @@ pub State is saved_state.Stored {
 
   fn rules(before: State, after: State, edit tx: Tx) {
     // A new table won't compile until it's listed here.
-    State { districts, clinics, clerks, uploads, rows } = after
+    State { districts, clinics, clerks, uploads, rows, holidays } = after
 
     by_editor = tx.role >= editor_role
     only_editors = districts.all_changes(before.districts, (_, _, _) => by_editor)
       and clinics.all_changes(before.clinics, (_, _, _) => by_editor)
       and clerks.all_changes(before.clerks, (_, _, _) => by_editor)
+      and holidays.all_changes(before.holidays, (_, _, _) => by_editor)
     kept_only_editors =
-      tx.keeps_rule("only an editor changes the directory or its clerks", only_editors)
+      tx.keeps_rule("only an editor changes the directory, its clerks or holidays", only_editors)
     proved require kept_only_editors
 
     own_region = uploads.all_new_values(

@@ -28,6 +28,12 @@ test "only an editor gives a clerk a region" {
   expect not is_allowed(State {}, clerk_role, state => state.clerks.put("ann", clerk))
 }
 
+test "only an editor lists a holiday" {
+  holiday = Holiday { name: "Canada Day" }
+  expect is_allowed(State {}, editor_role, state => state.holidays.put(21_000, holiday))
+  expect not is_allowed(State {}, clerk_role, state => state.holidays.put(21_000, holiday))
+}
+
 fn row(hours: Str) -> Row {
   reading = read_phrase(hours, time.Date { year: 2027, month: 1, day: 6 })
   Row { clinic: "main", name: "Main", district: "hull", phrase: hours, reading, fault: none }
