@@ -71,9 +71,11 @@ data CalendarQuery is http.Query { from: Date?, days: DayCount = default_days }
 data CalendarView is Json { open: List<PeriodView> }
 
 fn show_calendar(_: Anyone, region: Str, id: Str, query: CalendarQuery) -> CalendarView {
-  clinic = error.found(database.state().clinics.get((region, id)))
+  state = database.state()
+  clinic = error.found(state.clinics.get((region, id)))
   window = local_time.window(query.from else local_time.today(), query.days)
-  CalendarView { open: open_minutes(clinic.schedule, window).periods.map(view_period) }
+  open = open_minutes(clinic.schedule, state.holiday_days(), window)
+  CalendarView { open: open.periods.map(view_period) }
 }
 
 data GapsQuery is http.Query { days: DayCount = default_days }

@@ -1,5 +1,5 @@
 // Which clinics a district has, according to the directory.
-import ./calendar { is_open }
+import ./calendar { Holidays, is_open }
 import ./coverage { gaps, is_covered, Upcoming }
 import ./minutes { Minutes }
 import ./schedule { Schedule }
@@ -12,11 +12,16 @@ pub spec fn is_in(listed: Clinic?, district: Str) -> Bool {
 }
 
 // Whether any of the district's clinics is open.
-pub spec fn is_served(directory: Directory, district: Str, minute: Int) -> Bool {
+pub spec fn is_served(
+  directory: Directory,
+  holidays: Holidays,
+  district: Str,
+  minute: Int,
+) -> Bool {
   any key: ClinicKey {
     directory.get(key) is some(clinic)
       and clinic.district == district
-      and is_open(clinic.schedule, minute)
+      and is_open(clinic.schedule, holidays, minute)
   }
 }
 
@@ -51,11 +56,16 @@ pub spec fn are_schedules_in(directory: Directory, district: Str, schedules: [Sc
     }
 }
 
-pub proof fn served_if_covered(directory: Directory, district: Str, schedules: [Schedule]) {
+pub proof fn served_if_covered(
+  directory: Directory,
+  holidays: Holidays,
+  district: Str,
+  schedules: [Schedule],
+) {
   require are_schedules_in(directory, district, schedules)
 
   claim every minute: Int {
-    is_served(directory, district, minute) == is_covered(schedules, minute)
+    is_served(directory, holidays, district, minute) == is_covered(schedules, holidays, minute)
   }
 }
 
@@ -88,14 +98,15 @@ pub proof fn have_their_schedules(
 pub fn gaps_in(state: State, district: Str, upcoming: Upcoming) -> Minutes {
   claim every minute: Int {
     result.has(minute)
-      == (upcoming.has(minute) and not is_served(state.clinics.contents(), district, minute))
+      == (upcoming.has(minute)
+        and not is_served(state.clinics.contents(), state.holiday_days(), district, minute))
   }
 
   clinics = clinics_in(state, district)
-  schedules = schedules_of(clinics)
+  (schedules, holidays) = (schedules_of(clinics), state.holiday_days())
 
   // These are just the district's schedules, so their gaps are its gaps.
   proof have_their_schedules(state.clinics.contents(), district, clinics, schedules)
-  proof served_if_covered(state.clinics.contents(), district, schedules)
-  gaps(schedules, upcoming)
+  proof served_if_covered(state.clinics.contents(), holidays, district, schedules)
+  gaps(schedules, holidays, upcoming)
 }

@@ -5,6 +5,7 @@ import time { Date }
 import server/http { Request, SignedIn }
 import server/verbs { Verbs }
 import ./access
+import ./calendar { Holidays }
 import ./changes { are_all_changes, DistrictChange, no_loss_is_left_out, would_lose }
 import ./coverage { impact, Upcoming }
 import ./local_time { max_days }
@@ -64,21 +65,29 @@ fn view_preview(
   // No district in the province loses a minute without being named, and no other is named.
   claim every district: Text {
     result.losing.has(district) == any minute: Int {
-      upcoming.has(minute) and changes.would_lose(state, proposal.entries, district, minute)
+      upcoming.has(minute)
+        and changes.would_lose(state, state.holiday_days(), proposal.entries, district, minute)
     }
   }
 
   claim (result.preview is not none) == (caller.role >= editor_role)
 
-  districts = proposal.districts.map(change => view_impact(change, upcoming, periods_in_summary))
+  holidays = state.holiday_days()
+  districts =
+    proposal.districts.map(change => view_impact(change, holidays, upcoming, periods_in_summary))
   today = Date.from_day_number(upcoming.window.first)
   prove every district: Text {
-    (any change in proposal.districts { change.district == district and change.loses(upcoming) })
+    (any change in proposal.districts {
+      change.district == district and change.loses(holidays, upcoming)
+    })
       == any minute: Int {
-        upcoming.has(minute) and changes.would_lose(state, proposal.entries, district, minute)
+        upcoming.has(minute)
+          and changes.would_lose(state, holidays, proposal.entries, district, minute)
       }
   } by {
-    changes.no_loss_is_left_out(state, proposal.entries, proposal.districts, upcoming, district)
+    changes.no_loss_is_left_out(
+      state, holidays, proposal.entries, proposal.districts, upcoming, district,
+    )
   }
 
   PreviewView {
@@ -103,18 +112,20 @@ fn preview_district(
     proposal = propose(state, id, access.upload(state, caller, id), choice.exclude)
     change =
       proposal.districts.first_where(it => it.district == district) else fail error.not_found()
-    view_impact(change, upcoming, max_periods: none)
+    view_impact(change, state.holiday_days(), upcoming, max_periods: none)
   })
 }
 
 fn view_impact(
   change: changes.DistrictChange,
+  holidays: Holidays,
   upcoming: Upcoming,
   max_periods: Size?,
 ) -> ImpactView {
-  claim result.district == change.district and (result.lost.count > 0) == change.loses(upcoming)
+  claim result.district == change.district
+    and (result.lost.count > 0) == change.loses(holidays, upcoming)
 
-  found = impact(change.current, change.updated, upcoming)
+  found = impact(change.current, change.updated, holidays, upcoming)
   ImpactView {
     district: change.district,
     lost: view_minutes(found.lost, max_periods),

@@ -13,6 +13,7 @@ pub type Days =
   | weekly(List<Weekday>)  // in order, and each once
   | monthly(Nth, Weekday)
   | dated(time.Date, time.Date)  // the first and the last
+  | holidays                     // the dates on the province's list
 
 // Both count minutes from the midnight that starts the day, so an `end` over 1440 is on the next.
 pub data Hours { start: Int, end: Int }
@@ -29,7 +30,7 @@ pub data Schedule { openings: List<Opening> = [], closures: List<Closure> = [] }
 
 // Which days are meant, in terms of their dates. The claims use this in place of `includes`, and it
 // shares nothing with that, so that one slip can't change both.
-pub spec fn Days.names(self, day: Int) -> Bool {
+pub spec fn Days.names(self, day: Int, is_holiday: Bool) -> Bool {
   opaque
   date = time.date_of_epoch_day(day)
   has_date = time.epoch_day(date) == day
@@ -44,6 +45,7 @@ pub spec fn Days.names(self, day: Int) -> Bool {
       :last => time.month_length(date.year, date.month) - date.day < 7
     }
     :dated(first, last) => time.epoch_day(first) <= day <= time.epoch_day(last)
+    :holidays => is_holiday
   }
 }
 
@@ -51,18 +53,19 @@ pub spec fn Days.names(self, day: Int) -> Bool {
 spec fn falls_on(day: Int, weekday: Int) -> Bool { (day - 4).floor_mod(7) == weekday - 1 }
 
 // The weekdays and the order of dates are those of the standard library's calendar.
-pub proof fn days_follow_the_calendar(days: Days, date: time.Date) {
+pub proof fn days_follow_the_calendar(days: Days, date: time.Date, is_holiday: Bool) {
+  spec is_named = days.names(date.day_number(), is_holiday)
   claim match days {
-    :weekly(weekdays) => days.names(date.day_number())
-      == any weekday in weekdays { weekday == date.weekday() }
-    :monthly(_, weekday) => if days.names(date.day_number()) { weekday == date.weekday() }
-    :dated(first, last) => days.names(date.day_number()) == (first <= date <= last)
+    :weekly(weekdays) => is_named == any weekday in weekdays { weekday == date.weekday() }
+    :monthly(_, weekday) => if is_named { weekday == date.weekday() }
+    :dated(first, last) => is_named == (first <= date <= last)
+    :holidays => is_named == is_holiday
   }
 }
 
 // `day` counts from 1970-01-01, which was a Thursday.
-pub fn Days.includes(self, day: Int) -> Bool {
-  claim result == @names(day)
+pub fn Days.includes(self, day: Int, is_holiday: Bool) -> Bool {
+  claim result == @names(day, is_holiday)
 
   weekday = (day.floor_mod(7) + 3) % 7 + 1
   match self {
@@ -71,6 +74,7 @@ pub fn Days.includes(self, day: Int) -> Bool {
       and time.DayNumber.of(day) is some(number)
       and nth.includes(time.Date.from_day_number(number))
     :dated(first, last) => first.day_number() <= day <= last.day_number()
+    :holidays => is_holiday
   }
 }
 
@@ -81,9 +85,11 @@ fn Nth.includes(self, date: time.Date) -> Bool {
   }
 }
 
-// A date's hours replace a month's or the week's, and a month's replace the week's.
+// A date's hours replace all others, a holiday's replace a month's or the week's, and a month's
+// replace the week's.
 pub spec fn Days.replaces(self, other: Days) -> Bool {
-  (self is :dated(_, _) and other is :monthly(_, _) | :weekly(_))
+  (self is :dated(_, _) and other is not :dated(_, _))
+    or (self is :holidays and other is :monthly(_, _) | :weekly(_))
     or (self is :monthly(_, _) and other is :weekly(_))
 }
 
@@ -93,18 +99,20 @@ pub fn Days.rank(self) -> Int {
   match self {
     :weekly(_) => 0
     :monthly(_, _) => 1
-    :dated(_, _) => 2
+    :holidays => 2
+    :dated(_, _) => 3
   }
 }
 
-// Whether some day is among both.
+// Whether some day is among both. Any day may be listed as a holiday.
 pub fn Days.meets(self, other: Days) -> Bool {
   match (self, other) {
+    (:holidays, _) | (_, :holidays) => true
     (:dated(first, last), :dated(from, to)) => first <= to and from <= last
     // Days that recur come within four months, so a long range takes no longer.
     (:dated(first, last), recurring) | (recurring, :dated(first, last)) => {
       for day in first.day_number()..=last.day_number() {
-        if recurring.includes(day) { return true }
+        if recurring.includes(day, is_holiday: false) { return true }
       }
 
       false

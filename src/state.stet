@@ -3,6 +3,7 @@ import error
 import time { Date, DayNumber }
 import server/saved_state { Tx }
 import server/store
+import ./calendar { Holidays }
 import ./changes { are_all_changes, with_entries }
 import ./phrase/parse { Reading }
 import ./phrase/reading { Phrase }
@@ -105,6 +106,14 @@ pub type State {
 }
 
 pub State is store.Tables
+
+pub fn State.holiday_days(self) -> Holidays {
+  claim every day: Int {
+    result.has(day) == any listed: DayNumber { listed == day and @holidays.row(listed) is not none }
+  }
+
+  Set.of(@holidays.all().keys().map(day => Int(day)))
+}
 
 // Lists a proposal's entries, if `token` shows that the editor has previewed it today.
 pub fn State.publish(edit self, tx: Tx, proposal: Proposal, today: Date, token: Str) {

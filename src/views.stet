@@ -8,12 +8,14 @@ import ./phrase/restate { restate }
 import ./phrase/vocabulary { Language }
 import ./schedule { Days, Hours, minutes_per_day, Nth, Schedule, Weekday }
 
-// It has `weekdays`, perhaps with `nth`, or else two dates. With no `from` and `to`, it's all day.
+// It has `weekdays`, perhaps with `nth`, or else two dates, or `holidays`. With no `from` and `to`,
+// it's all day.
 pub data RuleView {
   weekdays: List<Text>? = none,
   nth: Nth? = none,
   first_date: Date? = none,
   last_date: Date? = none,
+  holidays: Bool? = none,
   from: Text? = none,
   to: Text? = none,
   ends_next_day: Bool? = none,
@@ -35,6 +37,7 @@ fn view_rule(days: Days, hours: Hours?) -> RuleView {
     :weekly(weekdays) => RuleView { weekdays: weekdays.map(weekday_code) }
     :monthly(nth, weekday) => RuleView { weekdays: [weekday_code(weekday)], nth }
     :dated(first, last) => RuleView { first_date: first, last_date: last }
+    :holidays => RuleView { holidays: true }
   }
 
   if hours is some(Hours { start, end }) {

@@ -226,8 +226,9 @@ fn cuts(pause: Closure, opening: Opening) -> Bool {
 // days. For two days of the month, it goes by their weekdays alone.
 fn may_follow(days: Days, eves: Days) -> Bool {
   match (days, eves) {
-    (_, :dated(eve, _)) => days.includes(eve.day_number() + 1)
-    (:dated(day, _), _) => eves.includes(day.day_number() - 1)
+    (:holidays, _) | (_, :holidays) => true
+    (_, :dated(eve, _)) => days.includes(eve.day_number() + 1, is_holiday: false)
+    (:dated(day, _), _) => eves.includes(day.day_number() - 1, is_holiday: false)
     (_, :weekly(weekdays)) => weekdays.any(weekday => days.meets(:weekly([weekday % 7 + 1])))
     (_, :monthly(_, weekday)) => days.meets(:weekly([weekday % 7 + 1]))
   }
@@ -238,7 +239,8 @@ fn check_is_not_closed(source: Source, clauses: [Clause]) {
   for clause in clauses.filter(closes_whole_days) {
     is_closed = clause.days.any(closed => match (source.opening.days, closed) {
       (_, :weekly(_)) => false
-      (:dated(date, _), _) => closed.includes(date.day_number())
+      // A date that has its own hours is no holiday.
+      (:dated(date, _), _) => closed.includes(date.day_number(), is_holiday: false)
       (days, _) => days == closed
     })
 

@@ -14,6 +14,7 @@ fn read(phrase: Str) -> Text {
         :weekly(weekdays) => " " + weekdays.map(day => "{day}").join("")
         :monthly(_, _) => " monthly"
         :dated(_, _) => " dated"
+        :holidays => " holidays"
       })
 
       hours = clause.hours.map(each => " {each.start / 60}-{each.end / 60}")

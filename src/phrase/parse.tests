@@ -10,7 +10,7 @@ fn week(phrase: Str) -> Text {
       "{hold.problem.code()}: {hold.marks.map(it => phrase[it.start..it.end]).join(" | ")}"
     :clear(clear) => {
       first = Date { year: 2027, month: 3, day: 1 }.day_number()
-      periods = open_minutes(clear.schedule, Window { first, last: first + 6 }).periods
+      periods = open_minutes(clear.schedule, Set(), Window { first, last: first + 6 }).periods
       periods
         .map(period => {
           day = period.start / 1440

@@ -325,7 +325,7 @@ test "a phrase that closes a date is never read as open on it" (seed: u32) {
   phrase = if rng.below(2) == 0 { "{closure}; {others}" } else { "{others}; {closure}" }
   if read_checked(phrase, today).outcome is :clear(clear) {
     window = Window { first: date.day_number(), last: date.day_number() }
-    expect open_minutes(clear.schedule, window).periods.is_empty()
+    expect open_minutes(clear.schedule, Set(), window).periods.is_empty()
   }
 }
 
@@ -359,7 +359,7 @@ test "nor is one that closes a range of dates, or hours past midnight, in either
 fn open_times(schedule: Schedule, first: Date) -> List<Times> {
   window = Window { first: first.day_number(), last: first.day_number() + days_modeled - 1 }
   zero = window.period().start
-  open_minutes(schedule, window).periods
+  open_minutes(schedule, Set(), window).periods
     .map(it => Times { start: it.start - zero, end: it.end - zero })
 }
 
@@ -429,7 +429,7 @@ fn write_part(edit writer: Writer, weekdays: [Int], hour: Int, has_break: Bool) 
 fn open_minutes_of(phrase: Str) -> Minutes? {
   :clear(clear) = read_checked(phrase, today).outcome else return none
   window = Window { first: today.day_number(), last: today.day_number() + days_modeled }
-  open_minutes(clear.schedule, window)
+  open_minutes(clear.schedule, Set(), window)
 }
 
 test "a clause's own exception or break takes nothing from another clause, or the phrase is held" {

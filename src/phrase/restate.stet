@@ -49,6 +49,7 @@ fn say_days(days: Days, language: Language) -> Text {
       if first == last { return language.choose("on {from}", "le {from}") }
       language.choose("from {from} through {to}", "du {from} au {to}")
     }
+    :holidays => language.choose("on holidays", "les jours fériés")
   }
 }
 
