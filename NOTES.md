@@ -3,6 +3,8 @@
 ## Open questions
 1. Should "holidays 10-2 except Sundays" be read? Holiday hours apply on any weekday, so the reading
    would open the very Sundays that the clerk left out. For now it's held as `ambiguous`.
+2. Should "Sat, Sun, holidays 9-4" be read? Holidays can stand wherever a weekday can, but in lists
+   they follow the rules for dates, and a comma doesn't join a date to weekdays. For now it's held.
 
 ## Rules that must always hold
 1. A clinic is never shown as open during a dated closure, even in hours that run past midnight.
@@ -98,9 +100,8 @@ Holidays in a phrase
   les jours fériés" is just the holidays. "Holiday", "férié" and "Christmas" are unknown words.
 - In lists, breaks and exceptions, holidays follow the rules for dates, and may fall on any day. So
   "Mon-Fri 9-5, Sat 9-1 except holidays" and "daily 9-5; holidays 10-2 except Dec 25" are held.
-- Unlike a date, holidays make one list with weekdays across a comma or a slash, if that list starts
-  its clause or ends its sentence, as in "Sat, Sun, holidays 9-4" or "closed weekends/holidays". But
-  "closed holidays, Sat 9-1" is two clauses.
+- As with a date, it takes "and" to join holidays to weekdays. So "closed holidays, Sat 9-1" is two
+  clauses, and "closed weekends, holidays" is held.
 
 The list of holidays
 - A change has 1 to 50 dates, each from today to the preview's last day, so a past date stays listed.

@@ -113,9 +113,9 @@ test "a clerk can try a phrase, and is told its schedule or its unknown words" w
     again = try_phrase(eve, clear.text_at("schedule.restatement.fr"))
     expect again.json_at("schedule") == clear.json_at("schedule")
 
-    held = try_phrase(eve, "lundi de 9 h à 17 h, fermé les jours fériés")
-    expect held.json_at("held.words") == `["jours","fériés"]`
-    expect held.text_at("held.marked") == "lundi de 9 h à 17 h, fermé les [[jours]] [[fériés]]"
+    held = try_phrase(eve, "lundi de 9 h à 17 h, fermé les jours chômés")
+    expect held.json_at("held.words") == `["jours","chômés"]`
+    expect held.text_at("held.marked") == "lundi de 9 h à 17 h, fermé les [[jours]] [[chômés]]"
     expect held.text_at("held.message") == "Les mots marqués ne sont pas reconnus."
   })
 }

@@ -52,7 +52,13 @@ pub fn assemble(clauses: [Clause], edit assumptions: List<Assumption>) -> Schedu
   if sources.size + closures.size > max_rules { fail hold(:too_many_rules, []) }
   for source in sources { check_is_not_closed(source, clauses) }
   if breaks.any(pause => is_shared(pause, sources)) { assumptions.push(:shared_break) }
-  Schedule { openings: sources.map(source => source.opening), closures }
+  openings = sources.map(source => source.opening)
+  open_weekdays = Set.of(openings.flat_map(opening => opening.days.weekdays()))
+  if clauses.any(opens_holidays) and open_weekdays.size < 7 {
+    assumptions.push(:holiday_any_weekday)
+  }
+
+  Schedule { openings, closures }
 }
 
 fn hold(problem: Problem, clauses: [Clause]) -> Hold {
@@ -63,6 +69,8 @@ fn hold(problem: Problem, clauses: [Clause]) -> Hold {
 
 fn opens(clause: Clause) -> Bool { clause.effect is :opens | :opens_instead }
 
+fn opens_holidays(clause: Clause) -> Bool { opens(clause) and clause.days.has(:holidays) }
+
 fn closes_whole_days(clause: Clause) -> Bool { not opens(clause) and clause.hours.is_empty() }
 
 fn weekdays_of(clause: Clause) -> List<Weekday> { clause.days.flat_map(days => days.weekdays()) }
@@ -71,6 +79,12 @@ fn weekdays_of(clause: Clause) -> List<Weekday> { clause.days.flat_map(days => d
 fn check_exception(earlier: [Clause], clause: Clause, edit assumptions: List<Assumption>) {
   if clause.effect is not (:excepts | :opens_instead) { return }
   previous = earlier.last() else fail hold(:ambiguous, [clause])
+
+  // "Holidays 10-2 except Sundays" would close the other Sundays, and open the ones that it means.
+  if opens_holidays(previous) and weekdays_of(clause).any(it => not weekdays_of(previous).has(it)) {
+    fail hold(:ambiguous, [previous, clause])
+  }
+
   if opens(previous) or (opens(clause) and closes_whole_days(previous)) { return }
 
   // The spec's own example is "closed for lunch, except the first Monday" (see NOTES.md).
@@ -87,8 +101,14 @@ fn check_scope(clauses: [Clause], at: Int) {
   if not (is_attached and closes_whole_days(exception)) { return }
   own = clauses[..at].find_last_where(opens) else return
 
-  // Days on which that clause has no hours show that the exception is to all of them.
-  if not exception.days.all(days => takes_hours_from(days, clauses[own])) { return }
+  // That's a conflict, whichever hours it's an exception to.
+  if exception.days.has(:holidays) and clauses.any(opens_holidays) { return }
+
+  // Days on which that clause has no hours show that the exception is to all of them. But any day
+  // may be a holiday.
+  may_be_own =
+    opens_holidays(clauses[own]) or exception.days.all(days => takes_hours_from(days, clauses[own]))
+  if not may_be_own { return }
   for position, other in clauses {
     if position != own and exception.days.any(days => takes_hours_from(days, other)) {
       fail hold(:ambiguous, [other, exception])
@@ -96,12 +116,14 @@ fn check_scope(clauses: [Clause], at: Int) {
   }
 }
 
-// A closed weekday only loses its weekly hours.
 fn takes_hours_from(closed: Days, clause: Clause) -> Bool {
-  opens(clause)
-    and clause.days.any(
-      days => closed.meets(days) and (closed is not :weekly(_) or days is :weekly(_))
-    )
+  opens(clause) and clause.days.any(days => match (closed, days) {
+    // A closed weekday only loses its weekly hours.
+    (:weekly(_), :monthly(_, _) | :dated(_, _)) => false
+    // A date that has its own hours is no holiday, and holiday hours are meant to give way.
+    (:holidays, :dated(_, _)) | (_, :holidays) => false
+    else => closed.meets(days)
+  })
 }
 
 // Takes out of a clause's weekdays those that are closed, or that a later clause gives other hours.
@@ -215,8 +237,10 @@ fn is_shared(pause: [Closure], sources: [Source]) -> Bool {
 fn cuts(pause: Closure, opening: Opening) -> Bool {
   (closed, open) = (pause.hours else whole_day, opening.hours)
 
-  // A break has the days of its own hours, and those replace any of a lower rank.
+  // A break has the days of its own hours, and those replace any of a lower rank. A date that has
+  // its own hours is no holiday.
   is_in_force = pause.days.rank() <= opening.days.rank()
+    and (pause.days, opening.days) is not (:holidays, :dated(_, _))
   (is_in_force and overlap(closed, open) and pause.days.meets(opening.days))
     or (closed.start + minutes_per_day < open.end and may_follow(pause.days, opening.days))
     or (open.start + minutes_per_day < closed.end and may_follow(opening.days, pause.days))

@@ -1,10 +1,33 @@
-// Reads days that recur, such as "Mon-Fri", "la fin de semaine" or "the first and third Monday".
+// Reads days that recur, such as "Mon-Fri", "les jours fériés" or "the first and third Monday".
 import /src/schedule { Days, Nth, Weekday }
 import ./cursor { Cursor }
+import ./findings { Hold }
+import ./tokens { Token }
 
 // Returns none, and reads nothing, if no such days are next.
 pub fn read_recurring_days(edit cursor: Cursor) -> List<Days>? {
-  cursor.attempt(read_monthly) else [Days.weekly(try cursor.attempt(read_weekdays))]
+  cursor.attempt(read_holidays)
+    else cursor.attempt(read_monthly)
+    else [Days.weekly(try cursor.attempt(read_weekdays))]
+}
+
+// "The holidays" often means the Christmas break, and "Monday holidays" those that are on a Monday.
+pub fn check_holidays_are_plain(tokens: [Token]) {
+  for at, token in tokens {
+    if token.word is :the_holidays {
+      fail Hold { problem: :unclear_holidays, marks: [token.span] }
+    }
+
+    is_weekday = token.word is :weekday(_) | :plural_weekday(_) | :workweek | :weekend | :daily
+    if is_weekday and tokens.get(at + 1)?.word is some(:holidays) {
+      fail Cursor { tokens, at: at + 2 }.hold(:unclear_holidays, since: at)
+    }
+  }
+}
+
+fn read_holidays(edit cursor: Cursor) -> List<Days>? {
+  if not cursor.skip(:every) { cursor.skip_articles() }
+  if cursor.skip(:holidays) { [Days.holidays] } else { none }
 }
 
 fn read_monthly(edit cursor: Cursor) -> List<Days>? {

@@ -48,6 +48,12 @@ pub fn explain_problem(problem: Problem, language: Language) -> Text {
       "Ces heures peuvent viser chaque jour ou seulement le dernier. "
         + "Mettez les heures en premier, ou écrivez une fermeture pour chaque jour.",
     )
+    :unclear_holidays => language.choose(
+      "This may not mean all of the province's holidays. "
+        + "Write “statutory holidays”, with “and” after any weekday, or give the dates.",
+      "Il ne s'agit peut-être pas de tous les jours fériés. "
+        + "Écrivez « et les jours fériés », ou donnez les dates.",
+    )
     :conflict => language.choose(
       "The marked parts overlap or contradict each other.",
       "Les parties marquées se chevauchent ou se contredisent.",
@@ -90,6 +96,10 @@ pub fn explain_assumption(assumption: Assumption, language: Language) -> Text {
     :shared_break => language.choose(
       "A break named no days, and was taken to cut the hours of more than one part of the phrase.",
       "Une pause ne nommait aucun jour, et coupe les heures de plusieurs parties de la phrase.",
+    )
+    :holiday_any_weekday => language.choose(
+      "The holiday hours apply on any day of the week, even one that's usually closed.",
+      "Les heures des jours fériés valent aussi un jour de la semaine où c'est d'habitude fermé.",
     )
   }
 }

@@ -15,10 +15,11 @@ pub type Problem =
   | too_many_rules
   | cannot_restate
   | hours_after_a_list
+  | unclear_holidays
 
-// Hours after a list of closed days are one kind of ambiguity, with advice of their own.
+// Two kinds of ambiguity have advice of their own.
 pub fn Problem.code(self) -> Text {
-  if self is :hours_after_a_list { "ambiguous" } else { @name }
+  if self is :hours_after_a_list | :unclear_holidays { "ambiguous" } else { @name }
 }
 
 // `marks` are the parts of the phrase that are at fault, in order.
@@ -32,3 +33,4 @@ pub type Assumption =
   | every_day
   | replaces_usual_hours
   | shared_break
+  | holiday_any_weekday

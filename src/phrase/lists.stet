@@ -55,6 +55,8 @@ fn read_more_days(edit cursor: Cursor, previous: Days, today: Date) -> Listed<Da
   joins = match (previous, items[0]) {
     // "First" may cover both days of "the first Saturday and Sunday".
     (:monthly(_, _), :weekly(_)) => false
+    // Holidays are listed as dates are.
+    (:dated(_, _), :holidays) | (:holidays, :dated(_, _)) => true
     // "Fridays, July 1 to August 31" isn't a list.
     (_, next) => has_and or previous.rank() == next.rank()
   }

@@ -4,6 +4,7 @@ import /src/schedule { Schedule }
 import ./assemble { assemble }
 import ./clauses { read_clauses }
 import ./cursor { Cursor }
+import ./days { check_holidays_are_plain }
 import ./findings { Assumption, Hold }
 import ./pieces { split }
 import ./tokens { is_recognized, language_of, Token, tokenize, unknown_spans }
@@ -44,6 +45,7 @@ pub spec fn marks_as_unknown(outcome: Outcome, token: Token) -> Bool {
 }
 
 fn parse_known_words(tokens: [Token], today: Date) -> Clear {
+  check_holidays_are_plain(tokens)
   var cursor = Cursor { tokens }
   clauses = read_clauses(edit cursor, today)
   var assumptions = copy cursor.assumptions

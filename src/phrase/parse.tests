@@ -235,3 +235,131 @@ test "a phrase has at most 64 rules" {
   expect week(with_closed_dates(63)) == "Mo 9-17"
   expect week(with_closed_dates(64)) == "too_many_rules: "
 }
+
+fn day_of(date: Str) -> Int { (Date.parse(date) else panic("it's a date")).day_number() }
+
+fn clear_of(phrase: Str) -> Clear {
+  :clear(clear) = parse(phrase, today).outcome else panic("it was held")
+  clear
+}
+
+// The open hours in some days of 2027, counted from the start of the first. The holidays are
+// Thursday July 1, September 6, which is the first Monday, and Saturday December 25.
+fn hours_from(phrase: Str, date: Str, days: Int = 1) -> Text {
+  holidays = Set.of(["07-01", "09-06", "12-25"].map(it => day_of("2027-{it}")))
+  first = day_of("2027-{date}")
+  open_minutes(clear_of(phrase).schedule, holidays, Window {
+    first,
+    last: first + days - 1,
+  }).periods
+    .map(it => "{it.start / 60 - first * 24}-{it.end / 60 - first * 24}")
+    .join(", ")
+}
+
+test "a clinic is closed on the listed dates if it says so, and otherwise keeps its hours" {
+  phrase = each(
+    "Mon-Fri 9-5, closed statutory holidays",
+    "weekdays 9-5 except holidays",
+    "lun-ven 9h-17h, fermé les jours fériés",
+    "Mon-Fri 9-5 (public holidays: closed)",
+    "Mon-Fri 9-5, closed on the stat holidays",
+    "en semaine sauf congés fériés, 9h-17h",
+    "lun-ven 9h-17h; fermé tous les jours fériés",
+  )
+  expect clear_of(phrase).schedule == clear_of("Mon-Fri 9-5, closed holidays").schedule
+  expect hours_from(phrase, each("07-01", "09-06")) == ""
+  expect hours_from(phrase, "07-02") == "9-17"
+  expect hours_from("Mon-Fri 9-5", "07-01") == "9-17"
+}
+
+test "holiday hours replace the week's" {
+  phrase = each(
+    "Monday to Friday 8am-8pm, weekends and holidays 9am-4pm",
+    "Du lundi au vendredi de 8 h à 20 h; samedi, dimanche et jours fériés de 9 h à 16 h",
+  )
+  expect hours_from(phrase, "07-01") == "9-16"
+  expect not clear_of(phrase).assumptions.has(:holiday_any_weekday)
+}
+
+test "holiday hours apply on a closed weekday, and the reading says so" {
+  phrase = each("Mon-Fri 9-5; closed Sat; holidays 10-2", "daily 9-5 except Sat; holidays 10-2")
+  expect hours_from(phrase, "12-25") == "10-14"
+  expect clear_of(phrase).assumptions.has(:holiday_any_weekday)
+  expect not clear_of("Mon-Fri 9-5, closed holidays").assumptions.has(:holiday_any_weekday)
+}
+
+test "a closed holiday loses both of its nights, and holiday hours only the one that starts on it" {
+  expect hours_from("daily 8pm-8am, closed holidays", "06-30", days: 3) == "0-8, 20-24, 68-72"
+  expect hours_from("daily 8pm-8am; holidays 9am-4pm", "06-30", days: 3)
+    == "0-8, 20-32, 33-40, 68-72"
+}
+
+test "a date that has its own hours is no holiday" {
+  phrase = each(
+    "daily 9-5; closed holidays; July 1 10am-2pm",
+    "daily 9-5 except holidays; July 1 10am-2pm",
+    "daily 9-5, closed holidays except open July 1 10am-2pm",
+  )
+  expect hours_from(phrase, "07-01") == "10-14"
+  expect hours_from(phrase, "09-06") == ""
+  expect hours_from("holidays 9-5, closed 12-1; July 1 10-2", "07-01") == "10-14"
+}
+
+test "holiday hours beat a month's hours, but not a closed date or day of the month" {
+  expect hours_from("daily 9-5; first Monday 1pm-8pm; holidays 10-2", "09-06") == "10-14"
+  (phrase, date) = each(
+    ("Monday to Friday 8am-8pm, weekends and holidays 9am-4pm; closed Dec 25", "12-25"),
+    ("daily 9-5; holidays 10-2; closed the first Monday", "09-06"),
+    ("daily 9-5 except the first Monday; holidays 10-2", "09-06"),
+    ("holidays 10-2 except Dec 25", "12-25"),
+  )
+  expect hours_from(phrase, date) == ""
+}
+
+test "words that may not mean all of the listed dates are held" {
+  expect week("daily 9-5, closed on the holidays") == "ambiguous: the holidays"
+  expect week("daily 9-5, closed Monday holidays") == "ambiguous: Monday holidays"
+  expect week("daily 9-5, weekend public holidays 10-2") == "ambiguous: weekend public holidays"
+  expect week("tous les jours 9h-17h, fermé les lundis fériés") == "ambiguous: lundis fériés"
+  expect week("daily 9-5, closed Christmas") == "unknown_words: Christmas"
+  expect week("daily 9-5, closed for the holidays") == "unknown_words: for"
+}
+
+test "holidays aren't read in a range" {
+  expect week("Friday to holidays 9-5") == "missing_hours: Friday"
+  expect week("holidays-Monday 9-5") == "missing_hours: holidays-"
+  expect week("daily 9-5, closed Dec 20 to holidays") == "not_understood: to"
+}
+
+test "holiday hours and a closed holiday contradict each other" {
+  expect week("daily 9-5; holidays 10-2; closed holidays")
+    == "conflict: holidays 10-2 | closed holidays"
+  expect week("Mon 9-5, Sat 9-1 except holidays; holidays 10-2")
+    == "conflict: except holidays | holidays 10-2"
+}
+
+test "in a list, holidays go as dates do" {
+  expect week("daily 9-5, closed Sundays and holidays 12-5")
+    == "ambiguous: closed Sundays and holidays 12-5"
+  expect week("daily 9-5, closed Dec 24, holidays 12-5")
+    == "ambiguous: closed Dec 24, holidays 12-5"
+  expect week("daily 9-5, closed Sundays, holidays") == "missing_hours: holidays"
+  expect hours_from("daily 9-5, closed holidays, July 2", "07-01", days: 2) == ""
+  expect hours_from("Mon-Fri 9-5, closed holidays, Sat 9-1", "07-01", days: 3) == "33-41, 57-61"
+}
+
+test "an exception that may be to just the holidays, or to just some of them, is held" {
+  expect week("Mon-Fri 9-5, Sat 9-1 except holidays") == "ambiguous: Mon-Fri 9-5 | except holidays"
+  expect week("daily 9-5; holidays 10-2 except Dec 25") == "ambiguous: daily 9-5 | except Dec 25"
+  expect week("daily 9-5; holidays 10-2 (closed Sun)") == "ambiguous: daily 9-5 | closed Sun"
+  exception = each("except Sundays", "except open Sundays 12-2")
+  expect week("Mon 9-5; holidays 10-2 {exception}") == "ambiguous: holidays 10-2 | {exception}"
+}
+
+test "a break cuts holiday hours as it does a date's" {
+  phrase = "Mon-Fri 9-5, closed 12-1; holidays 10-2"
+  expect hours_from(phrase, "07-01") == "10-12, 13-14"
+  expect hours_from(phrase, "12-25") == "10-14"
+  expect lists_shared_break(phrase)
+  expect not lists_shared_break("holidays 10-2, closed 12-1; Mon-Fri 9-5; Dec 24 9-3")
+}

@@ -3,7 +3,9 @@ import /src/calendar { open_minutes, Window }
 import /src/minutes { Minutes }
 import /src/schedule { Closure, Days, Hours, Opening, Weekday, whole_day }
 import ./assemble { max_rules }
+import ./days { weekdays_between }
 import ./explain { with_marks }
+import ./findings { Assumption }
 import ./parse { Clear }
 import ./plans { days_modeled, draw_dated_closure, draw_plan, later, Plan, Rule, Times, When }
 import ./vocabulary { english_lexicon, french_lexicon }
@@ -56,13 +58,29 @@ test "a closure's hours come before a list of days, so that they're plainly for 
   expect said(pair, :fr).ends_with("Fermé de 13 h à 17 h le mercredi et le dimanche.")
 }
 
-// A restatement has to mean the same years later, with nothing assumed.
+test "holidays are restated plainly" {
+  open = "Mon-Fri 9-5; stat holidays 10-2, closed 12-1"
+  expect said(open, :en).contains("Open on holidays from 10 am to 2 pm instead of the usual hours.")
+  expect said(open, :fr).ends_with("Fermé les jours fériés de midi à 13 h.")
+  expect said("24/7 except holidays", :en) == "Open every day around the clock. Closed on holidays."
+}
+
+// A restatement has to mean the same years later. All that it may assume is what the ticket asks
+// of any phrase with holiday hours and a weekday that has none.
 fn expect_reads_back(schedule: Schedule) {
+  days = schedule.openings.map(opening => opening.days)
+  has_closed_weekday = weekdays_between(1, 7).any(day => days.all(it => not it.weekdays().has(day)))
+  assumptions: List<Assumption> = if days.has(:holidays) and has_closed_weekday {
+    [:holiday_any_weekday]
+  } else {
+    []
+  }
+
   for language in Language.all {
     phrase = restate(schedule, language)
     expect phrase.size <= max_phrase_bytes
     expect parse(phrase, Date { year: 2040, month: 7, day: 1 }).outcome
-      == :clear(Clear { schedule, assumptions: [] })
+      == :clear(Clear { schedule, assumptions })
   }
 }
 
@@ -148,6 +166,8 @@ const day_parts: List<Text> = [
   "Sundays and Dec 25",
   "March 1, 2027",
   "Feb 29, 2028",
+  "holidays",
+  "weekends and stat holidays",
 ]
 
 const hour_parts: List<Text> = [
@@ -192,6 +212,8 @@ const french_day_parts: List<Text> = [
   "le dimanche et le 25 déc",
   "1er mars 2027",
   "29 février 2028",
+  "les jours fériés",
+  "samedi, dimanche et fériés",
 ]
 
 const french_hour_parts: List<Text> = [
@@ -307,7 +329,7 @@ test "one unknown word, anywhere in any phrase, holds it and is marked" {
   for _ in 0..5_000 {
     var words = random_phrase(edit rng, language).words().map(word => copy word)
     stranger =
-      pick(edit rng, ["maybe", "not", "pas", "été", "fériés", "*", "?", "🙂", "\u{200b}", "12345"])
+      pick(edit rng, ["maybe", "not", "pas", "été", "férié", "*", "?", "🙂", "\u{200b}", "12345"])
     words.insert(rng.below(words.size + 1), stranger)
     phrase = words.join(" ")
     expect read_checked(phrase, today).outcome is :held(hold)

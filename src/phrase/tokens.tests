@@ -19,7 +19,7 @@ test "the other words decide whether mar is March or mardi" {
 
 test "each unknown word is found as it was written" {
   expect unknown("weekdays 9ish to 5, By Appointment*") == ["ish", "By", "Appointment", "*"]
-  expect unknown("fermé les jours fériés") == ["jours", "fériés"]
+  expect unknown("fermé les jours chômés") == ["jours", "chômés"]
   expect unknown("lundi de 9 h à 17 h, closed") == ["closed"]
   expect unknown("closed 2027-02-30 123456 ９") == ["2027-02-30", "123456", "９"]
 }

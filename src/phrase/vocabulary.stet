@@ -12,6 +12,8 @@ pub type Word =
   | workweek
   | weekend
   | daily
+  | holidays
+  | the_holidays
   | month(time.Month)
   | iso_date(time.Date)
   | ordinal(Int)
@@ -69,6 +71,8 @@ const english: List<(Text, Word)> = [
   ("weekdays|weekday|week days|m-f", :workweek),
   ("weekends|weekend|week-ends|week-end", :weekend),
   ("daily|every day|everyday|each day|7 days a week|seven days a week", :daily),
+  ("holidays|statutory holidays|stat holidays|public holidays", :holidays),
+  ("the holidays", :the_holidays),
   ("last", :last),
   ("of the month|of each month|of every month|each month|every month", :of_month),
   ("noon|12 noon|midday", :noon),
@@ -99,6 +103,7 @@ const french: List<(Text, Word)> = [
   ("en semaine|la semaine|jours de semaine", :workweek),
   ("fin de semaine|fins de semaine|week-end|week-ends|weekend|weekends", :weekend),
   ("tous les jours|chaque jour|7 jours sur 7|sept jours sur sept|7 jours/7|7j/7|7/7", :daily),
+  ("fériés|jours fériés|congés fériés|tous les jours fériés", :holidays),
   ("dernier", :last),
   ("du mois|de chaque mois|chaque mois", :of_month),
   ("du matin", :morning),
