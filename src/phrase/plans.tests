@@ -4,7 +4,7 @@ import random
 import time { Date }
 
 // A month's `nth` counts from 1, and 6 stands for the last.
-pub type When = weekdays(List<Int>) | monthly(nth: Int, weekday: Int) | dates(Date, Date)
+pub type When = weekdays(List<Int>) | monthly(nth: Int, weekday: Int) | dates(Date, Date) | holidays
 
 // In minutes from midnight, so an `end` over 1440 is on the next day.
 pub data Times { start: Int, end: Int }
@@ -12,8 +12,8 @@ pub data Times { start: Int, end: Int }
 // A closure with no times is for the whole day. A lunch has the days of the rule before it.
 pub data Rule { opens: Bool, when: When, times: List<Times>, is_lunch: Bool = false }
 
-// Its dates are all within `days_modeled` of `today`.
-pub data Plan { today: Date, rules: List<Rule> }
+// Its dates are all within `days_modeled` of `today`. `holidays` is the province's list.
+pub data Plan { today: Date, holidays: List<Date>, rules: List<Rule> }
 
 pub const days_modeled = 42
 
@@ -31,7 +31,7 @@ pub fn draw_plan(edit rng: random.Rng) -> Plan {
   }
 
   date = later(today, rng.below(35))
-  for when in [draw_monthly(edit rng), When.dates(date, date)] {
+  for when in [draw_monthly(edit rng), When.dates(date, date), When.holidays] {
     if rng.below(4) == 0 {
       rules.push(Rule { opens: true, when, times: draw_open_times(edit rng) })
     }
@@ -56,7 +56,12 @@ pub fn draw_plan(edit rng: random.Rng) -> Plan {
     rules.insert(1, Rule { opens: false, when, times: [lunch], is_lunch: true })
   }
 
-  Plan { today, rules }
+  Plan { today, holidays: draw_holidays(edit rng, today), rules }
+}
+
+// There are enough of them to fall on a plan's other days, and next to each other.
+pub fn draw_holidays(edit rng: random.Rng, today: Date) -> List<Date> {
+  later(today, -1).through(later(today, days_modeled)).filter(_ => rng.below(4) == 0)
 }
 
 // No weekday is in two groups.
@@ -98,9 +103,10 @@ fn draw_times_from(edit rng: random.Rng, hour: Int, spread: Int) -> Times {
 
 fn draw_closure(edit rng: random.Rng, today: Date) -> Rule {
   closure = draw_dated_closure(edit rng, today)
-  match rng.below(6) {
+  match rng.below(7) {
     0 => Rule { ..closure, when: draw_monthly(edit rng) }
     1 => Rule { ..closure, when: :weekdays([rng.below(7) + 1]) }
+    2 => Rule { ..closure, when: :holidays }
     else => closure
   }
 }
@@ -113,8 +119,15 @@ pub fn draw_dated_closure(edit rng: random.Rng, today: Date) -> Rule {
   Rule { opens: false, when: :dates(first, last), times }
 }
 
-fn When.has(self, date: Date) -> Bool {
+// A date that has its own hours is no holiday.
+fn Plan.rules_on(self, date: Date) -> List<Rule> {
+  has_own_hours = @rules.any(rule => rule.opens and rule.when == :dates(date, date))
+  @rules.filter(rule => rule.when.has(date, @holidays.has(date) and not has_own_hours))
+}
+
+fn When.has(self, date: Date, is_holiday: Bool) -> Bool {
   match self {
+    :holidays => is_holiday
     :weekdays(weekdays) => weekdays.has(date.weekday())
     :dates(first, last) => first <= date <= last
     :monthly(nth, weekday) => {
@@ -132,6 +145,7 @@ fn shifts(rules: [Rule]) -> List<Times> {
   if all_day.any(rule => rule.when is not :weekdays(_)) { return [] }
   open = rules.filter(rule => rule.opens)
   if open.first_where(rule => rule.when is :dates(_, _)) is some(rule) { return rule.times }
+  if open.first_where(rule => rule.when is :holidays) is some(rule) { return rule.times }
   if open.first_where(rule => rule.when is :monthly(_, _)) is some(rule) { return rule.times }
   if all_day.is_empty() { open.flat_map(rule => rule.times) } else { [] }
 }
@@ -151,8 +165,7 @@ pub fn Plan.open_times(self) -> List<Times> {
   var is_open = List.filled(days_modeled * slots_per_day, false)
   for paints_open in [true, false] {
     for day in -1..days_modeled {
-      date = later(@today, day)
-      rules = @rules.filter(rule => rule.when.has(date))
+      rules = @rules_on(later(@today, day))
       painted = if paints_open {
         shifts(rules)
       } else {
@@ -183,8 +196,8 @@ pub fn Plan.contradicts_itself(self) -> Bool {
   @rules.any(
     rule => rule.opens and match rule.when {
       :weekdays(weekdays) => weekdays.all(day => closed.has(:weekdays([day])))
-      :monthly(_, _) => closed.has(rule.when)
-      :dates(date, _) => closed.any(when => when.has(date))
+      :monthly(_, _) | :holidays => closed.has(rule.when)
+      :dates(date, _) => closed.any(when => when.has(date, is_holiday: false))
     }
   )
 }

@@ -1,5 +1,5 @@
 import random
-import /src/calendar { open_minutes, Window }
+import /src/calendar { Holidays, open_minutes, Window }
 import /src/minutes { Minutes }
 import /src/schedule { Closure, Days, Hours, Opening, Weekday, whole_day }
 import ./assemble { max_rules }
@@ -7,7 +7,9 @@ import ./days { weekdays_between }
 import ./explain { with_marks }
 import ./findings { Assumption }
 import ./parse { Clear }
-import ./plans { days_modeled, draw_dated_closure, draw_plan, later, Plan, Rule, Times, When }
+import ./plans {
+  days_modeled, draw_dated_closure, draw_holidays, draw_plan, later, Plan, Rule, Times, When,
+}
 import ./vocabulary { english_lexicon, french_lexicon }
 import ./writer { would_be_one_date, Writer }
 
@@ -338,6 +340,8 @@ test "one unknown word, anywhere in any phrase, holds it and is marked" {
   }
 }
 
+fn list_of(dates: [Date]) -> Holidays { Set.of(dates.map(date => Int(date.day_number()))) }
+
 // The proofs start from a schedule, so this follows a closure there from the clerk's words.
 test "a phrase that closes a date is never read as open on it" (seed: u32) {
   var rng = random.new(seed)
@@ -347,7 +351,8 @@ test "a phrase that closes a date is never read as open on it" (seed: u32) {
   phrase = if rng.below(2) == 0 { "{closure}; {others}" } else { "{others}; {closure}" }
   if read_checked(phrase, today).outcome is :clear(clear) {
     window = Window { first: date.day_number(), last: date.day_number() }
-    expect open_minutes(clear.schedule, Set(), window).periods.is_empty()
+    holidays = list_of([date].first_items(rng.below(2)))
+    expect open_minutes(clear.schedule, holidays, window).periods.is_empty()
   }
 }
 
@@ -362,7 +367,7 @@ test "nor is one that closes a range of dates, or hours past midnight, in either
     (closure, others) = (writer.clause(rule).text, random_phrase(edit writer.rng, language))
     phrase = if writer.rng.below(2) == 0 { "{closure}; {others}" } else { "{others}; {closure}" }
     :clear(clear) = read_checked(phrase, today).outcome else continue
-    open = open_times(clear.schedule, first)
+    open = open_times(clear.schedule, draw_holidays(edit writer.rng, first), first)
     closed = rule.closed_times()[0]
     for day in 0..first.through(last).size {
       clash = open.first_where(
@@ -377,16 +382,35 @@ test "nor is one that closes a range of dates, or hours past midnight, in either
   expect nights_in_ranges > 100
 }
 
+test "nor is one that closes on holidays open on a listed date that it doesn't name" {
+  language = each(Language.all)
+  var writer = Writer { rng: random.new(11), is_french: language is :fr, is_careful: true }
+  var clear_count = 0
+  for _ in 0..3_000 {
+    // The other clauses give hours for no date from April to November.
+    date = later(today, 90 + writer.rng.below(200))
+    closure = writer.clause(Rule { opens: false, when: :holidays, times: [] }).text
+    others = random_phrase(edit writer.rng, language)
+    phrase = if writer.rng.below(2) == 0 { "{closure}; {others}" } else { "{others}; {closure}" }
+    :clear(clear) = read_checked(phrase, today).outcome else continue
+    open = open_times(clear.schedule, [date], date)
+    expect (phrase, open.all(times => times.start >= 1440)) == (phrase, true)
+    clear_count += 1
+  }
+
+  expect clear_count > 500
+}
+
 // In minutes from the start of `first`.
-fn open_times(schedule: Schedule, first: Date) -> List<Times> {
+fn open_times(schedule: Schedule, holidays: [Date], first: Date) -> List<Times> {
   window = Window { first: first.day_number(), last: first.day_number() + days_modeled - 1 }
   zero = window.period().start
-  open_minutes(schedule, Set(), window).periods
+  open_minutes(schedule, list_of(holidays), window).periods
     .map(it => Times { start: it.start - zero, end: it.end - zero })
 }
 
 fn expect_means(phrase: Str, schedule: Schedule, plan: Plan) {
-  (found, meant) = (open_times(schedule, plan.today), plan.open_times())
+  (found, meant) = (open_times(schedule, plan.holidays, plan.today), plan.open_times())
   if found != meant { Log.line("{phrase} was read as {restate(schedule, :en)}") }
   expect found == meant
   expect_reads_back(schedule)
@@ -409,27 +433,32 @@ test "a careful phrase, in either language, has the minutes that its writer mean
 test "a hasty phrase, in either language, is held or else has the minutes that its writer meant" {
   set_time_limit(120s)
   var writer = Writer { rng: random.new(2), is_french: each(false, true), is_careful: false }
-  var clear_count = 0
-  for _ in 0..10_000 {
+
+  // Plans with holidays have more clauses to run together, so they're counted apart.
+  var drawn = [0, 0], clear_count = [0, 0]
+  while drawn[0] < 10_000 {
     plan = draw_plan(edit writer.rng)
     phrase = writer.plan(plan)
+    kind = if plan.rules.any(rule => rule.when is :holidays) { 1 } else { 0 }
+    drawn[kind] += 1
     if read_checked(phrase, plan.today).outcome is :clear(clear) {
       expect_means(phrase, clear.schedule, plan)
-      clear_count += 1
+      clear_count[kind] += 1
     }
   }
 
-  expect clear_count > 6_500
+  expect clear_count[0] > 6_500 and clear_count[1] > 3_000
 }
 
 // Some days that include at least one of these weekdays.
 fn draw_days_among(edit rng: random.Rng, weekdays: [Int]) -> When {
   weekday = weekdays[rng.below(weekdays.size)]
   date = later(today, 7 * rng.below(4) + 7 + weekday - today.weekday())
-  match rng.below(4) {
+  match rng.below(5) {
     0 => :weekdays([weekday])
     1 => :monthly(nth: rng.below(6) + 1, weekday: weekday)
     2 => :dates(date, date)
+    3 => :holidays
     else => :dates(date, later(date, 1 + rng.below(9)))
   }
 }
@@ -451,7 +480,9 @@ fn write_part(edit writer: Writer, weekdays: [Int], hour: Int, has_break: Bool) 
 fn open_minutes_of(phrase: Str) -> Minutes? {
   :clear(clear) = read_checked(phrase, today).outcome else return none
   window = Window { first: today.day_number(), last: today.day_number() + days_modeled }
-  open_minutes(clear.schedule, Set(), window)
+
+  // One on each day of the week.
+  open_minutes(clear.schedule, list_of(List.filled_by(7, at => later(today, 6 * at))), window)
 }
 
 test "a clause's own exception or break takes nothing from another clause, or the phrase is held" {

@@ -90,6 +90,10 @@ pub fn Writer.when(edit self, when: When) -> Text {
   match when {
     :weekdays(weekdays) => @weekdays(weekdays)
     :dates(first, last) => @dates(first, last)
+    :holidays => @say(
+      "holidays|on holidays|statutory holidays|stat holidays|Public Holidays",
+      "fériés|jours fériés|les jours fériés|les congés fériés|jours feries",
+    )
     :monthly(nth, weekday) => {
       (english, french) = ordinals[nth - 1]
       (ordinal, day) = (@say(english, french), @weekday(weekday))
