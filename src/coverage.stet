@@ -31,31 +31,29 @@ pub fn gaps(clinics: [Schedule], holidays: Holidays, upcoming: Upcoming) -> Minu
 // `gaps` are those that there would be afterward, whether they're new or not.
 pub data Impact { lost: Minutes, gained: Minutes, gaps: Minutes }
 
-// Compares a district's clinics as they are with how an update would leave them.
-pub fn impact(
-  current: [Schedule],
-  updated: [Schedule],
-  holidays: Holidays,
-  upcoming: Upcoming,
-) -> Impact {
+// All that a district's coverage depends on.
+pub data Coverage { clinics: [Schedule], holidays: read Holidays }
+
+pub spec fn Coverage.has(self, minute: Int) -> Bool { is_covered(@clinics, @holidays, minute) }
+
+// Compares a district as it is with how a change to its clinics, or to the holidays, would leave
+// it.
+pub fn impact(current: Coverage, updated: Coverage, upcoming: Upcoming) -> Impact {
   claim every minute: Int {
     result.lost.has(minute)
-      == (upcoming.has(minute)
-        and is_covered(current, holidays, minute)
-        and not is_covered(updated, holidays, minute))
+      == (upcoming.has(minute) and current.has(minute) and not updated.has(minute))
   }
 
   claim every minute: Int {
     result.gained.has(minute)
-      == (upcoming.has(minute)
-        and is_covered(updated, holidays, minute)
-        and not is_covered(current, holidays, minute))
+      == (upcoming.has(minute) and updated.has(minute) and not current.has(minute))
   }
 
   claim every minute: Int {
-    result.gaps.has(minute) == (upcoming.has(minute) and not is_covered(updated, holidays, minute))
+    result.gaps.has(minute) == (upcoming.has(minute) and not updated.has(minute))
   }
 
-  (old_gaps, new_gaps) = (gaps(current, holidays, upcoming), gaps(updated, holidays, upcoming))
+  old_gaps = gaps(current.clinics, current.holidays, upcoming)
+  new_gaps = gaps(updated.clinics, updated.holidays, upcoming)
   Impact { lost: new_gaps.without(old_gaps), gained: old_gaps.without(new_gaps), gaps: new_gaps }
 }

@@ -30,7 +30,13 @@ test "a gap that has begun is counted from now" {
 }
 
 test "hours that another clinic covers aren't lost" {
-  change = impact([daily(9, 17), daily(9, 15)], [daily(8, 12), daily(9, 15)], Holidays(), two_days)
+  (current, updated) = ([daily(9, 17), daily(9, 15)], [daily(8, 12), daily(9, 15)])
+  holidays = Holidays()
+  change = impact(
+    Coverage { clinics: current, holidays },
+    Coverage { clinics: updated, holidays },
+    two_days,
+  )
   expect in_hours(change.lost) == [(15, 17), (39, 41)]
   expect in_hours(change.gained) == [(8, 9), (32, 33)]
   expect in_hours(change.gaps) == [(0, 8), (15, 32), (39, 48)]

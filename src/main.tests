@@ -3,6 +3,7 @@
 import json
 import random
 import tasks
+import time
 import server/access_test { Customer }
 import server/request_search
 import server/scenarios { Reply, TestClient, anonymous, as_user, kill, start, wait }
@@ -628,6 +629,72 @@ test "anyone can read the list of holidays, which is empty at first" with scenar
   })
 }
 
+// It's January 7. Hull and Aylmer each have a clinic that's closed on holidays, and Chelsea's never
+// closes.
+fn with_holiday_clinics(scene: fn(TestClient, TestClient)) {
+  with_server(() => {
+    scenarios.move_clock(-53 * 24h)
+    eve = log_in("eve")
+    for id in ["hull", "aylmer", "chelsea"] { expect add_district(eve, id, "west").status() == 201 }
+    expect add_clerk(eve, "ann", "west").status() == 201
+    ann = log_in("ann")
+    id = upload(ann, [
+      ("a", "hull", "Mon-Fri 9-5, closed holidays"),
+      ("b", "aylmer", "Mon-Fri 9-5, closed holidays"),
+      ("c", "aylmer", "daily 10am-2pm"),
+      ("d", "chelsea", "24/7"),
+    ])
+
+    expect accept(eve, id).int_at("decision.accepted") == 4
+    scene(eve, ann)
+  })
+}
+
+data SentHoliday is json.Json { date: Text, name: Text }
+
+// A change to the list of holidays. Its dates needn't exist.
+data Dates is json.Json { add: List<SentHoliday>? = none, remove: List<Text>? = none }
+
+fn adding(dates: [Str]) -> Dates {
+  Dates { add: dates.map(date => SentHoliday { date, name: "Day {date}" }) }
+}
+
+fn removing(date: Str) -> Dates { Dates { remove: [date] } }
+
+fn preview_dates(client: TestClient, dates: Dates) -> Reply {
+  client.post("/holidays/preview", json.encode(dates))
+}
+
+test "a holiday's preview shows the districts that would lose coverage, and changes nothing"
+    with scenarios {
+  with_holiday_clinics((eve, _) => {
+    shown = preview_dates(eve, adding(["2027-06-24"]))
+    expect shown.json_at("losing") == `["aylmer","hull"]`
+    expect shown.text_at("through") == "2028-01-07"
+    expect shown.int_at("districts.0.lost.minutes") == 240
+    expect periods(shown, "districts.0.lost.periods")
+      == ["06-24T09:00..06-24T10:00", "06-24T14:00..06-24T17:00"]
+    expect shown.int_at("districts.1.lost.minutes") == 480
+    expect anonymous().get("/holidays").json_at("holidays") == "[]"
+  })
+}
+
+// Some Thursdays in a row, from January 14.
+fn thursdays(count: Int) -> Dates {
+  first = time.Date { year: 2027, month: 1, day: 14 }.day_number()
+  dates = List.filled_by(count, at => "{time.Date.from_day_number(first + 7 * at)}")
+  adding(dates.map(date => date[..]))
+}
+
+test "a holiday's preview lists every lost period, for up to 50 dates" with scenarios {
+  with_holiday_clinics((eve, _) => {
+    shown = preview_dates(eve, thursdays(50))
+    expect shown.int_at("districts.0.lost.periods.size") == 100
+    expect shown.int_at("districts.0.gaps.periods.size") == 10
+    expect preview_dates(eve, thursdays(51)).status() == 400
+  })
+}
+
 // Each customer's set-up gets an editor to remove, since adding one takes a restart.
 fn with_spare_editors(scene: fn()) {
   with_server(() => {
@@ -651,6 +718,7 @@ fn set_up_region(name: Str) -> Customer {
     + "{name}-annex,{name},{district},Wed 9-5\n"
   pending = clerk.post("/uploads/csv", sheet, :text).text_at("id")
   _ = clerk.get("/uploads/{pending}/preview/{district}?exclude=2")
+  _ = preview_dates(eve, adding(["2027-07-01"]))
   Customer {
     people: [clerk],
     staff: [eve],
@@ -658,6 +726,7 @@ fn set_up_region(name: Str) -> Customer {
       "/clerks/*",
       "/editors/*",
       "POST /districts",
+      "POST /holidays/preview",
       "POST /uploads/:id/accept",
       "POST /uploads/:id/return",
     ],

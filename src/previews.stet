@@ -1,16 +1,18 @@
-// The routes that show what accepting an upload would do to each district's coverage.
+// The routes that show what accepting an upload, or changing the list of holidays, would do to each
+// district's coverage.
 import error
 import json { Json }
 import time { Date }
-import server/http { Request, SignedIn }
+import server/http { Request, SignedIn, Staff }
 import server/verbs { Verbs }
 import ./access
 import ./calendar { Holidays }
 import ./changes { are_all_changes, DistrictChange, no_loss_is_left_out, would_lose }
-import ./coverage { impact, Upcoming }
+import ./coverage { Coverage, Impact, impact, Upcoming }
 import ./local_time { max_days }
 import ./minutes { Minutes }
 import ./proposal { Proposal, propose }
+import ./relisting { NamedDate, propose_relisting, Relisting }
 import ./state { database, editor_role, State }
 import ./views { PeriodView, view_period }
 
@@ -21,6 +23,7 @@ pub fn add_routes(edit router: http.Router<Text>) {
   router.with(http.Options { cpu: 20s }, group => {
     group.read("GET /uploads/:id/preview", preview)
     group.read("GET /uploads/:id/preview/:district", preview_district)
+    group.read("POST /holidays/preview", preview_holidays)
   })
 }
 
@@ -74,7 +77,7 @@ fn view_preview(
 
   holidays = state.holiday_days()
   districts =
-    proposal.districts.map(change => view_impact(change, holidays, upcoming, periods_in_summary))
+    proposal.districts.map(change => view_change(change, holidays, upcoming, periods_in_summary))
   today = Date.from_day_number(upcoming.window.first)
   prove every district: Text {
     (any change in proposal.districts {
@@ -112,11 +115,11 @@ fn preview_district(
     proposal = propose(state, id, access.upload(state, caller, id), choice.exclude)
     change =
       proposal.districts.first_where(it => it.district == district) else fail error.not_found()
-    view_impact(change, state.holiday_days(), upcoming, max_periods: none)
+    view_change(change, state.holiday_days(), upcoming, max_periods: none)
   })
 }
 
-fn view_impact(
+fn view_change(
   change: changes.DistrictChange,
   holidays: Holidays,
   upcoming: Upcoming,
@@ -125,10 +128,46 @@ fn view_impact(
   claim result.district == change.district
     and (result.lost.count > 0) == change.loses(holidays, upcoming)
 
-  found = impact(change.current, change.updated, holidays, upcoming)
+  current = Coverage { clinics: change.current, holidays }
+  found = impact(current, Coverage { clinics: change.updated, holidays }, upcoming)
+  view_impact(change.district, found, max_lost: max_periods, max_periods: max_periods)
+}
+
+data HolidayChoice is Json { add: List<NamedDate> = [], remove: List<Date> = [] }
+
+data HolidayPreviewView is Json { through: Date, losing: List<Text>, districts: List<ImpactView> }
+
+fn preview_holidays(_: Staff<Text>, request: Request, choice: HolidayChoice) -> HolidayPreviewView {
+  upcoming = local_time.upcoming(Clock.now(), max_days)
+  database.read(request, state => {
+    relisting = propose_relisting(state, choice.add, choice.remove, upcoming.window)
+    view_relisting(state, relisting, upcoming)
+  })
+}
+
+fn view_relisting(state: State, relisting: Relisting, upcoming: Upcoming) -> HolidayPreviewView {
+  holidays = state.holiday_days()
+  districts = relisting.districts.map(hours => {
+    current = Coverage { clinics: hours.schedules, holidays }
+    updated = Coverage { clinics: hours.schedules, holidays: relisting.updated }
+    found = impact(current, updated, upcoming)
+    view_impact(hours.district, found, max_lost: none, max_periods: periods_in_summary)
+  })
+
+  HolidayPreviewView {
+    through: Date.from_day_number(upcoming.window.last),
+    losing: districts.filter(it => it.lost.count > 0).map(it => it.district),
+    districts,
+  }
+}
+
+fn view_impact(district: Str, found: Impact, max_lost: Size?, max_periods: Size?) -> ImpactView {
+  claim result.district == district
+    and (result.lost.count > 0) == any minute: Int { found.lost.has(minute) }
+
   ImpactView {
-    district: change.district,
-    lost: view_minutes(found.lost, max_periods),
+    district,
+    lost: view_minutes(found.lost, max_lost),
     gained: view_minutes(found.gained, max_periods),
     gaps: view_minutes(found.gaps, max_periods),
   }

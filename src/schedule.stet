@@ -28,6 +28,10 @@ pub data Closure { days: Days, hours: Hours? = none }
 
 pub data Schedule { openings: List<Opening> = [], closures: List<Closure> = [] }
 
+pub fn Schedule.mentions_holidays(self) -> Bool {
+  @openings.any(it => it.days is :holidays) or @closures.any(it => it.days is :holidays)
+}
+
 // Which days are meant, in terms of their dates. The claims use this in place of `includes`, and it
 // shares nothing with that, so that one slip can't change both.
 pub spec fn Days.names(self, day: Int, is_holiday: Bool) -> Bool {
