@@ -1,12 +1,17 @@
 // The routes for the province's list of holidays.
 import json { Json }
 import time { Date }
-import server/http { Anyone, Request }
+import server/http { Anyone, Request, Response, Staff }
 import server/verbs { Verbs }
+import ./local_time { max_days }
 import ./paging { Paging }
+import ./relisting { NamedDate, propose_relisting }
 import ./state { database }
 
-pub fn add_routes(edit router: http.Router<Text>) { router.read("GET /holidays", list) }
+pub fn add_routes(edit router: http.Router<Text>) {
+  router.read("GET /holidays", list)
+  router.write("POST /holidays", change)
+}
 
 data HolidayView { date: Date, name: Text }
 data HolidayPage is Json { holidays: List<HolidayView>, next: Text? }
@@ -18,5 +23,17 @@ fn list(_: Anyone, request: Request, paging: Paging) -> HolidayPage {
     })
 
     HolidayPage { holidays: page.items, next: page.next }
+  })
+}
+
+// `preview` is the token of this editor's own preview, which had the same dates and names.
+data Change is Json { preview: Text, add: List<NamedDate> = [], remove: List<Date> = [] }
+
+fn change(editor: Staff<Text>, request: Request, form: Change) -> Response {
+  database.write(request, editor, (state, tx) => {
+    today = local_time.at(tx.now).date
+    relisting = propose_relisting(state, form.add, form.remove, local_time.window(today, max_days))
+    state.relist(tx, relisting, today, form.preview)
+    http.empty(204)
   })
 }

@@ -629,6 +629,8 @@ test "anyone can read the list of holidays, which is empty at first" with scenar
   })
 }
 
+const three_holidays: List<Text> = ["2027-07-01", "2027-09-06", "2027-12-25"]
+
 // It's January 7. Hull and Aylmer each have a clinic that's closed on holidays, and Chelsea's never
 // closes.
 fn with_holiday_clinics(scene: fn(TestClient, TestClient)) {
@@ -646,6 +648,7 @@ fn with_holiday_clinics(scene: fn(TestClient, TestClient)) {
     ])
 
     expect accept(eve, id).int_at("decision.accepted") == 4
+    expect change_dates(eve, adding(three_holidays)).status() == 204
     scene(eve, ann)
   })
 }
@@ -653,9 +656,13 @@ fn with_holiday_clinics(scene: fn(TestClient, TestClient)) {
 data SentHoliday is json.Json { date: Text, name: Text }
 
 // A change to the list of holidays. Its dates needn't exist.
-data Dates is json.Json { add: List<SentHoliday>? = none, remove: List<Text>? = none }
+data Dates is json.Json {
+  preview: Text? = none,
+  add: List<SentHoliday>? = none,
+  remove: List<Text>? = none,
+}
 
-fn adding(dates: [Str]) -> Dates {
+fn adding(dates: [Text]) -> Dates {
   Dates { add: dates.map(date => SentHoliday { date, name: "Day {date}" }) }
 }
 
@@ -663,6 +670,19 @@ fn removing(date: Str) -> Dates { Dates { remove: [date] } }
 
 fn preview_dates(client: TestClient, dates: Dates) -> Reply {
   client.post("/holidays/preview", json.encode(dates))
+}
+
+fn change_dates_with(client: TestClient, dates: Dates, token: Str) -> Reply {
+  client.post("/holidays", json.encode(Dates { ..dates, preview: token }))
+}
+
+fn change_dates(editor: TestClient, dates: Dates) -> Reply {
+  change_dates_with(editor, dates, preview_dates(editor, dates).text_at("preview"))
+}
+
+fn listed_dates() -> List<Text> {
+  page = anonymous().get("/holidays")
+  List.filled_by(page.int_at("holidays.size"), at => page.text_at("holidays.{at}.date"))
 }
 
 test "a holiday's preview shows the districts that would lose coverage, and changes nothing"
@@ -675,23 +695,186 @@ test "a holiday's preview shows the districts that would lose coverage, and chan
     expect periods(shown, "districts.0.lost.periods")
       == ["06-24T09:00..06-24T10:00", "06-24T14:00..06-24T17:00"]
     expect shown.int_at("districts.1.lost.minutes") == 480
-    expect anonymous().get("/holidays").json_at("holidays") == "[]"
+    expect listed_dates() == three_holidays
   })
 }
 
-// Some Thursdays in a row, from January 14.
-fn thursdays(count: Int) -> Dates {
-  first = time.Date { year: 2027, month: 1, day: 14 }.day_number()
+// Some Wednesdays in a row, from January 13.
+fn wednesdays(count: Int) -> Dates {
+  first = time.Date { year: 2027, month: 1, day: 13 }.day_number()
   dates = List.filled_by(count, at => "{time.Date.from_day_number(first + 7 * at)}")
-  adding(dates.map(date => date[..]))
+  adding(dates)
 }
 
 test "a holiday's preview lists every lost period, for up to 50 dates" with scenarios {
   with_holiday_clinics((eve, _) => {
-    shown = preview_dates(eve, thursdays(50))
+    shown = preview_dates(eve, wednesdays(50))
     expect shown.int_at("districts.0.lost.periods.size") == 100
     expect shown.int_at("districts.0.gaps.periods.size") == 10
-    expect preview_dates(eve, thursdays(51)).status() == 400
+    expect preview_dates(eve, wednesdays(51)).status() == 400
+  })
+}
+
+test "a new holiday reaches listed clinics at once, and outlasts a crash" with scenarios {
+  with_holiday_clinics((eve, _) => {
+    expect change_dates(eve, adding(["2027-06-24"])).status() == 204
+    for _ in 0..2 {
+      gaps = eve.get("/districts/hull/gaps?days=366")
+      expect periods(gaps, "gaps").has("06-23T17:00..06-25T09:00")
+      calendar = anonymous().get("/regions/west/clinics/a/calendar?from=2027-06-24&days=2")
+      expect periods(calendar, "open") == ["06-25T09:00..06-25T17:00"]
+      kill()
+      start([])
+    }
+
+    shown = preview_dates(eve, removing("2027-06-24"))
+    expect shown.json_at("losing") == "[]" and shown.int_at("districts.1.gained.minutes") == 480
+  })
+}
+
+test "one change adds and removes holidays, which are listed in date order" with scenarios {
+  with_holiday_clinics((eve, _) => {
+    dates = Dates { ..adding(["2028-01-07", "2027-01-07"]), remove: ["2027-09-06"] }
+    expect change_dates(eve, dates).status() == 204
+    expect listed_dates() == ["2027-01-07", "2027-07-01", "2027-12-25", "2028-01-07"]
+
+    first = anonymous().get("/holidays?limit=3")
+    expect anonymous().get("/holidays?cursor={first.text_at("next")}").json_at("holidays")
+      == `[{"date":"2028-01-07","name":"Day 2028-01-07"}]`
+  })
+}
+
+test "a new holiday reaches a waiting upload, and removing one can lose coverage too"
+    with scenarios {
+  with_holiday_clinics((eve, ann) => {
+    id = upload(ann, [("d", "chelsea", "holidays 10-2")])
+    rule = eve.get("/uploads/{id}/rows").json_at("rows.0.reading.schedule.open.0")
+    expect rule == `{"holidays":true,"from":"10:00","to":"14:00","ends_next_day":false}`
+    before = preview(eve, id).int_at("districts.0.lost.minutes")
+    expect change_dates(eve, adding(["2027-06-24"])).status() == 204
+    expect preview(eve, id).int_at("districts.0.lost.minutes") == before - 240
+
+    expect accept(eve, id).status() == 200
+    expect preview_dates(eve, removing("2027-06-24")).json_at("losing") == `["chelsea"]`
+  })
+}
+
+test "a change to the holidays and an upload each make the other's preview stale" with scenarios {
+  with_holiday_clinics((eve, ann) => {
+    max = start_with_editor("max")
+    dates = adding(["2027-10-11"])
+    token = preview_dates(eve, dates).text_at("preview")
+    expect accept(max, upload(ann, [("d", "chelsea", "24/7, closed holidays")])).status() == 200
+    refused = change_dates_with(eve, dates, token)
+    expect refused.status() == 409 and refused.text_at("error") == "stale_preview"
+
+    shown = preview_dates(eve, dates)
+    expect shown.text_at("districts.1.district") == "chelsea"
+    expect shown.int_at("districts.1.lost.minutes") == 1440
+    expect change_dates_with(max, dates, shown.text_at("preview")).status() == 409
+    expect listed_dates() == three_holidays
+
+    id = upload(ann, [("e", "chelsea", "Mon 9-5")])
+    waiting = preview(max, id).text_at("preview")
+    expect change_dates_with(eve, dates, shown.text_at("preview")).status() == 204
+    expect accept_with(max, id, waiting).text_at("error") == "stale_preview"
+  })
+}
+
+test "a holiday's preview only counts for its own dates, list, districts and day" with scenarios {
+  with_holiday_clinics((eve, ann) => {
+    dates = adding(["2027-06-24", "2027-10-11"])
+    var token = preview_dates(eve, dates).text_at("preview")
+    match each(0..4) {
+      0 => token = preview_dates(eve, adding(["2027-06-24"])).text_at("preview")
+      1 => expect change_dates(eve, removing("2027-12-25")).status() == 204
+      // This clinic doesn't mention holidays, but it covers for one that does.
+      2 => expect accept(eve, upload(ann, [("c", "aylmer", "closed")])).status() == 200
+      else => wait(24h)
+    }
+
+    expect change_dates_with(eve, dates, token).text_at("error") == "stale_preview"
+
+    // A change in a district that it doesn't cover doesn't matter, and nor does the dates' order.
+    token = preview_dates(eve, adding(["2027-10-11", "2027-06-24"])).text_at("preview")
+    expect accept(eve, upload(ann, [("d", "chelsea", "daily 9-5")])).status() == 200
+    expect change_dates_with(eve, dates, token).status() == 204
+  })
+}
+
+test "a bad date refuses the whole change, and its preview" with scenarios {
+  with_holiday_clinics((eve, _) => {
+    good = "2027-06-24"
+    token = preview_dates(eve, adding([good])).text_at("preview")
+    var refused: List<Dates> = [
+      Dates {},
+      Dates { add: [], remove: [] },
+      removing("2027-07-02"),
+      Dates { ..adding([good]), remove: ["2027-07-02"] },
+      adding([good, good]),
+      Dates { ..adding([good]), remove: [good] },
+      Dates { remove: ["2027-07-01", "2027-07-01"] },
+      Dates { add: [SentHoliday { date: good, name: " " }] },
+      Dates { add: [SentHoliday { date: good, name: "n".repeat(201) }] },
+    ]
+    for bad in ["2027-01-06", "2028-01-08", "2027-02-30", "2027-07-01"] {
+      refused.extend([adding([bad]), adding([good, bad])])
+    }
+
+    for dates in refused {
+      expect preview_dates(eve, dates).status() == 400
+      expect change_dates_with(eve, dates, token).status() == 400
+    }
+
+    expect listed_dates() == three_holidays
+  })
+}
+
+test "only an editor previews or changes the holidays" with scenarios {
+  with_holiday_clinics((eve, ann) => {
+    dates = adding(["2027-06-24"])
+    token = preview_dates(eve, dates).text_at("preview")
+    for (client, status) in [(ann, 403), (anonymous(), 401)] {
+      expect preview_dates(client, dates).status() == status
+      expect change_dates_with(client, dates, token).status() == status
+    }
+
+    expect listed_dates() == three_holidays
+  })
+}
+
+test "a holiday and an upload that are harmless apart can't both go in unseen" with scenarios {
+  with_holiday_clinics((eve, ann) => {
+    (id, dates) = (upload(ann, [("d", "chelsea", "24/7 except holidays")]), adding(["2027-06-26"]))
+    max = start_with_editor("max")
+    expect change_dates(eve, Dates { remove: three_holidays }).status() == 204
+    shown = [preview(max, id), preview_dates(eve, dates)]
+    expect shown.all(reply => reply.json_at("losing") == "[]")
+
+    results = simulate(only: [], () => tasks.map_index(2, at => {
+      token = shown[at].text_at("preview")
+      (if at == 0 {
+        accept_with(max, id, token)
+      } else {
+        change_dates_with(eve, dates, token)
+      }).status()
+    }))
+
+    expect results is [200, 409] | [409, 204]
+    again = if results[0] == 409 { preview(max, id) } else { preview_dates(eve, dates) }
+    expect again.json_at("losing") == `["chelsea"]`
+  })
+}
+
+test "whatever fails, a change to the holidays is saved whole or not at all" with scenarios {
+  with_holiday_clinics((eve, _) => {
+    dates = Dates { ..adding(["2027-06-24", "2027-10-11"]), remove: ["2027-07-01"] }
+    token = preview_dates(eve, dates).text_at("preview")
+    reply = simulate(() => change_dates_with(eve, dates, token))
+
+    if reply.end is :status(204) or listed_dates() != three_holidays {
+      expect listed_dates() == ["2027-06-24", "2027-09-06", "2027-10-11", "2027-12-25"]
+    }
   })
 }
 
@@ -718,7 +901,10 @@ fn set_up_region(name: Str) -> Customer {
     + "{name}-annex,{name},{district},Wed 9-5\n"
   pending = clerk.post("/uploads/csv", sheet, :text).text_at("id")
   _ = clerk.get("/uploads/{pending}/preview/{district}?exclude=2")
-  _ = preview_dates(eve, adding(["2027-07-01"]))
+  dates = List.filled_by(4, at => "2027-07-{10 + 4 * listed_dates().size + at}")
+  _ = change_dates(eve, adding(dates))
+  _ = change_dates(eve, Dates { remove: copy dates[..2] })
+  _ = preview_dates(eve, Dates { remove: copy dates[2..] })
   Customer {
     people: [clerk],
     staff: [eve],
@@ -726,6 +912,7 @@ fn set_up_region(name: Str) -> Customer {
       "/clerks/*",
       "/editors/*",
       "POST /districts",
+      "POST /holidays",
       "POST /holidays/preview",
       "POST /uploads/:id/accept",
       "POST /uploads/:id/return",

@@ -135,26 +135,41 @@ fn view_change(
 
 data HolidayChoice is Json { add: List<NamedDate> = [], remove: List<Date> = [] }
 
-data HolidayPreviewView is Json { through: Date, losing: List<Text>, districts: List<ImpactView> }
+data HolidayPreviewView is Json {
+  preview: Text,
+  through: Date,
+  losing: List<Text>,
+  districts: List<ImpactView>,
+}
 
-fn preview_holidays(_: Staff<Text>, request: Request, choice: HolidayChoice) -> HolidayPreviewView {
+fn preview_holidays(
+  editor: Staff<Text>,
+  request: Request,
+  choice: HolidayChoice,
+) -> HolidayPreviewView {
   upcoming = local_time.upcoming(Clock.now(), max_days)
   database.read(request, state => {
     relisting = propose_relisting(state, choice.add, choice.remove, upcoming.window)
-    view_relisting(state, relisting, upcoming)
+    view_relisting(state, editor.id, relisting, upcoming)
   })
 }
 
-fn view_relisting(state: State, relisting: Relisting, upcoming: Upcoming) -> HolidayPreviewView {
-  holidays = state.holiday_days()
+fn view_relisting(
+  state: State,
+  editor: Str,
+  relisting: Relisting,
+  upcoming: Upcoming,
+) -> HolidayPreviewView {
+  (holidays, relisted) = (state.holiday_days(), relisting.updated())
   districts = relisting.districts.map(hours => {
     current = Coverage { clinics: hours.schedules, holidays }
-    updated = Coverage { clinics: hours.schedules, holidays: relisting.updated }
+    updated = Coverage { clinics: hours.schedules, holidays: relisted }
     found = impact(current, updated, upcoming)
     view_impact(hours.district, found, max_lost: none, max_periods: periods_in_summary)
   })
 
   HolidayPreviewView {
+    preview: relisting.token(editor, Date.from_day_number(upcoming.window.first)),
     through: Date.from_day_number(upcoming.window.last),
     losing: districts.filter(it => it.lost.count > 0).map(it => it.district),
     districts,

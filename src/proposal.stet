@@ -5,7 +5,7 @@ import error
 import sha256
 import time { Date }
 import ./changes { are_all_changes, district_changes, DistrictChange, Entries }
-import ./state { Clinic, ClinicKey, Row, State, Upload, Verdict }
+import ./state { Clinic, ClinicKey, HolidayList, Row, State, Upload, Verdict }
 
 // `entries` are the accepted rows, as they'd be listed. Only `propose` makes one.
 pub type Proposal {
@@ -13,6 +13,7 @@ pub type Proposal {
   pub readonly verdicts: List<Verdict>,
   pub readonly entries: Entries,
   pub readonly districts: List<DistrictChange>,
+  pub readonly holidays: HolidayList,
 }
 
 // All that a preview is worked out from, and who it's shown to.
@@ -22,13 +23,22 @@ data Basis {
   upload: Text,
   verdicts: List<Verdict>,
   districts: List<DistrictChange>,
+  holidays: HolidayList,
 }
 
 Basis is Bytes { is_saved = false }
 
 // If a proposal has the token of an editor's preview, it loses no coverage that they weren't shown.
 pub fn Proposal.token(self, editor: Str, today: Date) -> Text {
-  basis = Basis { editor, today, upload: @upload, verdicts: @verdicts, districts: @districts }
+  basis = Basis {
+    editor,
+    today,
+    upload: @upload,
+    verdicts: @verdicts,
+    districts: @districts,
+    holidays: @holidays,
+  }
+
   codec.hex(sha256.sha256(bytes.encode(basis)))
 }
 
@@ -58,6 +68,7 @@ pub fn propose(state: State, id: Str, upload: Upload, excluded: [Int]) -> Propos
   }
 
   claim if succeeds { are_all_changes(state, result.entries, result.districts) }
+  claim if succeeds { result.holidays == state.holidays.entries() }
 
   if upload.decision is not none {
     fail error.conflict("that upload has been decided", code: "already_decided")
@@ -92,7 +103,13 @@ pub fn propose(state: State, id: Str, upload: Upload, excluded: [Int]) -> Propos
     }
   }
 
-  Proposal { upload: id, verdicts, entries, districts: district_changes(state, entries) }
+  Proposal {
+    upload: id,
+    verdicts,
+    entries,
+    districts: district_changes(state, entries),
+    holidays: state.holidays.all().to_list(),
+  }
 }
 
 // The row with this number, if it's clear, isn't excluded, and no later upload has replaced it.

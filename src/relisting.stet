@@ -1,10 +1,13 @@
 // What adding or removing some holidays would do to the list, and whose hours depend on it.
+import bytes { Bytes }
+import codec
 import error
+import sha256
 import time { Date, DayNumber }
 import ./calendar { Holidays, Window }
 import ./districts { are_schedules_in, clinics_in, Directory, have_their_schedules, schedules_of }
 import ./schedule { Schedule }
-import ./state { ClinicKey, Name, State }
+import ./state { ClinicKey, Holiday, HolidayList, Name, State }
 
 const max_dates = 50
 
@@ -13,8 +16,42 @@ pub data NamedDate { date: Date, name: Name }
 // The schedules of all of a district's clinics.
 pub data DistrictHours { district: Text, schedules: List<Schedule> }
 
-// `updated` are the days that would be listed. Only `propose_relisting` makes one.
-pub type Relisting { pub readonly updated: Holidays, pub readonly districts: List<DistrictHours> }
+// `current` is the list as it stands. Only `propose_relisting` makes one.
+pub type Relisting {
+  current: HolidayList,
+  pub readonly added: HolidayList,
+  pub readonly removed: List<DayNumber>,
+  pub readonly districts: List<DistrictHours>,
+}
+
+// The days that would be listed.
+pub fn Relisting.updated(self) -> Holidays {
+  claim every day: Int {
+    result.has(day)
+      == ((any (added, _) in @added { added == day })
+        or any (kept, _) in @current { kept == day and not @removed.has(kept) })
+  }
+
+  kept = @current.filter(((day, _)) => not @removed.has(day))
+  Set.of((kept + @added).map(((day, _)) => Int(day)))
+}
+
+// It's for the list and the directory as they stand, and not as they once were.
+pub spec fn Relisting.is_for(self, state: State) -> Bool {
+  @current == state.holidays.entries() and are_all_affected(state.clinics.contents(), @districts)
+}
+
+// All that a preview is worked out from, and who it's shown to.
+data Basis { editor: Text, today: Date, relisting: Relisting }
+
+Relisting is Bytes { is_saved = false }
+Basis is Bytes { is_saved = false }
+
+// If a relisting has the token of an editor's preview, it loses no coverage that they weren't
+// shown.
+pub fn Relisting.token(self, editor: Str, today: Date) -> Text {
+  codec.hex(sha256.sha256(bytes.encode(Basis { editor, today, relisting: self })))
+}
 
 // Every date has to be in `window`, so that the preview reaches it.
 pub fn propose_relisting(
@@ -23,7 +60,7 @@ pub fn propose_relisting(
   remove: [Date],
   window: Window,
 ) -> Relisting {
-  claim if succeeds { are_all_affected(state.clinics.contents(), result.districts) }
+  claim if succeeds { result.is_for(state) }
 
   (added, removed) = (add.map(it => it.date.day_number()), remove.map(it => it.day_number()))
   days = added + removed
@@ -43,9 +80,12 @@ pub fn propose_relisting(
   are_listed = removed.all(day => state.holidays.has(day))
   error.check(are_listed, "a removed date isn't listed", code: "not_listed")
 
-  kept = state.holidays.all().keys().filter(day => not removed.has(day))
   Relisting {
-    updated: Set.of((kept + added).map(day => Int(day))),
+    current: state.holidays.all().to_list(),
+    added: add
+      .sorted_by(it => it.date)
+      .map(it => (it.date.day_number(), Holiday { name: it.name })),
+    removed: removed.sorted(),
     districts: affected_districts(state),
   }
 }

@@ -1,4 +1,5 @@
 // The stored data, and the rules that every change to it follows.
+import bytes { Bytes }
 import error
 import time { Date, DayNumber }
 import server/saved_state { Tx }
@@ -8,6 +9,7 @@ import ./changes { are_all_changes, with_entries }
 import ./phrase/parse { Reading }
 import ./phrase/reading { Phrase }
 import ./proposal { Proposal }
+import ./relisting { Relisting }
 import ./schedule { Schedule }
 
 // Clerks have role 0.
@@ -93,6 +95,11 @@ pub ClinicIndexes is store.Indexes<ClinicKey, Clinic> {
 
 pub data Holiday { name: Name }
 
+pub Holiday is Bytes  // so that a token can cover it
+
+// In date order.
+pub type HolidayList = List<(DayNumber, Holiday)>
+
 pub type State {
   pub districts: store.Table<Text, District> = store.Table(),
   // `publish` is the only way to change it.
@@ -102,6 +109,7 @@ pub type State {
   // A later upload's id sorts after an earlier one's.
   pub uploads: store.Table<Text, Upload, store.InMemory, UploadIndexes> = store.Table(),
   pub rows: store.Table<(Text, Int), Row> = store.Table(),  // by upload, and number from 1
+  // `relist` is the only way to change it.
   pub readonly holidays: store.Table<DayNumber, Holiday> = store.Table(),
 }
 
@@ -117,8 +125,9 @@ pub fn State.holiday_days(self) -> Holidays {
 
 // Lists a proposal's entries, if `token` shows that the editor has previewed it today.
 pub fn State.publish(edit self, tx: Tx, proposal: Proposal, today: Date, token: Str) {
-  // The proposal is for the directory as it stands, and not as it once was.
+  // The proposal is for the directory and the holidays as they stand, and not as they once were.
   proved require are_all_changes(self, proposal.entries, proposal.districts)
+  proved require proposal.holidays == @holidays.entries()
 
   claim succeeds == (token == proposal.token(tx.user_id, today))
   claim if fails { identical(self, old self) }
@@ -135,6 +144,28 @@ pub fn State.publish(edit self, tx: Tx, proposal: Proposal, today: Date, token: 
   }
 
   for key, clinic in proposal.entries { @clinics.put(key, clinic) }
+}
+
+// Adds and removes holidays, if `token` shows that the editor has previewed that today.
+pub fn State.relist(edit self, tx: Tx, relisting: Relisting, today: Date, token: Str) {
+  proved require relisting.is_for(self)
+
+  claim succeeds == (token == relisting.token(tx.user_id, today))
+  claim if fails { identical(self, old self) }
+
+  // The list gets just the days that the preview foretold.
+  claim if succeeds {
+    every day: DayNumber {
+      (@holidays.row(day) is not none) == relisting.updated().has(day)
+    }
+  }
+
+  if token != relisting.token(tx.user_id, today) {
+    fail error.conflict("preview these dates again, as things now stand", code: "stale_preview")
+  }
+
+  for day in relisting.removed { @holidays.remove(day) }
+  for (day, holiday) in relisting.added { @holidays.put(day, holiday) }
 }
 
 pub const database = saved_state.Database<State>.new()
