@@ -10,7 +10,7 @@ import ./districts { gaps_in }
 import ./local_time { DayCount }
 import ./paging { Paging }
 import ./state { Code, database, District, Name }
-import ./views { PeriodView, ScheduleView, view_period, view_schedule }
+import ./views { DateOrNull, PeriodView, ScheduleView, view_period, view_schedule }
 
 pub fn add_routes(edit router: http.Router<Text>) {
   router.write("POST /districts", add_district)
@@ -79,13 +79,17 @@ fn show_calendar(_: Anyone, region: Str, id: Str, query: CalendarQuery) -> Calen
 }
 
 data GapsQuery is http.Query { days: DayCount = default_days }
-data GapsView is Json { minutes: Int, gaps: List<PeriodView> }
+data GapsView is Json { minutes: Int, gaps: List<PeriodView>, last_holiday: DateOrNull }
 
 fn list_gaps(_: SignedIn<Text>, request: Request, id: Str, query: GapsQuery) -> GapsView {
   upcoming = local_time.upcoming(Clock.now(), query.days)
   database.read(request, state => {
     if not state.districts.has(id) { fail error.not_found() }
     found = gaps_in(state, id, upcoming)
-    GapsView { minutes: found.count(), gaps: found.periods.map(view_period) }
+    GapsView {
+      minutes: found.count(),
+      gaps: found.periods.map(view_period),
+      last_holiday: some(state.last_holiday()),
+    }
   })
 }

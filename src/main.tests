@@ -721,6 +721,7 @@ test "a new holiday reaches listed clinics at once, and outlasts a crash" with s
     for _ in 0..2 {
       gaps = eve.get("/districts/hull/gaps?days=366")
       expect periods(gaps, "gaps").has("06-23T17:00..06-25T09:00")
+      expect gaps.text_at("last_holiday") == "2027-12-25"
       calendar = anonymous().get("/regions/west/clinics/a/calendar?from=2027-06-24&days=2")
       expect periods(calendar, "open") == ["06-25T09:00..06-25T17:00"]
       kill()
@@ -741,6 +742,26 @@ test "one change adds and removes holidays, which are listed in date order" with
     first = anonymous().get("/holidays?limit=3")
     expect anonymous().get("/holidays?cursor={first.text_at("next")}").json_at("holidays")
       == `[{"date":"2028-01-07","name":"Day 2028-01-07"}]`
+  })
+}
+
+test "previews and gaps give the list's latest date, or null" with scenarios {
+  with_holiday_clinics((eve, ann) => {
+    id = upload(ann, [("a", "hull", "24/7")])
+    for (last, change) in [
+      (`"2027-12-25"`, removing("2027-12-25")),
+      (`"2027-09-06"`, Dates { remove: ["2027-07-01", "2027-09-06"] }),
+      ("null", adding(["2027-06-24"])),
+    ] {
+      replies = [
+        ann.get("/districts/hull/gaps"),
+        preview(ann, id),
+        ann.get("/uploads/{id}/preview/hull"),
+        preview_dates(eve, change),
+      ]
+      expect replies.all(reply => reply.contains(`"last_holiday":` + last))
+      expect change_dates(eve, change).status() == 204
+    }
   })
 }
 

@@ -1,6 +1,7 @@
 // The routes that show what accepting an upload, or changing the list of holidays, would do to each
 // district's coverage.
 import error
+import format { Flat }
 import json { Json }
 import time { Date }
 import server/http { Request, SignedIn, Staff }
@@ -14,7 +15,7 @@ import ./minutes { Minutes }
 import ./proposal { Proposal, propose }
 import ./relisting { NamedDate, propose_relisting, Relisting }
 import ./state { database, editor_role, State }
-import ./views { PeriodView, view_period }
+import ./views { DateOrNull, PeriodView, view_period }
 
 // A year has hundreds of gaps, so the whole upload's preview lists only the first of each kind.
 const periods_in_summary = 10
@@ -43,6 +44,7 @@ data ImpactView is Json {
 data PreviewView is Json {
   preview: Text?,
   through: Date,
+  last_holiday: DateOrNull,
   accepted_rows: Int,
   returned_rows: Int,
   losing: List<Text>,
@@ -96,6 +98,7 @@ fn view_preview(
   PreviewView {
     preview: if caller.role >= editor_role { proposal.token(caller.id, today) } else { none },
     through: Date.from_day_number(upcoming.window.last),
+    last_holiday: some(state.last_holiday()),
     accepted_rows: proposal.entries.size,
     returned_rows: proposal.verdicts.size - proposal.entries.size,
     losing: districts.filter(it => it.lost.count > 0).map(it => it.district),
@@ -103,19 +106,24 @@ fn view_preview(
   }
 }
 
+data DistrictPreviewView is Json { impact: Flat<ImpactView>, last_holiday: DateOrNull }
+
 fn preview_district(
   caller: SignedIn<Text>,
   request: Request,
   id: Str,
   district: Str,
   choice: Choice,
-) -> ImpactView {
+) -> DistrictPreviewView {
   upcoming = local_time.upcoming(Clock.now(), max_days)
   database.read(request, state => {
     proposal = propose(state, id, access.upload(state, caller, id), choice.exclude)
     change =
       proposal.districts.first_where(it => it.district == district) else fail error.not_found()
-    view_change(change, state.holiday_days(), upcoming, max_periods: none)
+    DistrictPreviewView {
+      impact: Flat(view_change(change, state.holiday_days(), upcoming, max_periods: none)),
+      last_holiday: some(state.last_holiday()),
+    }
   })
 }
 
@@ -138,6 +146,7 @@ data HolidayChoice is Json { add: List<NamedDate> = [], remove: List<Date> = [] 
 data HolidayPreviewView is Json {
   preview: Text,
   through: Date,
+  last_holiday: DateOrNull,
   losing: List<Text>,
   districts: List<ImpactView>,
 }
@@ -171,6 +180,7 @@ fn view_relisting(
   HolidayPreviewView {
     preview: relisting.token(editor, Date.from_day_number(upcoming.window.first)),
     through: Date.from_day_number(upcoming.window.last),
+    last_holiday: some(state.last_holiday()),
     losing: districts.filter(it => it.lost.count > 0).map(it => it.district),
     districts,
   }

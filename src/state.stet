@@ -123,6 +123,10 @@ pub fn State.holiday_days(self) -> Holidays {
   Set.of(@holidays.all().keys().map(day => Int(day)))
 }
 
+pub fn State.last_holiday(self) -> Date? {
+  @holidays.all().keys().last().map(day => Date.from_day_number(day))
+}
+
 // Lists a proposal's entries, if `token` shows that the editor has previewed it today.
 pub fn State.publish(edit self, tx: Tx, proposal: Proposal, today: Date, token: Str) {
   // The proposal is for the directory and the holidays as they stand, and not as they once were.

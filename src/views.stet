@@ -102,3 +102,6 @@ fn minute_text(minute: Int) -> Text {
   date = Date.from_day_number(minute.floor_div(minutes_per_day))
   "{date}T{clock_text(minute.floor_mod(minutes_per_day))}"
 }
+
+// A field that's none is left out of JSON, but one that's `some(none)` is null.
+pub type DateOrNull = Date??
