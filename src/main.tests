@@ -982,14 +982,16 @@ test "no sequence of requests breaks a rule" (seed: request_search.Seed) with sc
   request_search.run(with_spare_editors, seed, set_up_region)
 }
 
-// A plain model of the west. All of its hours are the same each day, and start after the scene
-// does.
-table Shift | phrase: Str        | opens: Int | closes: Int {
-  morning   | "daily 7am-noon"   | 7          | 12
-  daytime   | "7j/7 de 9h à 17h" | 9          | 17
-  evening   | "daily 3pm-9pm"    | 15         | 21
-  closed    | "closed"           | 0          | 0
-  unclear   | "ask"              | 0          | 0
+// A plain model of the west. All of its hours are the same each day but a holiday, and start after
+// the scene does.
+table Shift | phrase: Str                         | usual: (Int, Int) | on_holidays: (Int, Int) {
+  morning   | "daily 7am-noon"                    | (7, 12)           | (7, 12)
+  daytime   | "7j/7 de 9h à 17h"                  | (9, 17)           | (9, 17)
+  evening   | "daily 3pm-9pm"                     | (15, 21)          | (15, 21)
+  office    | "daily 8am-4pm except holidays"     | (8, 16)           | (0, 0)
+  relief    | "daily 9am-noon. Holidays 10am-8pm" | (9, 12)           | (10, 20)
+  closed    | "closed"                            | (0, 0)            | (0, 0)
+  unclear   | "ask"                               | (0, 0)            | (0, 0)
 }
 
 type Site = a | b | c
@@ -997,52 +999,89 @@ type Town = aylmer | hull
 data Listing { town: Town, shift: Shift, upload: Int }
 type Listings = Map<Site, Listing>
 
-// `shown` is the token of the editor's last preview, with the listings as they were then.
-data Waiting { id: Text, rows: Listings, exclude: List<Int>, shown: (Text, Listings) }
+// `holidays` are days of July.
+data West { listings: Listings = Map(), holidays: Set<Int> = Set() }
 
-fn once_accepted(listings: Listings, waiting: Waiting) -> Listings {
-  var after = copy listings
-  for at, row in waiting.rows.entry_list() {
-    is_older = listings.get(row.key) is some(listed) and listed.upload > row.value.upload
-    if row.value.shift is not :unclear and not waiting.exclude.has(at + 1) and not is_older {
-      after[row.key] = row.value
+type Change = rows(id: Text, rows: Listings, exclude: List<Int>) | holiday(day: Int, adds: Bool)
+
+// `shown` is the token of the editor's last preview, with the west as it was then.
+data Waiting { change: Change, shown: (Text, West) }
+
+fn once_made(west: West, change: Change) -> West {
+  var after = copy west
+  match change {
+    :holiday(day, adds) => if adds {
+      after.holidays.add(day)
+    } else {
+      after.holidays.swap_remove(day)
+    }
+    :rows(_, rows, exclude) => for at, row in rows.entry_list() {
+      is_older = west.listings.get(row.key) is some(listed) and listed.upload > row.value.upload
+      if row.value.shift is not :unclear and not exclude.has(at + 1) and not is_older {
+        after.listings[row.key] = row.value
+      }
     }
   }
 
   after
 }
 
-fn open_hours(listings: Listings, town: Town) -> List<Int> {
-  List.filled_by(24, hour => Int(hour)).filter(hour => {
-    listings.any((_, it) => it.town == town and it.shift.opens <= hour < it.shift.closes)
+// Day 0 stands for any day outside July 1 to 3.
+fn open_hours(west: West, town: Town, day: Int) -> List<Int> {
+  List.filled_by(24, hour => Int(hour)).filter(hour => west.listings.any((_, it) => {
+    (opens, closes) = if west.holidays.has(day) { it.shift.on_holidays } else { it.shift.usual }
+    it.town == town and opens <= hour < closes
+  }))
+}
+
+// For each of days 0 to 3.
+fn lost_hours(west: West, change: Change, town: Town) -> List<List<Int>> {
+  after = once_made(west, change)
+  List.filled_by(4, day => {
+    kept = open_hours(after, town, day)
+    open_hours(west, town, day).filter(hour => not kept.has(hour))
   })
 }
 
-fn lost_hours(listings: Listings, waiting: Waiting, town: Town) -> List<Int> {
-  kept = open_hours(once_accepted(listings, waiting), town)
-  open_hours(listings, town).filter(hour => not kept.has(hour))
+fn minutes_in_a_year(hours: [List<Int>]) -> Int {
+  (hours.sum(it => it.size) + 362 * hours[0].size) * 60
+}
+
+fn dates_of(day: Int, adds: Bool) -> Dates {
+  if adds { adding(["2027-07-0{day}"]) } else { removing("2027-07-0{day}") }
 }
 
 // Returns the preview's token.
-fn check_preview(editor: TestClient, listings: Listings, waiting: Waiting) -> Text {
-  shown = preview(editor, waiting.id, waiting.exclude)
-  losing = Town.all.filter(town => not lost_hours(listings, waiting, town).is_empty())
+fn check_preview(editor: TestClient, west: West, change: Change) -> Text {
+  shown = match change {
+    :rows(id, _, exclude) => preview(editor, id, exclude)
+    :holiday(day, adds) => preview_dates(editor, dates_of(day, adds))
+  }
+
+  losing = Town.all.filter(town => minutes_in_a_year(lost_hours(west, change, town)) > 0)
   expect shown.json_at("losing") == json.encode(losing.map(town => "{town.name}"))
   for at in 0..shown.int_at("districts.size") {
     town = Town.from_name(shown.text_at("districts.{at}.district")) else panic("it's in the west")
     expect shown.int_at("districts.{at}.lost.minutes")
-      == lost_hours(listings, waiting, town).size * 60 * 366
+      == minutes_in_a_year(lost_hours(west, change, town))
   }
 
   shown.text_at("preview")
 }
 
-fn send_drawn_rows(edit rng: random.Rng, clerk: TestClient, number: Int) -> Waiting {
+fn make(editor: TestClient, change: Change, token: Str) -> Reply {
+  match change {
+    :rows(id, _, exclude) => accept_with(editor, id, token, exclude)
+    :holiday(day, adds) => change_dates_with(editor, dates_of(day, adds), token)
+  }
+}
+
+fn send_drawn_rows(edit rng: random.Rng, clerk: TestClient, number: Int) -> Change {
   var rows = Map<Site, Listing>()
   for _ in 0..=rng.below(3) {
     listing = Listing {
       town: Town.all[rng.below(2)],
-      shift: Shift.all[rng.below(5)],
+      shift: Shift.all[rng.below(7)],
       upload: number,
     }
 
@@ -1051,43 +1090,51 @@ fn send_drawn_rows(edit rng: random.Rng, clerk: TestClient, number: Int) -> Wait
 
   sheet = rows.map((site, it) => "{site.name},Clinic,{it.town.name},{it.shift.phrase}\n").join("")
   id = clerk.post("/uploads/csv", "clinic,name,district,hours\n{sheet}", :text).text_at("id")
-  Waiting { id, rows, exclude: if rng.below(4) == 0 { [1] } else { [] }, shown: ("", Map()) }
+  :rows(id: id, rows: rows, exclude: if rng.below(4) == 0 { [1] } else { [] })
 }
 
-test "previews and acceptances in any order agree with a plain model" (seed: u32) with scenarios {
+test "previews, acceptances and holidays in any order agree with a plain model" (seed: u32)
+    with scenarios {
   set_time_limit(120s)
   with_province((eve, ann, _) => {
-    var rng = random.new(seed), listings = Map<Site, Listing>(), queue = List<Waiting>()
-    for step in 0..12 {
+    var rng = random.new(seed), west = West {}, queue = List<Waiting>()
+    for step in 0..18 {
       if queue.is_empty() or rng.below(2) == 0 {
-        var sent = send_drawn_rows(edit rng, ann, step)
-        sent.shown = (check_preview(eve, listings, sent), copy listings)
-        queue.push(sent)
+        day = 1 + rng.below(3)
+        is_waiting = queue.any(it => it.change is :holiday(other, _) and other == day)
+        drawn: Change = if rng.below(3) == 0 and not is_waiting {
+          :holiday(day: day, adds: not west.holidays.has(day))
+        } else {
+          send_drawn_rows(edit rng, ann, step)
+        }
+
+        queue.push(Waiting { change: drawn, shown: (check_preview(eve, west, drawn), copy west) })
         continue
       }
 
-      waiting = queue.remove(rng.below(queue.size))
-      (token, seen) = waiting.shown
-      if rng.below(6) == 0 {
-        expect eve.post("/uploads/{waiting.id}/return", `{}`).status() == 200
+      Waiting { change, shown: (token, seen) } = queue.remove(rng.below(queue.size))
+      if change is :rows(id, _, _) and rng.below(6) == 0 {
+        expect eve.post("/uploads/{id}/return", `{}`).status() == 200
       } else {
-        reply = accept_with(eve, waiting.id, token, waiting.exclude)
-        if reply.status() == 200 {
+        (reply, done) = (make(eve, change, token), if change is :rows(_, _, _) { 200 } else { 204 })
+        if reply.status() == done {
+          expect seen.holidays == west.holidays
           expect Town.all.all(
-            town => lost_hours(listings, waiting, town) == lost_hours(seen, waiting, town)
+            town => lost_hours(west, change, town) == lost_hours(seen, change, town)
           )
         } else {
-          expect reply.text_at("error") == "stale_preview" and seen != listings
-          fresh = check_preview(eve, listings, waiting)
-          expect accept_with(eve, waiting.id, fresh, waiting.exclude).status() == 200
+          expect reply.text_at("error") == "stale_preview" and seen != west
+          expect make(eve, change, check_preview(eve, west, change)).status() == done
         }
 
-        listings = once_accepted(listings, waiting)
+        west = once_made(west, change)
       }
 
+      // It's 4 am.
       for town in Town.all {
-        expect eve.get("/districts/{town.name}/gaps?days=1").int_at("minutes")
-          == (20 - open_hours(listings, town).size) * 60
+        open = minutes_in_a_year(List.filled_by(4, day => open_hours(west, town, day)))
+        expect eve.get("/districts/{town.name}/gaps?days=366").int_at("minutes")
+          == (366 * 24 - 4) * 60 - open
       }
     }
   })
