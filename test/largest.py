@@ -1,5 +1,7 @@
 #!/usr/bin/env python3
-"""Runs the largest uploads through the built server, and kills it to see that they were saved."""
+"""Runs the largest uploads and holiday changes through the built server, and kills it to see that
+they were saved."""
+import datetime
 import json
 import os
 import subprocess
@@ -7,6 +9,7 @@ import time
 import urllib.request
 
 MAX_ROWS = 1000
+MAX_DATES = 50
 
 
 def start():
@@ -23,7 +26,7 @@ def call(path, token=None, body=None):
     data = None if body is None else json.dumps(body).encode()
     began = time.monotonic()
     with urllib.request.urlopen(urllib.request.Request(os.environ["URL"] + path, data, headers)) as reply:
-        answer = json.load(reply)
+        answer = None if reply.status == 204 else json.load(reply)
     if (took := time.monotonic() - began) > 0.2:
         print(f"{took:.1f} s for {path}")
     return answer
@@ -55,9 +58,9 @@ def accept(editor, sent):
     return preview
 
 
-def busiest_phrase(first_minute):
-    """Has the most rules that a schedule may have: 64 single minutes, on every day."""
-    starts = [13 * 60 + first_minute + 10 * n for n in range(64)]
+def busiest_phrase(first_minute, count=64):
+    """Has single minutes on every day. A schedule may have 64 rules."""
+    starts = [13 * 60 + first_minute + 10 * n for n in range(count)]
     return "daily " + ",".join(f"{m // 60}:{m % 60:02}-{m // 60}:{m % 60 + 1:02}" for m in starts)
 
 
@@ -90,13 +93,34 @@ def check(editor, clerk):
     assert upload(clerk, ["closed " + "May 1," * 1330] * 128)["held"] == 128
 
 
+def check_holidays(editor, clerk):
+    sent = upload(clerk, [busiest_phrase(0, 63) + "; closed holidays"] * MAX_ROWS)
+    assert sent["clear"] == MAX_ROWS
+    last = datetime.date.fromisoformat(accept(editor, sent)["through"])
+
+    # JSON takes six bytes for each of a name's 200, so this nearly fills the body.
+    dates = [str(last - datetime.timedelta(days=7 * n)) for n in range(MAX_DATES)]
+    change = {"add": [{"date": date, "name": "\x01" * 200} for date in dates]}
+    preview = call("/holidays/preview", editor, change)
+    assert len(preview["districts"][0]["lost"]["periods"]) == 63 * MAX_DATES
+    call("/holidays", editor, dict(change, preview=preview["preview"]))
+
+    assert call("/districts/hull/gaps?days=366", editor)["last_holiday"] == str(last)
+    assert len(call("/regions/west/clinics/c0/calendar?days=366")["open"]) == 63 * (366 - MAX_DATES)
+    gained = call("/holidays/preview", editor, {"remove": dates})["districts"][0]["gained"]
+    assert gained["minutes"] == 63 * MAX_DATES
+    assert accept(editor, upload(clerk, [busiest_phrase(0)] * MAX_ROWS))["losing"] == []
+
+
 def main():
     server = start()
     try:
         editor = log_in("eve")
         call("/districts", editor, {"id": "hull", "name": "Hull", "region": "west"})
         call("/clerks", editor, {"name": "ann", "password": "a long password", "region": "west"})
-        check(editor, log_in("ann"))
+        clerk = log_in("ann")
+        check(editor, clerk)
+        check_holidays(editor, clerk)
 
         listed = all_pages("/districts/hull/clinics", "clinics")
         server.kill()
@@ -104,6 +128,7 @@ def main():
         server = start()
         assert len(listed) == MAX_ROWS
         assert all_pages("/districts/hull/clinics", "clinics") == listed
+        assert len(all_pages("/holidays", "holidays")) == MAX_DATES
 
         server.terminate()
         assert server.wait(10) == 0, "the server didn't stop cleanly"
