@@ -1,7 +1,10 @@
 // Works out the minutes in which a schedule is open.
 import time
 import ./minutes { is_in_any, Minutes, Period }
-import ./schedule { days_follow_the_calendar, Hours, minutes_per_day, Opening, Schedule, whole_day }
+import ./schedule {
+  days_follow_the_calendar, only_holidays_follow_the_list, Hours, minutes_per_day, Opening,
+  Schedule, whole_day,
+}
 
 // The days from `first` through `last`, as `time.Date.day_number` counts them.
 pub data Window { first: time.DayNumber, last: time.DayNumber } where first <= last
@@ -257,4 +260,18 @@ pub proof fn a_closed_holiday_has_no_open_minute(
   require day * 1440 <= minute < (day + 1) * 1440
 
   claim not open_minutes(schedule, holidays, window).has(minute)
+}
+
+// A schedule that doesn't mention holidays keeps its usual hours on them.
+pub proof fn the_list_only_matters_if_mentioned(
+  schedule: Schedule,
+  holidays: Holidays,
+  others: Holidays,
+  minute: Int,
+) {
+  require not schedule.mentions_holidays()
+
+  claim is_open(schedule, holidays, minute) == is_open(schedule, others, minute)
+
+  only_holidays_follow_the_list()
 }

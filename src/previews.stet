@@ -13,7 +13,7 @@ import ./coverage { Coverage, Impact, impact, Upcoming }
 import ./local_time { max_days }
 import ./minutes { Minutes }
 import ./proposal { Proposal, propose }
-import ./relisting { NamedDate, propose_relisting, Relisting }
+import ./relisting { DistrictHours, NamedDate, propose_relisting, Relisting }
 import ./state { database, editor_role, State }
 import ./views { DateOrNull, PeriodView, view_period }
 
@@ -158,32 +158,75 @@ fn preview_holidays(
 ) -> HolidayPreviewView {
   upcoming = local_time.upcoming(Clock.now(), max_days)
   database.read(request, state => {
-    relisting = propose_relisting(state, choice.add, choice.remove, upcoming.window)
-    view_relisting(state, editor.id, relisting, upcoming)
+    proposed = propose_relisting(state, choice.add, choice.remove, upcoming.window)
+    view_relisting(state, editor.id, proposed, upcoming)
   })
 }
 
 fn view_relisting(
   state: State,
   editor: Str,
-  relisting: Relisting,
+  proposed: Relisting,
   upcoming: Upcoming,
 ) -> HolidayPreviewView {
-  (holidays, relisted) = (state.holiday_days(), relisting.updated())
-  districts = relisting.districts.map(hours => {
-    current = Coverage { clinics: hours.schedules, holidays }
-    updated = Coverage { clinics: hours.schedules, holidays: relisted }
-    found = impact(current, updated, upcoming)
-    view_impact(hours.district, found, max_lost: none, max_periods: periods_in_summary)
-  })
+  proved require proposed.is_for(state)
+
+  // No district in the province loses a minute without being named, and no other is named.
+  claim every district: Text {
+    result.losing.has(district) == any minute: Int {
+      upcoming.has(minute)
+        and relisting.would_lose(
+          state.clinics.contents(),
+          state.holiday_days(),
+          proposed.updated(),
+          district,
+          minute,
+        )
+    }
+  }
+
+  (current, updated) = (state.holiday_days(), proposed.updated())
+  districts = proposed.districts.map(hours => view_hours(hours, current, updated, upcoming))
+  prove every district: Text {
+    (any hours in proposed.districts {
+      hours.district == district and hours.loses(current, updated, upcoming)
+    })
+      == any minute: Int {
+        upcoming.has(minute)
+          and relisting.would_lose(state.clinics.contents(), current, updated, district, minute)
+      }
+  } by {
+    relisting.no_loss_is_left_out(
+      state.clinics.contents(),
+      current,
+      updated,
+      proposed.districts,
+      upcoming,
+      district,
+    )
+  }
 
   HolidayPreviewView {
-    preview: relisting.token(editor, Date.from_day_number(upcoming.window.first)),
+    preview: proposed.token(editor, Date.from_day_number(upcoming.window.first)),
     through: Date.from_day_number(upcoming.window.last),
     last_holiday: some(state.last_holiday()),
     losing: districts.filter(it => it.lost.count > 0).map(it => it.district),
     districts,
   }
+}
+
+fn view_hours(
+  hours: DistrictHours,
+  current: Holidays,
+  updated: Holidays,
+  upcoming: Upcoming,
+) -> ImpactView {
+  claim result.district == hours.district
+    and (result.lost.count > 0) == hours.loses(current, updated, upcoming)
+
+  before = Coverage { clinics: hours.schedules, holidays: current }
+  found = impact(before, Coverage { clinics: hours.schedules, holidays: updated }, upcoming)
+  view_impact(hours.district, found, max_lost: none, max_periods: periods_in_summary)
 }
 
 fn view_impact(district: Str, found: Impact, max_lost: Size?, max_periods: Size?) -> ImpactView {

@@ -4,8 +4,12 @@ import codec
 import error
 import sha256
 import time { Date, DayNumber }
-import ./calendar { Holidays, Window }
-import ./districts { are_schedules_in, clinics_in, Directory, have_their_schedules, schedules_of }
+import ./calendar { Holidays, is_open, the_list_only_matters_if_mentioned, Window }
+import ./coverage { is_covered, Upcoming }
+import ./districts {
+  are_schedules_in, clinics_in, Directory, have_their_schedules, is_served, schedules_of,
+  served_if_covered,
+}
 import ./schedule { Schedule }
 import ./state { ClinicKey, Holiday, HolidayList, Name, State }
 
@@ -62,6 +66,15 @@ pub fn propose_relisting(
 ) -> Relisting {
   claim if succeeds { result.is_for(state) }
 
+  // It adds and removes just the dates that were asked for.
+  claim if succeeds {
+    every day: DayNumber {
+      (any (listed, _) in result.added { listed == day })
+          == (any holiday in add { holiday.date.day_number() == day })
+        and result.removed.has(day) == any date in remove { date.day_number() == day }
+    }
+  }
+
   (added, removed) = (add.map(it => it.date.day_number()), remove.map(it => it.day_number()))
   days = added + removed
   error.check(
@@ -110,13 +123,31 @@ pub spec fn are_all_affected(directory: Directory, districts: [DistrictHours]) -
 fn affected_districts(state: State) -> List<DistrictHours> {
   claim are_all_affected(state.clinics.contents(), result)
 
+  affected_names(state).keys().sorted().map(district => hours_in(state, district))
+}
+
+fn affected_names(state: State) -> Set<Text> {
+  claim every district: Text {
+    result.has(district) == is_affected(state.clinics.contents(), district)
+  }
+
   var affected = Set<Text>()
   for stored in state.clinics.all() {
+    invariant every district: Text {
+      if affected.has(district) { is_affected(state.clinics.contents(), district) }
+    }
+
+    invariant every key: ClinicKey {
+      if state.clinics.row(key) is some(done) and done.schedule.mentions_holidays() {
+        _rest.rows_left().has(key) or affected.has(done.district)
+      }
+    }
+
     clinic = stored.value()
     if clinic.schedule.mentions_holidays() { affected.add(clinic.district) }
   }
 
-  affected.keys().sorted().map(district => hours_in(state, district))
+  affected
 }
 
 fn hours_in(state: State, district: Str) -> DistrictHours {
@@ -127,4 +158,86 @@ fn hours_in(state: State, district: Str) -> DistrictHours {
   schedules = schedules_of(clinics)
   proof have_their_schedules(state.clinics.contents(), district, clinics, schedules)
   DistrictHours { district, schedules }
+}
+
+// Some clinic of the district is open in that minute, and none would be with the `updated` list.
+pub spec fn would_lose(
+  directory: Directory,
+  current: Holidays,
+  updated: Holidays,
+  district: Str,
+  minute: Int,
+) -> Bool {
+  is_served(directory, current, district, minute)
+    and not is_served(directory, updated, district, minute)
+}
+
+pub spec fn DistrictHours.loses(
+  self,
+  current: Holidays,
+  updated: Holidays,
+  upcoming: Upcoming,
+) -> Bool {
+  any minute: Int {
+    upcoming.has(minute)
+      and is_covered(@schedules, current, minute)
+      and not is_covered(@schedules, updated, minute)
+  }
+}
+
+pub proof fn no_loss_is_left_out(
+  directory: Directory,
+  current: Holidays,
+  updated: Holidays,
+  districts: [DistrictHours],
+  upcoming: Upcoming,
+  district: Text,
+) {
+  require are_all_affected(directory, districts)
+
+  claim (any hours in districts {
+    hours.district == district and hours.loses(current, updated, upcoming)
+  })
+    == any minute: Int {
+      upcoming.has(minute) and would_lose(directory, current, updated, district, minute)
+    }
+
+  prove every hours in districts {
+    every minute: Int {
+      would_lose(directory, current, updated, hours.district, minute)
+        == (is_covered(hours.schedules, current, minute)
+          and not is_covered(hours.schedules, updated, minute))
+    }
+  } by {
+    served_if_covered(directory, current, hours.district, hours.schedules)
+    served_if_covered(directory, updated, hours.district, hours.schedules)
+  }
+
+  if not is_affected(directory, district) {
+    other_districts_lose_nothing(directory, current, updated, district)
+  }
+}
+
+proof fn other_districts_lose_nothing(
+  directory: Directory,
+  current: Holidays,
+  updated: Holidays,
+  district: Text,
+) {
+  require not is_affected(directory, district)
+
+  claim every minute: Int {
+    not would_lose(directory, current, updated, district, minute)
+  }
+
+  prove every schedule: Schedule {
+    every minute: Int {
+      schedule.mentions_holidays()
+        or is_open(schedule, current, minute) == is_open(schedule, updated, minute)
+    }
+  } by {
+    if not schedule.mentions_holidays() {
+      the_list_only_matters_if_mentioned(schedule, current, updated, minute)
+    }
+  }
 }

@@ -168,8 +168,24 @@ pub fn State.relist(edit self, tx: Tx, relisting: Relisting, today: Date, token:
     fail error.conflict("preview these dates again, as things now stand", code: "stale_preview")
   }
 
-  for day in relisting.removed { @holidays.remove(day) }
-  for (day, holiday) in relisting.added { @holidays.put(day, holiday) }
+  for done, removed in relisting.removed {
+    invariant every day: DayNumber {
+      (@holidays.row(day) is not none)
+        == ((old @holidays).row(day) is not none and not relisting.removed[..done].has(day))
+    }
+
+    @holidays.remove(removed)
+  }
+
+  for done, (added, holiday) in relisting.added {
+    invariant every day: DayNumber {
+      (@holidays.row(day) is not none)
+        == (((old @holidays).row(day) is not none and not relisting.removed.has(day))
+          or any (earlier, _) in relisting.added[..done] { earlier == day })
+    }
+
+    @holidays.put(added, holiday)
+  }
 }
 
 pub const database = saved_state.Database<State>.new()
