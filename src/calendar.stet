@@ -1,10 +1,7 @@
 // Works out the minutes in which a schedule is open.
 import time
 import ./minutes { is_in_any, Minutes, Period }
-import ./schedule {
-  days_follow_the_calendar, only_holidays_follow_the_list, Hours, minutes_per_day, Opening,
-  Schedule, whole_day,
-}
+import ./schedule { days_follow_the_calendar, Hours, minutes_per_day, Opening, Schedule, whole_day }
 
 // The days from `first` through `last`, as `time.Date.day_number` counts them.
 pub data Window { first: time.DayNumber, last: time.DayNumber } where first <= last
@@ -272,6 +269,4 @@ pub proof fn the_list_only_matters_if_mentioned(
   require not schedule.mentions_holidays()
 
   claim is_open(schedule, holidays, minute) == is_open(schedule, others, minute)
-
-  only_holidays_follow_the_list()
 }

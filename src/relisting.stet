@@ -7,8 +7,7 @@ import time { Date, DayNumber }
 import ./calendar { Holidays, is_open, the_list_only_matters_if_mentioned, Window }
 import ./coverage { is_covered, Upcoming }
 import ./districts {
-  are_schedules_in, clinics_in, Directory, have_their_schedules, is_served, schedules_of,
-  served_if_covered,
+  are_schedules_in, clinics_in, Directory, is_served, schedules_of, served_if_covered,
 }
 import ./schedule { Schedule }
 import ./state { ClinicKey, Holiday, HolidayList, Name, State }
@@ -154,10 +153,7 @@ fn hours_in(state: State, district: Str) -> DistrictHours {
   claim result.district == district
     and are_schedules_in(state.clinics.contents(), district, result.schedules)
 
-  clinics = clinics_in(state, district)
-  schedules = schedules_of(clinics)
-  proof have_their_schedules(state.clinics.contents(), district, clinics, schedules)
-  DistrictHours { district, schedules }
+  DistrictHours { district, schedules: schedules_of(clinics_in(state, district)) }
 }
 
 // Some clinic of the district is open in that minute, and none would be with the `updated` list.
@@ -202,6 +198,7 @@ pub proof fn no_loss_is_left_out(
       upcoming.has(minute) and would_lose(directory, current, updated, district, minute)
     }
 
+  // With either list, a district is served just when one of its schedules is open.
   prove every hours in districts {
     every minute: Int {
       would_lose(directory, current, updated, hours.district, minute)
@@ -230,6 +227,7 @@ proof fn other_districts_lose_nothing(
     not would_lose(directory, current, updated, district, minute)
   }
 
+  // None of its clinics mentions holidays, so each has the same minutes with either list.
   prove every schedule: Schedule {
     every minute: Int {
       schedule.mentions_holidays()

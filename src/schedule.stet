@@ -67,14 +67,6 @@ pub proof fn days_follow_the_calendar(days: Days, date: time.Date, is_holiday: B
   }
 }
 
-pub proof fn only_holidays_follow_the_list() {
-  claim every days: Days {
-    every day: Int {
-      days is :holidays or days.names(day, true) == days.names(day, false)
-    }
-  }
-}
-
 // `day` counts from 1970-01-01, which was a Thursday.
 pub fn Days.includes(self, day: Int, is_holiday: Bool) -> Bool {
   claim result == @names(day, is_holiday)
