@@ -100,6 +100,7 @@ Holidays in a phrase
   les jours fériés" is just the holidays. "Holiday", "férié" and "Christmas" are unknown words.
 - In lists, breaks and exceptions, holidays follow the rules for dates, and may fall on any day. So
   "Mon-Fri 9-5, Sat 9-1 except holidays" and "daily 9-5; holidays 10-2 except Dec 25" are held.
+  So is "except", straight after holiday hours, with a weekday that their clause doesn't name.
 - As with a date, it takes "and" to join holidays to weekdays. So "closed holidays, Sat 9-1" is two
   clauses, and "closed weekends, holidays" is held.
 

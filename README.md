@@ -2,7 +2,7 @@
 
 An HTTP service that reads clinics' loosely written opening hours, in English or French, into
 calendars. Regional clerks upload rows. An editor previews which districts would lose coverage, and
-then accepts the clear rows and returns the rest.
+then accepts the clear rows and returns the rest. Editors also keep the province's list of holidays.
 
 ## Running it
 Build it with `stet build`, and start it with a first editor:
@@ -46,7 +46,25 @@ noon to 1 pm. Closed the first Monday of each month.", with a list of what was a
 is held, as `samedi de 9 h à 13 h, [[sur]] [[rendez]]-[[vous]]`.
 
 **Before upgrading the service, return the uploads that are waiting.** A stored row keeps the
-reading that it was given, so one that the new release would hold could still be accepted.
+reading that it was given, so one that the new release would hold could still be accepted. Likewise,
+a row that was held for saying "holidays" stays held until it's uploaded again. Back up the data
+too, since a release from before holidays can't open what this one saves.
+
+## Holidays
+The province has one list of holidays, which is empty at first. **Editors must keep it filled.** On
+a date that isn't listed, a clinic that's "closed holidays" is shown with its usual hours. Previews
+and gaps give `last_holiday`, the list's latest date or null, to show when it's running out.
+
+**A phrase that doesn't mention holidays keeps its usual hours on them.**
+
+An editor previews a change, and then makes it. It reaches listed clinics and waiting uploads at
+once. It has 1 to 50 dates, each from today to the preview's last day, which is 365 days later:
+
+    day=$(python3 -c 'import datetime as d; print(d.date.today() + d.timedelta(30))')
+    add="\"add\": [{\"date\": \"$day\", \"name\": \"Founders' Day\"}]"
+    token=$(post $eve /holidays/preview "{$add}" | field preview)
+    post $eve /holidays "{$add, \"preview\": \"$token\"}"
+    curl -s $api/holidays
 
 ## Routes
 | Route | Who | What |
@@ -62,6 +80,9 @@ reading that it was given, so one that the new release would hold could still be
 | `GET /uploads/:id/preview/:district` | the same | All of one district's periods. It takes `exclude` too |
 | `POST /uploads/:id/accept` | editor | Takes the `preview` token from their own preview, the same `exclude`, and perhaps a `note` |
 | `POST /uploads/:id/return` | editor | Returns every row, perhaps with a `note` |
+| `POST /holidays/preview` | editor | Takes `add` (each a `date` and `name`), `remove` (dates), or both, and changes nothing. It answers as an upload's preview does, but with all of the `lost` periods |
+| `POST /holidays` | editor | Takes the same, with the `preview` token from their own preview. It answers 204, or 409 `stale_preview` |
+| `GET /holidays` | anyone | Each `date` and `name`, in date order |
 | `GET /districts/:id/gaps?days=14` | clerk, editor | When nothing will be open, for up to 366 days |
 | `GET /districts`, `/districts/:id/clinics` | anyone | The directory |
 | `GET /regions/:region/clinics/:id/calendar?from=2027-03-01&days=14` | anyone | A clinic's open periods |
@@ -77,7 +98,11 @@ A list takes `limit` and `cursor`, and has a `next` cursor until its last page.
 | Breaks | `daily 9-5, closed for lunch` | `en semaine 9h-17h, fermé de midi à 13 h` |
 | Monthly | `weekdays 9-5 except the last Friday` | `le 1er samedi du mois de 9 h à midi` |
 | Dates | `24/7, Dec 24 9-12, closed Dec 25 to Jan 2` | `7j/7 8h-20h, fermé du 24 au 26 décembre 2027` |
+| Holidays | `Mon-Fri 8am-8pm, weekends and holidays 9-4`, `24/7, closed statutory holidays` | `lun-ven 9h-17h, fermé les jours fériés` |
 | Never open | `closed permanently` | `fermé jusqu'à nouvel ordre` |
+
+**"The holidays" is held** as `ambiguous`, since it often means the Christmas break. So is `Monday
+holidays`. Write `statutory holidays` or `Mondays and holidays`, or give the dates.
 
 **Hours after a list of closed days are held** as `ambiguous`. That's "closed", then two or more
 days or dates, and then hours, as in `closed Dec 25 and Dec 31 12-5`. Put the hours first, as in
@@ -98,28 +123,38 @@ src/phrase/vocabulary.stet has every word, and NOTES.md says how the unclear cas
 **Proved**
 - A schedule's calendar has exactly the minutes that its openings give and its closures leave. None
   is on a closed date, in a night that would have started on one, or in a date's closed hours, even
-  past midnight. That includes which days a rule names, and that a date's hours replace a month's,
-  which replace the week's.
+  past midnight. That includes which days a rule names, and that a date's hours replace a holiday's,
+  which replace a month's, which replace the week's.
+- A schedule that's closed on holidays has no open minute on a listed date, even in a night that
+  runs into it, unless it gives that date its own hours. One that doesn't mention holidays has the
+  same minutes whatever is listed. That a clinic's calendar is given the stored list is only tested.
 - A district's gaps are exactly the upcoming minutes in which none of its listed clinics is open.
-- A preview is worked out from just the upload's clear rows that aren't excluded or superseded. It
+- An upload's preview is worked out from just its clear rows that aren't excluded or superseded. It
   covers each district that one of those clinics is in or would move to, with just the clinics that
   it has now and would have. It names as `losing` exactly the districts that would lose an upcoming
   minute. Reading the clock, and counting and writing out the periods, are only tested.
 - Clinics' hours change in one place only. That succeeds exactly when it's given the token for this
-  editor, this day, these rows and these districts as they stand, and it leaves just the directory
-  that the preview is worked out for. A clerk's preview has no token. That the routes pass on the
-  right editor and day, and that a stale token differs from a current one, are only tested. A token
-  is a hash and not a secret, so an editor who was set on not looking could work out their own.
+  editor, this day, these rows, and these districts and the holidays as they stand, and it leaves
+  just the directory that the preview is worked out for. A clerk's preview has no token. That the
+  routes pass on the right editor and day, and that a stale token differs from a current one, are
+  only tested. A token is a hash and not a secret, so an editor who was set on not looking could
+  work out their own.
+- The preview of a change to the holidays names as `losing` exactly the districts that would lose an
+  upcoming minute. The list changes in one place only. That succeeds exactly when it's given the
+  token for this editor, this day, this change, and the list and its districts as they stand, and it
+  leaves just the dates that the preview is worked out for. The holidays' names, which changes get
+  400, and `last_holiday` are only tested, as are the same things as for an upload.
 - Every character of a phrase but a space is part of a number or of a whole spelling in the
   vocabulary, or else the phrase is held and its word is marked. Folding case and accents, and
   building the vocabulary from its lists, are only tested.
 - A range of times is never read as over 12 hours and past midnight, unless it was found to say "the
   next day". Finding those words, the rules about 12 am, and holding hours after a list of closed
   days, are only tested.
-- Only an editor changes the directory, and a clinic's hours are always those of a clear row. They
-  are never replaced by an earlier upload's. An upload is decided once, and its rows never change.
-  That a row is stored with the reading of its whole phrase, that it's held for a wrong district or
-  a repeated clinic, and that a clerk is told truly what became of it, are only tested.
+- Only an editor changes the directory or the holidays, and a clinic's hours are always those of a
+  clear row. They are never replaced by an earlier upload's. An upload is decided once, and its rows
+  never change. That a row is stored with the reading of its whole phrase, that it's held for a
+  wrong district or a repeated clinic, and that a clerk is told truly what became of it, are only
+  tested.
 - A clerk uploads only for their own region. Looking up an upload by its id gives them their
   region's, and refuses another's just as if it didn't exist. That each route looks it up that way,
   and that no list or other reply gives one away, are only tested.
@@ -127,8 +162,9 @@ src/phrase/vocabulary.stet has every word, and NOTES.md says how the unclear cas
 The proofs are about calls that return, and take the store's word for what its tables do.
 
 **Checked on every call:** before a phrase counts as clear, both of its restatements are parsed, and
-have to give the very same schedule. If one didn't, that row would be held. That no phrase is held
-this way is only tested, on drawn phrases in both languages.
+have to give the very same schedule, and so the same minutes whatever holidays are listed. If one
+didn't, that row would be held. That no phrase is held this way is only tested, on drawn phrases in
+both languages.
 
 **Only tested:** that a phrase is read as its writer meant it, and what survives a crash. For the
 first, src/phrase/plans.tests draws what a writer means, writer.tests puts it in English or French,
