@@ -48,7 +48,7 @@ is held, as `samedi de 9 h à 13 h, [[sur]] [[rendez]]-[[vous]]`.
 **Before upgrading the service, return the uploads that are waiting.** A stored row keeps the
 reading that it was given, so one that the new release would hold could still be accepted. Likewise,
 a row that was held for saying "holidays" stays held until it's uploaded again. Back up the data
-too, since a release from before holidays can't open what this one saves.
+too, since a release from before holidays won't open data that has any.
 
 ## Holidays
 The province has one list of holidays, which is empty at first. **Editors must keep it filled.** On
