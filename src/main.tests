@@ -887,6 +887,20 @@ test "a holiday and an upload that are harmless apart can't both go in unseen" w
   })
 }
 
+test "of two changes to the holidays at once, only one is made" with scenarios {
+  with_server(() => {
+    eve = log_in("eve")
+    dates: List<Text> = ["2027-06-24", "2027-07-01"]
+    tokens = dates.map(date => preview_dates(eve, adding([date])).text_at("preview"))
+    results = simulate(only: [], () => tasks.map_index(2, at => {
+      change_dates_with(eve, adding([dates[at]]), tokens[at]).status()
+    }))
+
+    expect results.sorted() == [204, 409]
+    expect listed_dates() == [dates[if results[0] == 204 { 0 } else { 1 }]]
+  })
+}
+
 test "whatever fails, a change to the holidays is saved whole or not at all" with scenarios {
   with_holiday_clinics((eve, _) => {
     dates = Dates { ..adding(["2027-06-24", "2027-10-11"]), remove: ["2027-07-01"] }
