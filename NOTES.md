@@ -1,10 +1,7 @@
 # Notes
 
 ## Open questions
-1. Should "holidays 10-2 except Sundays" be read? Holiday hours apply on any weekday, so the reading
-   would open the very Sundays that the clerk left out. For now it's held as `ambiguous`.
-2. Should "Sat, Sun, holidays 9-4" be read? Holidays can stand wherever a weekday can, but in lists
-   they follow the rules for dates, and a comma doesn't join a date to weekdays. For now it's held.
+None.
 
 ## Rules that must always hold
 1. A clinic is never shown as open during a dated closure, even in hours that run past midnight.
@@ -18,7 +15,8 @@
    as they then stand.
 6. Only an editor changes the directory or the list of holidays. A clerk sees and sends only their
    own region's uploads.
-7. An upload is decided once, and older hours never replace newer ones.
+7. An upload is decided once, and older hours never replace newer ones, even if their clinic has been
+   taken off the directory since.
 8. A removed editor can do nothing, even after a restart. Starting the service with their name makes
    a new account, which none of their old sessions opens.
 9. At least one editor always remains, even if two remove each other at once.
@@ -26,6 +24,8 @@
     runs into it, unless it gave that date its own hours.
 11. A phrase reads the same whatever the list holds, and one that doesn't mention holidays has the
     same minutes whatever it holds.
+12. Only an editor takes a clinic off the directory, and a restart doesn't undo it.
+13. Taking a clinic off never changes any district's gaps.
 
 ## Other rules
 Times
@@ -100,9 +100,10 @@ Holidays in a phrase
   les jours fériés" is just the holidays. "Holiday", "férié" and "Christmas" are unknown words.
 - In lists, breaks and exceptions, holidays follow the rules for dates, and may fall on any day. So
   "Mon-Fri 9-5, Sat 9-1 except holidays" and "daily 9-5; holidays 10-2 except Dec 25" are held.
-  So is "except", straight after holiday hours, with a weekday that their clause doesn't name.
+  So is "except", straight after holiday hours, with a weekday that their clause doesn't name, as
+  in "holidays 10-2 except Sundays".
 - As with a date, it takes "and" to join holidays to weekdays. So "closed holidays, Sat 9-1" is two
-  clauses, and "closed weekends, holidays" is held.
+  clauses, and "closed weekends, holidays" and "Sat, Sun, holidays 9-4" are held.
 
 The list of holidays
 - A change has 1 to 50 dates, each from today to the preview's last day, so a past date stays listed.
@@ -116,7 +117,7 @@ The list of holidays
 Uploads
 - Each phrase is in one language, which is found from its words. Its messages are in that language.
 - A row replaces all of its clinic's hours. Clinics that aren't in the upload stay as they are, and
-  one that's closed for good stays listed as closed.
+  one that's closed for good stays listed as closed until an editor takes it off.
 - An id has 1 to 64 lower-case letters, digits or hyphens, and a clinic's is its region's own. A bad
   id, name or size refuses the whole upload.
 - A spreadsheet is refused if it has words outside its four columns.
@@ -130,8 +131,15 @@ Uploads
   not yet as lost coverage.
 - A preview's token only works for the editor who fetched it, and a clerk's preview has none. It
   lasts until midnight, until the hours change in a district that it covers or would now cover, or
-  until the list of holidays differs, even in a name. It isn't a secret.
+  until the list of holidays differs, even in a name. Taking a clinic off such a district ends it
+  too. It isn't a secret.
 - Losing coverage doesn't stop an editor from accepting an upload. Editors can't upload.
+
+Taking a clinic off
+- It goes by the hours that are listed, whatever uploads are waiting.
+- A waiting row for that clinic is returned as `superseded` if it was sent before the upload that
+  closed the clinic. If it was sent after that upload, accepting it lists the clinic again, even if
+  it only says "closed".
 
 Editors
 - Any editor can remove any other, whose past decisions stay as they are.
