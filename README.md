@@ -104,6 +104,9 @@ A list takes `limit` and `cursor`, and has a `next` cursor until its last page.
 **"The holidays" is held** as `ambiguous`, since it often means the Christmas break. So is `Monday
 holidays`. Write `statutory holidays` or `Mondays and holidays`, or give the dates.
 
+**Write "and" before "holidays"** when they follow weekdays, as in `Sat, Sun and holidays 9-4` or
+`closed weekends and holidays`. With only a comma, `Sat, Sun, holidays 9-4` is held.
+
 **Hours after a list of closed days are held** as `ambiguous`. That's "closed", then two or more
 days or dates, and then hours, as in `closed Dec 25 and Dec 31 12-5`. Put the hours first, as in
 `closed 12-5 on Dec 25 and Dec 31`, or write a closure for each. A single range, or one word such as

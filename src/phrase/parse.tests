@@ -348,10 +348,18 @@ test "in a list, holidays go as dates do" {
   expect hours_from("Mon-Fri 9-5, closed holidays, Sat 9-1", "07-01", days: 3) == "33-41, 57-61"
 }
 
+test "it takes 'and' to join holidays to weekdays" {
+  expect week("Sat, Sun, holidays 9-4") == "missing_hours: Sat, Sun,"
+  expect week("Sat, Sun and holidays 9-4") == "Sa 9-16, Su 9-16"
+  expect hours_from("Sat, Sun and holidays 9-4", "07-01") == "9-16"
+  expect hours_from("daily 9-5, closed weekends and holidays", "07-01", days: 4) == "33-41"
+}
+
 test "an exception that may be to just the holidays, or to just some of them, is held" {
   expect week("Mon-Fri 9-5, Sat 9-1 except holidays") == "ambiguous: Mon-Fri 9-5 | except holidays"
   expect week("daily 9-5; holidays 10-2 except Dec 25") == "ambiguous: daily 9-5 | except Dec 25"
   expect week("daily 9-5; holidays 10-2 (closed Sun)") == "ambiguous: daily 9-5 | closed Sun"
+  expect week("holidays 10-2 except Sundays") == "ambiguous: holidays 10-2 | except Sundays"
   exception = each("except Sundays", "except open Sundays 12-2")
   expect week("Mon 9-5; holidays 10-2 {exception}") == "ambiguous: holidays 10-2 | {exception}"
 }
