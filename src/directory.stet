@@ -17,6 +17,7 @@ pub fn add_routes(edit router: http.Router<Text>) {
   router.read("GET /districts", list_districts)
   router.read("GET /districts/:id/clinics", list_clinics)
   router.read("GET /regions/:region/clinics/:id/calendar", show_calendar)
+  router.write("DELETE /regions/:region/clinics/:id", remove_clinic)
   router.with(http.Options { cpu: 20s }, group => {
     group.read("GET /districts/:id/gaps", list_gaps)
   })
@@ -62,6 +63,13 @@ fn list_clinics(_: Anyone, request: Request, id: Str, paging: Paging) -> ClinicP
     })
 
     ClinicPage { clinics: page.items, next: page.next }
+  })
+}
+
+fn remove_clinic(editor: Staff<Text>, request: Request, region: Str, id: Str) -> Response {
+  database.write(request, editor, (state, _) => {
+    state.delist((region, id))
+    http.empty(204)
   })
 }
 

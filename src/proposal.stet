@@ -89,7 +89,7 @@ pub fn propose(state: State, id: Str, upload: Upload, excluded: [Int]) -> Propos
 
     (number, row) = (stored.key().1, stored.value())
     key: ClinicKey = (upload.region, row.clinic)
-    verdict = verdict_on(row, id, state.clinics.get(key), is_excluded.has(number))
+    verdict = verdict_on(row, id, state.latest_upload(key), is_excluded.has(number))
     verdicts.push(verdict)
     if verdict is :accepted {
       schedule = row.clear_schedule() else panic("only a clear row is accepted")
@@ -121,8 +121,12 @@ pub spec fn acceptable_row(
   number: Int,
 ) -> Row? {
   row = try state.rows.row((id, number))
-  is_replaced =
-    state.clinics.row((upload.region, row.clinic)) is some(listed) and id < listed.upload
+  key: ClinicKey = (upload.region, row.clinic)
+  is_replaced = match state.clinics.row(key) {
+    some(listed) => id < listed.upload
+    none => state.delistings.row(key) is some(delisting) and id < delisting.upload
+  }
+
   if row.clear_schedule() is none or excluded.has(number) or is_replaced { none } else { row }
 }
 
@@ -130,17 +134,17 @@ pub spec fn acceptable_row(
 pub spec fn may_be_listed(state: State, key: ClinicKey, entry: Clinic) -> Bool {
   state.rows.row((entry.upload, entry.row)) is some(row)
     and row.clear_schedule() == entry.schedule
-    and if state.clinics.row(key) is some(listed) { listed.upload <= entry.upload }
+    and if state.latest_upload(key) is some(latest) { latest <= entry.upload }
 }
 
-fn verdict_on(row: Row, upload_id: Str, listed: Clinic?, is_excluded: Bool) -> Verdict {
+fn verdict_on(row: Row, upload_id: Str, latest_upload: Text?, is_excluded: Bool) -> Verdict {
   claim if result is :accepted {
     row.reading.outcome is :clear(_) and row.fault is none and not is_excluded
   }
 
-  claim if result is :accepted and listed is some(clinic) { clinic.upload <= upload_id }
+  claim if result is :accepted and latest_upload is some(latest) { latest <= upload_id }
 
   if row.clear_schedule() is none { return :held }
-  if listed is some(clinic) and clinic.upload > upload_id { return :superseded }
+  if latest_upload is some(latest) and latest > upload_id { return :superseded }
   if is_excluded { :excluded } else { :accepted }
 }

@@ -55,7 +55,7 @@ pub fn Row.clear_schedule(self) -> Schedule? {
 pub type Verdict =
   | accepted
   | held
-  | superseded  // The clinic already has hours from a later upload.
+  | superseded  // A later upload has already given the clinic its hours.
   | excluded    // The row was clear, but the editor returned it.
 
 pub type Note = Text where it.size <= 2_000
@@ -93,6 +93,9 @@ pub ClinicIndexes is store.Indexes<ClinicKey, Clinic> {
   fn add_keys(edit self, _key: ClinicKey, clinic: Clinic) { @district.add(clinic.district) }
 }
 
+// What's kept of a clinic that was taken off the directory: the upload that had closed it.
+pub data Delisting { upload: Text }
+
 pub data Holiday { name: Name }
 
 pub Holiday is Bytes  // so that a token can cover it
@@ -102,9 +105,11 @@ pub type HolidayList = List<(DayNumber, Holiday)>
 
 pub type State {
   pub districts: store.Table<Text, District> = store.Table(),
-  // `publish` is the only way to change it.
+  // `publish` and `delist` are the only ways to change it.
   pub readonly clinics: store.Table<ClinicKey, Clinic, store.InMemory, ClinicIndexes> =
     store.Table(),
+  // Each clinic's latest, which stays even if the clinic is listed again.
+  pub readonly delistings: store.Table<ClinicKey, Delisting> = store.Table(),
   pub clerks: store.Table<Text, Clerk> = store.Table(),  // by member id
   // A later upload's id sorts after an earlier one's.
   pub uploads: store.Table<Text, Upload, store.InMemory, UploadIndexes> = store.Table(),
@@ -125,6 +130,11 @@ pub fn State.holiday_days(self) -> Holidays {
 
 pub fn State.last_holiday(self) -> Date? {
   @holidays.all().keys().last().map(day => Date.from_day_number(day))
+}
+
+// The upload that last gave a clinic its hours, even if it's been taken off the directory since.
+pub fn State.latest_upload(self, key: ClinicKey) -> Text? {
+  if @clinics.get(key) is some(listed) { listed.upload } else { @delistings.get(key)?.upload }
 }
 
 // Lists a proposal's entries, if `token` shows that the editor has previewed it today.
@@ -148,6 +158,17 @@ pub fn State.publish(edit self, tx: Tx, proposal: Proposal, today: Date, token: 
   }
 
   for key, clinic in proposal.entries { @clinics.put(key, clinic) }
+}
+
+// Takes a clinic off the directory. It has no opening hours, so there's no loss to preview.
+pub fn State.delist(edit self, key: ClinicKey) {
+  clinic = error.found(@clinics.get(key))
+  if not clinic.schedule.openings.is_empty() {
+    fail error.conflict("its clerk has to upload it as closed first", code: "has_hours")
+  }
+
+  @delistings.put(key, Delisting { upload: clinic.upload })
+  @clinics.remove(key)
 }
 
 // Adds and removes holidays, if `token` shows that the editor has previewed that today.
@@ -195,11 +216,12 @@ pub State is saved_state.Stored {
 
   fn rules(before: State, after: State, edit tx: Tx) {
     // A new table won't compile until it's listed here.
-    State { districts, clinics, clerks, uploads, rows, holidays } = after
+    State { districts, clinics, delistings, clerks, uploads, rows, holidays } = after
 
     by_editor = tx.role >= editor_role
     only_editors = districts.all_changes(before.districts, (_, _, _) => by_editor)
       and clinics.all_changes(before.clinics, (_, _, _) => by_editor)
+      and delistings.all_changes(before.delistings, (_, _, _) => by_editor)
       and clerks.all_changes(before.clerks, (_, _, _) => by_editor)
       and holidays.all_changes(before.holidays, (_, _, _) => by_editor)
     kept_only_editors =
@@ -241,12 +263,23 @@ pub State is saved_state.Stored {
       tx.keeps_rule("a clinic's hours are those of a clear row", from_clear_rows)
     proved require kept_from_clear_rows
 
-    only_newer = clinics.all_changes(before.clinics, (_, was, now) => {
-      was is none
-        or (was is some(old_entry) and now is some(entry) and old_entry.upload <= entry.upload)
+    only_closed = clinics.all_changes(before.clinics, (_, was, now) => match (was, now) {
+      (some(removed), none) => removed.schedule.openings.is_empty()
+      else => true
     })
 
+    kept_only_closed = tx.keeps_rule("a clinic that has opening hours stays listed", only_closed)
+    proved require kept_only_closed
+
+    only_newer = clinics.all_changes(before.clinics, (key, _, _) => is_no_older(before, after, key))
+      and delistings.all_changes(before.delistings, (key, _, _) => is_no_older(before, after, key))
     kept_only_newer = tx.keeps_rule("older hours never replace newer ones", only_newer)
     proved require kept_only_newer
   }
+}
+
+// A clinic's latest upload is never forgotten, and never goes back to an earlier one.
+fn is_no_older(before: State, after: State, key: ClinicKey) -> Bool {
+  was = before.latest_upload(key) else return true
+  after.latest_upload(key) is some(now) and was <= now
 }

@@ -107,3 +107,37 @@ test "older hours never replace newer ones" {
   list_clinic(edit state, "u2", "24/7")
   expect not is_allowed(state, editor_role, it => list_clinic(edit it, "u1", "Mon 9-5"))
 }
+
+const main_key: ClinicKey = ("west", "main")
+
+// Main is listed with these hours, from upload u2.
+fn with_clinic(hours: Str) -> State {
+  var state = with_upload()
+  add_upload(edit state, "u2", "west", hours)
+  list_clinic(edit state, "u2", hours)
+  state
+}
+
+fn take_off(edit state: State, upload: Str) {
+  state.clinics.remove(main_key)
+  state.delistings.put(main_key, Delisting { upload })
+}
+
+test "only an editor takes a clinic off, and only one that has no opening hours" {
+  expect is_allowed(with_clinic("closed"), editor_role, it => take_off(edit it, "u2"))
+  expect not is_allowed(with_clinic("closed"), clerk_role, it => take_off(edit it, "u2"))
+  expect not is_allowed(State {}, clerk_role, it => take_off(edit it, "u2"))
+  expect not is_allowed(with_clinic("Mon 9-5"), editor_role, it => take_off(edit it, "u2"))
+}
+
+test "taking a clinic off makes no room for older hours" {
+  var state = with_clinic("closed")
+  expect not is_allowed(state, editor_role, it => it.clinics.remove(main_key))
+  expect not is_allowed(state, editor_role, it => take_off(edit it, "u1"))
+
+  take_off(edit state, "u2")
+  add_upload(edit state, "u3", "west", "24/7")
+  expect not is_allowed(state, editor_role, it => it.delistings.remove(main_key))
+  expect not is_allowed(state, editor_role, it => list_clinic(edit it, "u1", "Mon 9-5"))
+  expect is_allowed(state, editor_role, it => list_clinic(edit it, "u3", "24/7"))
+}
