@@ -1054,6 +1054,50 @@ test "an upload from before a clinic closed can't bring it back, but a later one
   })
 }
 
+test "taking a clinic off makes only its own district's previews stale" with scenarios {
+  with_closed_clinics((eve, ann, _) => {
+    (hull, aylmer) = (upload(ann, [("a", "hull", "24/7")]), upload(ann, [("b", "aylmer", "24/7")]))
+    tokens = [hull, aylmer][..].map(id => preview(eve, id).text_at("preview"))
+    expect take_off(eve, "parc").status() == 204
+    expect accept_with(eve, hull, tokens[0]).text_at("error") == "stale_preview"
+    expect accept_with(eve, aylmer, tokens[1]).status() == 200
+  })
+}
+
+test "a clinic that reopens just as it's taken off never loses its new hours" with scenarios {
+  with_closed_clinics((eve, ann, _) => {
+    id = upload(ann, [("parc", "hull", "Sat 9-1")])
+    token = preview(eve, id).text_at("preview")
+    results = simulate(only: [], () => tasks.map_index(2, at => {
+      (if at == 0 { accept_with(eve, id, token) } else { take_off(eve, "parc") }).status()
+    }))
+
+    expect results is [200, 409] | [409, 204]
+    if results[0] == 409 {
+      expect clinic_ids("hull") == ["main"]
+      expect accept(eve, id).status() == 200
+    }
+
+    expect periods(anonymous().get("/regions/west/clinics/parc/calendar?days=7"), "open")
+      == ["01-09T09:00..01-09T13:00"]
+  })
+}
+
+test "whatever fails, taking a clinic off is kept once it's acknowledged, and older hours stay out"
+    with scenarios {
+  with_closed_clinics((eve, ann, _) => {
+    older = upload(ann, [("parc", "hull", "24/7")])
+    expect accept(eve, upload(ann, [("parc", "hull", "closed")])).status() == 200
+    reply = simulate(() => take_off(eve, "parc"))
+
+    if reply.end is :status(204) or clinic_ids("hull") != ["main", "parc"] {
+      expect clinic_ids("hull") == ["main"]
+    }
+
+    expect preview(eve, older).int_at("accepted_rows") == 0
+  })
+}
+
 // Each customer's set-up gets an editor to remove, since adding one takes a restart.
 fn with_spare_editors(scene: fn()) {
   with_server(() => {
