@@ -1201,7 +1201,7 @@ table Shift | phrase: Str                         | usual: (Int, Int) | on_holid
 
 type Site = a | b | c
 type Town = aylmer | hull
-data Listing { town: Town, shift: Shift, upload: Int }
+data Listing { town: Town, shift: Shift, upload: Int, is_taken_off: Bool = false }
 type Listings = Map<Site, Listing>
 
 // `holidays` are days of July.
@@ -1298,8 +1298,25 @@ fn send_drawn_rows(edit rng: random.Rng, clerk: TestClient, number: Int) -> Chan
   :rows(id: id, rows: rows, exclude: if rng.below(4) == 0 { [1] } else { [] })
 }
 
-test "previews, acceptances and holidays in any order agree with a plain model" (seed: u32)
-    with scenarios {
+fn check_taking_off(editor: TestClient, edit west: West, site: Site) {
+  reply = take_off(editor, site.name)
+  if edit west.listings.get(site) is some(listing) and not listing.is_taken_off {
+    listing.is_taken_off = listing.shift is :closed
+    expect reply.status() == if listing.is_taken_off { 204 } else { 409 }
+  } else {
+    expect reply.status() == 404
+  }
+}
+
+fn listed_in(west: West, town: Town) -> List<Text> {
+  Site.all
+    .filter(site => west.listings.get(site) is some(it) and it.town == town and not it.is_taken_off)
+    .map(site => "{site.name}")
+}
+
+test "previews, acceptances, holidays and removals in any order agree with a plain model" (
+  seed: u32,
+) with scenarios {
   set_time_limit(120s)
   with_province((eve, ann, _) => {
     var rng = random.new(seed), west = West {}, queue = List<Waiting>()
@@ -1335,8 +1352,13 @@ test "previews, acceptances and holidays in any order agree with a plain model" 
         west = once_made(west, change)
       }
 
+      for site in Site.all {
+        if rng.below(2) == 0 { check_taking_off(eve, edit west, site) }
+      }
+
       // It's 4 am.
       for town in Town.all {
+        expect clinic_ids(town.name) == listed_in(west, town)
         open = minutes_in_a_year(List.filled_by(4, day => open_hours(west, town, day)))
         expect eve.get("/districts/{town.name}/gaps?days=366").int_at("minutes")
           == (366 * 24 - 4) * 60 - open
