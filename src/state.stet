@@ -6,6 +6,7 @@ import server/saved_state { Tx }
 import server/store
 import ./calendar { Holidays }
 import ./changes { are_all_changes, with_entries }
+import ./districts { is_served }
 import ./phrase/parse { Reading }
 import ./phrase/reading { Phrase }
 import ./proposal { Proposal }
@@ -162,6 +163,31 @@ pub fn State.publish(edit self, tx: Tx, proposal: Proposal, today: Date, token: 
 
 // Takes a clinic off the directory. It has no opening hours, so there's no loss to preview.
 pub fn State.delist(edit self, key: ClinicKey) {
+  claim succeeds == ((old @clinics).row(key) is some(listed) and listed.schedule.openings.size == 0)
+  claim if fails { identical(self, old self) }
+
+  // Just that clinic goes, and the uploads and holidays stay as they are.
+  claim if succeeds {
+    every other: ClinicKey {
+      @clinics.row(other) == if other == key { none } else { (old @clinics).row(other) }
+    }
+  }
+
+  claim identical(self, State { ..old self, clinics: @clinics, delistings: @delistings })
+
+  // So the same rows are superseded as before, and a new upload isn't.
+  claim every any_key: ClinicKey { @latest_upload(any_key) == (old self).latest_upload(any_key) }
+
+  // No district's gaps change, whatever holidays are ever listed.
+  claim every holidays: Holidays {
+    every district: Text {
+      every minute: Int {
+        is_served(@clinics.contents(), holidays, district, minute)
+          == is_served((old @clinics).contents(), holidays, district, minute)
+      }
+    }
+  }
+
   clinic = error.found(@clinics.get(key))
   if not clinic.schedule.openings.is_empty() {
     fail error.conflict("its clerk has to upload it as closed first", code: "has_hours")
