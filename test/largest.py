@@ -1,6 +1,6 @@
 #!/usr/bin/env python3
-"""Runs the largest uploads and holiday changes through the built server, and kills it to see that
-they were saved."""
+"""Runs the largest uploads and holiday changes through the built server, takes a whole upload's
+clinics off, and kills it to see that all of that was saved."""
 import datetime
 import json
 import os
@@ -19,13 +19,14 @@ def start():
     return server
 
 
-def call(path, token=None, body=None):
+def call(path, token=None, body=None, method=None):
     headers = {"content-type": "application/json"}
     if token:
         headers["authorization"] = f"Bearer {token}"
     data = None if body is None else json.dumps(body).encode()
     began = time.monotonic()
-    with urllib.request.urlopen(urllib.request.Request(os.environ["URL"] + path, data, headers)) as reply:
+    request = urllib.request.Request(os.environ["URL"] + path, data, headers, method=method)
+    with urllib.request.urlopen(request) as reply:
         answer = None if reply.status == 204 else json.load(reply)
     if (took := time.monotonic() - began) > 0.2:
         print(f"{took:.1f} s for {path}")
@@ -46,8 +47,8 @@ def log_in(name):
     return call("/login", body={"name": name, "password": "a long password"})["token"]
 
 
-def upload(clerk, phrases):
-    rows = [{"clinic": f"c{n}", "name": f"Clinic {n}", "district": "hull", "hours": hours}
+def upload(clerk, phrases, prefix="c"):
+    rows = [{"clinic": f"{prefix}{n}", "name": f"Clinic {n}", "district": "hull", "hours": hours}
             for n, hours in enumerate(phrases)]
     return call("/uploads", clerk, {"rows": rows})
 
@@ -112,6 +113,15 @@ def check_holidays(editor, clerk):
     assert accept(editor, upload(clerk, [busiest_phrase(0)] * MAX_ROWS))["losing"] == []
 
 
+def check_taking_off(editor, clerk):
+    """Leaves the directory as it was. Returns an older upload of the clinics that it took off."""
+    older = upload(clerk, ["24/7"] * MAX_ROWS, prefix="closed")
+    accept(editor, upload(clerk, ["closed permanently"] * MAX_ROWS, prefix="closed"))
+    for n in range(MAX_ROWS):
+        call(f"/regions/west/clinics/closed{n}", editor, method="DELETE")
+    return older
+
+
 def main():
     server = start()
     try:
@@ -119,6 +129,7 @@ def main():
         call("/districts", editor, {"id": "hull", "name": "Hull", "region": "west"})
         call("/clerks", editor, {"name": "ann", "password": "a long password", "region": "west"})
         clerk = log_in("ann")
+        older = check_taking_off(editor, clerk)
         check(editor, clerk)
         check_holidays(editor, clerk)
 
@@ -129,6 +140,7 @@ def main():
         assert len(listed) == MAX_ROWS
         assert all_pages("/districts/hull/clinics", "clinics") == listed
         assert len(all_pages("/holidays", "holidays")) == MAX_DATES
+        assert accept(editor, older)["returned_rows"] == MAX_ROWS
 
         server.terminate()
         assert server.wait(10) == 0, "the server didn't stop cleanly"
