@@ -48,7 +48,8 @@ is held, as `samedi de 9 h à 13 h, [[sur]] [[rendez]]-[[vous]]`.
 **Before upgrading the service, return the uploads that are waiting.** A stored row keeps the
 reading that it was given, so one that the new release would hold could still be accepted. Likewise,
 a row that was held for saying "holidays" stays held until it's uploaded again. Back up the data
-too, since a release from before holidays won't open data that has any.
+too, since an earlier release won't open data that uses something newer, such as a holiday or a
+clinic that's been taken off.
 
 ## Holidays
 The province has one list of holidays, which is empty at first. **Editors must keep it filled.** On
@@ -65,6 +66,17 @@ once. It has 1 to 50 dates, each from today to the preview's last day, which is 
     token=$(post $eve /holidays/preview "{$add}" | field preview)
     post $eve /holidays "{$add, \"preview\": \"$token\"}"
     curl -s $api/holidays
+
+## Taking a clinic off
+An editor can take off a clinic that has closed for good, or was listed under a mistyped id. **Its
+clerk has to upload it as closed first**, as in `closed permanently`, and that upload has to be
+accepted. The clinic then has no opening hours to lose, so taking it off needs no preview:
+
+    curl -s -X DELETE $api/regions/west/clinics/main -H "Authorization: Bearer $eve"
+
+It leaves its district's list, and its calendar gets 404. Decided uploads still show its rows. An
+upload that was sent before the one that closed it can't bring it back. If it reopens, its clerk
+sends a new upload with the same id, in any district of the region.
 
 ## Routes
 | Route | Who | What |
@@ -86,6 +98,7 @@ once. It has 1 to 50 dates, each from today to the preview's last day, which is 
 | `GET /districts/:id/gaps?days=14` | clerk, editor | When nothing will be open, for up to 366 days |
 | `GET /districts`, `/districts/:id/clinics` | anyone | The directory |
 | `GET /regions/:region/clinics/:id/calendar?from=2027-03-01&days=14` | anyone | A clinic's open periods |
+| `DELETE /regions/:region/clinics/:id` | editor | Takes a clinic off the directory, and answers 204. One with any opening hours gets 409 `has_hours`, even if they're all past or all closed. One that isn't listed in that region gets 404 |
 | `GET /healthz` | anyone | Whether it's up |
 
 A list takes `limit` and `cursor`, and has a `next` cursor until its last page.
@@ -142,6 +155,10 @@ src/phrase/vocabulary.stet has every word, and NOTES.md says how the unclear cas
   routes pass on the right editor and day, and that a stale token differs from a current one, are
   only tested. A token is a hash and not a secret, so an editor who was set on not looking could
   work out their own.
+- Taking a clinic off succeeds exactly when it's listed and has no opening hours. It removes just
+  that clinic, leaves the uploads as they are, and changes no district's gaps, whatever holidays are
+  listed. No other change removes a clinic that has opening hours. That the route passes on the
+  right region and id, and which refusal it gives, are only tested.
 - The preview of a change to the holidays names as `losing` exactly the districts that would lose an
   upcoming minute. The list changes in one place only. That succeeds exactly when it's given the
   token for this editor, this day, this change, and the list and its districts as they stand, and it
@@ -154,10 +171,10 @@ src/phrase/vocabulary.stet has every word, and NOTES.md says how the unclear cas
   next day". Finding those words, the rules about 12 am, and holding hours after a list of closed
   days, are only tested.
 - Only an editor changes the directory or the holidays, and a clinic's hours are always those of a
-  clear row. They are never replaced by an earlier upload's. An upload is decided once, and its rows
-  never change. That a row is stored with the reading of its whole phrase, that it's held for a
-  wrong district or a repeated clinic, and that a clerk is told truly what became of it, are only
-  tested.
+  clear row. They are never replaced by an earlier upload's, even once the clinic has been taken
+  off. An upload is decided once, and its rows never change. That a row is stored with the reading
+  of its whole phrase, that it's held for a wrong district or a repeated clinic, and that a clerk is
+  told truly what became of it, are only tested.
 - A clerk uploads only for their own region. Looking up an upload by its id gives them their
   region's, and refuses another's just as if it didn't exist. That each route looks it up that way,
   and that no list or other reply gives one away, are only tested.
