@@ -136,50 +136,60 @@ days or dates, and then hours, as in `closed Dec 25 and Dec 31 12-5`. Put the ho
 src/phrase/vocabulary.stet has every word, and NOTES.md says how the unclear cases are settled.
 
 ## What's proved, and what isn't
-**Proved**
-- A schedule's calendar has exactly the minutes that its openings give and its closures leave. None
-  is on a closed date, in a night that would have started on one, or in a date's closed hours, even
-  past midnight. That includes which days a rule names, and that a date's hours replace a holiday's,
-  which replace a month's, which replace the week's.
-- A schedule that's closed on holidays has no open minute on a listed date, even in a night that
-  runs into it, unless it gives that date its own hours. One that doesn't mention holidays has the
-  same minutes whatever is listed. That a clinic's calendar is given the stored list is only tested.
-- A district's gaps are exactly the upcoming minutes in which none of its listed clinics is open.
-- An upload's preview is worked out from just its clear rows that aren't excluded or superseded. It
-  covers each district that one of those clinics is in or would move to, with just the clinics that
-  it has now and would have. It names as `losing` exactly the districts that would lose an upcoming
-  minute. Reading the clock, and counting and writing out the periods, are only tested.
-- Clinics' hours change in one place only. That succeeds exactly when it's given the token for this
-  editor, this day, these rows, and these districts and the holidays as they stand, and it leaves
-  just the directory that the preview is worked out for. A clerk's preview has no token. That the
-  routes pass on the right editor and day, and that a stale token differs from a current one, are
-  only tested. A token is a hash and not a secret, so an editor who was set on not looking could
-  work out their own.
-- Taking a clinic off succeeds exactly when it's listed and has no opening hours. It removes just
-  that clinic, leaves the uploads as they are, and changes no district's gaps, whatever holidays are
-  listed. No other change removes a clinic that has opening hours. That the route passes on the
-  right region and id, and which refusal it gives, are only tested.
-- The preview of a change to the holidays names as `losing` exactly the districts that would lose an
-  upcoming minute. The list changes in one place only. That succeeds exactly when it's given the
-  token for this editor, this day, this change, and the list and its districts as they stand, and it
-  leaves just the dates that the preview is worked out for. The holidays' names, which changes get
-  400, and `last_holiday` are only tested, as are the same things as for an upload.
-- Every character of a phrase but a space is part of a number or of a whole spelling in the
-  vocabulary, or else the phrase is held and its word is marked. Folding case and accents, and
-  building the vocabulary from its lists, are only tested.
-- A range of times is never read as over 12 hours and past midnight, unless it was found to say "the
-  next day". Finding those words, the rules about 12 am, and holding hours after a list of closed
-  days, are only tested.
-- Only an editor changes the directory or the holidays, and a clinic's hours are always those of a
-  clear row. They are never replaced by an earlier upload's, even once the clinic has been taken
-  off. An upload is decided once, and its rows never change. That a row is stored with the reading
-  of its whole phrase, that it's held for a wrong district or a repeated clinic, and that a clerk is
-  told truly what became of it, are only tested.
-- A clerk uploads only for their own region. Looking up an upload by its id gives them their
-  region's, and refuses another's just as if it didn't exist. That each route looks it up that way,
-  and that no list or other reply gives one away, are only tested.
+**Proved.** The proofs about open hours start from a clinic's schedule, as the service read it. They
+don't show that the phrase was read rightly, and REVIEWS.md lists some that aren't.
 
-The proofs are about calls that return, and take the store's word for what its tables do.
+Calendars and gaps
+- A calendar has exactly the minutes that the schedule opens and doesn't close. A date's hours
+  replace a holiday's, which replace a month's, which replace the week's.
+- Nothing is open on a closed date, in a night that would have started on one, or in a date's closed
+  hours, even past midnight.
+- A clinic that's closed on holidays isn't open on a listed date, even in a night that runs into it,
+  unless it gives that date its own hours. The list makes no difference to a clinic whose hours
+  don't mention holidays.
+- A district's gaps are exactly the upcoming minutes in which none of its listed clinics is open.
+
+Previews
+- An upload's preview counts just its clear rows that aren't excluded or superseded. A clinic that
+  moves counts in both districts.
+- The preview of an upload, or of a change to the holidays, names as `losing` exactly the districts
+  that would lose an open minute by its last day. **It looks only 366 days ahead**, so a later loss
+  isn't shown.
+- Accepting an upload, or changing the holidays, needs a matching preview token, and then makes just
+  the change that the token was worked out for. A clerk's preview has no token.
+- What makes a token match is only tested: that it comes from this editor's preview of this change,
+  made today, and that the districts' hours and the holidays haven't changed since. A token isn't a
+  secret, so an editor who was set on not looking could work out their own.
+
+The directory
+- Only an editor changes the directory or the holidays.
+- A clinic's hours are always those of a clear row. An earlier upload never replaces them, even once
+  the clinic has been taken off.
+- An upload is decided once, and its rows never change.
+- A clinic can be taken off exactly when it's listed and has no opening hours. That removes just
+  that clinic, leaves the uploads as they are, and changes no district's gaps. Nothing removes a
+  clinic that has opening hours.
+- A clerk uploads only for their own region. Looking up another region's upload is refused just as
+  if it didn't exist. That each route looks uploads up that way, and that no list or other reply
+  gives one away, are only tested.
+
+Phrases
+- A phrase with anything but numbers, known words and signs, and spaces is held, and each unknown
+  word is marked. Ignoring case and accents, and building the vocabulary from its lists, are only
+  tested.
+- A range of times is never read as over 12 hours and past midnight, unless it was found to say "the
+  next day". Finding those words, and the other reasons for holding a phrase, are only tested.
+
+The proofs are about calls that return, and take the store's word for what its tables do. These jobs
+around them are only tested:
+- Signing in, and who becomes an editor or a clerk.
+- Reading the clock, and handing the proved code the right caller, clinic, rows and days. That
+  includes giving a clinic's calendar the stored list of holidays.
+- Storing each row with the reading of its whole phrase, and holding it for a wrong district or a
+  repeated clinic.
+- Checking a change's dates, and keeping the holidays' names.
+- Writing the replies: the periods that are open, `lost`, `gained` or `gaps`, their counts,
+  `last_holiday`, the marked words, which refusal is given, and what became of each row.
 
 **Checked on every call:** before a phrase counts as clear, both of its restatements are parsed, and
 have to give the very same schedule, and so the same minutes whatever holidays are listed. If one
