@@ -311,6 +311,24 @@ test "anyone can read a clinic's hours and calendar once they're accepted" with 
   })
 }
 
+test "a row whose closed hours may be taken for opening hours changes nothing" with scenarios {
+  with_province((eve, ann, _) => {
+    expect accept(eve, upload(ann, [("a", "hull", "Mon-Fri 9am-5pm")])).status() == 200
+    id = upload(ann, [
+      ("a", "hull", "Mon-Fri 9am-5pm, closed Dec 24 1pm-5pm and Dec 31 1pm-5pm"),
+      ("b", "hull", "Sat 9am-1pm"),
+    ])
+
+    expect statuses(ann, id) == "held clear"
+    expect ann.get("/uploads/{id}/rows").text_at("rows.0.reading.held.code") == "ambiguous"
+    expect preview(eve, id).json_at("losing") == "[]"
+    expect accept(eve, id).status() == 200
+    expect statuses(ann, id) == "returned accepted"
+    calendar = anonymous().get("/regions/west/clinics/a/calendar?from=2027-12-31&days=1")
+    expect periods(calendar, "open") == ["12-31T09:00..12-31T17:00"]
+  })
+}
+
 test "a district's gaps start now, on the province's clock" with scenarios {
   with_province((eve, ann, _) => {
     id = upload(ann, [("a", "hull", "weekdays 9-5, closed for lunch"), ("b", "hull", "Tue 11-7")])

@@ -371,3 +371,56 @@ test "a break cuts holiday hours as it does a date's" {
   expect lists_shared_break(phrase)
   expect not lists_shared_break("holidays 10-2, closed 12-1; Mon-Fri 9-5; Dec 24 9-3")
 }
+
+fn after_usual_hours(rest: Str) -> Text {
+  if language_of(rest) is :fr { "lun-ven 9h-17h, {rest}" } else { "Mon-Fri 9am-5pm, {rest}" }
+}
+
+fn is_ambiguous(phrase: Str) -> Bool { week(phrase).starts_with("ambiguous: ") }
+
+test "hours that may be a second closure's are held" {
+  rest = each(
+    "closed Dec 24 1pm-5pm and Dec 31 1pm-5pm",
+    "closed Dec 24 1pm-5pm, Dec 31 1pm-5pm",
+    "closed Dec 24 1pm-5pm; Dec 31 1pm-5pm",
+    "fermé le 24 décembre de 13h à 17h et le 31 décembre de 13h à 17h",
+    "closed 1pm-5pm on Dec 24 and 2pm-5pm on Dec 31",
+    "closed for lunch 12-1 Mon-Thu and 12-2 Fri",
+    "closed weekends and 1pm-5pm on Wednesdays",
+    "fermé le midi et le mercredi de 13h à 17h",
+    "closed for lunch (Fridays 12-2)",
+    "closed Dec 25 24 hours; Dec 26 24 hours",
+  )
+  expect is_ambiguous(after_usual_hours(rest))
+}
+
+test "hours that may be those of the closure before them are held" {
+  rest = each(
+    "closed Dec 24 (Friday) from 1pm to 5pm",
+    "July 1 to August 31: closed Fridays 1pm-5pm",
+    "fermé du 1er juillet au 31 août le vendredi de 13h à 17h",
+    "fermé les vendredis 2 et 9 juillet de 13h à 17h",
+    "closed Thu-Fri, July 1 and 2, 1pm-5pm",
+    "closed Sundays/holidays 12-5",
+    "closed Dec 24, 1pm-5pm, Dec 25 and Dec 26",
+  )
+  expect is_ambiguous(after_usual_hours(rest))
+  expect is_ambiguous("daily 9-5, closed holidays/Sundays 12-5")
+}
+
+test "hours after a closure are read if they say open or closed, or are set apart from it" {
+  (rest, date, hours) = each(
+    ("closed Dec 24 1pm-5pm and closed Dec 31 1pm-5pm", "12-24", "9-13"),
+    ("closed Dec 24 1pm-5pm and closed Dec 31 1pm-5pm", "12-31", "9-13"),
+    ("closed Dec 24 1pm-5pm and open Dec 31 9am-noon", "12-24", "9-13"),
+    ("closed Dec 24 1pm-5pm and open Dec 31 9am-noon", "12-31", "9-12"),
+    ("closed Dec 24 1pm-5pm. Dec 31 9am-noon", "12-24", "9-13"),
+    ("closed Dec 24 1pm-5pm. Dec 31 9am-noon", "12-31", "9-12"),
+    ("closed Dec 25; Dec 24 9am-noon", "12-24", "9-12"),
+    ("Sun closed, Dec 24 9am-noon", "12-24", "9-12"),
+    ("closed for lunch, Fri 9am-3pm", "01-08", "9-15"),
+    ("closed Wed 1pm-5pm, Sat 9am-1pm", "01-09", "9-13"),
+    ("closed Wed 1pm-5pm, Sat 9am-1pm", "01-13", "9-13"),
+  )
+  expect hours_from(after_usual_hours(rest), date) == hours
+}
