@@ -690,3 +690,94 @@ test "closed hours are held after several days, and read after one day or before
 
   expect clear_count > 1_500
 }
+
+const all_week: List<Int> = [1, 2, 3, 4, 5, 6, 7]
+
+// The usual hours are from 8 am to 6 pm. Returns their words too.
+fn plan_with_usual_hours(edit writer: Writer, weekdays: [Int], rules: [Rule]) -> (Plan, Text) {
+  times: List<Times> = [Times { start: 8 * 60, end: 18 * 60 }]
+  usual = Rule { opens: true, when: :weekdays(copy weekdays), times }
+  plan = Plan { today, holidays: draw_holidays(edit writer.rng, today), rules: [usual] + rules }
+  (plan, writer.clause(usual).text)
+}
+
+fn draw_afternoon(edit rng: random.Rng) -> Times {
+  start = 13 + rng.below(3)
+  Times { start: start * 60, end: (start + 1 + rng.below(3)) * 60 }
+}
+
+fn expect_held_or_means(phrase: Str, plan: Plan) {
+  if read_checked(phrase, today).outcome is :clear(clear) {
+    expect_means(phrase, clear.schedule, plan)
+  }
+}
+
+// A lunch, some whole days or some days' hours, and the ways in which a clerk may go on from it to
+// another closure. README.md gives the ways that start opening hours.
+fn write_first_closure(edit writer: Writer) -> (Rule, Text, Text) {
+  joins = "$1 & $2|$1/$2|$1 ($2)"
+  (when, times) = (draw_days_among(edit writer.rng, all_week), draw_afternoon(edit writer.rng))
+  (days, hours) = (writer.when(when), writer.times(times))
+  match writer.rng.below(4) {
+    0 => (
+      Rule { opens: false, when: :weekdays(all_week), times: [Times { start: 720, end: 780 }] },
+      writer.say("closed for lunch", "fermé le midi"),
+      joins,
+    )
+    1 => (
+      Rule { opens: false, when, times: [] },
+      writer.say("closed $1|except $1", "fermé $1|sauf $1", days),
+      "{joins}|$1, $2|$1\n$2",
+    )
+    else => (
+      Rule { opens: false, when, times: [times] },
+      writer.say(
+        "closed $1 $2|closed $2 $1|$1: closed $2",
+        "fermé $1 $2|fermé $2 $1|$1 : fermé $2",
+        days,
+        hours,
+      ),
+      "{joins}|$1, $2|$1\n$2|$1; $2",
+    )
+  }
+}
+
+test "a second closure that doesn't repeat 'closed' still closes its hours, or the phrase is held" {
+  set_time_limit(120s)
+  var writer = Writer { rng: random.new(12), is_french: each(false, true), is_careful: true }
+  for _ in 0..2_000 {
+    (first, first_words, joins) = write_first_closure(edit writer)
+    (when, times) = (draw_days_among(edit writer.rng, all_week), draw_afternoon(edit writer.rng))
+    if would_be_one_date(first.when, when) { continue }
+    second = Rule { opens: false, when, times: [times] }
+    (plan, usual) = plan_with_usual_hours(edit writer, all_week, [first, second])
+    words = writer.say("$1 $2|$2 $1", "$1 $2|$2 $1", writer.when(when), writer.times(times))
+    expect_held_or_means("{usual}, {writer.say(joins, joins, first_words, words)}", plan)
+  }
+}
+
+test "a closure that names its dates and their weekday closes just those dates, or is held" {
+  set_time_limit(120s)
+  var writer = Writer { rng: random.new(13), is_french: each(false, true), is_careful: true }
+  for _ in 0..1_000 {
+    first = later(today, writer.rng.below(21))
+    dates = List.filled_by(1 + writer.rng.below(3), week => later(first, 7 * week))
+    times = draw_afternoon(edit writer.rng)
+    rules = dates.map(date => Rule { opens: false, when: :dates(date, date), times: [times] })
+    (plan, usual) = plan_with_usual_hours(edit writer, all_week, rules)
+    (weekday, hours) = (writer.when(:weekdays([first.weekday()])), writer.times(times))
+    list = rules.map(rule => writer.when(rule.when)).join(" & ")
+    closure = if writer.rng.below(3) == 0 {
+      writer.say("closed $1 $2|closed $1/$2", "fermé $1 $2|fermé $1/$2", weekday, list)
+    } else {
+      writer.say(
+        "closed $1 $2|closed $1, $2|closed $1 ($2)|$1: closed $2",
+        "fermé $1 $2|fermé $1, $2|fermé $1 ($2)|$1 : fermé $2",
+        writer.when(:dates(first, dates[dates.size - 1])),
+        weekday,
+      )
+    }
+
+    expect_held_or_means("{usual}, {closure} {hours}", plan)
+  }
+}
