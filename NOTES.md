@@ -26,6 +26,9 @@ None.
     same minutes whatever it holds.
 12. Only an editor takes a clinic off the directory, and a restart doesn't undo it.
 13. Taking a clinic off never changes any district's gaps.
+14. Hours that a phrase closes are never listed as opening hours, within the limits that README.md
+    gives.
+15. Words about certain dates never change the hours of the rest of the year, within those limits.
 
 ## Other rules
 Times
@@ -84,6 +87,14 @@ Closures
 - Days after "except", or closed in brackets, are held if they could be an exception to just the
   hours before them and would close other hours too, as in "Mon-Fri 9-5, Sat 9-1 except July 1-31".
 - A phrase with closures and no opening hours is held, unless it only says "closed".
+
+Where a closure stops (README.md has the rules)
+- "Except Sunday" is a closure too. But in "daily except Sunday 9-5", the hours are those of "daily".
+- A slash or a bracket isn't a comma there, and the period of "Dec." or "p.m." isn't a full stop. If
+  several signs come between, one that sets the hours apart is enough, even with "and" after it.
+- "Hours" and "opening hours" don't say "open". "For lunch" and "24 hours" are a closure's hours.
+- A weekday has hours once an earlier clause has given it weekly ones. "The first Sunday" is a day
+  of the month, and not a weekday.
 
 Holidays in a phrase
 - A holiday closure works as a dated one does, with both of its nights.

@@ -125,6 +125,19 @@ days or dates, and then hours, as in `closed Dec 25 and Dec 31 12-5`. Put the ho
 `closed 12-5 on Dec 25 and Dec 31`, or write a closure for each. A single range, or one word such as
 `weekends`, is no list.
 
+**Hours straight after a closure are held** as `ambiguous` unless they say "open" or "closed",
+whether they come before or after their own days. So `closed Dec 24 1pm-5pm and Dec 31 1pm-5pm` is
+held. Repeat "closed", as in `closed Dec 24 1pm-5pm and closed Dec 31 1pm-5pm`, or add "open", as in
+`closed Dec 24 1pm-5pm and open Dec 31 9am-noon`. In just four cases they need neither word, and
+**are read as opening hours, even if the clerk meant them as closed**:
+
+| When | Example, after `Mon-Fri 9am-5pm,` |
+|-|-|
+| A full stop comes between | `closed Dec 24 1pm-5pm. Dec 31 9am-noon` |
+| A semicolon comes between, and the closure doesn't have both days and hours | `closed Dec 25; Dec 24 9am-noon` |
+| A comma or a line break comes between, and the closure is a break that names no days, or ends with "closed" | `closed for lunch, Fri 9am-3pm` or `Sun closed, Dec 24 9am-noon` |
+| They're only for weekdays that have no hours yet | `closed Wed 1pm-5pm, Sat 9am-1pm` |
+
 **Likely slips of am and pm are held** as `unclear_time`, in closures too:
 - A range of over 12 hours that runs past midnight, as in `9am-5am`, unless it says `the next day`
   or `le lendemain`.

@@ -1,7 +1,5 @@
 // Puts a phrase's clauses together as one schedule, and holds it if they contradict each other.
-import /src/schedule {
-  Closure, Days, Hours, minutes_per_day, Opening, Schedule, Weekday, whole_day,
-}
+import /src/schedule { Closure, Days, Hours, minutes_per_day, Opening, Schedule, whole_day }
 import ./clauses { Clause }
 import ./findings { Assumption, Hold, Problem }
 
@@ -29,7 +27,7 @@ pub fn assemble(clauses: [Clause], edit assumptions: List<Assumption>) -> Schedu
   for at, clause in clauses {
     check_exception(clauses[..at], clause, edit assumptions)
     check_scope(clauses, at)
-    if opens(clause) { out_of_reach = before_last_break }
+    if clause.opens() { out_of_reach = before_last_break }
     if clause.days.is_empty() { before_last_break = sources.size }
     match clause.effect {
       :opens | :opens_instead => for days in clause.days {
@@ -67,13 +65,9 @@ fn hold(problem: Problem, clauses: [Clause]) -> Hold {
   Hold { problem, marks }
 }
 
-fn opens(clause: Clause) -> Bool { clause.effect is :opens | :opens_instead }
+fn opens_holidays(clause: Clause) -> Bool { clause.opens() and clause.days.has(:holidays) }
 
-fn opens_holidays(clause: Clause) -> Bool { opens(clause) and clause.days.has(:holidays) }
-
-fn closes_whole_days(clause: Clause) -> Bool { not opens(clause) and clause.hours.is_empty() }
-
-fn weekdays_of(clause: Clause) -> List<Weekday> { clause.days.flat_map(days => days.weekdays()) }
+fn closes_whole_days(clause: Clause) -> Bool { not clause.opens() and clause.hours.is_empty() }
 
 // An exception that follows a closure may be an exception to the closure, and so mean "open".
 fn check_exception(earlier: [Clause], clause: Clause, edit assumptions: List<Assumption>) {
@@ -81,15 +75,15 @@ fn check_exception(earlier: [Clause], clause: Clause, edit assumptions: List<Ass
   previous = earlier.last() else fail hold(:ambiguous, [clause])
 
   // "Holidays 10-2 except Sundays" would close the other Sundays, and open the ones that it means.
-  if opens_holidays(previous) and weekdays_of(clause).any(it => not weekdays_of(previous).has(it)) {
+  if opens_holidays(previous) and clause.weekdays().any(it => not previous.weekdays().has(it)) {
     fail hold(:ambiguous, [previous, clause])
   }
 
-  if opens(previous) or (opens(clause) and closes_whole_days(previous)) { return }
+  if previous.opens() or (clause.opens() and closes_whole_days(previous)) { return }
 
   // The spec's own example is "closed for lunch, except the first Monday" (see NOTES.md).
   is_like_example =
-    previous.days.is_empty() and closes_whole_days(clause) and weekdays_of(clause).is_empty()
+    previous.days.is_empty() and closes_whole_days(clause) and clause.weekdays().is_empty()
   if not is_like_example { fail hold(:ambiguous, [previous, clause]) }
   _ = assumptions.push_unique(:except_means_closed)
 }
@@ -99,7 +93,7 @@ fn check_scope(clauses: [Clause], at: Int) {
   exception = clauses[at]
   is_attached = exception.effect is :excepts or exception.is_in_brackets
   if not (is_attached and closes_whole_days(exception)) { return }
-  own = clauses[..at].find_last_where(opens) else return
+  own = clauses[..at].find_last_where(clause => clause.opens()) else return
 
   // That's a conflict, whichever hours it's an exception to.
   if exception.days.has(:holidays) and clauses.any(opens_holidays) { return }
@@ -117,7 +111,7 @@ fn check_scope(clauses: [Clause], at: Int) {
 }
 
 fn takes_hours_from(closed: Days, clause: Clause) -> Bool {
-  opens(clause) and clause.days.any(days => match (closed, days) {
+  clause.opens() and clause.days.any(days => match (closed, days) {
     // A closed weekday only loses its weekly hours.
     (:weekly(_), :monthly(_, _) | :dated(_, _)) => false
     // A date that has its own hours is no holiday, and holiday hours are meant to give way.
@@ -141,7 +135,7 @@ fn remaining_days(
       and replaces_hours(other, clauses[..position])
     if is_replaced { _ = assumptions.push_unique(:replaces_usual_hours) }
     if is_replaced or closes_whole_days(other) {
-      taken = weekdays_of(other)
+      taken = other.weekdays()
       kept.retain(day => not taken.has(day))
       if kept.is_empty() { fail hold(:conflict, [clauses[at], other]) }
     }
@@ -151,8 +145,8 @@ fn remaining_days(
 }
 
 fn is_narrower(clause: Clause, broader: Clause) -> Bool {
-  (few, many) = (weekdays_of(clause), weekdays_of(broader))
-  opens(clause) and opens(broader) and 0 < few.size < many.size and few.all(day => many.has(day))
+  (few, many) = (clause.weekdays(), broader.weekdays())
+  clause.opens() and broader.opens() and 0 < few.size < many.size and few.all(day => many.has(day))
 }
 
 // After "Mon-Fri 9-5", "Wed 9-12" replaces Wednesday's hours, but "Wed 6pm-9pm" adds to them.

@@ -1,7 +1,7 @@
 // Reads a phrase as clauses, each of which opens or closes some days or hours. Every word has to
 // fit in one, and where there are two ways to fit them, the phrase is held.
 import time { Date }
-import /src/schedule { Days, Hours, whole_day }
+import /src/schedule { Days, Hours, Weekday, whole_day }
 import ./cursor { Cursor }
 import ./dates { read_dates }
 import ./days { weekdays_between }
@@ -18,14 +18,22 @@ pub type Effect =
   | excepts  // "except Wednesday", which doesn't say in so many words that it's closed
   | closes_for_good
 
-// One that closes hours and has no days is a break in the hours before it.
+// One that closes hours and has no days is a break in the hours before it. `start` and `end` say
+// where it is among the phrase's words, and `runs` where its lists are.
 pub data Clause {
   effect: Effect,
   days: List<Days>,
   hours: List<Hours>,
   span: Span,
   is_in_brackets: Bool,
+  start: Int,
+  end: Int,
+  runs: List<Run>,
 }
+
+pub fn Clause.opens(self) -> Bool { @effect is :opens | :opens_instead }
+
+pub fn Clause.weekdays(self) -> List<Weekday> { @days.flat_map(days => days.weekdays()) }
 
 const lunch_hour = Hours { start: 12 * 60, end: 13 * 60 }
 
@@ -265,7 +273,16 @@ fn Reader.note_list(edit self, start: Int, is_days: Bool, has_seam: Bool) {
 fn Reader.add(edit self, effect: Effect, days: [Days], hours: [Hours]) {
   span = @cursor.span_since(@since)
   is_in_brackets = @cursor.edge(@since - 1 - @cursor.at) is some(:bracket_start)
-  @clauses.push(Clause { effect, days: copy days, hours: copy hours, span, is_in_brackets })
+  @clauses.push(Clause {
+    effect,
+    days: copy days,
+    hours: copy hours,
+    span,
+    is_in_brackets,
+    start: @since,
+    end: @cursor.at,
+    runs: @seams.runs,
+  })
 }
 
 fn Reader.hold(self, problem: Problem) -> Hold { @cursor.hold(problem, @since) }

@@ -3,6 +3,7 @@ import time { Date }
 import /src/schedule { Schedule }
 import ./assemble { assemble }
 import ./clauses { read_clauses }
+import ./closure_ends { check_closure_ends }
 import ./cursor { Cursor }
 import ./days { check_holidays_are_plain }
 import ./findings { Assumption, Hold }
@@ -50,5 +51,8 @@ fn parse_known_words(tokens: [Token], today: Date) -> Clear {
   clauses = read_clauses(edit cursor, today)
   var assumptions = copy cursor.assumptions
   schedule = assemble(clauses, edit assumptions)
+
+  // This comes last, so that a phrase with a plainer fault is held for that.
+  check_closure_ends(tokens, clauses)
   Clear { schedule, assumptions }
 }

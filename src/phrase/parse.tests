@@ -129,7 +129,7 @@ test "an exception is read if it closes the same days either way, or can only be
   expect week("Mon 9-5, Sat 9-1 except the first Saturday") == "Mo 9-17"
   expect week("Mon 9-5, Sat 9-1, except March 1 and 6") == ""
   expect week("Mon 9-5, Sat 9-1, closed March 1-6") == ""
-  expect week("weekends 9-5 except Sunday, first Sunday 10-2") == "Sa 9-17, Su 10-14"
+  expect week("weekends 9-5 except Sunday; first Sunday 10-2") == "Sa 9-17, Su 10-14"
 }
 
 test "a season that follows some hours isn't taken for the start of a closure" {
@@ -423,4 +423,48 @@ test "hours after a closure are read if they say open or closed, or are set apar
     ("closed Wed 1pm-5pm, Sat 9am-1pm", "01-13", "9-13"),
   )
   expect hours_from(after_usual_hours(rest), date) == hours
+}
+
+test "each kind of closure is ended by just its own signs" {
+  (closure, enough) = each(
+    ("closed Dec 24 1pm-5pm", "."),
+    ("Dec 24: closed 1pm-5pm", "."),
+    ("closed for lunch on the first Monday", "."),
+    ("closed Dec 24 24 hours", "."),
+    ("closed holidays", ".;"),
+    ("except the first Monday", ".;"),
+    ("Dec 24 closed all day", ".;"),
+    ("Dec 24 closed", ".;,\n"),
+    ("closed for lunch", ".;,\n"),
+    ("closed 12pm-1pm", ".;,\n"),
+  )
+  sign = each(".", ";", ",", "\n", "/", "(", ")")
+  phrase = after_usual_hours("{closure}{sign} Fri 9am-3pm")
+  expect week(phrase)
+    == if enough.contains(sign) {
+      week(after_usual_hours("{closure}. Open Fri 9am-3pm"))
+    } else {
+      "ambiguous: {closure} | Fri 9am-3pm"
+    }
+
+  plain = each("open Fri 9am-3pm", "Fri open 9am-3pm", "open 9am-3pm Fri", "Sat 9am-3pm")
+  expect parse(after_usual_hours("{closure}{sign} {plain}"), today).outcome is :clear(_)
+}
+
+test "without a sign or 'open', hours after a closure are only read for weekdays that have none" {
+  closed = "closed Dec 24 1pm-5pm and"
+  hours = each("Fri-Sat", "Sat and holidays", "the first Saturday", "July 3", "hours: Fri")
+  expect is_ambiguous("Mon-Fri 9am-5pm, {closed} {hours} 6pm-9pm")
+  expect week("Mon 9-5, {closed} weekends 6pm-9pm") == "Mo 9-17, Sa 18-21, Su 18-21"
+  expect week("{closed} Mon 9-5, Mon 6pm-9pm") == "Mo 9-17, Mo 18-21"
+  expect week("first Monday 9-5, {closed} Mon-Tue 1-5") == "Mo 9-17, Tu 13-17"
+}
+
+test "one sign between a closure and hours is enough, but not an abbreviation's period" {
+  expect week("Mon-Tue 9-5 (closed for lunch), Tue 9-3") == "Mo 9-12, Mo 13-17, Tu 9-15"
+  expect is_ambiguous("Mon-Fri 9-5, closed Dec 24 1 p.m.-5 p.m. Dec 31 1 p.m.-5 p.m.")
+}
+
+test "an exception inside a clause isn't a closure that the next clause's hours follow" {
+  expect week("weekends except Sunday 9-5, March 1 9-12") == "Mo 9-12, Sa 9-17"
 }

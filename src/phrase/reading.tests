@@ -361,7 +361,7 @@ test "nor is one that closes a range of dates, or hours past midnight, in either
   language = each(Language.all)
   var writer = Writer { rng: random.new(4), is_french: language is :fr, is_careful: true }
   var nights_in_ranges = 0
-  for _ in 0..5_000 {
+  for _ in 0..7_000 {
     rule = draw_dated_closure(edit writer.rng, today)
     :dates(first, last) = rule.when else panic("it's dated")
     (closure, others) = (writer.clause(rule).text, random_phrase(edit writer.rng, language))
@@ -557,7 +557,7 @@ test "two lists of days that meet are read as a sentence for each day would be, 
   set_time_limit(120s)
   var writer = Writer { rng: random.new(6), is_french: each(false, true), is_careful: true }
   var clear_count = 0
-  for _ in 0..10_000 {
+  for _ in 0..16_000 {
     usual = writer.say("|daily 8am-6pm; ", "|7j/7 8h-18h; ")
     (first, second) = write_two_lists(edit writer)
 

@@ -11,7 +11,7 @@ pub data Run { is_days: Bool, start: Int, end: Int, has_seam: Bool }
 
 // `runs` are those of the clause being read. `doubt` is where an earlier one starts, if it can
 // spare its end and the clauses have run together since. `last_days` end the clause before.
-pub type Seams { runs: List<Run> = [], doubt: Int? = none, last_days: Run? = none }
+pub type Seams { pub readonly runs: List<Run> = [], doubt: Int? = none, last_days: Run? = none }
 
 pub fn Seams.new() -> Seams { Seams {} }
 

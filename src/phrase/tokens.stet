@@ -3,8 +3,9 @@ import time
 import ./pieces { Piece, Span }
 import ./vocabulary { english_lexicon, french_lexicon, Language, Lexicon, Word }
 
-// A bracket or a line break is read as a comma, but says more about where a clause starts or ends.
-pub type Edge = bracket_start | bracket_end | line_end
+// A semicolon is read as a full stop, and the others as commas, but they differ in what they say
+// about where a clause starts or ends.
+pub type Edge = bracket_start | bracket_end | line_end | slash | semicolon
 
 pub data Token { word: Word, span: Span, edge: Edge? = none }
 
@@ -50,7 +51,7 @@ pub fn tokenize(phrase: Str, language: Language) -> List<Token> {
     tokens.push(Token {
       word,
       span,
-      edge: if word is :comma { edge_of(all[at].key) } else { none },
+      edge: if word is :comma | :stop { edge_of(all[at].key) } else { none },
     })
 
     at += size
@@ -63,6 +64,8 @@ table edge_of(key: Str) -> Edge? {
   "("  => :bracket_start
   ")"  => :bracket_end
   "\n" => :line_end
+  "/"  => :slash
+  ";"  => :semicolon
   else => none
 }
 

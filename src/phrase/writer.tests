@@ -22,7 +22,12 @@ pub fn Writer.plan(edit self, plan: Plan) -> Text {
   // Among several openings, an exception may be to just the one before it.
   may_except = not @is_careful or plan.rules.count(rule => rule.opens) == 1
   for rule in plan.rules {
-    clause = @clause(rule, follows_hours: may_except and previous?.rule.opens == true)
+    clause = @clause(
+      rule,
+      follows_hours: may_except and previous?.rule.opens == true,
+      says_open: @is_careful and previous?.rule.closes_some_hours() == true,
+    )
+
     if previous is some(before) { phrase.add(@separator(before, clause)) }
     phrase.add(clause.text)
     previous = clause
@@ -30,6 +35,9 @@ pub fn Writer.plan(edit self, plan: Plan) -> Text {
 
   phrase
 }
+
+// Hours that follow such a closure may be closed too, even across a semicolon.
+fn Rule.closes_some_hours(self) -> Bool { not (@opens or @is_lunch or @times.is_empty()) }
 
 pub data Clause { rule: Rule, shape: Text, text: Text }
 
@@ -58,7 +66,7 @@ pub fn would_be_one_date(before: When, after: When) -> Bool {
 }
 
 // D stands for the days, and H for the hours.
-fn Writer.shape(edit self, rule: Rule, follows_hours: Bool) -> Text {
+fn Writer.shape(edit self, rule: Rule, follows_hours: Bool, says_open: Bool) -> Text {
   if rule.is_lunch {
     @say("closed for lunch|closed H|lunch H", "fermé pour le dîner|fermé H|pause H")
   } else if rule.times.is_empty() {
@@ -70,6 +78,8 @@ fn Writer.shape(edit self, rule: Rule, follows_hours: Bool) -> Text {
   } else if not rule.opens {
     if @is_hasty() { return @say("closed H D", "fermé H D") }
     @say("closed D H|D closed H", "fermé D H|D fermé H")
+  } else if says_open {
+    @say("open D H|D open H", "ouvert D H|D ouvert H")
   } else if @is_hasty() {
     @say("H D|open H D", "H D|ouvert H D")
   } else {
@@ -77,8 +87,13 @@ fn Writer.shape(edit self, rule: Rule, follows_hours: Bool) -> Text {
   }
 }
 
-pub fn Writer.clause(edit self, rule: Rule, follows_hours: Bool = false) -> Clause {
-  shape = @shape(rule, follows_hours)
+pub fn Writer.clause(
+  edit self,
+  rule: Rule,
+  follows_hours: Bool = false,
+  says_open: Bool = false,
+) -> Clause {
+  shape = @shape(rule, follows_hours, says_open)
   days = if rule.is_lunch { "" } else { @when(rule.when) }
   joiner = @say(" and |, | & ", " et |, ")
   hours = rule.times.map(times => @times(times)).join(joiner)

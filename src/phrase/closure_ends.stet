@@ -1,0 +1,50 @@
+// Holds a phrase whose words don't settle where a closure stops. In "closed Dec 24 1-5 and Dec 31
+// 1-5", the second hours may be closed too, so listing them could send someone to a locked door.
+import ./clauses { Clause }
+import ./findings { Hold }
+import ./tokens { Token }
+
+pub fn check_closure_ends(tokens: [Token], clauses: [Clause]) {
+  for at, closure in clauses {
+    if closure.opens() { continue }
+
+    // In "daily except Sunday 9-5", it stops at the hours of the clause that it's inside.
+    if at > 0 and clauses[at - 1].span == closure.span { continue }
+    opening = clauses.get(at + 1) else break
+    if opening.opens() and may_be_closed_hours(tokens, closure, opening, clauses[..at]) {
+      fail Hold { problem: :ambiguous, marks: [closure.span, opening.span] }
+    }
+  }
+}
+
+fn may_be_closed_hours(
+  tokens: [Token],
+  closure: Clause,
+  opening: Clause,
+  earlier: [Clause],
+) -> Bool {
+  says_open = tokens[opening.start..opening.end].any(token => token.word is :open)
+  is_set_apart = tokens[closure.end..opening.start].any(sign => ends_closure(sign, closure, tokens))
+  not (says_open or is_set_apart or is_for_new_weekdays(opening, earlier))
+}
+
+fn ends_closure(sign: Token, closure: Clause, tokens: [Token]) -> Bool {
+  match (sign.word, sign.edge) {
+    (:stop, some(:semicolon)) => closure.days.is_empty() or not gives_hours(closure)
+    (:stop, _) => true
+    (:comma, none | some(:line_end)) =>
+      closure.days.is_empty() or tokens[closure.end - 1].word is :closed
+    else => false
+  }
+}
+
+// "For lunch" gives hours without a list of them, and "24 hours" is a list that's read as none.
+fn gives_hours(closure: Clause) -> Bool {
+  not closure.hours.is_empty() or closure.runs.any(run => not run.is_days)
+}
+
+// There would be nothing to close on weekdays that have no hours yet.
+fn is_for_new_weekdays(opening: Clause, earlier: [Clause]) -> Bool {
+  taken = earlier.filter(clause => clause.opens()).flat_map(clause => clause.weekdays())
+  opening.days.all(days => days is :weekly(weekdays) and not weekdays.any(day => taken.has(day)))
+}
