@@ -468,3 +468,26 @@ test "one sign between a closure and hours is enough, but not an abbreviation's 
 test "an exception inside a clause isn't a closure that the next clause's hours follow" {
   expect week("weekends except Sunday 9-5, March 1 9-12") == "Mo 9-12, Sa 9-17"
 }
+
+test "a weekday in brackets after a closed date doesn't start opening hours" {
+  rest = each(
+    "closed July 3 (Saturday) 9am-noon",
+    "fermé le 3 juillet (samedi) de 9h à 12h",
+    "closed July 3 (Saturday 9am-noon)",
+    "closed July 3 (Saturday) open 9am-noon",
+    "closed July 3-4, (Sat-Sun) 9am-noon",
+    "July 3 closed (Saturday) 9am-noon",
+  )
+  expect is_ambiguous(after_usual_hours(rest))
+}
+
+test "a weekday starts opening hours if it's outside the brackets, or doesn't follow a date" {
+  rest = each(
+    "(closed July 3) Sat 9am-noon",
+    "closed July 3. (Sat 9am-noon)",
+    "closed July 3 (open Sat 9am-noon)",
+    "closed July 2 1pm-5pm (Sat 9am-noon)",
+    "closed July 3 and holidays (Sat 9am-noon)",
+  )
+  expect hours_from(after_usual_hours(rest), "01-09") == "9-12"
+}
