@@ -781,3 +781,34 @@ test "a closure that names its dates and their weekday closes just those dates, 
     expect_held_or_means("{usual}, {closure} {hours}", plan)
   }
 }
+
+fn draw_usual_weekdays(edit rng: random.Rng) -> List<Int> {
+  var week = copy all_week
+  rng.shuffle(edit week)
+  week[..1 + rng.below(7)].sorted()
+}
+
+test "a closed date's weekdays in brackets change no other date, whatever the usual hours are" {
+  var writer = Writer { rng: random.new(14), is_french: each(false, true), is_careful: false }
+  for _ in 0..1_000 {
+    first = later(today, writer.rng.below(35))
+    last = later(first, writer.rng.below(3))
+    rule = Rule {
+      opens: false,
+      when: :dates(first, last),
+      times: [draw_afternoon(edit writer.rng)],
+    }
+
+    (plan, usual) = plan_with_usual_hours(edit writer, draw_usual_weekdays(edit writer.rng), [rule])
+    closure = writer.say(
+      "closed $1|except $1|$1 closed|closed $1,",
+      "fermé $1|sauf $1|$1 fermé|fermé $1,",
+      writer.when(rule.when),
+    )
+
+    weekdays = writer.when(:weekdays(first.through(last).map(date => Int(date.weekday()))))
+    forms = "($1) $2|($1), $2|($1 $2)|($1: $2)"
+    rest = writer.say(forms, forms, weekdays, writer.times(rule.times[0]))
+    expect_held_or_means("{usual}, {closure} {rest}", plan)
+  }
+}
