@@ -95,6 +95,8 @@ Where a closure stops (README.md has the rules)
 - "Hours" and "opening hours" don't say "open". "For lunch" and "24 hours" are a closure's hours.
 - A weekday has hours once an earlier clause has given it weekly ones. "The first Sunday" is a day
   of the month, and not a weekday.
+- A weekday in brackets is held after "July 3 closed" too, and even if "open" follows it. But "closed
+  July 3 (open Sat 9-12)" is read, and so are brackets after a full stop or a semicolon.
 
 Holidays in a phrase
 - A holiday closure works as a dated one does, with both of its nights.

@@ -138,6 +138,10 @@ held. Repeat "closed", as in `closed Dec 24 1pm-5pm and closed Dec 31 1pm-5pm`, 
 | A comma or a line break comes between, and the closure is a break that names no days, or ends with "closed" | `closed for lunch, Fri 9am-3pm` or `Sun closed, Dec 24 9am-noon` |
 | They're only for weekdays that have no hours yet | `closed Wed 1pm-5pm, Sat 9am-1pm` |
 
+**A weekday in brackets, straight after a closed date, never starts opening hours**, so `closed July
+3 (Saturday) 9am-noon` is held. Write `closed Saturday, July 3 9am-noon`, or for every Saturday,
+`closed July 3. Open Saturdays 9am-noon`.
+
 **Likely slips of am and pm are held** as `unclear_time`, in closures too:
 - A range of over 12 hours that runs past midnight, as in `9am-5am`, unless it says `the next day`
   or `le lendemain`.

@@ -2,6 +2,7 @@
 // 1-5", the second hours may be closed too, so listing them could send someone to a locked door.
 import ./clauses { Clause }
 import ./findings { Hold }
+import ./seams { Run }
 import ./tokens { Token }
 
 pub fn check_closure_ends(tokens: [Token], clauses: [Clause]) {
@@ -11,7 +12,10 @@ pub fn check_closure_ends(tokens: [Token], clauses: [Clause]) {
     // In "daily except Sunday 9-5", it stops at the hours of the clause that it's inside.
     if at > 0 and clauses[at - 1].span == closure.span { continue }
     opening = clauses.get(at + 1) else break
-    if opening.opens() and may_be_closed_hours(tokens, closure, opening, clauses[..at]) {
+    if not opening.opens() { continue }
+    is_unclear = may_be_closed_hours(tokens, closure, opening, clauses[..at])
+      or may_be_the_dates_weekday(tokens, closure, opening)
+    if is_unclear {
       fail Hold { problem: :ambiguous, marks: [closure.span, opening.span] }
     }
   }
@@ -47,4 +51,25 @@ fn gives_hours(closure: Clause) -> Bool {
 fn is_for_new_weekdays(opening: Clause, earlier: [Clause]) -> Bool {
   taken = earlier.filter(clause => clause.opens()).flat_map(clause => clause.weekdays())
   opening.days.all(days => days is :weekly(weekdays) and not weekdays.any(day => taken.has(day)))
+}
+
+// "Closed July 3 (Saturday) 9-12" says nothing of any other Saturday.
+fn may_be_the_dates_weekday(tokens: [Token], closure: Clause, opening: Clause) -> Bool {
+  (some(last), some(first)) = (closure.runs.last(), opening.runs.first()) else return false
+  starts_with_weekday =
+    first.is_days and first.start == opening.start and not opening.weekdays().is_empty()
+  opening.is_in_brackets
+    and starts_with_weekday
+    and ends_with_a_date(tokens, last)
+    and tokens[closure.end..opening.start].all(sign => sign.word is not :stop)
+}
+
+// This goes by the words, since a clause's days aren't kept in the order that they were written.
+fn ends_with_a_date(tokens: [Token], run: Run) -> Bool {
+  run.is_days
+    and tokens[run.end - 1].word is :number(_, _)
+      | :ordinal(_)
+      | :month(_)
+      | :iso_date(_)
+      | :inclusive
 }

@@ -433,8 +433,8 @@ test "each kind of closure is ended by just its own signs" {
     ("closed Dec 24 24 hours", "."),
     ("closed holidays", ".;"),
     ("except the first Monday", ".;"),
-    ("Dec 24 closed all day", ".;"),
-    ("Dec 24 closed", ".;,\n"),
+    ("holidays closed all day", ".;"),
+    ("holidays closed", ".;,\n"),
     ("closed for lunch", ".;,\n"),
     ("closed 12pm-1pm", ".;,\n"),
   )
