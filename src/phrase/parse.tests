@@ -491,3 +491,36 @@ test "a weekday starts opening hours if it's outside the brackets, or doesn't fo
   )
   expect hours_from(after_usual_hours(rest), "01-09") == "9-12"
 }
+
+test "a bare range after a closed date isn't read as opening hours" {
+  rest = each(
+    "closed July 5-9, 12-16, Aug 2",
+    "closed July 5-9, 12-16, weekends",
+    "closed July 1, 19-23, weekends",
+    "closed July 5-9 and 12 to 16, weekends",
+    "closed July 19-23\n12-16, weekends",
+    "fermé du 5 au 9 juillet, du 12 au 16, la fin de semaine",
+    "weekends except July 5-9, 12-16",
+  )
+  expect is_ambiguous(after_usual_hours(rest))
+}
+
+test "ranges of closed dates are read if each has its month" {
+  phrase = after_usual_hours("closed July 5-9, July 12-16, Aug 2")
+  expect hours_from(phrase, each("07-12", "08-02")) == ""
+  expect hours_from(phrase, "07-19") == "9-17"
+}
+
+test "a range after a closed date is read if it can't be days, or is set apart" {
+  rest = each(
+    "closed July 5-9, 12-4, weekends",
+    "closed July 5-9, 12:00-16:00, weekends",
+    "closed July 5-9, open 12-16, weekends",
+    "closed July 5-9; 12-16, weekends",
+    "closed July 5-9, weekends 12-16",
+    "July 5-9 closed, 12-16, weekends",
+    "closed holidays, 12-16, weekends",
+    "fermé du 5 au 9 juillet, de 12 à 16 h, la fin de semaine",
+  )
+  expect hours_from(after_usual_hours(rest), "01-09") == "12-16"
+}
