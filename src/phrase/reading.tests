@@ -812,3 +812,38 @@ test "a closed date's weekdays in brackets change no other date, whatever the us
     expect_held_or_means("{usual}, {closure} {rest}", plan)
   }
 }
+
+test "a list of closed days that names their month once closes them all, or is held" {
+  var writer = Writer { rng: random.new(15), is_french: each(false, true), is_careful: true }
+  for _ in 0..1_000 {
+    var rules = List<Rule>(), items = List<Text>()
+    for at in 0..2 + writer.rng.below(2) {
+      first = later(today, writer.rng.below(20))
+      last = later(first, writer.rng.below(5))
+      rules.push(Rule { opens: false, when: :dates(first, last), times: [] })
+      items.push(
+        if at == 0 or first == last {
+          writer.when(:dates(first, last))
+        } else {
+          writer.say(
+            "$1-$2|$1 to $2|from $1 to $2",
+            "$1-$2|du $1 au $2",
+            "{first.day}",
+            "{last.day}",
+          )
+        }
+      )
+    }
+
+    when = draw_days_among(edit writer.rng, all_week)
+    rules.push(Rule { opens: false, when, times: [] })
+    (plan, usual) = plan_with_usual_hours(edit writer, draw_usual_weekdays(edit writer.rng), rules)
+    var phrase =
+      writer.say("$1, closed $2|$1 except $2", "$1, fermé $2|$1 sauf $2", usual, items[0])
+    for item in items[1..] + [writer.when(when)] {
+      phrase.add(writer.say(", |/|\n| and ", ", |/|\n| et ") + item)
+    }
+
+    expect_held_or_means(phrase, plan)
+  }
+}
