@@ -95,6 +95,9 @@ Where a closure stops (README.md has the rules)
 - "Hours" and "opening hours" don't say "open". "For lunch" and "24 hours" are a closure's hours.
 - A weekday has hours once an earlier clause has given it weekly ones. "The first Sunday" is a day
   of the month, and not a weekday.
+- A bare range could be days if it's two whole numbers that rise from 1 or more, even ones before the
+  closed date. So "closed Dec 25, 9-12 Sat" and "daily except Dec 25, 9-17" are held, and "9-5" or
+  "9h-12h" there is read. So is any range after a full stop, a semicolon or "Dec 25 closed,".
 - A weekday in brackets is held after "July 3 closed" too, and even if "open" follows it. But "closed
   July 3 (open Sat 9-12)" is read, and so are brackets after a full stop or a semicolon.
 

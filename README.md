@@ -138,6 +138,10 @@ held. Repeat "closed", as in `closed Dec 24 1pm-5pm and closed Dec 31 1pm-5pm`, 
 | A comma or a line break comes between, and the closure is a break that names no days, or ends with "closed" | `closed for lunch, Fri 9am-3pm` or `Sun closed, Dec 24 9am-noon` |
 | They're only for weekdays that have no hours yet | `closed Wed 1pm-5pm, Sat 9am-1pm` |
 
+**A bare range that could be more days of a closed date's month is never read as opening hours**
+straight after that date, even across a comma. So `closed July 5-9, 12-16, weekends` is held. Repeat
+the month, as in `closed July 5-9, July 12-16 and weekends`, or write `open 12-16 weekends`.
+
 **A weekday in brackets, straight after a closed date, never starts opening hours**, so `closed July
 3 (Saturday) 9am-noon` is held. Write `closed Saturday, July 3 9am-noon`, or for every Saturday,
 `closed July 3. Open Saturdays 9am-noon`.

@@ -1,6 +1,7 @@
 // Holds a phrase whose words don't settle where a closure stops. In "closed Dec 24 1-5 and Dec 31
 // 1-5", the second hours may be closed too, so listing them could send someone to a locked door.
 import ./clauses { Clause }
+import ./cursor { Cursor }
 import ./findings { Hold }
 import ./seams { Run }
 import ./tokens { Token }
@@ -10,11 +11,19 @@ pub fn check_closure_ends(tokens: [Token], clauses: [Clause]) {
     if closure.opens() { continue }
 
     // In "daily except Sunday 9-5", it stops at the hours of the clause that it's inside.
-    if at > 0 and clauses[at - 1].span == closure.span { continue }
+    if at > 0 and clauses[at - 1].span == closure.span {
+      [_, left_out, hours] = closure.runs else panic("it comes between days and their hours")
+      if may_be_more_days(tokens, left_out, hours) {
+        fail Hold { problem: :ambiguous, marks: [closure.span] }
+      }
+
+      continue
+    }
+
     opening = clauses.get(at + 1) else break
     if not opening.opens() { continue }
     is_unclear = may_be_closed_hours(tokens, closure, opening, clauses[..at])
-      or may_be_the_dates_weekday(tokens, closure, opening)
+      or may_go_on_with_a_date(tokens, closure, opening)
     if is_unclear {
       fail Hold { problem: :ambiguous, marks: [closure.span, opening.span] }
     }
@@ -53,9 +62,12 @@ fn is_for_new_weekdays(opening: Clause, earlier: [Clause]) -> Bool {
   opening.days.all(days => days is :weekly(weekdays) and not weekdays.any(day => taken.has(day)))
 }
 
-// "Closed July 3 (Saturday) 9-12" says nothing of any other Saturday.
-fn may_be_the_dates_weekday(tokens: [Token], closure: Clause, opening: Clause) -> Bool {
+// Whether the opening's first words may be more days of a closed date's month, or its weekday.
+fn may_go_on_with_a_date(tokens: [Token], closure: Clause, opening: Clause) -> Bool {
   (some(last), some(first)) = (closure.runs.last(), opening.runs.first()) else return false
+  if may_be_more_days(tokens, last, first) { return true }
+
+  // "Closed July 3 (Saturday) 9-12" says nothing of any other Saturday.
   starts_with_weekday =
     first.is_days and first.start == opening.start and not opening.weekdays().is_empty()
   opening.is_in_brackets
@@ -64,12 +76,23 @@ fn may_be_the_dates_weekday(tokens: [Token], closure: Clause, opening: Clause) -
     and tokens[closure.end..opening.start].all(sign => sign.word is not :stop)
 }
 
+// In "closed July 5-9, 12-16, weekends", the 12-16 is likelier to be days than hours.
+fn may_be_more_days(tokens: [Token], closed: Run, next: Run) -> Bool {
+  is_joined = tokens[closed.end..next.start].all(sign => sign.word is :comma | :also)
+  if next.is_days or not is_joined or not ends_with_a_date(tokens, closed) { return false }
+
+  var cursor = Cursor { tokens, at: next.start }
+  _ = cursor.skip_any([:from, :between])
+  range = (cursor.peek(), cursor.peek(1), cursor.peek(2))
+  (some(:number(first, _)), some(:to | :dash | :also), some(:number(last, _))) =
+    range else return false
+
+  // No hour is too high to be a day of any month.
+  1 <= first < last and cursor.peek(3) is not some(:am | :pm | :morning | :evening | :hour_sign)
+}
+
 // This goes by the words, since a clause's days aren't kept in the order that they were written.
 fn ends_with_a_date(tokens: [Token], run: Run) -> Bool {
-  run.is_days
-    and tokens[run.end - 1].word is :number(_, _)
-      | :ordinal(_)
-      | :month(_)
-      | :iso_date(_)
-      | :inclusive
+  word = tokens[run.end - 1].word
+  run.is_days and word is :number(_, _) | :ordinal(_) | :month(_) | :iso_date(_) | :inclusive
 }
