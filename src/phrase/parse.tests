@@ -524,3 +524,19 @@ test "a range after a closed date is read if it can't be days, or is set apart" 
   )
   expect hours_from(after_usual_hours(rest), "01-09") == "12-16"
 }
+
+test "an exception to closed dates or holidays is held, unless it names only dates" {
+  rest = each(
+    "closed July 1 to July 31, except open Saturdays 9am-noon",
+    "fermé du 1er au 31 juillet sauf ouvert le mercredi de 9h à 12h",
+    "closed holidays except open Saturdays 9am-noon",
+    "closed July 1-31. Except Saturdays open 9am-noon",
+    "closed July 1-31 except open the first Saturday 9am-noon",
+    "closed July 1-31 except open holidays 9am-noon",
+    "closed Sundays and holidays except open Saturdays and Dec 27 9am-noon",
+  )
+  expect is_ambiguous(after_usual_hours(rest))
+  expect hours_from(after_usual_hours("closed holidays except open Dec 27 10am-2pm"), "12-27")
+    == "10-14"
+  expect week("Mon 9-5, closed Sundays except open the first Sunday 10-2") == "Mo 9-17, Su 10-14"
+}
