@@ -125,7 +125,7 @@ fn Plan.rules_on(self, date: Date) -> List<Rule> {
   @rules.filter(rule => rule.when.has(date, @holidays.has(date) and not has_own_hours))
 }
 
-fn When.has(self, date: Date, is_holiday: Bool) -> Bool {
+pub fn When.has(self, date: Date, is_holiday: Bool) -> Bool {
   match self {
     :holidays => is_holiday
     :weekdays(weekdays) => weekdays.has(date.weekday())

@@ -847,3 +847,42 @@ test "a list of closed days that names their month once closes them all, or is h
     expect_held_or_means(phrase, plan)
   }
 }
+
+test "an exception to closed dates or holidays opens only some of those, or is held" {
+  var writer = Writer { rng: random.new(16), is_french: each(false, true), is_careful: true }
+  for _ in 0..1_000 {
+    var (plan, usual) = plan_with_usual_hours(edit writer, draw_usual_weekdays(edit writer.rng), [])
+    first = later(today, writer.rng.below(14))
+    closed: When = if writer.rng.below(3) == 0 {
+      :holidays
+    } else {
+      :dates(first, later(first, 20))
+    }
+
+    open = draw_days_among(edit writer.rng, all_week)
+    times = draw_afternoon(edit writer.rng)
+
+    // A date that's named is open, whether or not it's among the closed ones.
+    for date in today.through(later(today, days_modeled)) {
+      is_holiday = plan.holidays.has(date)
+      (is_closed, is_named) = (closed.has(date, is_holiday), open.has(date, is_holiday))
+      if is_named and (is_closed or open is :dates(_, _)) {
+        plan.rules.push(Rule { opens: true, when: :dates(date, date), times: [times] })
+      } else if is_closed {
+        plan.rules.push(Rule { opens: false, when: :dates(date, date), times: [] })
+      }
+    }
+
+    closure =
+      writer.clause(Rule { opens: false, when: closed, times: [] }, follows_hours: true).text
+    exception = writer.say(
+      "except open $1 $2|except $1 open $2|except open $2 $1",
+      "sauf ouvert $1 $2|sauf $1 ouvert $2|sauf ouvert $2 $1",
+      writer.when(open),
+      writer.times(times),
+    )
+
+    joins = "$1 $2|$1, $2|$1 ($2)|$1; $2"
+    expect_held_or_means("{usual}, {writer.say(joins, joins, closure, exception)}", plan)
+  }
+}
