@@ -100,6 +100,8 @@ Where a closure stops (README.md has the rules)
   "9h-12h" there is read. So is any range after a full stop, a semicolon or "Dec 25 closed,".
 - A weekday in brackets is held after "July 3 closed" too, and even if "open" follows it. But "closed
   July 3 (open Sat 9-12)" is read, and so are brackets after a full stop or a semicolon.
+- "Except open" after closed dates or holidays is held across any sign, even a full stop, and even if
+  the closure names weekdays too.
 
 Holidays in a phrase
 - A holiday closure works as a dated one does, with both of its nights.

@@ -146,6 +146,11 @@ the month, as in `closed July 5-9, July 12-16 and weekends`, or write `open 12-1
 3 (Saturday) 9am-noon` is held. Write `closed Saturday, July 3 9am-noon`, or for every Saturday,
 `closed July 3. Open Saturdays 9am-noon`.
 
+**"Except open", straight after a closure of dates or holidays, is held unless it names only dates.**
+So `closed July 1 to July 31, except open Saturdays 9am-noon` is held, and `closed holidays except
+open Dec 27 10am-2pm` is read. Weekly hours always apply all year, so list the dates that are open,
+and close the others, as in `closed July 1-2 and July 4-9. Open July 3 9am-noon`.
+
 **Likely slips of am and pm are held** as `unclear_time`, in closures too:
 - A range of over 12 hours that runs past midnight, as in `9am-5am`, unless it says `the next day`
   or `le lendemain`.

@@ -24,6 +24,7 @@ pub fn check_closure_ends(tokens: [Token], clauses: [Clause]) {
     if not opening.opens() { continue }
     is_unclear = may_be_closed_hours(tokens, closure, opening, clauses[..at])
       or may_go_on_with_a_date(tokens, closure, opening)
+      or would_outlast(opening, closure)
     if is_unclear {
       fail Hold { problem: :ambiguous, marks: [closure.span, opening.span] }
     }
@@ -89,6 +90,13 @@ fn may_be_more_days(tokens: [Token], closed: Run, next: Run) -> Bool {
 
   // No hour is too high to be a day of any month.
   1 <= first < last and cursor.peek(3) is not some(:am | :pm | :morning | :evening | :hour_sign)
+}
+
+// "Closed July 1-31 except open Saturdays" means July's, and a schedule has no way to say so.
+fn would_outlast(opening: Clause, closure: Clause) -> Bool {
+  opening.effect is :opens_instead
+    and closure.days.any(days => days is :dated(_, _) | :holidays)
+    and opening.days.any(days => days is not :dated(_, _))
 }
 
 // This goes by the words, since a clause's days aren't kept in the order that they were written.
