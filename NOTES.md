@@ -56,8 +56,10 @@ Days and dates
   1er janvier" and "17 h 24 et 25 décembre". But "17 h 30" is half past, unless the 31st comes next.
 - Hours for a date, or for a day of the month, replace the usual hours that start on that day. Hours
   for a range of dates are held, and so is a range straight after hours, as in "Sat 9-1 May 1-31".
-- Later hours for fewer weekdays replace the earlier hours that they overlap, and otherwise add to
-  them. Any other overlap, or hours for a day that's also closed, is held.
+- Later hours for fewer weekdays add to the earlier hours if they overlap none. Otherwise they replace,
+  on their own days, all the hours of each earlier clause that names those days and more. So in
+  "Mon-Sat 9am-5pm; Mon-Fri 6pm-9pm; Fri 6pm-8pm", Friday is open only from 6 pm to 8 pm. Any other
+  overlap, or hours for a day that's also closed, is held.
 
 Lists
 - "And" between two days, or two ranges of hours, makes one list, as in "closed 12-1 Wed and Fri".

@@ -71,6 +71,10 @@ test "later hours for fewer days replace those that they overlap, and add to oth
   expect week("Mon 9-5, closed Sundays except open March 7 10-2") == "Mo 9-17, Su 10-14"
 }
 
+test "later hours that overlap some of a weekday's hours replace the rest too" {
+  expect hours_from("Mon-Sat 9am-5pm; Mon-Fri 6pm-9pm; Fri 6pm-8pm", "01-08") == "18-20"
+}
+
 test "a break cuts the hours that were written before it" {
   expect week("Mon 9-5, closed 1-2. Sat 10-3") == "Mo 9-13, Mo 14-17, Sa 10-15"
   expect week("Mon 9-12 and 1-5, closed for lunch") == "Mo 9-12, Mo 13-17"
