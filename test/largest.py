@@ -72,6 +72,12 @@ def most_breaks():
     return f"daily {hours}; closed {breaks}"
 
 
+def most_closures_before_hours():
+    """Has 32 closures that hours follow. Only the last isn't set apart from them."""
+    pairs = [f"closed May {day} 1pm-5pm. July {day} 9am-noon" for day in range(1, 32)]
+    return ". ".join(pairs + ["closed June 1 1pm-5pm, Aug 1 9am-noon"])
+
+
 def check(editor, clerk):
     sent = upload(clerk, [busiest_phrase(0)] * MAX_ROWS)
     assert sent["clear"] == MAX_ROWS
@@ -86,6 +92,11 @@ def check(editor, clerk):
     assert len(call("/regions/west/clinics/c0/calendar?days=366")["open"]) == 64 * 366
 
     assert upload(clerk, [most_breaks()] * MAX_ROWS)["clear"] == MAX_ROWS
+
+    # This many nearly fill the body.
+    sent = upload(clerk, [most_closures_before_hours()] * 700)
+    rows = all_pages(f"/uploads/{sent['id']}/rows", "rows", clerk)
+    assert [row["reading"]["held"]["code"] for row in rows] == ["ambiguous"] * 700
 
     # These fill the body with the longest phrases: unknown signs, and then one endless list.
     sent = upload(clerk, ["?" * 8000] * 128)
