@@ -1,7 +1,11 @@
 # Notes
 
 ## Open questions
-None.
+Should these be held too? A review found that they're misread, but no rule covers them, so README.md
+lists them as limits.
+- "Closed July 1 and the first and last Friday" leaves the first Friday open.
+- "Mon-Fri 8am-noon, except open Fri and Sat 1pm-5pm" keeps Friday morning open.
+- "Mon-Fri 9am-5pm, Wed 12pm-1pm closed for lunch" closes all of Wednesday.
 
 ## Rules that must always hold
 1. A clinic is never shown as open during a dated closure, even in hours that run past midnight.
@@ -56,10 +60,10 @@ Days and dates
   1er janvier" and "17 h 24 et 25 décembre". But "17 h 30" is half past, unless the 31st comes next.
 - Hours for a date, or for a day of the month, replace the usual hours that start on that day. Hours
   for a range of dates are held, and so is a range straight after hours, as in "Sat 9-1 May 1-31".
-- Later hours for fewer weekdays add to the earlier hours if they overlap none. Otherwise they replace,
-  on their own days, all the hours of each earlier clause that names those days and more. So in
-  "Mon-Sat 9am-5pm; Mon-Fri 6pm-9pm; Fri 6pm-8pm", Friday is open only from 6 pm to 8 pm. Any other
-  overlap, or hours for a day that's also closed, is held.
+- Later hours for fewer weekdays add to the earlier hours if they overlap none. Otherwise they
+  replace, on their own days, all the hours of each earlier clause that names those days and more.
+  So in "Mon-Sat 9am-5pm; Mon-Fri 6pm-9pm; Fri 6pm-8pm", Friday is open only from 6 pm to 8 pm. Any
+  other overlap, or hours for a day that's also closed, is held.
 
 Lists
 - "And" between two days, or two ranges of hours, makes one list, as in "closed 12-1 Wed and Fri".
@@ -91,19 +95,20 @@ Closures
 - A phrase with closures and no opening hours is held, unless it only says "closed".
 
 Where a closure stops (README.md has the rules)
-- "Except Sunday" is a closure too. But in "daily except Sunday 9-5", the hours are those of "daily".
+- "Except Sunday" is a closure too. But in "daily except Sunday 9-5", the hours are those of
+  "daily".
 - A slash or a bracket isn't a comma there, and the period of "Dec." or "p.m." isn't a full stop. If
   several signs come between, one that sets the hours apart is enough, even with "and" after it.
 - "Hours" and "opening hours" don't say "open". "For lunch" and "24 hours" are a closure's hours.
 - A weekday has hours once an earlier clause has given it weekly ones. "The first Sunday" is a day
   of the month, and not a weekday.
-- A bare range could be days if it's two whole numbers that rise from 1 or more, even ones before the
-  closed date. So "closed Dec 25, 9-12 Sat" and "daily except Dec 25, 9-17" are held, and "9-5" or
-  "9h-12h" there is read. So is any range after a full stop, a semicolon or "Dec 25 closed,".
-- A weekday in brackets is held after "July 3 closed" too, and even if "open" follows it. But "closed
-  July 3 (open Sat 9-12)" is read, and so are brackets after a full stop or a semicolon.
-- "Except open" after closed dates or holidays is held across any sign, even a full stop, and even if
-  the closure names weekdays too.
+- A bare range could be days if it's two whole numbers that rise from 1 or more, even ones before
+  the closed date. So "closed Dec 25, 9-12 Sat" and "daily except Dec 25, 9-17" are held, and "9-5"
+  or "9h-12h" there is read. That rule doesn't reach across a full stop, a semicolon or "closed".
+- A weekday in brackets is held after "July 3 closed" too, and even if "open" follows it. But
+  "closed July 3 (open Sat 9-12)" is read, and that rule stops at a full stop or a semicolon.
+- "Except open" after closed dates or holidays is held across any sign, even a full stop, and even
+  if the closure names weekdays too.
 
 Holidays in a phrase
 - A holiday closure works as a dated one does, with both of its nights.

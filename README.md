@@ -47,9 +47,9 @@ is held, as `samedi de 9 h à 13 h, [[sur]] [[rendez]]-[[vous]]`.
 
 **Before upgrading the service, return the uploads that are waiting.** A stored row keeps the
 reading that it was given, so one that the new release would hold could still be accepted. Likewise,
-a row that was held for saying "holidays" stays held until it's uploaded again. Back up the data
-too, since an earlier release won't open data that uses something newer, such as a holiday or a
-clinic that's been taken off.
+a row that was held for saying "holidays" stays held, and a listed clinic keeps any misread hours,
+until it's uploaded again. Back up the data too, since an earlier release won't open data that uses
+something newer, such as a holiday or a clinic that's been taken off.
 
 ## Holidays
 The province has one list of holidays, which is empty at first. **Editors must keep it filled.** On
@@ -146,10 +146,20 @@ the month, as in `closed July 5-9, July 12-16 and weekends`, or write `open 12-1
 3 (Saturday) 9am-noon` is held. Write `closed Saturday, July 3 9am-noon`, or for every Saturday,
 `closed July 3. Open Saturdays 9am-noon`.
 
-**"Except open", straight after a closure of dates or holidays, is held unless it names only dates.**
-So `closed July 1 to July 31, except open Saturdays 9am-noon` is held, and `closed holidays except
-open Dec 27 10am-2pm` is read. Weekly hours always apply all year, so list the dates that are open,
-and close the others, as in `closed July 1-2 and July 4-9. Open July 3 9am-noon`.
+**"Except open", straight after a closure of dates or holidays, is held unless it names only
+dates.** So `closed July 1 to July 31, except open Saturdays 9am-noon` is held, and `closed holidays
+except open Dec 27 10am-2pm` is read. Weekly hours always apply all year, so list the dates that are
+open, and close the others, as in `closed July 1-2 and July 4-9. Open July 3 9am-noon`.
+
+**Those rules don't catch every closure that runs on**, so an editor should check these:
+- The four cases above. `July 1 to August 31: closed Saturdays 9am-noon` opens the other Saturdays,
+  if they had no hours.
+- Hours that say "open" without "except". `Closed July 1-31. Open Saturdays 9am-noon` opens every
+  Saturday but July's.
+- Hours that follow other opening hours. `closed Dec 24 1pm-5pm, Sat 9am-1pm and Dec 31 1pm-5pm`
+  opens the afternoon of December 31.
+- Hours that come before the word "closed". `Wed 12pm-1pm closed for lunch` and `July 1, 12-16, Aug
+  2 closed` both start with opening hours. Put "closed" first.
 
 **Likely slips of am and pm are held** as `unclear_time`, in closures too:
 - A range of over 12 hours that runs past midnight, as in `9am-5am`, unless it says `the next day`
@@ -158,6 +168,10 @@ and close the others, as in `closed July 1-2 and July 4-9. Open July 3 9am-noon`
   `9am-12am`. Write `midnight`. `12am-12am` is still the whole day.
 - A range that ends from 12 am to 12:59 am, written with "am", whose start could be in either half
   of the day, as in `9-12am`, unless it says `the next day`.
+
+**Two more wordings are known to be misread.** `closed July 1 and the first and last Friday` leaves
+the first Friday open, so put the date last. `Mon-Fri 8am-noon, except open Fri and Sat 1pm-5pm`
+keeps Friday morning, so write `Mon-Thu 8am-noon, Fri and Sat 1pm-5pm`.
 
 src/phrase/vocabulary.stet has every word, and NOTES.md says how the unclear cases are settled.
 
@@ -225,8 +239,9 @@ both languages.
 **Only tested:** that a phrase is read as its writer meant it, and what survives a crash. For the
 first, src/phrase/plans.tests draws what a writer means, writer.tests puts it in English or French,
 and reading.tests compares six weeks of open minutes. It also compares clauses that run together
-with the same clauses set apart. A wording that those tests don't draw may still be misread, so an
-editor should compare each restatement with its phrase.
+with the same clauses set apart, and checks that a closure which runs on into more days or hours is
+held, or else read as it was meant. A wording that those tests don't draw may still be misread, so
+an editor should compare each restatement with its phrase.
 
 It's also only tested that a removed editor can do nothing, even after a restart, and that one of
 two editors who remove each other remains. Both rest on the store, which refuses a change whose

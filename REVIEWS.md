@@ -1,4 +1,7 @@
 # Reviews
+Of the bugs below, only the second review's 4, 5 and 6 still stand. The phrases of each review's
+first three are now held. The owner has settled the first review's bug 4, and both lists of
+questions, as the program stands.
 
 ## 2027-01-07, at 187ddc1
 Tried on the built server:
