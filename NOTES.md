@@ -1,38 +1,29 @@
 # Notes
 
-## Open questions
-Should these be held too? A review found that they're misread, but no rule covers them, so README.md
-lists them as limits.
-- "Closed July 1 and the first and last Friday" leaves the first Friday open.
-- "Mon-Fri 8am-noon, except open Fri and Sat 1pm-5pm" keeps Friday morning open.
-- "Mon-Fri 9am-5pm, Wed 12pm-1pm closed for lunch" closes all of Wednesday.
-
 ## Rules that must always hold
-1. A clinic is never shown as open during a dated closure, even in hours that run past midnight.
+1. A clinic is never shown as open during a dated closure, even in hours that run past midnight. If
+   it's closed on holidays, that goes for each listed date too, unless it gave that date its own
+   hours.
 2. A phrase with a word that the service doesn't know is held, with each such word marked, and
    never reaches the directory.
-3. Reading the service's own restatement, in either language, gives exactly the same open minutes,
-   whatever the list of holidays holds.
-4. A district's gaps are exactly the minutes in which none of its clinics is open.
-5. No upload is accepted, and the list of holidays never changes, until that editor has been shown
+3. Within the limits that README.md gives, hours that a phrase closes are never listed as opening
+   hours, and words about certain dates never change the hours of the rest of the year.
+4. Whatever the list of holidays holds, a phrase reads the same, and reading the service's own
+   restatement, in either language, gives exactly the same open minutes. The list makes no
+   difference to the minutes of a phrase that doesn't mention holidays.
+5. A district's gaps are exactly the minutes in which none of its clinics is open, and taking a
+   clinic off never changes them.
+6. No upload is accepted, and the list of holidays never changes, until that editor has been shown
    the coverage that would be lost, for those very rows or dates, and for the list and the directory
    as they then stand.
-6. Only an editor changes the directory or the list of holidays. A clerk sees and sends only their
-   own region's uploads.
-7. An upload is decided once, and older hours never replace newer ones, even if their clinic has been
+7. Only an editor changes the directory, takes a clinic off it or changes the list of holidays, and
+   a restart doesn't undo any of those.
+8. A clerk sees and sends only their own region's uploads.
+9. An upload is decided once, and older hours never replace newer ones, even if their clinic has been
    taken off the directory since.
-8. A removed editor can do nothing, even after a restart. Starting the service with their name makes
-   a new account, which none of their old sessions opens.
-9. At least one editor always remains, even if two remove each other at once.
-10. A clinic that's closed on holidays is never shown as open on a listed date, even in a night that
-    runs into it, unless it gave that date its own hours.
-11. A phrase reads the same whatever the list holds, and one that doesn't mention holidays has the
-    same minutes whatever it holds.
-12. Only an editor takes a clinic off the directory, and a restart doesn't undo it.
-13. Taking a clinic off never changes any district's gaps.
-14. Hours that a phrase closes are never listed as opening hours, within the limits that README.md
-    gives.
-15. Words about certain dates never change the hours of the rest of the year, within those limits.
+10. A removed editor can do nothing, even after a restart. Starting the service with their name
+    makes a new account, which none of their old sessions opens.
+11. At least one editor always remains, even if two remove each other at once.
 
 ## Other rules
 Times
@@ -48,7 +39,6 @@ Times
 - Minutes are counted on the wall clock, so a day on which the clocks change still has 1,440.
 
 Days and dates
-- A date with no year isn't yearly. It's only its next occurrence, and the reading says so.
 - A range with no year is the one that's under way, if there is one, and otherwise the next. Dates
   in the past are allowed, back to the year 2000.
 - A range includes its last day, so "closed Dec 24 until Jan 3" closes January 3.
@@ -58,8 +48,9 @@ Days and dates
   a closing bracket, the two are held.
 - "1-3 July 10-14" is held, since either range may be the days. So are "Dec 25, 2 Jan 9-12", "31 et
   1er janvier" and "17 h 24 et 25 décembre". But "17 h 30" is half past, unless the 31st comes next.
-- Hours for a date, or for a day of the month, replace the usual hours that start on that day. Hours
-  for a range of dates are held, and so is a range straight after hours, as in "Sat 9-1 May 1-31".
+- Hours for a date, a holiday or a day of the month replace only the hours that start on that day.
+- Hours for a range of dates are held, and so is a range straight after hours, as in "Sat 9-1 May
+  1-31".
 - Later hours for fewer weekdays add to the earlier hours if they overlap none. Otherwise they
   replace, on their own days, all the hours of each earlier clause that names those days and more.
   So in "Mon-Sat 9am-5pm; Mon-Fri 6pm-9pm; Fri 6pm-8pm", Friday is open only from 6 pm to 8 pm. Any
@@ -67,17 +58,17 @@ Days and dates
 
 Lists
 - "And" between two days, or two ranges of hours, makes one list, as in "closed 12-1 Wed and Fri".
+  Without it, dates or holidays don't join weekdays, so "closed holidays, Sat 9-1" is two clauses.
 - Clauses that run together are held if they can be cut apart in two ways, as in "Mon 9-12, 1-5 Tue,
   Wed 8-4", "closed Dec 25 and Wed closed 1-3" or "closed Dec 25, Sundays, Mon-Fri 9-5". A line
   break counts as a comma, so that a list can go on after it.
 - After a list of closed days, "for lunch" and "24 hours" count as hours, and are held. "The first
-  and third Monday" is such a list. "Sun and Wed closed 1-5" is read, and closes 1-5 on both.
+  and third Monday" is such a list. "Sun and Wed closed 1-5" closes 1-5 on both.
 
 Closures
-- A closed date loses both of its nights: the end of the night before, and all of the night that
-  starts on it, even its hours on the next morning.
-- A closure on a day of the month works as a dated one does. But "closed Sundays" only takes away
-  Sunday's own hours, so Saturday night still runs past midnight.
+- A closed date, holiday or day of the month loses both of its nights: the end of the night before,
+  and all of the night that starts on it, even its hours on the next morning. But "closed Sundays"
+  only takes away Sunday's own hours, so Saturday night still runs past midnight.
 - A closure with hours closes just those hours on the days named, and does so even on a date that
   has special hours.
 - A closure at the end of a phrase cuts all the hours before it, so "Mon-Fri 9-5; Sat 9-3, closed
@@ -111,61 +102,48 @@ Where a closure stops (README.md has the rules)
   if the closure names weekdays too.
 
 Holidays in a phrase
-- A holiday closure works as a dated one does, with both of its nights.
-- Holiday hours replace the week's and the month's hours that start that day. A closure of a date or
-  of a day of the month beats them, and the phrase isn't held for that.
+- A closure of a date or of a day of the month beats holiday hours, and the phrase isn't held for
+  that.
 - Holiday hours apply on any weekday, even one that the phrase says is closed. If some weekday has
   no weekly hours, the reading lists `holiday_any_weekday`, and so does that of its restatement.
 - A date that has its own hours is no holiday for that clinic. Neither its holiday hours nor its
   holiday closures start on that date.
 - Holiday hours together with a whole-day holiday closure are held as `conflict`. That includes
   "daily 9-5 except holidays; holidays 10-2".
-- "The holidays" is held as `ambiguous`, but "the statutory holidays" is read. Weekdays with only a
-  space before holidays are held too, as in "Monday holidays" or "weekend public holidays". "Tous
-  les jours fériés" is just the holidays. "Holiday", "férié" and "Christmas" are unknown words.
+- "The statutory holidays" and "tous les jours fériés" are just the holidays. "Weekend public
+  holidays" is held, as "Monday holidays" is.
 - In lists, breaks and exceptions, holidays follow the rules for dates, and may fall on any day. So
   "Mon-Fri 9-5, Sat 9-1 except holidays" and "daily 9-5; holidays 10-2 except Dec 25" are held.
   So is "except", straight after holiday hours, with a weekday that their clause doesn't name, as
   in "holidays 10-2 except Sundays".
-- As with a date, it takes "and" to join holidays to weekdays. So "closed holidays, Sat 9-1" is two
-  clauses, and "closed weekends, holidays" and "Sat, Sun, holidays 9-4" are held.
 
 The list of holidays
-- A change has 1 to 50 dates, each from today to the preview's last day, so a past date stays listed.
-  No date may be repeated, added if it's listed, or removed if it isn't. That's checked before the
-  token is. So renaming a holiday takes two changes.
-- A change reaches listed clinics and waiting uploads at once.
+- No date in a change may be repeated, added if it's listed, or removed if it isn't, so renaming a
+  holiday takes two changes. The dates are checked before the token is.
 - A change's preview covers each district that has a clinic whose hours mention holidays. It ends
   with its last day, so for a holiday on that day, it leaves out the next morning.
 - `last_holiday` is the latest date of the list as it stands, even in the preview of a change.
 
 Uploads
 - Each phrase is in one language, which is found from its words. Its messages are in that language.
-- A row replaces all of its clinic's hours. Clinics that aren't in the upload stay as they are, and
-  one that's closed for good stays listed as closed until an editor takes it off.
+- A row replaces all of its clinic's hours. A clinic that's closed for good is listed as closed
+  until an editor takes it off.
 - An id has 1 to 64 lower-case letters, digits or hyphens, and a clinic's is its region's own. A bad
   id, name or size refuses the whole upload.
 - A spreadsheet is refused if it has words outside its four columns.
 - A row is also held if its district isn't in the clerk's region, or its clinic is listed twice.
-- If a restatement ever fails to read back, just that row is held, as `cannot_restate`.
 - An upload has up to 1,000 rows and 1 MiB, and a phrase up to 8,000 bytes and 64 ranges of hours and
   closures. A region can have 20 uploads waiting.
-- A stored row is never read again. It keeps its reading when the parser changes, and a listed
-  clinic keeps its hours until it's uploaded again.
-- A preview covers the next 366 days. A closure later than that shows in the row's restatement, but
-  not yet as lost coverage.
-- A preview's token only works for the editor who fetched it, and a clerk's preview has none. It
-  lasts until midnight, until the hours change in a district that it covers or would now cover, or
-  until the list of holidays differs, even in a name. Taking a clinic off such a district ends it
-  too. It isn't a secret.
-- Losing coverage doesn't stop an editor from accepting an upload. Editors can't upload.
+- A preview's token lasts until midnight, until the hours change in a district that it covers or
+  would now cover, or until the list of holidays differs, even in a name. Taking a clinic off such a
+  district ends it too.
+- Losing coverage doesn't stop an editor from accepting an upload.
 
 Taking a clinic off
 - It goes by the hours that are listed, whatever uploads are waiting.
-- A waiting row for that clinic is returned as `superseded` if it was sent before the upload that
-  closed the clinic. If it was sent after that upload, accepting it lists the clinic again, even if
-  it only says "closed".
+- Accepting a waiting row that was sent after the upload that closed the clinic lists the clinic
+  again, even if the row only says "closed".
 
 Editors
-- Any editor can remove any other, whose past decisions stay as they are.
+- Any editor can remove any other.
 - Starting the service with a name that's in use changes nothing, even if it's now a clerk's.

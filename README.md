@@ -75,15 +75,16 @@ accepted. The clinic then has no opening hours to lose, so taking it off needs n
     curl -s -X DELETE $api/regions/west/clinics/main -H "Authorization: Bearer $eve"
 
 It leaves its district's list, and its calendar gets 404. Decided uploads still show its rows. An
-upload that was sent before the one that closed it can't bring it back. If it reopens, its clerk
-sends a new upload with the same id, in any district of the region.
+upload that was sent before the one that closed it can't bring it back, since that row is returned
+as `superseded`. If it reopens, its clerk sends a new upload with the same id, in any district of
+the region.
 
 ## Routes
 | Route | Who | What |
 |-|-|-|
 | `POST /login`, `/logout`, `/password` | anyone with an account | `name` and `password` give a `token`. To change one, send `password` and `new_password` |
 | `POST /clerks`, `GET /clerks`, `DELETE /clerks/:id` | editor | Each clerk has one region |
-| `GET /editors`, `DELETE /editors/:id` | editor | Each has an `id` and a `name`. Removing one ends their password and sessions at once. Removing oneself gets 409 `own_account` |
+| `GET /editors`, `DELETE /editors/:id` | editor | Each has an `id` and a `name`. Removing one ends their password and sessions at once, and undoes none of their decisions. Removing oneself gets 409 `own_account` |
 | `POST /districts` | editor | Each district is in one region |
 | `POST /readings` | clerk, editor | Reads `{"hours": …}` and saves nothing |
 | `POST /uploads`, `/uploads/csv` | clerk | Rows or columns of `clinic`, `name`, `district` and `hours` |
@@ -173,6 +174,8 @@ open, and close the others, as in `closed July 1-2 and July 4-9. Open July 3 9am
 the first Friday open, so put the date last. `Mon-Fri 8am-noon, except open Fri and Sat 1pm-5pm`
 keeps Friday morning, so write `Mon-Thu 8am-noon, Fri and Sat 1pm-5pm`.
 
+**A date with no year isn't yearly.** It's only its next occurrence, and the reading says so.
+
 src/phrase/vocabulary.stet has every word, and NOTES.md says how the unclear cases are settled.
 
 ## What's proved, and what isn't
@@ -233,8 +236,8 @@ around them are only tested:
 
 **Checked on every call:** before a phrase counts as clear, both of its restatements are parsed, and
 have to give the very same schedule, and so the same minutes whatever holidays are listed. If one
-didn't, that row would be held. That no phrase is held this way is only tested, on drawn phrases in
-both languages.
+didn't, just that row would be held, as `cannot_restate`. That no phrase is held this way is only
+tested, on drawn phrases in both languages.
 
 **Only tested:** that a phrase is read as its writer meant it, and what survives a crash. For the
 first, src/phrase/plans.tests draws what a writer means, writer.tests puts it in English or French,
