@@ -98,6 +98,19 @@ test "a clerk replaces the password that the editor gave them" with scenarios {
   })
 }
 
+test "logging out ends just that session, even after a restart" with scenarios {
+  with_province((_, first, _) => {
+    second = log_in("ann")
+    expect first.post("/logout", "").status() == 204
+    for _ in 0..2 {
+      expect first.get("/uploads").status() == 401
+      expect second.get("/uploads").status() == 200
+      kill()
+      start([])
+    }
+  })
+}
+
 fn try_phrase(client: TestClient, hours: Str) -> Reply {
   client.post("/readings", json.object().put("hours", hours).finish())
 }
@@ -151,18 +164,28 @@ test "a date with no year goes by the province's clock" with scenarios {
 }
 
 // Ann is the clerk of the west, which has hull and aylmer. Bob's is the east, which has gaspe.
+fn set_up_province(scene: fn(TestClient, TestClient, TestClient)) {
+  eve = log_in("eve")
+  for (id, region) in [("hull", "west"), ("aylmer", "west"), ("gaspe", "east")] {
+    expect add_district(eve, id, region).status() == 201
+  }
+
+  for (name, region) in [("ann", "west"), ("bob", "east")] {
+    expect add_clerk(eve, name, region).status() == 201
+  }
+
+  scene(eve, log_in("ann"), log_in("bob"))
+}
+
 fn with_province(scene: fn(TestClient, TestClient, TestClient)) {
+  with_server(() => set_up_province(scene))
+}
+
+// The clock goes back before anyone logs in, since a session from the future doesn't count.
+fn with_province_on_january_7(scene: fn(TestClient, TestClient, TestClient)) {
   with_server(() => {
-    eve = log_in("eve")
-    for (id, region) in [("hull", "west"), ("aylmer", "west"), ("gaspe", "east")] {
-      expect add_district(eve, id, region).status() == 201
-    }
-
-    for (name, region) in [("ann", "west"), ("bob", "east")] {
-      expect add_clerk(eve, name, region).status() == 201
-    }
-
-    scene(eve, log_in("ann"), log_in("bob"))
+    scenarios.move_clock(-53 * 24h)
+    set_up_province(scene)
   })
 }
 
@@ -205,6 +228,25 @@ test "each row of an upload is clear or held by itself" with scenarios {
     expect rows.text_at("rows.2.fault") == "district_not_in_region"
     expect rows.text_at("rows.4.fault") == "clinic_listed_twice"
     expect send(ann, []).status() == 400
+  })
+}
+
+test "an upload that's too large, or isn't UTF-8, is refused and not saved" with scenarios {
+  with_province((_, ann, _) => {
+    latin_1 = concat(["clinic,name,district,hours\na,Rivi", [u8(0xe8)], "re,hull,24/7\n"])
+    sheet = ann.call_with_bytes("POST", "/uploads/csv", latin_1)
+    expect sheet.status() == 400 and sheet.text_at("error") == "not_utf8"
+
+    many = send(ann, List.filled(1_001, ("a", "hull", "24/7")))
+    expect many.status() == 400 and many.text_at("error") == "row_count"
+    expect many.contains("an upload has 1 to 1,000 rows")
+
+    (longest, too_long) = ("24/7".pad_end(8_000), "24/7".pad_end(8_001))
+    expect send(ann, [("a", "hull", "24/7"), ("b", "hull", too_long)]).status() == 400
+    expect ann.get("/uploads").int_at("uploads.size") == 0
+
+    id = upload(ann, [("a", "hull", "24/7"), ("b", "hull", longest)])
+    expect statuses(ann, id) == "clear clear"
   })
 }
 
@@ -270,10 +312,33 @@ test "a row is returned if its clinic has hours from a later upload" with scenar
   })
 }
 
+test "a row that's returned for several reasons is given the first of them" with scenarios {
+  with_province((eve, ann, _) => {
+    id = upload(ann, [
+      ("a", "hull", "24/7"),
+      ("b", "hull", "ask"),
+      ("c", "gaspe", "24/7"),
+      ("c", "hull", "24/7"),
+    ])
+
+    sent = ann.get("/uploads/{id}/rows")
+    expect sent.text_at("rows.2.fault") == "district_not_in_region"
+    expect sent.text_at("rows.3.fault") == "clinic_listed_twice"
+
+    expect accept(eve, upload(ann, [("a", "hull", "24/7"), ("b", "hull", "24/7")])).status() == 200
+    expect accept(eve, id, exclude: [1, 2]).status() == 200
+    decided = ann.get("/uploads/{id}/rows")
+    expect List.filled_by(4, at => decided.text_at("rows.{at}.returned_as"))
+      == ["superseded", "held", "held", "held"]
+  })
+}
+
 test "a region has at most 20 uploads waiting, and returning one makes room" with scenarios {
   with_province((eve, ann, bob) => {
     ids = List.filled_by(20, _ => upload(ann, [("a", "hull", "24/7")]))
-    expect send(ann, [("a", "hull", "24/7")]).text_at("error") == "too_many_pending"
+    refused = send(ann, [("a", "hull", "24/7")])
+    expect refused.text_at("error") == "too_many_pending"
+    expect refused.contains("20 uploads are already waiting for an editor")
     expect send(bob, [("a", "gaspe", "24/7")]).status() == 201
 
     expect eve.post("/uploads/{ids[0]}/return", `{"note":"Wrong file"}`).status() == 200
@@ -311,6 +376,17 @@ test "anyone can read a clinic's hours and calendar once they're accepted" with 
   })
 }
 
+test "a night in which the clocks change is one period, on the wall clock" with scenarios {
+  with_province_on_january_7((eve, ann, _) => {
+    expect accept(eve, upload(ann, [("a", "hull", "Sat 10pm-6am")])).status() == 200
+    for (saturday, sunday) in [("03-13", "03-14"), ("11-06", "11-07")] {
+      calendar = anonymous().get("/regions/west/clinics/a/calendar?from=2027-{saturday}&days=2")
+      expect periods(calendar, "open") == ["{saturday}T22:00..{sunday}T06:00"]
+      expect calendar.int_at("open.0.minutes") == 480
+    }
+  })
+}
+
 test "a row whose closed hours may be taken for opening hours changes nothing" with scenarios {
   with_province((eve, ann, _) => {
     expect accept(eve, upload(ann, [("a", "hull", "Mon-Fri 9am-5pm")])).status() == 200
@@ -344,6 +420,14 @@ test "a district's gaps start now, on the province's clock" with scenarios {
   })
 }
 
+test "TIME_ZONE sets the province's clock" with scenarios {
+  with_province_on_january_7((_, ann, _) => {
+    scenarios.move_clock(73m)  // It's 10:13 UTC.
+    start(["TIME_ZONE=America/Halifax"])
+    expect ann.get("/districts/hull/gaps").text_at("gaps.0.from") == "2027-01-07T06:13"
+  })
+}
+
 test "a preview shows the districts that would lose coverage, and changes nothing" with scenarios {
   with_province((eve, ann, _) => {
     first =
@@ -367,6 +451,22 @@ test "a preview shows the districts that would lose coverage, and changes nothin
     expect foretold != eve.get("/districts/hull/gaps?days=366").json_at("gaps")
     expect accept(eve, id).status() == 200
     expect foretold == eve.get("/districts/hull/gaps?days=366").json_at("gaps")
+  })
+}
+
+test "a preview reaches its last day, and only the districts that it touches" with scenarios {
+  with_province_on_january_7((eve, ann, _) => {
+    expect accept(eve, upload(ann, [("a", "hull", "Mon-Fri 9am-5pm")])).status() == 200
+    last_day = upload(ann, [("a", "hull", "Mon-Fri 9am-5pm, closed Jan 7 2028")])
+    shown = preview(eve, last_day)
+    expect shown.json_at("losing") == `["hull"]` and shown.int_at("districts.0.lost.minutes") == 480
+    expect eve.get("/uploads/{last_day}/preview/aylmer").status() == 404
+
+    later = upload(ann, [("a", "hull", "Mon-Fri 9am-5pm, closed Jan 10 2028")])
+    expect preview(eve, later).json_at("losing") == "[]"
+    expect accept(eve, later).status() == 200
+    calendar = anonymous().get("/regions/west/clinics/a/calendar?from=2028-01-10&days=1")
+    expect calendar.json_at("open") == "[]"
   })
 }
 
@@ -866,6 +966,23 @@ test "a bad date refuses the whole change, and its preview" with scenarios {
     }
 
     expect listed_dates() == three_holidays
+  })
+}
+
+test "a change is refused for its first fault, before its token is looked at" with scenarios {
+  with_province_on_january_7((eve, _, _) => {
+    expect change_dates(eve, adding(["2027-07-01"])).status() == 204
+    for (dates, code) in [
+      (Dates {}, "date_count"),
+      (adding(["2027-01-06", "2027-01-06"]), "date_out_of_range"),
+      (Dates { ..adding(["2027-07-01"]), remove: ["2027-07-01"] }, "repeated_date"),
+      (Dates { ..adding(["2027-07-01"]), remove: ["2027-07-02"] }, "already_listed"),
+      (removing("2027-07-02"), "not_listed"),
+    ] {
+      for refused in [preview_dates(eve, dates), change_dates_with(eve, dates, "wrong")] {
+        expect refused.status() == 400 and refused.text_at("error") == code
+      }
+    }
   })
 }
 

@@ -75,6 +75,13 @@ test "later hours that overlap some of a weekday's hours replace the rest too" {
   expect hours_from("Mon-Sat 9am-5pm; Mon-Fri 6pm-9pm; Fri 6pm-8pm", "01-08") == "18-20"
 }
 
+test "a reading lists only what it had to assume" {
+  expect clear_of("open 24 hours").assumptions == [:every_day]
+  expect clear_of("24/7").assumptions.is_empty()
+  expect clear_of("Mon-Fri 9am-5pm, Wed 9am-noon").assumptions == [:replaces_usual_hours]
+  expect clear_of("Mon-Fri 9am-5pm, Wed 6pm-9pm").assumptions.is_empty()
+}
+
 test "a break cuts the hours that were written before it" {
   expect week("Mon 9-5, closed 1-2. Sat 10-3") == "Mo 9-13, Mo 14-17, Sa 10-15"
   expect week("Mon 9-12 and 1-5, closed for lunch") == "Mo 9-12, Mo 13-17"
@@ -410,6 +417,15 @@ test "hours that may be those of the closure before them are held" {
   )
   expect is_ambiguous(after_usual_hours(rest))
   expect is_ambiguous("daily 9-5, closed holidays/Sundays 12-5")
+}
+
+test "a phrase with hours straight after a closure is held for any plainer fault that it has" {
+  (rest, held) = each(
+    ("closed July 1-31 1pm-5pm and Aug 1-31 1pm-5pm", "hours_for_a_range: Aug 1-31 1pm-5pm"),
+    ("closed Dec 24 1pm-5pm and Mon-Fri 3pm-4pm", "conflict: Mon-Fri 9am-5pm | Mon-Fri 3pm-4pm"),
+    ("closed Dec 24 1pm-5pm and Dec 31 1pm-5pm, closed Feb 30", "impossible_date: Feb 30"),
+  )
+  expect week(after_usual_hours(rest)) == held
 }
 
 test "hours after a closure are read if they say open or closed, or are set apart from it" {
