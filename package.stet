@@ -8,4 +8,4 @@ limits src/main.stet
   may edit ($DATA or data) including $MORE_DATA
   // So that no route can make up the token that it's meant to be sent.
   only src/previews, src/state may use src/proposal.Proposal.token
-  only src/previews, src/state may use src/relisting.Relisting.token
+  only src/previews, src/state may use src/holiday_change.HolidayChange.token

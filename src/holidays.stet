@@ -3,9 +3,9 @@ import json { Json }
 import time { Date }
 import server/http { Anyone, Request, Response, Staff }
 import server/verbs { Verbs }
+import ./holiday_change { NamedDate, propose_holiday_change }
 import ./local_time { max_days }
 import ./paging { Paging }
-import ./relisting { NamedDate, propose_relisting }
 import ./state { database }
 
 pub fn add_routes(edit router: http.Router<Text>) {
@@ -32,8 +32,9 @@ data Change is Json { preview: Text, add: List<NamedDate> = [], remove: List<Dat
 fn change(editor: Staff<Text>, request: Request, form: Change) -> Response {
   database.write(request, editor, (state, tx) => {
     today = local_time.at(tx.now).date
-    relisting = propose_relisting(state, form.add, form.remove, local_time.window(today, max_days))
-    state.relist(tx, relisting, today, form.preview)
+    proposed =
+      propose_holiday_change(state, form.add, form.remove, local_time.window(today, max_days))
+    state.change_holidays(tx, proposed, today, form.preview)
     http.empty(204)
   })
 }

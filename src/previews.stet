@@ -10,10 +10,10 @@ import ./access
 import ./calendar { Holidays }
 import ./changes { are_all_changes, DistrictChange, no_loss_is_left_out, would_lose }
 import ./coverage { Coverage, Impact, impact, Upcoming }
+import ./holiday_change { DistrictHours, NamedDate, propose_holiday_change, HolidayChange }
 import ./local_time { max_days }
 import ./minutes { Minutes }
 import ./proposal { Proposal, propose }
-import ./relisting { DistrictHours, NamedDate, propose_relisting, Relisting }
 import ./state { database, editor_role, State }
 import ./views { DateOrNull, PeriodView, view_period }
 
@@ -158,15 +158,15 @@ fn preview_holidays(
 ) -> HolidayPreviewView {
   upcoming = local_time.upcoming(Clock.now(), max_days)
   database.read(request, state => {
-    proposed = propose_relisting(state, choice.add, choice.remove, upcoming.window)
-    view_relisting(state, editor.id, proposed, upcoming)
+    proposed = propose_holiday_change(state, choice.add, choice.remove, upcoming.window)
+    view_holiday_preview(state, editor.id, proposed, upcoming)
   })
 }
 
-fn view_relisting(
+fn view_holiday_preview(
   state: State,
   editor: Str,
-  proposed: Relisting,
+  proposed: HolidayChange,
   upcoming: Upcoming,
 ) -> HolidayPreviewView {
   proved require proposed.is_for(state)
@@ -175,7 +175,7 @@ fn view_relisting(
   claim every district: Text {
     result.losing.has(district) == any minute: Int {
       upcoming.has(minute)
-        and relisting.would_lose(
+        and holiday_change.would_lose(
           state.clinics.contents(),
           state.holiday_days(),
           proposed.updated(),
@@ -193,10 +193,16 @@ fn view_relisting(
     })
       == any minute: Int {
         upcoming.has(minute)
-          and relisting.would_lose(state.clinics.contents(), current, updated, district, minute)
+          and holiday_change.would_lose(
+            state.clinics.contents(),
+            current,
+            updated,
+            district,
+            minute,
+          )
       }
   } by {
-    relisting.no_loss_is_left_out(
+    holiday_change.no_loss_is_left_out(
       state.clinics.contents(),
       current,
       updated,

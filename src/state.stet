@@ -7,10 +7,10 @@ import server/store
 import ./calendar { Holidays }
 import ./changes { are_all_changes, with_entries }
 import ./districts { is_served }
+import ./holiday_change { HolidayChange }
 import ./phrase/parse { Reading }
 import ./phrase/reading { Phrase }
 import ./proposal { Proposal }
-import ./relisting { Relisting }
 import ./schedule { Schedule }
 
 // Clerks have role 0.
@@ -115,7 +115,7 @@ pub type State {
   // A later upload's id sorts after an earlier one's.
   pub uploads: store.Table<Text, Upload, store.InMemory, UploadIndexes> = store.Table(),
   pub rows: store.Table<(Text, Int), Row> = store.Table(),  // by upload, and number from 1
-  // `relist` is the only way to change it.
+  // `change_holidays` is the only way to change it.
   pub readonly holidays: store.Table<DayNumber, Holiday> = store.Table(),
 }
 
@@ -198,37 +198,37 @@ pub fn State.delist(edit self, key: ClinicKey) {
 }
 
 // Adds and removes holidays, if `token` shows that the editor has previewed that today.
-pub fn State.relist(edit self, tx: Tx, relisting: Relisting, today: Date, token: Str) {
-  proved require relisting.is_for(self)
+pub fn State.change_holidays(edit self, tx: Tx, change: HolidayChange, today: Date, token: Str) {
+  proved require change.is_for(self)
 
-  claim succeeds == (token == relisting.token(tx.user_id, today))
+  claim succeeds == (token == change.token(tx.user_id, today))
   claim if fails { identical(self, old self) }
 
   // The list gets just the days that the preview foretold.
   claim if succeeds {
     every day: DayNumber {
-      (@holidays.row(day) is not none) == relisting.updated().has(day)
+      (@holidays.row(day) is not none) == change.updated().has(day)
     }
   }
 
-  if token != relisting.token(tx.user_id, today) {
+  if token != change.token(tx.user_id, today) {
     fail error.conflict("preview these dates again, as things now stand", code: "stale_preview")
   }
 
-  for done, removed in relisting.removed {
+  for done, removed in change.removed {
     invariant every day: DayNumber {
       (@holidays.row(day) is not none)
-        == ((old @holidays).row(day) is not none and not relisting.removed[..done].has(day))
+        == ((old @holidays).row(day) is not none and not change.removed[..done].has(day))
     }
 
     @holidays.remove(removed)
   }
 
-  for done, (added, holiday) in relisting.added {
+  for done, (added, holiday) in change.added {
     invariant every day: DayNumber {
       (@holidays.row(day) is not none)
-        == (((old @holidays).row(day) is not none and not relisting.removed.has(day))
-          or any (earlier, _) in relisting.added[..done] { earlier == day })
+        == (((old @holidays).row(day) is not none and not change.removed.has(day))
+          or any (earlier, _) in change.added[..done] { earlier == day })
     }
 
     @holidays.put(added, holiday)

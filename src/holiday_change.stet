@@ -19,8 +19,8 @@ pub data NamedDate { date: Date, name: Name }
 // The schedules of all of a district's clinics.
 pub data DistrictHours { district: Text, schedules: List<Schedule> }
 
-// `current` is the list as it stands. Only `propose_relisting` makes one.
-pub type Relisting {
+// `current` is the list as it stands. Only `propose_holiday_change` makes one.
+pub type HolidayChange {
   current: HolidayList,
   pub readonly added: HolidayList,
   pub readonly removed: List<DayNumber>,
@@ -28,7 +28,7 @@ pub type Relisting {
 }
 
 // The days that would be listed.
-pub fn Relisting.updated(self) -> Holidays {
+pub fn HolidayChange.updated(self) -> Holidays {
   claim every day: Int {
     result.has(day)
       == ((any (added, _) in @added { added == day })
@@ -40,29 +40,34 @@ pub fn Relisting.updated(self) -> Holidays {
 }
 
 // It's for the list and the directory as they stand, and not as they once were.
-pub spec fn Relisting.is_for(self, state: State) -> Bool {
+pub spec fn HolidayChange.is_for(self, state: State) -> Bool {
   @current == state.holidays.entries() and are_all_affected(state.clinics.contents(), @districts)
 }
 
 // All that a preview is worked out from, and who it's shown to.
-data Basis { editor: Text, today: Date, relisting: Relisting }
+data Basis { editor: Text, today: Date, change: HolidayChange }
 
-Relisting is Bytes { is_saved = false }
-Basis is Bytes { is_saved = false }
+HolidayChange is Bytes { is_saved = false }
 
-// If a relisting has the token of an editor's preview, it loses no coverage that they weren't
+// `change` keeps the name that earlier releases encoded it by, so that their tokens still match.
+Basis is Bytes {
+  is_saved = false
+  change as "relisting"
+}
+
+// If a change has the token of an editor's preview, it loses no coverage that they weren't
 // shown.
-pub fn Relisting.token(self, editor: Str, today: Date) -> Text {
-  codec.hex(sha256.sha256(bytes.encode(Basis { editor, today, relisting: self })))
+pub fn HolidayChange.token(self, editor: Str, today: Date) -> Text {
+  codec.hex(sha256.sha256(bytes.encode(Basis { editor, today, change: self })))
 }
 
 // Every date has to be in `window`, so that the preview reaches it.
-pub fn propose_relisting(
+pub fn propose_holiday_change(
   state: State,
   add: [NamedDate],
   remove: [Date],
   window: Window,
-) -> Relisting {
+) -> HolidayChange {
   claim if succeeds { result.is_for(state) }
 
   // It adds and removes just the dates that were asked for.
@@ -92,7 +97,7 @@ pub fn propose_relisting(
   are_listed = removed.all(day => state.holidays.has(day))
   error.check(are_listed, "a removed date isn't listed", code: "not_listed")
 
-  Relisting {
+  HolidayChange {
     current: state.holidays.all().to_list(),
     added: add
       .sorted_by(it => it.date)
