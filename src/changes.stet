@@ -1,10 +1,11 @@
 // Which districts would change if some entries were listed in the directory, and how.
 import ./calendar { Holidays }
-import ./coverage { is_covered, Upcoming }
+import ./coverage { Coverage }
 import ./districts {
-  are_clinics_in, are_schedules_in, clinics_in, Directory, have_their_schedules, is_in, is_served,
-  schedules_of, served_if_covered,
+  are_clinics_in, are_schedules_in, clinics_in, Directory, have_their_schedules, is_in,
+  schedules_of,
 }
+import ./losses { Comparison }
 import ./schedule { Schedule }
 import ./state { Clinic, ClinicKey, State }
 
@@ -12,6 +13,14 @@ pub type Entries = Map<ClinicKey, Clinic>
 
 // The schedules of all of a district's clinics, as they are and as they would be.
 pub data DistrictChange { district: Text, current: List<Schedule>, updated: List<Schedule> }
+
+pub fn DistrictChange.comparison(self, holidays: Holidays) -> Comparison {
+  Comparison {
+    district: @district,
+    current: Coverage { clinics: @current, holidays },
+    updated: Coverage { clinics: @updated, holidays },
+  }
+}
 
 // The directory as it would be once these entries were listed.
 pub spec fn with_entries(state: State, entries: Entries) -> Directory {
@@ -106,87 +115,4 @@ fn district_change(
   proof have_their_schedules(state.clinics.contents(), district, listed, change.current)
   proof have_their_schedules(with_entries(state, entries), district, updated, change.updated)
   change
-}
-
-// Some clinic of the district is open in that minute, and none would be with these entries.
-pub spec fn would_lose(
-  state: State,
-  holidays: Holidays,
-  entries: Entries,
-  district: Str,
-  minute: Int,
-) -> Bool {
-  is_served(state.clinics.contents(), holidays, district, minute)
-    and not is_served(with_entries(state, entries), holidays, district, minute)
-}
-
-pub spec fn DistrictChange.loses(self, holidays: Holidays, upcoming: Upcoming) -> Bool {
-  any minute: Int {
-    upcoming.has(minute)
-      and is_covered(@current, holidays, minute)
-      and not is_covered(@updated, holidays, minute)
-  }
-}
-
-pub proof fn no_loss_is_left_out(
-  state: State,
-  holidays: Holidays,
-  entries: Entries,
-  changes: [DistrictChange],
-  upcoming: Upcoming,
-  district: Text,
-) {
-  require are_all_changes(state, entries, changes)
-
-  claim (any change in changes {
-    change.district == district and change.loses(holidays, upcoming)
-  })
-    == any minute: Int {
-      upcoming.has(minute) and would_lose(state, holidays, entries, district, minute)
-    }
-
-  prove every change in changes {
-    every minute: Int {
-      would_lose(state, holidays, entries, change.district, minute)
-        == (is_covered(change.current, holidays, minute)
-          and not is_covered(change.updated, holidays, minute))
-    }
-  } by {
-    a_change_has_the_lost_minutes(state, holidays, entries, change)
-  }
-
-  if not is_touched(state, entries, district) {
-    other_districts_lose_nothing(state, holidays, entries, district)
-  }
-}
-
-// So `impact` gives exactly the minutes that the district would lose.
-pub proof fn a_change_has_the_lost_minutes(
-  state: State,
-  holidays: Holidays,
-  entries: Entries,
-  change: DistrictChange,
-) {
-  require change.is_exact(state, entries)
-
-  claim every minute: Int {
-    would_lose(state, holidays, entries, change.district, minute)
-      == (is_covered(change.current, holidays, minute)
-        and not is_covered(change.updated, holidays, minute))
-  }
-
-  // Before and after, the district is served just when one of the list's schedules is open.
-  served_if_covered(state.clinics.contents(), holidays, change.district, change.current)
-  served_if_covered(with_entries(state, entries), holidays, change.district, change.updated)
-}
-
-proof fn other_districts_lose_nothing(
-  state: State,
-  holidays: Holidays,
-  entries: Entries,
-  district: Text,
-) {
-  require not is_touched(state, entries, district)
-
-  claim every minute: Int { not would_lose(state, holidays, entries, district, minute) }
 }

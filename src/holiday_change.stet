@@ -4,11 +4,10 @@ import codec
 import error
 import sha256
 import time { Date, DayNumber }
-import ./calendar { Holidays, is_open, the_list_only_matters_if_mentioned, Window }
-import ./coverage { is_covered, Upcoming }
-import ./districts {
-  are_schedules_in, clinics_in, Directory, is_served, schedules_of, served_if_covered,
-}
+import ./calendar { Holidays, Window }
+import ./coverage { Coverage }
+import ./districts { are_schedules_in, clinics_in, Directory, schedules_of }
+import ./losses { Comparison }
 import ./schedule { Schedule }
 import ./state { ClinicKey, Holiday, HolidayList, Name, State }
 
@@ -18,6 +17,14 @@ pub data NamedDate { date: Date, name: Name }
 
 // The schedules of all of a district's clinics.
 pub data DistrictHours { district: Text, schedules: List<Schedule> }
+
+pub fn DistrictHours.comparison(self, current: Holidays, updated: Holidays) -> Comparison {
+  Comparison {
+    district: @district,
+    current: Coverage { clinics: @schedules, holidays: current },
+    updated: Coverage { clinics: @schedules, holidays: updated },
+  }
+}
 
 // `current` is the list as it stands. Only `propose_holiday_change` makes one.
 pub type HolidayChange {
@@ -159,88 +166,4 @@ fn hours_in(state: State, district: Str) -> DistrictHours {
     and are_schedules_in(state.clinics.contents(), district, result.schedules)
 
   DistrictHours { district, schedules: schedules_of(clinics_in(state, district)) }
-}
-
-// Some clinic of the district is open in that minute, and none would be with the `updated` list.
-pub spec fn would_lose(
-  directory: Directory,
-  current: Holidays,
-  updated: Holidays,
-  district: Str,
-  minute: Int,
-) -> Bool {
-  is_served(directory, current, district, minute)
-    and not is_served(directory, updated, district, minute)
-}
-
-pub spec fn DistrictHours.loses(
-  self,
-  current: Holidays,
-  updated: Holidays,
-  upcoming: Upcoming,
-) -> Bool {
-  any minute: Int {
-    upcoming.has(minute)
-      and is_covered(@schedules, current, minute)
-      and not is_covered(@schedules, updated, minute)
-  }
-}
-
-pub proof fn no_loss_is_left_out(
-  directory: Directory,
-  current: Holidays,
-  updated: Holidays,
-  districts: [DistrictHours],
-  upcoming: Upcoming,
-  district: Text,
-) {
-  require are_all_affected(directory, districts)
-
-  claim (any hours in districts {
-    hours.district == district and hours.loses(current, updated, upcoming)
-  })
-    == any minute: Int {
-      upcoming.has(minute) and would_lose(directory, current, updated, district, minute)
-    }
-
-  // With either list, a district is served just when one of its schedules is open.
-  prove every hours in districts {
-    every minute: Int {
-      would_lose(directory, current, updated, hours.district, minute)
-        == (is_covered(hours.schedules, current, minute)
-          and not is_covered(hours.schedules, updated, minute))
-    }
-  } by {
-    served_if_covered(directory, current, hours.district, hours.schedules)
-    served_if_covered(directory, updated, hours.district, hours.schedules)
-  }
-
-  if not is_affected(directory, district) {
-    other_districts_lose_nothing(directory, current, updated, district)
-  }
-}
-
-proof fn other_districts_lose_nothing(
-  directory: Directory,
-  current: Holidays,
-  updated: Holidays,
-  district: Text,
-) {
-  require not is_affected(directory, district)
-
-  claim every minute: Int {
-    not would_lose(directory, current, updated, district, minute)
-  }
-
-  // None of its clinics mentions holidays, so each has the same minutes with either list.
-  prove every schedule: Schedule {
-    every minute: Int {
-      schedule.mentions_holidays()
-        or is_open(schedule, current, minute) == is_open(schedule, updated, minute)
-    }
-  } by {
-    if not schedule.mentions_holidays() {
-      the_list_only_matters_if_mentioned(schedule, current, updated, minute)
-    }
-  }
 }

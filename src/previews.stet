@@ -7,22 +7,22 @@ import time { Date }
 import server/http { Request, SignedIn, Staff }
 import server/verbs { Verbs }
 import ./access
-import ./calendar { Holidays }
-import ./changes { are_all_changes, DistrictChange, no_loss_is_left_out, would_lose }
-import ./coverage { Coverage, Impact, impact, Upcoming }
-import ./holiday_change { DistrictHours, NamedDate, propose_holiday_change, HolidayChange }
+import ./changes { are_all_changes, with_entries }
+import ./coverage { impact, Upcoming }
+import ./holiday_change { HolidayChange, NamedDate, propose_holiday_change }
 import ./local_time { max_days }
+import ./losses { Comparison, no_loss_is_left_out, Province, province_of, show_a_loss, would_lose }
 import ./minutes { Minutes }
 import ./proposal { Proposal, propose }
 import ./state { database, editor_role, State }
 import ./views { DateOrNull, PeriodView, view_period }
 
-// A year has hundreds of gaps, so the whole upload's preview lists only the first of each kind.
+// A year has hundreds of gaps, so a preview of several districts lists only the first periods.
 const periods_in_summary = 10
 
 pub fn add_routes(edit router: http.Router<Text>) {
   router.with(http.Options { cpu: 20s }, group => {
-    group.read("GET /uploads/:id/preview", preview)
+    group.read("GET /uploads/:id/preview", preview_upload)
     group.read("GET /uploads/:id/preview/:district", preview_district)
     group.read("POST /holidays/preview", preview_holidays)
   })
@@ -40,69 +40,55 @@ data ImpactView is Json {
   gaps: MinutesView,
 }
 
-// Only an editor is given the `preview` token.
+// Only an editor is given the `preview` token, and only an upload has rows.
 data PreviewView is Json {
-  preview: Text?,
+  preview: Text? = none,
   through: Date,
   last_holiday: DateOrNull,
-  accepted_rows: Int,
-  returned_rows: Int,
+  accepted_rows: Int? = none,
+  returned_rows: Int? = none,
   losing: List<Text>,
   districts: List<ImpactView>,
 }
 
-fn preview(caller: SignedIn<Text>, request: Request, id: Str, choice: Choice) -> PreviewView {
+fn preview_upload(
+  caller: SignedIn<Text>,
+  request: Request,
+  id: Str,
+  choice: Choice,
+) -> PreviewView {
   upcoming = local_time.upcoming(Clock.now(), max_days)
   database.read(request, state => {
     proposal = propose(state, id, access.upload(state, caller, id), choice.exclude)
-    view_preview(state, caller, proposal, upcoming)
+    view_proposal(state, caller, proposal, upcoming)
   })
 }
 
-fn view_preview(
+fn view_proposal(
   state: State,
   caller: SignedIn<Text>,
   proposal: Proposal,
   upcoming: Upcoming,
 ) -> PreviewView {
-  proved require changes.are_all_changes(state, proposal.entries, proposal.districts)
+  proved require are_all_changes(state, proposal.entries, proposal.districts)
 
   // No district in the province loses a minute without being named, and no other is named.
+  spec updated = Province { ..province_of(state), directory: with_entries(state, proposal.entries) }
   claim every district: Text {
-    result.losing.has(district) == any minute: Int {
-      upcoming.has(minute)
-        and changes.would_lose(state, state.holiday_days(), proposal.entries, district, minute)
-    }
+    result.losing.has(district) == would_lose(province_of(state), updated, district, upcoming)
   }
 
   claim (result.preview is not none) == (caller.role >= editor_role)
 
   holidays = state.holiday_days()
-  districts =
-    proposal.districts.map(change => view_change(change, holidays, upcoming, periods_in_summary))
+  comparisons = proposal.districts.map(change => change.comparison(holidays))
+  proof no_loss_is_left_out(province_of(state), updated, comparisons, upcoming)
   today = Date.from_day_number(upcoming.window.first)
-  prove every district: Text {
-    (any change in proposal.districts {
-      change.district == district and change.loses(holidays, upcoming)
-    })
-      == any minute: Int {
-        upcoming.has(minute)
-          and changes.would_lose(state, holidays, proposal.entries, district, minute)
-      }
-  } by {
-    changes.no_loss_is_left_out(
-      state, holidays, proposal.entries, proposal.districts, upcoming, district,
-    )
-  }
-
   PreviewView {
+    ..view_preview(state, comparisons, upcoming, max_lost: periods_in_summary),
     preview: if caller.role >= editor_role { proposal.token(caller.id, today) } else { none },
-    through: Date.from_day_number(upcoming.window.last),
-    last_holiday: some(state.last_holiday()),
     accepted_rows: proposal.entries.size,
     returned_rows: proposal.verdicts.size - proposal.entries.size,
-    losing: districts.filter(it => it.lost.count > 0).map(it => it.district),
-    districts,
   }
 }
 
@@ -120,100 +106,58 @@ fn preview_district(
     proposal = propose(state, id, access.upload(state, caller, id), choice.exclude)
     change =
       proposal.districts.first_where(it => it.district == district) else fail error.not_found()
-    DistrictPreviewView {
-      impact: Flat(view_change(change, state.holiday_days(), upcoming, max_periods: none)),
-      last_holiday: some(state.last_holiday()),
-    }
+    holidays = state.holiday_days()
+    shown = view_impact(change.comparison(holidays), upcoming, max_lost: none, max_others: none)
+    DistrictPreviewView { impact: Flat(shown), last_holiday: some(state.last_holiday()) }
   })
-}
-
-fn view_change(
-  change: changes.DistrictChange,
-  holidays: Holidays,
-  upcoming: Upcoming,
-  max_periods: Size?,
-) -> ImpactView {
-  claim result.district == change.district
-    and (result.lost.count > 0) == change.loses(holidays, upcoming)
-
-  current = Coverage { clinics: change.current, holidays }
-  found = impact(current, Coverage { clinics: change.updated, holidays }, upcoming)
-  view_impact(change.district, found, max_lost: max_periods, max_periods: max_periods)
 }
 
 data HolidayChoice is Json { add: List<NamedDate> = [], remove: List<Date> = [] }
 
-data HolidayPreviewView is Json {
-  preview: Text,
-  through: Date,
-  last_holiday: DateOrNull,
-  losing: List<Text>,
-  districts: List<ImpactView>,
-}
-
-fn preview_holidays(
-  editor: Staff<Text>,
-  request: Request,
-  choice: HolidayChoice,
-) -> HolidayPreviewView {
+fn preview_holidays(editor: Staff<Text>, request: Request, choice: HolidayChoice) -> PreviewView {
   upcoming = local_time.upcoming(Clock.now(), max_days)
   database.read(request, state => {
-    proposed = propose_holiday_change(state, choice.add, choice.remove, upcoming.window)
-    view_holiday_preview(state, editor.id, proposed, upcoming)
+    change = propose_holiday_change(state, choice.add, choice.remove, upcoming.window)
+    view_holiday_change(state, editor.id, change, upcoming)
   })
 }
 
-fn view_holiday_preview(
+fn view_holiday_change(
   state: State,
   editor: Str,
-  proposed: HolidayChange,
+  change: HolidayChange,
   upcoming: Upcoming,
-) -> HolidayPreviewView {
-  proved require proposed.is_for(state)
+) -> PreviewView {
+  proved require change.is_for(state)
 
   // No district in the province loses a minute without being named, and no other is named.
+  spec updated = Province { ..province_of(state), holidays: change.updated() }
   claim every district: Text {
-    result.losing.has(district) == any minute: Int {
-      upcoming.has(minute)
-        and holiday_change.would_lose(
-          state.clinics.contents(),
-          state.holiday_days(),
-          proposed.updated(),
-          district,
-          minute,
-        )
-    }
+    result.losing.has(district) == would_lose(province_of(state), updated, district, upcoming)
   }
 
-  (current, updated) = (state.holiday_days(), proposed.updated())
-  districts = proposed.districts.map(hours => view_hours(hours, current, updated, upcoming))
-  prove every district: Text {
-    (any hours in proposed.districts {
-      hours.district == district and hours.loses(current, updated, upcoming)
-    })
-      == any minute: Int {
-        upcoming.has(minute)
-          and holiday_change.would_lose(
-            state.clinics.contents(),
-            current,
-            updated,
-            district,
-            minute,
-          )
-      }
-  } by {
-    holiday_change.no_loss_is_left_out(
-      state.clinics.contents(),
-      current,
-      updated,
-      proposed.districts,
-      upcoming,
-      district,
-    )
+  (before, after) = (state.holiday_days(), change.updated())
+  comparisons = change.districts.map(hours => hours.comparison(before, after))
+  proof no_loss_is_left_out(province_of(state), updated, comparisons, upcoming)
+  PreviewView {
+    ..view_preview(state, comparisons, upcoming, max_lost: none),
+    preview: change.token(editor, Date.from_day_number(upcoming.window.first)),
+  }
+}
+
+// What every preview shows. A limit of none lists all of the periods.
+fn view_preview(
+  state: State,
+  comparisons: [Comparison],
+  upcoming: Upcoming,
+  max_lost: Size?,
+) -> PreviewView {
+  claim every district: Text {
+    result.losing.has(district) == show_a_loss(comparisons, district, upcoming)
   }
 
-  HolidayPreviewView {
-    preview: proposed.token(editor, Date.from_day_number(upcoming.window.first)),
+  districts = comparisons.map(it => view_impact(it, upcoming, max_lost, periods_in_summary))
+  PreviewView {
     through: Date.from_day_number(upcoming.window.last),
     last_holiday: some(state.last_holiday()),
     losing: districts.filter(it => it.lost.count > 0).map(it => it.district),
@@ -221,29 +165,21 @@ fn view_holiday_preview(
   }
 }
 
-fn view_hours(
-  hours: DistrictHours,
-  current: Holidays,
-  updated: Holidays,
+fn view_impact(
+  comparison: Comparison,
   upcoming: Upcoming,
+  max_lost: Size?,
+  max_others: Size?,
 ) -> ImpactView {
-  claim result.district == hours.district
-    and (result.lost.count > 0) == hours.loses(current, updated, upcoming)
+  claim result.district == comparison.district
+    and (result.lost.count > 0) == comparison.loses(upcoming)
 
-  before = Coverage { clinics: hours.schedules, holidays: current }
-  found = impact(before, Coverage { clinics: hours.schedules, holidays: updated }, upcoming)
-  view_impact(hours.district, found, max_lost: none, max_periods: periods_in_summary)
-}
-
-fn view_impact(district: Str, found: Impact, max_lost: Size?, max_periods: Size?) -> ImpactView {
-  claim result.district == district
-    and (result.lost.count > 0) == any minute: Int { found.lost.has(minute) }
-
+  found = impact(comparison.current, comparison.updated, upcoming)
   ImpactView {
-    district,
+    district: comparison.district,
     lost: view_minutes(found.lost, max_lost),
-    gained: view_minutes(found.gained, max_periods),
-    gaps: view_minutes(found.gaps, max_periods),
+    gained: view_minutes(found.gained, max_others),
+    gaps: view_minutes(found.gaps, max_others),
   }
 }
 
