@@ -154,7 +154,7 @@ fn Reader.read_opening(edit self, effect: Effect, days: [Days]) {
 
 // Moves past dates that may limit the hours before them, as in "Sat 9-1 (Sept 1 to June 30)".
 fn Reader.skip_season(edit self) -> Bool {
-  var trial = Cursor { tokens: @cursor.tokens, at: @cursor.at }
+  var trial = @cursor.trial()
   is_in_brackets = trial.edge() is some(:bracket_start)
   if is_in_brackets { trial.at += 1 }
   some([:dated(first, last)]) = read_dates(edit trial, @today) else return false
@@ -247,7 +247,7 @@ fn Reader.read_closed_hours(edit self) -> Listed<Hours> {
 
 // Whether times follow the next word, as in "lunch: 12-1".
 fn Reader.has_break_hours(self) -> Bool {
-  var trial = Cursor { tokens: @cursor.tokens, at: @cursor.at + 1 }
+  var trial = @cursor.trial(1)
   _ = trial.skip_any([:comma, :colon, :dash])
   starts_hours(trial)
 }

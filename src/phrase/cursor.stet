@@ -1,7 +1,7 @@
 // A position in a phrase's words, with what has been assumed so far.
 import ./findings { Assumption, Hold, Problem }
 import ./pieces { Span }
-import ./tokens { Edge, Token }
+import ./tokens { Edge, span_of, Token }
 import ./vocabulary { Word }
 
 pub data Cursor { tokens: [Token], at: Int = 0, assumptions: List<Assumption> = [] }
@@ -11,6 +11,15 @@ pub fn Cursor.is_done(self) -> Bool { @at == @tokens.size }
 pub fn Cursor.peek(self, ahead: Int = 0) -> Word? { @tokens.get(@at + ahead)?.word }
 
 pub fn Cursor.edge(self, ahead: Int = 0) -> Edge? { @tokens.get(@at + ahead)?.edge }
+
+// A cursor for looking ahead. What it reads or assumes leaves this one as it is.
+pub fn Cursor.trial(self, ahead: Int = 0) -> Cursor { Cursor { tokens: @tokens, at: @at + ahead } }
+
+// Whether `step` would find something here.
+pub fn Cursor.is_at<T: Owned, E>(self, step: fn(edit Cursor) -> T? fails E) -> Bool {
+  var trial = @trial()
+  step(edit trial) is not none
+}
 
 pub fn Cursor.is_at_separator(self) -> Bool {
   @peek() is none | some(:comma | :stop | :also | :except)
@@ -48,9 +57,7 @@ pub fn Cursor.attempt<T: Owned, E>(edit self, step: fn(edit Cursor) -> T? fails 
 pub fn Cursor.assume(edit self, assumption: Assumption) { _ = @assumptions.push_unique(assumption) }
 
 // The words that have been read since position `first`, or the word there if none has.
-pub fn Cursor.span_since(self, first: Int) -> Span {
-  Span { start: @tokens[first].span.start, end: @tokens[max(first, @at - 1)].span.end }
-}
+pub fn Cursor.span_since(self, first: Int) -> Span { span_of(@tokens[first..max(first + 1, @at)]) }
 
 pub fn Cursor.hold(self, problem: Problem, since: Int) -> Hold {
   Hold { problem, marks: [@span_since(since)] }

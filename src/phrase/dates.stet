@@ -40,17 +40,14 @@ pub fn read_dates(edit cursor: Cursor, today: Date) -> List<Days>? {
 }
 
 // Tells the "24-26" of "24-26 Dec" from a range of times.
-pub fn starts_dates(cursor: Cursor) -> Bool {
-  var trial = Cursor { tokens: cursor.tokens, at: cursor.at }
-  read_ranges(edit trial) is not none
-}
+pub fn starts_dates(cursor: Cursor) -> Bool { cursor.is_at(read_ranges) }
 
 // Whether the minutes just read may be a day instead, as in "17 h 24 et 25 décembre".
 pub fn minutes_may_start_dates(cursor: Cursor) -> Bool {
   [.., sign, number] = cursor.tokens[..cursor.at] else return false
   :number(day, _) = number.word else return false
   if sign.word is not :hour_sign or sign.span.end == number.span.start { return false }
-  var trial = Cursor { tokens: cursor.tokens, at: cursor.at - 1 }
+  var trial = cursor.trial(-1)
   ranges = read_ranges(edit trial) else return false
 
   // Half past is too common to hold, unless the 31st comes next.
@@ -164,8 +161,7 @@ fn read_day_numbers(edit cursor: Cursor, follows_month: Bool) -> DayNumbers? {
 }
 
 fn is_at_month_before_hours(cursor: Cursor) -> Bool {
-  cursor.peek() is some(:month(_))
-    and starts_hours(Cursor { tokens: cursor.tokens, at: cursor.at + 1 })
+  cursor.peek() is some(:month(_)) and starts_hours(cursor.trial(1))
 }
 
 fn ends_with_nth_before_weekday(cursor: Cursor) -> Bool {

@@ -2,7 +2,7 @@
 import /src/schedule { Days, Nth, Weekday }
 import ./cursor { Cursor }
 import ./findings { Hold }
-import ./tokens { Token }
+import ./tokens { span_of, Token }
 
 // Returns none, and reads nothing, if no such days are next.
 pub fn read_recurring_days(edit cursor: Cursor) -> List<Days>? {
@@ -20,7 +20,7 @@ pub fn check_holidays_are_plain(tokens: [Token]) {
 
     is_weekday = token.word is :weekday(_) | :plural_weekday(_) | :workweek | :weekend | :daily
     if is_weekday and tokens.get(at + 1)?.word is some(:holidays) {
-      fail Cursor { tokens, at: at + 2 }.hold(:unclear_holidays, since: at)
+      fail Hold { problem: :unclear_holidays, marks: [span_of(tokens[at..at + 2])] }
     }
   }
 }

@@ -46,10 +46,10 @@ fn may_share_a_list(cursor: Cursor, before: Run, since: Int, runs: [Run]) -> Boo
   if before.has_seam or first.has_seam or joiner.word is :also { return true }
 
   // "Open 24 hours" needs no days.
-  var trial = Cursor { tokens: cursor.tokens, at: first.end }
+  var trial = cursor.trial(first.end - cursor.at)
   if not trial.skip(:comma) { return false }
   _ = trial.skip_open()
-  read_all_hours(edit trial) is not none
+  trial.is_at(read_all_hours)
 }
 
 // Whether the clause's last list could belong with the words that follow it.
@@ -57,7 +57,7 @@ fn runs_on(cursor: Cursor, last: Run) -> Bool {
   if last.end != cursor.at { return false }
   if not last.is_days { return is_at_a_list(cursor) }
 
-  var trial = Cursor { tokens: cursor.tokens, at: cursor.at }
+  var trial = cursor.trial()
   if trial.skip(:closed) { return true }
   _ = trial.skip(:comma)
   starts_hours(trial)

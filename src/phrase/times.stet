@@ -35,8 +35,7 @@ pub fn read_all_hours(edit cursor: Cursor) -> Hours? {
 
 // Tells the 9 of "Dec 24, 9-12" from a second date.
 pub fn starts_hours(cursor: Cursor) -> Bool {
-  var trial = Cursor { tokens: cursor.tokens, at: cursor.at }
-  trial.attempt(read_range) is not none or read_all_hours(edit trial) is not none
+  cursor.is_at(read_range) or cursor.is_at(read_all_hours)
 }
 
 fn read_range(edit cursor: Cursor) -> Range? {

@@ -9,6 +9,11 @@ pub type Edge = bracket_start | bracket_end | line_end | slash | semicolon
 
 pub data Token { word: Word, span: Span, edge: Edge? = none }
 
+// The part of the phrase that one or more words in a row were read from.
+pub fn span_of(words: [Token]) -> Span {
+  Span { start: words[0].span.start, end: words[words.size - 1].span.end }
+}
+
 // A piece is recognized if it's a number, or is part of a whole spelling in the vocabulary.
 pub spec fn is_recognized(all: [Piece], at: Int, language: Language) -> Bool {
   (0 <= at < all.size and is_numeric(all[at].key)) or any first in 0..=at {
