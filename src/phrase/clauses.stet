@@ -63,27 +63,16 @@ fn Reader.read_clause(edit self) {
   if @cursor.skip(:closed_for_good) { return @add(:closes_for_good, [], []) }
   is_exception = @cursor.skip(:except)
   if @cursor.skip(:closed) {
-    _ = @cursor.skip(:colon)
-    days = @read_days()
-
-    // "Closed Dec 25 and Dec 31 12-5" may close all of December 25.
-    if days?.names_several_days == true and not @read_closed_hours().items.is_empty() {
-      fail @hold(:hours_after_a_list)
-    }
-
-    return @read_closure(:closes, days.map(list => list.after_a_keyword()))
+    @read_after_closed()
+  } else if @is_at_a_break() {
+    @read_break(is_exception)
+  } else {
+    @read_days_or_hours(is_exception)
   }
+}
 
-  if @cursor.peek() is some(:lunch | :pause) {
-    // "Open 9-5 and over lunch" doesn't close anything.
-    follows_opening = @clauses.last()?.effect is some(:opens | :opens_instead)
-    if follows_opening and not is_exception and not @has_break_hours() {
-      fail @hold(:missing_hours)
-    }
-
-    return @read_closure(if is_exception { :excepts } else { :closes }, none)
-  }
-
+// Reads a clause that doesn't start by saying that it closes, though it may go on to.
+fn Reader.read_days_or_hours(edit self, is_exception: Bool) {
   is_heading = @cursor.peek() is some(:heading)
   says_open = @cursor.skip_open()
   if says_open { _ = @cursor.skip(:colon) }
@@ -102,7 +91,7 @@ fn Reader.read_clause(edit self) {
       may_close,
     )
   } else if effect is :excepts {
-    @read_closure(:excepts, none)
+    @read_closed_hours_first(:excepts)
   } else {
     @read_hours_first(effect)
   }
@@ -112,7 +101,8 @@ fn Reader.read_after_days(edit self, effect: Effect, days: Listed<Days>, may_clo
   has_sign = @cursor.skip_any([:colon, :dash])
   if @cursor.skip(:closed) {
     if not may_close { fail @hold(:missing_hours) }
-    @read_closure(:closes, days)
+    hours = @read_closed_hours()
+    @close_days(days, hours)
 
     // In "except Thu closed May 14 9-1", either of the two may be what's closed.
     if effect is :excepts and is_at_a_list(@cursor) { fail @hold(:ambiguous) }
@@ -189,30 +179,52 @@ fn Reader.read_hours_first(edit self, effect: Effect) {
   @add(effect, every_day, hours.items)
 }
 
-// Reads what follows "closed", and the days beside it if there were any.
-fn Reader.read_closure(edit self, effect: Effect, days_before: Listed<Days>?) {
-  is_break = @cursor.peek() is some(:lunch | :pause)
-  says_all_day = @cursor.skip(:all_day)
-  hours = if says_all_day { Listed<Hours> {} } else { @read_closed_hours() }
-  days = days_before else @read_days() else Listed<Days> {}
+// Reads the rest of "closed Wed 1-3" or "closed 1-3 on Wed".
+fn Reader.read_after_closed(edit self) {
+  _ = @cursor.skip(:colon)
+  days = @read_days() else return @read_closed_hours_first(:closes)
+  hours = @read_closed_hours()
 
-  // In "closed Sunday, Saturday 9-1" and "closed 12-1, 2-4 Saturday", a new clause may have begun.
-  is_split = if days_before is none {
-    (hours.is_loose or hours.has_seam) and not days.items.is_empty()
-  } else {
-    days.is_loose and not hours.items.is_empty()
-  }
+  // "Closed Dec 25 and Dec 31 12-5" may close all of December 25.
+  if days.names_several_days and not hours.items.is_empty() { fail @hold(:hours_after_a_list) }
+  @close_days(days.after_a_keyword(), hours)
+}
 
-  if is_split or (days.is_loose and not @cursor.is_at_separator()) {
+// Reads "lunch 12-1" or "except over lunch".
+fn Reader.read_break(edit self, is_exception: Bool) {
+  // "Open 9-5 and over lunch" doesn't close anything.
+  follows_opening = @clauses.last()?.effect is some(:opens | :opens_instead)
+  if follows_opening and not is_exception and not @has_break_hours() { fail @hold(:missing_hours) }
+  @read_closed_hours_first(if is_exception { :excepts } else { :closes })
+}
+
+// Ends a closure whose days came before its hours.
+fn Reader.close_days(edit self, days: Listed<Days>, hours: ClosedHours) {
+  // In "closed Sunday, Saturday 9-1", a new clause may have begun.
+  goes_on = not hours.items.is_empty() or not @cursor.is_at_separator()
+  if days.is_loose and goes_on { fail @hold_with_hours(:ambiguous) }
+  @add_closure(:closes, days.items, hours)
+}
+
+fn Reader.read_closed_hours_first(edit self, effect: Effect) {
+  is_break = @is_at_a_break()
+  hours = @read_closed_hours()
+  days = @read_days() else return @add_closure(effect, [], hours)
+
+  // In "closed 12-1, 2-4 Saturday", a new clause may have begun.
+  if hours.may_be_cut or (days.is_loose and not @cursor.is_at_separator()) {
     fail @hold_with_hours(:ambiguous)
   }
 
   // "Except 9-12 on Fridays" may give the hours that it's open, or those that it's closed.
-  has_both = not hours.items.is_empty() and not days.items.is_empty()
-  if effect is :excepts and has_both and not is_break { fail @hold(:ambiguous) }
+  if effect is :excepts and not hours.items.is_empty() and not is_break { fail @hold(:ambiguous) }
+  @add_closure(effect, days.items, hours)
+}
+
+fn Reader.add_closure(edit self, effect: Effect, days: [Days], hours: ClosedHours) {
   if hours.items.size > 1 and hours.items.has(whole_day) { fail @hold(:conflict) }
-  is_all_day = says_all_day or hours.items.has(whole_day)
-  if days.items.is_empty() {
+  is_all_day = hours.says_all_day or hours.items.has(whole_day)
+  if days.is_empty() {
     if is_all_day { fail @hold(:missing_days) }
     if hours.items.is_empty() {
       if effect is :excepts { fail @hold(:missing_days) }
@@ -220,30 +232,36 @@ fn Reader.read_closure(edit self, effect: Effect, days_before: Listed<Days>?) {
     }
   }
 
-  @add(effect, days.items, if is_all_day { [] } else { hours.items })
+  @add(effect, days, if is_all_day { [] } else { hours.items })
 }
 
-fn Reader.read_closed_hours(edit self) -> Listed<Hours> {
+// What a closure says about its hours, which may be nothing. They `may_be_cut` if a new clause
+// could start among them, as in "12-1, 2-4" or "for lunch, 2-4".
+data ClosedHours { items: List<Hours> = [], says_all_day: Bool = false, may_be_cut: Bool = false }
+
+fn Reader.read_closed_hours(edit self) -> ClosedHours {
+  if @cursor.skip(:all_day) { return ClosedHours { says_all_day: true } }
   is_lunch = @cursor.skip(:lunch)
   is_break = is_lunch or @cursor.skip(:pause)
-  start = @cursor.at
+  (start, has_comma) = (@cursor.at, is_break and @cursor.peek() is some(:comma))
   written = @cursor.attempt(cursor => {
-    has_comma = is_break and cursor.skip(:comma)
+    if has_comma { cursor.at += 1 }
     _ = cursor.skip_any([:colon, :dash])
-    hours = try read_hours_list(edit cursor)
-    Listed { ..hours, is_loose: hours.is_loose or has_comma }
+    read_hours_list(edit cursor)
   })
 
   if written is some(hours) {
     @note_list(start, is_days: false, has_seam: hours.has_seam)
-    return hours
+    return ClosedHours { items: hours.items, may_be_cut: has_comma or hours.has_seam }
   }
 
-  if not is_break { return Listed<Hours> {} }
+  if not is_break { return ClosedHours {} }
   if not is_lunch { fail @hold(:missing_hours) }
   @cursor.assume(:lunch_hour)
-  Listed<Hours> { items: [lunch_hour] }
+  ClosedHours { items: [lunch_hour] }
 }
+
+fn Reader.is_at_a_break(self) -> Bool { @cursor.peek() is some(:lunch | :pause) }
 
 // Whether times follow the next word, as in "lunch: 12-1".
 fn Reader.has_break_hours(self) -> Bool {
