@@ -6,9 +6,9 @@ import ./cursor { Cursor }
 import ./dates { read_dates }
 import ./days { weekdays_between }
 import ./findings { Hold, Problem }
-import ./lists { Listed, read_day_list, read_hours_list }
+import ./lists { Listed, read_day_list, read_hours_list, Run }
 import ./pieces { Span }
-import ./seams { is_at_a_list, Run, Seams }
+import ./seams { is_at_a_list, Seams }
 import ./times { starts_hours }
 
 pub type Effect =
@@ -85,11 +85,7 @@ fn Reader.read_days_or_hours(edit self, is_exception: Bool) {
   if @read_days() is some(days) {
     // "Open Sat, Sun closed" doesn't close Saturday, though "Hours: Sat, Sun closed" does.
     may_close = is_heading or not says_open
-    @read_after_days(
-      effect,
-      if effect is :excepts { days.after_a_keyword() } else { days },
-      may_close,
-    )
+    @read_after_days(effect, days, may_close)
   } else if effect is :excepts {
     @read_closed_hours_first(:excepts)
   } else {
@@ -98,11 +94,12 @@ fn Reader.read_days_or_hours(edit self, is_exception: Bool) {
 }
 
 fn Reader.read_after_days(edit self, effect: Effect, days: Listed<Days>, may_close: Bool) {
+  may_be_cut = may_start_next_clause(days, follows_keyword: effect is :excepts)
   has_sign = @cursor.skip_any([:colon, :dash])
   if @cursor.skip(:closed) {
     if not may_close { fail @hold(:missing_hours) }
     hours = @read_closed_hours()
-    @close_days(days, hours)
+    @close_days(days.items, hours, may_be_cut)
 
     // In "except Thu closed May 14 9-1", either of the two may be what's closed.
     if effect is :excepts and is_at_a_list(@cursor) { fail @hold(:ambiguous) }
@@ -110,9 +107,7 @@ fn Reader.read_after_days(edit self, effect: Effect, days: Listed<Days>, may_clo
   }
 
   if effect is :excepts {
-    if @cursor.skip_open() and not days.is_loose {
-      return @read_opening(:opens_instead, days.items)
-    }
+    if @cursor.skip_open() and not may_be_cut { return @read_opening(:opens_instead, days.items) }
 
     // "Except Wednesday 12-2" may give the hours that it's open, or those that it's closed.
     if has_sign or not @cursor.is_at_separator() { fail @hold_with_hours(:ambiguous) }
@@ -121,16 +116,16 @@ fn Reader.read_after_days(edit self, effect: Effect, days: Listed<Days>, may_clo
 
   // This is for "every day except Sunday, 9 to 5".
   _ = @cursor.skip(:comma)
-  left_out = if @cursor.skip(:except) {
-    @read_days() else fail @hold(:missing_days)
+  left_out: Listed<Days>? = if @cursor.skip(:except) {
+    some(@read_days() else fail @hold(:missing_days))
   } else {
-    Listed<Days> {}
+    none
   }
 
   _ = @cursor.skip_any([:comma, :colon])
   _ = @cursor.skip_open()
   @read_opening(effect, days.items)
-  if not left_out.items.is_empty() { @add(:excepts, left_out.items, []) }
+  if left_out is some(closed) { @add(:excepts, closed.items, []) }
 }
 
 fn Reader.read_opening(edit self, effect: Effect, days: [Days]) {
@@ -169,8 +164,11 @@ fn Reader.read_hours_first(edit self, effect: Effect) {
   })
 
   if days is some(named) {
-    @note_list(start, is_days: true, has_seam: named.has_seam)
-    if named.is_loose and not @cursor.is_at_separator() { fail @hold_with_hours(:ambiguous) }
+    @seams.add(Run { ..named.run, start })  // A hold that marks the days marks their sign too.
+    if may_start_next_clause(named) and not @cursor.is_at_separator() {
+      fail @hold_with_hours(:ambiguous)
+    }
+
     return @add(effect, named.items, hours.items)
   }
 
@@ -186,8 +184,8 @@ fn Reader.read_after_closed(edit self) {
   hours = @read_closed_hours()
 
   // "Closed Dec 25 and Dec 31 12-5" may close all of December 25.
-  if days.names_several_days and not hours.items.is_empty() { fail @hold(:hours_after_a_list) }
-  @close_days(days.after_a_keyword(), hours)
+  if days.items.size > 1 and not hours.items.is_empty() { fail @hold(:hours_after_a_list) }
+  @close_days(days.items, hours, may_start_next_clause(days, follows_keyword: true))
 }
 
 // Reads "lunch 12-1" or "except over lunch".
@@ -199,11 +197,11 @@ fn Reader.read_break(edit self, is_exception: Bool) {
 }
 
 // Ends a closure whose days came before its hours.
-fn Reader.close_days(edit self, days: Listed<Days>, hours: ClosedHours) {
+fn Reader.close_days(edit self, days: [Days], hours: ClosedHours, may_be_cut: Bool) {
   // In "closed Sunday, Saturday 9-1", a new clause may have begun.
   goes_on = not hours.items.is_empty() or not @cursor.is_at_separator()
-  if days.is_loose and goes_on { fail @hold_with_hours(:ambiguous) }
-  @add_closure(:closes, days.items, hours)
+  if may_be_cut and goes_on { fail @hold_with_hours(:ambiguous) }
+  @add_closure(:closes, days, hours)
 }
 
 fn Reader.read_closed_hours_first(edit self, effect: Effect) {
@@ -212,7 +210,7 @@ fn Reader.read_closed_hours_first(edit self, effect: Effect) {
   days = @read_days() else return @add_closure(effect, [], hours)
 
   // In "closed 12-1, 2-4 Saturday", a new clause may have begun.
-  if hours.may_be_cut or (days.is_loose and not @cursor.is_at_separator()) {
+  if hours.may_be_cut or (may_start_next_clause(days) and not @cursor.is_at_separator()) {
     fail @hold_with_hours(:ambiguous)
   }
 
@@ -243,7 +241,7 @@ fn Reader.read_closed_hours(edit self) -> ClosedHours {
   if @cursor.skip(:all_day) { return ClosedHours { says_all_day: true } }
   is_lunch = @cursor.skip(:lunch)
   is_break = is_lunch or @cursor.skip(:pause)
-  (start, has_comma) = (@cursor.at, is_break and @cursor.peek() is some(:comma))
+  has_comma = is_break and @cursor.peek() is some(:comma)
   written = @cursor.attempt(cursor => {
     if has_comma { cursor.at += 1 }
     _ = cursor.skip_any([:colon, :dash])
@@ -251,8 +249,8 @@ fn Reader.read_closed_hours(edit self) -> ClosedHours {
   })
 
   if written is some(hours) {
-    @note_list(start, is_days: false, has_seam: hours.has_seam)
-    return ClosedHours { items: hours.items, may_be_cut: has_comma or hours.has_seam }
+    @seams.add(hours.run)
+    return ClosedHours { items: hours.items, may_be_cut: has_comma or hours.run.has_seam() }
   }
 
   if not is_break { return ClosedHours {} }
@@ -270,22 +268,22 @@ fn Reader.has_break_hours(self) -> Bool {
   starts_hours(trial)
 }
 
+// Whether the last of these days may start the next clause. After "closed" or "except", the first
+// is a clause by itself, so the next may start at any seam, as in "closed Wed, Sat and Sun 10-2".
+fn may_start_next_clause(days: Listed<Days>, follows_keyword: Bool = false) -> Bool {
+  if follows_keyword { days.run.has_seam() } else { days.run.last_seam is :before_last_item }
+}
+
 fn Reader.read_days(edit self) -> Listed<Days>? {
-  start = @cursor.at
   days = try read_day_list(edit @cursor, @today)
-  @note_list(start, is_days: true, has_seam: days.has_seam)
+  @seams.add(days.run)
   days
 }
 
 fn Reader.read_hours(edit self) -> Listed<Hours>? {
-  start = @cursor.at
   hours = try read_hours_list(edit @cursor)
-  @note_list(start, is_days: false, has_seam: hours.has_seam)
+  @seams.add(hours.run)
   hours
-}
-
-fn Reader.note_list(edit self, start: Int, is_days: Bool, has_seam: Bool) {
-  @seams.add(Run { is_days, start, end: @cursor.at, has_seam })
 }
 
 fn Reader.add(edit self, effect: Effect, days: [Days], hours: [Hours]) {
@@ -293,7 +291,7 @@ fn Reader.add(edit self, effect: Effect, days: [Days], hours: [Hours]) {
   is_in_brackets = @cursor.edge(@since - 1 - @cursor.at) is some(:bracket_start)
   @clauses.push(Clause {
     effect,
-    days: copy days,
+    days: with_weekdays_together(days),
     hours: copy hours,
     span,
     is_in_brackets,
@@ -301,6 +299,14 @@ fn Reader.add(edit self, effect: Effect, days: [Days], hours: [Hours]) {
     end: @cursor.at,
     runs: @seams.runs,
   })
+}
+
+// The weekdays become one item, which comes first.
+fn with_weekdays_together(days: [Days]) -> List<Days> {
+  weekdays = days.flat_map(each => each.weekdays()).sorted()
+  var together = days.filter(each => each is not :weekly(_))
+  if not weekdays.is_empty() { together.insert(0, :weekly(weekdays)) }
+  together
 }
 
 fn Reader.hold(self, problem: Problem) -> Hold { @cursor.hold(problem, @since) }

@@ -3,7 +3,7 @@
 import ./clauses { Clause }
 import ./cursor { Cursor }
 import ./findings { Hold }
-import ./seams { Run }
+import ./lists { Run }
 import ./tokens { Token }
 
 pub fn check_closure_ends(tokens: [Token], clauses: [Clause]) {

@@ -6,49 +6,43 @@ import ./dates { minutes_may_start_dates, read_dates, starts_dates }
 import ./days { read_recurring_days }
 import ./times { read_all_hours, read_hours }
 
-// A list is loose if its last item isn't joined by "and". That item may then start the next clause,
-// as Saturday does in "closed Sunday, Saturday 9-1".
-// It has a seam if that's so of any item but the first.
-// `names_several_days` is about the words, so it's true of "Sat and Sun", but not of "weekends".
-pub data Listed<T> {
-  items: List<T> = [],
-  is_loose: Bool = false,
-  has_seam: Bool = false,
-  names_several_days: Bool = false,
+// A list has a seam wherever two items aren't joined by "and". The next clause may start there, as
+// Saturday does in "closed Sunday, Saturday 9-1".
+pub type LastSeam = nowhere | before_last_item | earlier
+
+// Where the last seam is, once the list has one more item.
+fn LastSeam.after_joiner(self, has_and: Bool) -> LastSeam {
+  if not has_and { :before_last_item } else if self is :nowhere { :nowhere } else { :earlier }
 }
 
-// After "closed" or "except", the first item is a clause by itself, so the next may start at any
-// seam, as in "closed Wed, Sat and Sun 10-2".
-pub fn Listed.after_a_keyword(take self) -> Listed<T> { Listed { ..self, is_loose: @has_seam } }
+// Where a list of days or hours is among the phrase's words.
+pub data Run { is_days: Bool, start: Int, end: Int, last_seam: LastSeam }
 
-// The weekdays that it names become one item.
+pub fn Run.has_seam(self) -> Bool { @last_seam is not :nowhere }
+
+// The items are as they were written, so "Sat and Sun" has two, and "weekends" has one.
+pub data Listed<T> { items: List<T>, run: Run }
+
 pub fn read_day_list(edit cursor: Cursor, today: Date) -> Listed<Days>? {
-  since = cursor.at
-  var list = Listed<Days> { items: try read_days(edit cursor, today) }
-  while cursor.attempt(it => read_more_days(edit it, list.items[list.items.size - 1], today))
-      is some(more) {
-    list = Listed {
-      items: list.items + more.items,
-      is_loose: more.is_loose,
-      has_seam: list.has_seam or more.is_loose,
-    }
+  start = cursor.at
+  var items = try read_days(edit cursor, today), last_seam = LastSeam.nowhere
+  while cursor.attempt(it => read_more_days(edit it, items[items.size - 1], today))
+      is some((more, has_and)) {
+    items.append(more)
+    last_seam = last_seam.after_joiner(has_and)
   }
 
-  list.names_several_days = list.items.size > 1
-  weekdays = list.items.flat_map(days => days.weekdays()).sorted()
-
   // In "daily Mon-Fri", the second part narrows the first, and doesn't add to it.
-  if Set.of(weekdays).size < weekdays.size { fail cursor.hold(:ambiguous, since) }
-  list.items.retain(days => days is not :weekly(_))
-  if not weekdays.is_empty() { list.items.insert(0, :weekly(weekdays)) }
-  list
+  weekdays = items.flat_map(days => days.weekdays())
+  if Set.of(weekdays).size < weekdays.size { fail cursor.hold(:ambiguous, start) }
+  Listed { items, run: Run { is_days: true, start, end: cursor.at, last_seam } }
 }
 
 fn read_days(edit cursor: Cursor, today: Date) -> List<Days>? {
   read_dates(edit cursor, today) else read_recurring_days(edit cursor)
 }
 
-fn read_more_days(edit cursor: Cursor, previous: Days, today: Date) -> Listed<Days>? {
+fn read_more_days(edit cursor: Cursor, previous: Days, today: Date) -> (List<Days>, Bool)? {
   _ = cursor.skip(:comma)
   has_and = cursor.skip(:also)
   items = try read_days(edit cursor, today)
@@ -61,21 +55,20 @@ fn read_more_days(edit cursor: Cursor, previous: Days, today: Date) -> Listed<Da
     (_, next) => has_and or previous.rank() == next.rank()
   }
 
-  if joins { Listed { items, is_loose: not has_and } } else { none }
+  if joins { (items, has_and) } else { none }
 }
 
 pub fn read_hours_list(edit cursor: Cursor) -> Listed<Hours>? {
-  since = cursor.at
+  start = cursor.at
   first = read_hours(edit cursor) else (try cursor.attempt(read_all_hours))
-  var list = Listed<Hours> { items: [first] }
+  var items: List<Hours> = [first], last_seam = LastSeam.nowhere
   while cursor.attempt(read_more_hours) is some((hours, has_and)) {
-    list.items.push(hours)
-    list.is_loose = not has_and
-    if not has_and { list.has_seam = true }
+    items.push(hours)
+    last_seam = last_seam.after_joiner(has_and)
   }
 
-  if minutes_may_start_dates(cursor) { fail cursor.hold(:ambiguous, since) }
-  list
+  if minutes_may_start_dates(cursor) { fail cursor.hold(:ambiguous, start) }
+  Listed { items, run: Run { is_days: false, start, end: cursor.at, last_seam } }
 }
 
 fn read_more_hours(edit cursor: Cursor) -> (Hours, Bool)? {

@@ -2,12 +2,10 @@
 // "Mon 9-12, 1-5 Tue, Wed 8-4", the 1-5 may be Monday's or Tuesday's. If one clause gives up the
 // end of a list, each one after it has to as well, until one can do without its own start.
 import ./cursor { Cursor }
+import ./lists { Run }
 import ./times { read_all_hours, starts_hours }
 import ./tokens { Token }
 import ./vocabulary { Word }
-
-// Where a list of days or hours is among the words. See `Listed` for `has_seam`.
-pub data Run { is_days: Bool, start: Int, end: Int, has_seam: Bool }
 
 // `runs` are those of the clause being read. `doubt` is where an earlier one starts, if it can
 // spare its end and the clauses have run together since. `last_days` end the clause before.
@@ -43,7 +41,7 @@ fn may_share_a_list(cursor: Cursor, before: Run, since: Int, runs: [Run]) -> Boo
   joiner = cursor.tokens[since - 1]
   is_set_apart = joiner.word is :stop or joiner.edge is some(:line_end | :bracket_end)
   if not first.is_days or first.start != since or is_set_apart { return false }
-  if before.has_seam or first.has_seam or joiner.word is :also { return true }
+  if before.has_seam() or first.has_seam() or joiner.word is :also { return true }
 
   // "Open 24 hours" needs no days.
   var trial = cursor.trial(first.end - cursor.at)
@@ -71,7 +69,7 @@ pub fn is_at_a_list(cursor: Cursor) -> Bool {
 
 fn can_spare_end(cursor: Cursor, since: Int, runs: [Run]) -> Bool {
   last = runs[runs.size - 1]
-  if last.has_seam { return true }
+  if last.has_seam() { return true }
 
   // "Closed for lunch Sat" and "closed 12-1 Sat" are still clauses without their days.
   if last.is_days and runs[0].start != since {
@@ -95,7 +93,7 @@ fn can_spare_start(cursor: Cursor, since: Int, runs: [Run]) -> Bool {
   first = runs[0]
   if first.start != since { return runs.size > 1 }
   rest = cursor.tokens[first.end..cursor.at]
-  if first.has_seam or has_word(rest, :except) { return true }
+  if first.has_seam() or has_word(rest, :except) { return true }
 
   // Its "closed" could go with what follows it.
   has_word(rest, :closed) and (runs.size > 1 or not cursor.is_at_separator())
