@@ -1,20 +1,20 @@
 // Puts a phrase's clauses together as one schedule, and holds it if they contradict each other.
 import /src/schedule { Closure, Days, Hours, minutes_per_day, Opening, Schedule, whole_day }
-import ./clauses { Clause }
-import ./findings { Assumption, Hold, Problem }
+import ./clauses { Clause, hold, hold_both }
+import ./findings { Assumption, Hold }
 
 // A rule is one range of hours on one set of days. The limit bounds the work of a preview, and
 // keeps every restatement short enough to be uploaded.
 pub const max_rules = 64
 
 // An opening, and the clause that gave it.
-data Source { opening: Opening, clause: Clause }
+data Source { opening: Opening, clause: read Clause }
 
 pub fn assemble(clauses: [Clause], edit assumptions: List<Assumption>) -> Schedule {
   if clauses is [only] and only.effect is :closes_for_good { return Schedule {} }
-  if clauses.is_empty() { fail hold(:missing_hours, []) }
+  if clauses.is_empty() { fail Hold { problem: :missing_hours, marks: [] } }
   if clauses.sum(it => max(it.days.size, 1) * max(it.hours.size, 1)) > max_rules {
-    fail hold(:too_many_rules, [])
+    fail Hold { problem: :too_many_rules, marks: [] }
   }
 
   var sources = List<Source>(), closures = List<Closure>()
@@ -41,13 +41,16 @@ pub fn assemble(clauses: [Clause], edit assumptions: List<Assumption>) -> Schedu
         for closure in added { _ = closures.push_unique(closure) }
         if clause.days.is_empty() { breaks.push(added) }
       }
-      :closes_for_good => fail hold(:missing_days, [clause])
+      :closes_for_good => fail hold(:missing_days, clause)
     }
   }
 
   // "Closed Sundays" doesn't say when it's open.
-  if sources.is_empty() { fail hold(:missing_hours, clauses) }
-  if sources.size + closures.size > max_rules { fail hold(:too_many_rules, []) }
+  if sources.is_empty() {
+    fail Hold { problem: :missing_hours, marks: clauses.map(it => it.place.span()) }
+  }
+
+  if sources.size + closures.size > max_rules { fail Hold { problem: :too_many_rules, marks: [] } }
   for source in sources { check_is_not_closed(source, clauses) }
   if breaks.any(pause => is_shared(pause, sources)) { assumptions.push(:shared_break) }
   openings = sources.map(source => source.opening)
@@ -59,12 +62,6 @@ pub fn assemble(clauses: [Clause], edit assumptions: List<Assumption>) -> Schedu
   Schedule { openings, closures }
 }
 
-fn hold(problem: Problem, clauses: [Clause]) -> Hold {
-  var marks = clauses.map(clause => clause.span).sorted_by(span => span.start)
-  marks.dedup()
-  Hold { problem, marks }
-}
-
 fn opens_holidays(clause: Clause) -> Bool { clause.opens() and clause.days.has(:holidays) }
 
 fn closes_whole_days(clause: Clause) -> Bool { not clause.opens() and clause.hours.is_empty() }
@@ -72,11 +69,11 @@ fn closes_whole_days(clause: Clause) -> Bool { not clause.opens() and clause.hou
 // An exception that follows a closure may be an exception to the closure, and so mean "open".
 fn check_exception(earlier: [Clause], clause: Clause, edit assumptions: List<Assumption>) {
   if clause.effect is not (:excepts | :opens_instead) { return }
-  previous = earlier.last() else fail hold(:ambiguous, [clause])
+  previous = earlier.last() else fail hold(:ambiguous, clause)
 
   // "Holidays 10-2 except Sundays" would close the other Sundays, and open the ones that it means.
   if opens_holidays(previous) and clause.weekdays().any(it => not previous.weekdays().has(it)) {
-    fail hold(:ambiguous, [previous, clause])
+    fail hold_both(:ambiguous, previous, clause)
   }
 
   if previous.opens() or (clause.opens() and closes_whole_days(previous)) { return }
@@ -84,14 +81,14 @@ fn check_exception(earlier: [Clause], clause: Clause, edit assumptions: List<Ass
   // The spec's own example is "closed for lunch, except the first Monday" (see NOTES.md).
   is_like_example =
     previous.days.is_empty() and closes_whole_days(clause) and clause.weekdays().is_empty()
-  if not is_like_example { fail hold(:ambiguous, [previous, clause]) }
+  if not is_like_example { fail hold_both(:ambiguous, previous, clause) }
   _ = assumptions.push_unique(:except_means_closed)
 }
 
 // In "Mon-Fri 9-5, Sat 9-1 except July 1 to August 31", the summer may be closed only on Saturdays.
 fn check_scope(clauses: [Clause], at: Int) {
   exception = clauses[at]
-  is_attached = exception.effect is :excepts or exception.is_in_brackets
+  is_attached = exception.effect is :excepts or exception.place.is_in_brackets()
   if not (is_attached and closes_whole_days(exception)) { return }
   own = clauses[..at].find_last_where(clause => clause.opens()) else return
 
@@ -105,7 +102,7 @@ fn check_scope(clauses: [Clause], at: Int) {
   if not may_be_own { return }
   for position, other in clauses {
     if position != own and exception.days.any(days => takes_hours_from(days, other)) {
-      fail hold(:ambiguous, [other, exception])
+      fail hold_both(:ambiguous, other, exception)
     }
   }
 }
@@ -137,7 +134,7 @@ fn remaining_days(
     if is_replaced or closes_whole_days(other) {
       taken = other.weekdays()
       kept.retain(day => not taken.has(day))
-      if kept.is_empty() { fail hold(:conflict, [clauses[at], other]) }
+      if kept.is_empty() { fail hold_both(:conflict, clauses[at], other) }
     }
   }
 
@@ -160,17 +157,17 @@ fn replaces_hours(clause: Clause, earlier: [Clause]) -> Bool {
 fn overlap(a: Hours, b: Hours) -> Bool { a.start < b.end and b.start < a.end }
 
 fn add_opening(edit sources: List<Source>, opening: Opening, clause: Clause) {
+  from clause
+
   // "July 1 to August 31, 9-12" doesn't say whether the weekends are open too.
-  if opening.days is :dated(first, last) and first != last {
-    fail hold(:hours_for_a_range, [clause])
-  }
+  if opening.days is :dated(first, last) and first != last { fail hold(:hours_for_a_range, clause) }
 
   for earlier in sources {
     weekdays = earlier.opening.days.weekdays()
     shares_a_day =
       earlier.opening.days == opening.days or opening.days.weekdays().any(day => weekdays.has(day))
     if shares_a_day and overlap(earlier.opening.hours, opening.hours) {
-      fail hold(:conflict, [earlier.clause, clause])
+      fail hold_both(:conflict, earlier.clause, clause)
     }
   }
 
@@ -203,7 +200,7 @@ fn break_closures(pause: Hours, clause: Clause, earlier: [Source]) -> List<Closu
     meets_past_midnight =
       pause.start + minutes_per_day < hours.end or hours.start + minutes_per_day < pause.end
     if meets_past_midnight and days.weekdays().size < 7 {
-      fail hold(:ambiguous, [source.clause, clause])
+      fail hold_both(:ambiguous, source.clause, clause)
     }
 
     if meets_past_midnight or overlap(pause, hours) {
@@ -215,14 +212,18 @@ fn break_closures(pause: Hours, clause: Clause, earlier: [Source]) -> List<Closu
   // spells out the space between two openings.
   is_between = earlier.any(it => it.opening.hours.end <= pause.start)
     and earlier.any(it => it.opening.hours.start >= pause.end)
-  if closures.is_empty() and not is_between { fail hold(:ambiguous, [clause]) }
+  if closures.is_empty() and not is_between { fail hold(:ambiguous, clause) }
   closures
 }
 
 // Whether a break cuts the hours of two or more clauses, even ones that are written after it.
 fn is_shared(pause: [Closure], sources: [Source]) -> Bool {
   cut = sources.filter_map(source => {
-    if pause.any(closure => cuts(closure, source.opening)) { source.clause.span } else { none }
+    if pause.any(closure => cuts(closure, source.opening)) {
+      source.clause.place.span()
+    } else {
+      none
+    }
   })
 
   cut.any(span => span != cut[0])
@@ -262,6 +263,6 @@ fn check_is_not_closed(source: Source, clauses: [Clause]) {
       (days, _) => days == closed
     })
 
-    if is_closed { fail hold(:conflict, [source.clause, clause]) }
+    if is_closed { fail hold_both(:conflict, source.clause, clause) }
   }
 }

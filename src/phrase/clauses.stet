@@ -7,7 +7,7 @@ import ./dates { read_dates }
 import ./days { weekdays_between }
 import ./findings { Hold, Problem }
 import ./lists { Listed, read_day_list, read_hours_list, Run }
-import ./pieces { Span }
+import ./place { Place }
 import ./seams { is_at_a_list, Seams }
 import ./times { starts_hours }
 
@@ -18,41 +18,54 @@ pub type Effect =
   | excepts  // "except Wednesday", which doesn't say in so many words that it's closed
   | closes_for_good
 
-// One that closes hours and has no days is a break in the hours before it. `start` and `end` say
-// where it is among the phrase's words, and `runs` where its lists are.
+// One that closes hours and has no days is a break in the hours before it.
 pub data Clause {
   effect: Effect,
   days: List<Days>,
   hours: List<Hours>,
-  span: Span,
-  is_in_brackets: Bool,
-  start: Int,
-  end: Int,
-  runs: List<Run>,
+  place: Place,
+  inside: Inside? = none,
 }
+
+// The exception in "daily except Sunday 9-5" is inside another clause, whose place it shares. It
+// ends with its `own_days`, and the `next_hours` are the other clause's.
+pub data Inside { own_days: Run, next_hours: Run }
 
 pub fn Clause.opens(self) -> Bool { @effect is :opens | :opens_instead }
 
 pub fn Clause.weekdays(self) -> List<Weekday> { @days.flat_map(days => days.weekdays()) }
 
+pub fn hold(problem: Problem, clause: Clause) -> Hold {
+  Hold { problem, marks: [clause.place.span()] }
+}
+
+// The two may be in either order, or have the same place.
+pub fn hold_both(problem: Problem, one: Clause, other: Clause) -> Hold {
+  var marks = [one.place.span(), other.place.span()].sorted_by(span => span.start)
+  marks.dedup()
+  Hold { problem, marks }
+}
+
 const lunch_hour = Hours { start: 12 * 60, end: 13 * 60 }
 
+// The clause that's being read began at `since`, and has had these `runs` so far.
 type Reader {
   cursor: Cursor,
   today: Date,
-  since: Int = 0,
   clauses: List<Clause> = [],
-  seams: Seams = Seams(),
+  since: Int = 0,
+  runs: List<Run> = [],
 }
 
 pub fn read_clauses(edit cursor: Cursor, today: Date) -> List<Clause> {
-  var reader = Reader { cursor, today }
+  var reader = Reader { cursor, today }, seams = Seams()
   loop {
     while reader.cursor.skip_any([:comma, :stop, :also]) {}
     if reader.cursor.is_done() { break }
     reader.since = reader.cursor.at
+    reader.runs.clear()
     reader.read_clause()
-    reader.seams.end_clause(reader.cursor, reader.since)
+    seams.add(reader.clauses[reader.clauses.size - 1].place)
   }
 
   cursor = reader.cursor
@@ -107,14 +120,21 @@ fn Reader.read_after_days(edit self, effect: Effect, days: Listed<Days>, may_clo
   }
 
   if effect is :excepts {
-    if @cursor.skip_open() and not may_be_cut { return @read_opening(:opens_instead, days.items) }
+    if @cursor.skip_open() and not may_be_cut {
+      hours = @read_opening_hours(days.items)
+      return @add(:opens_instead, days.items, hours.items)
+    }
 
     // "Except Wednesday 12-2" may give the hours that it's open, or those that it's closed.
     if has_sign or not @cursor.is_at_separator() { fail @hold_with_hours(:ambiguous) }
     return @add(:excepts, days.items, [])
   }
 
-  // This is for "every day except Sunday, 9 to 5".
+  @read_opening(effect, days.items)
+}
+
+// Reads the rest of "Mon-Fri 9-5", or of "every day except Sunday, 9 to 5".
+fn Reader.read_opening(edit self, effect: Effect, days: [Days]) {
   _ = @cursor.skip(:comma)
   left_out: Listed<Days>? = if @cursor.skip(:except) {
     some(@read_days() else fail @hold(:missing_days))
@@ -124,17 +144,20 @@ fn Reader.read_after_days(edit self, effect: Effect, days: Listed<Days>, may_clo
 
   _ = @cursor.skip_any([:comma, :colon])
   _ = @cursor.skip_open()
-  @read_opening(effect, days.items)
-  if left_out is some(closed) { @add(:excepts, closed.items, []) }
+  hours = @read_opening_hours(days)
+  @add(effect, days, hours.items)
+  if left_out is some(closed) {
+    @add(:excepts, closed.items, [], Inside { own_days: closed.run, next_hours: hours.run })
+  }
 }
 
-fn Reader.read_opening(edit self, effect: Effect, days: [Days]) {
+fn Reader.read_opening_hours(edit self, days: [Days]) -> Listed<Hours> {
   hours = @read_hours() else fail @hold(:missing_hours)
   if @skip_season() { fail @hold(:ambiguous) }
 
   // A date's hours, or a month's, replace the usual ones whether it says so or not.
   if days.all(each => each is not :weekly(_)) { _ = @cursor.skip(:instead) }
-  @add(effect, days, hours.items)
+  hours
 }
 
 // Moves past dates that may limit the hours before them, as in "Sat 9-1 (Sept 1 to June 30)".
@@ -164,7 +187,7 @@ fn Reader.read_hours_first(edit self, effect: Effect) {
   })
 
   if days is some(named) {
-    @seams.add(Run { ..named.run, start })  // A hold that marks the days marks their sign too.
+    @runs.push(Run { ..named.run, start })  // A hold that marks the days marks their sign too.
     if may_start_next_clause(named) and not @cursor.is_at_separator() {
       fail @hold_with_hours(:ambiguous)
     }
@@ -249,7 +272,7 @@ fn Reader.read_closed_hours(edit self) -> ClosedHours {
   })
 
   if written is some(hours) {
-    @seams.add(hours.run)
+    @runs.push(hours.run)
     return ClosedHours { items: hours.items, may_be_cut: has_comma or hours.run.has_seam() }
   }
 
@@ -276,28 +299,23 @@ fn may_start_next_clause(days: Listed<Days>, follows_keyword: Bool = false) -> B
 
 fn Reader.read_days(edit self) -> Listed<Days>? {
   days = try read_day_list(edit @cursor, @today)
-  @seams.add(days.run)
+  @runs.push(days.run)
   days
 }
 
 fn Reader.read_hours(edit self) -> Listed<Hours>? {
   hours = try read_hours_list(edit @cursor)
-  @seams.add(hours.run)
+  @runs.push(hours.run)
   hours
 }
 
-fn Reader.add(edit self, effect: Effect, days: [Days], hours: [Hours]) {
-  span = @cursor.span_since(@since)
-  is_in_brackets = @cursor.edge(@since - 1 - @cursor.at) is some(:bracket_start)
+fn Reader.add(edit self, effect: Effect, days: [Days], hours: [Hours], inside: Inside? = none) {
   @clauses.push(Clause {
     effect,
     days: with_weekdays_together(days),
     hours: copy hours,
-    span,
-    is_in_brackets,
-    start: @since,
-    end: @cursor.at,
-    runs: @seams.runs,
+    place: Place { tokens: @cursor.tokens, start: @since, end: @cursor.at, runs: @runs },
+    inside,
   })
 }
 

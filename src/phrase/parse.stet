@@ -53,6 +53,6 @@ fn parse_known_words(tokens: [Token], today: Date) -> Clear {
   schedule = assemble(clauses, edit assumptions)
 
   // This comes last, so that a phrase with a plainer fault is held for that.
-  check_closure_ends(tokens, clauses)
+  check_closure_ends(clauses)
   Clear { schedule, assumptions }
 }
