@@ -21,14 +21,9 @@ pub fn assemble(clauses: [Clause], edit assumptions: List<Assumption>) -> Schedu
 
   // What each break that names no days closes.
   var breaks = List<List<Closure>>()
-
-  // A break doesn't reach back past hours that had their own. These count `sources`.
-  var out_of_reach = 0, before_last_break = 0
   for at, clause in clauses {
     check_exception(clauses[..at], clause, edit assumptions)
     check_scope(clauses, at)
-    if clause.opens() { out_of_reach = before_last_break }
-    if clause.days.is_empty() { before_last_break = sources.size }
     match clause.effect {
       :opens | :opens_instead => for days in clause.days {
         kept = remaining_days(days, clauses, at, edit assumptions)
@@ -36,11 +31,12 @@ pub fn assemble(clauses: [Clause], edit assumptions: List<Assumption>) -> Schedu
           add_opening(edit sources, Opening { days: copy kept, hours }, clause)
         }
       }
-      :closes | :excepts => {
-        added = closures_of(clause, sources[out_of_reach..])
-        for closure in added { _ = closures.push_unique(closure) }
-        if clause.days.is_empty() { breaks.push(added) }
+      :closes | :excepts if clause.is_dayless_break() => {
+        cut = closures_of_break(clause, within_reach(sources, clauses[..at]))
+        for closure in cut { _ = closures.push_unique(closure) }
+        breaks.push(cut)
       }
+      :closes | :excepts => for closure in closures_of(clause) { _ = closures.push_unique(closure) }
       :closes_for_good => fail hold(:missing_days, clause)
     }
   }
@@ -80,7 +76,7 @@ fn check_exception(earlier: [Clause], clause: Clause, edit assumptions: List<Ass
 
   // The spec's own example is "closed for lunch, except the first Monday" (see NOTES.md).
   is_like_example =
-    previous.days.is_empty() and closes_whole_days(clause) and clause.weekdays().is_empty()
+    previous.is_dayless_break() and closes_whole_days(clause) and clause.weekdays().is_empty()
   if not is_like_example { fail hold_both(:ambiguous, previous, clause) }
   _ = assumptions.push_unique(:except_means_closed)
 }
@@ -176,18 +172,27 @@ fn add_opening(edit sources: List<Source>, opening: Opening, clause: Clause) {
 
 // A weekday that's closed all day needs no closure, since it was taken out of the openings. So
 // Saturday night still runs into a closed Sunday.
-fn closures_of(clause: Clause, earlier: [Source]) -> List<Closure> {
+fn closures_of(clause: Clause) -> List<Closure> {
   var closures = List<Closure>()
   for days in clause.days {
     if clause.hours.is_empty() and days is not :weekly(_) { closures.push(Closure { days }) }
     for hours in clause.hours { closures.push(Closure { days, hours }) }
   }
 
-  if clause.days.is_empty() {
-    for pause in clause.hours { closures.append(break_closures(pause, clause, earlier)) }
-  }
-
   closures
+}
+
+// The openings that a break may cut, if it comes next. It doesn't reach back past hours that had
+// their own, but breaks in a row all cut the same hours.
+fn within_reach(sources: [Source], earlier: [Clause]) -> [Source] {
+  last_opening = earlier.find_last_where(clause => clause.opens()) else return sources
+  limit =
+    earlier[..last_opening].last_where(clause => clause.is_dayless_break()) else return sources
+  sources[sources.partition_point(source => source.clause.place.start < limit.place.start)..]
+}
+
+fn closures_of_break(clause: Clause, earlier: [Source]) -> List<Closure> {
+  clause.hours.flat_map(pause => break_closures(pause, clause, earlier))
 }
 
 // A break applies to the days of each earlier opening that it cuts into.

@@ -18,7 +18,6 @@ pub type Effect =
   | excepts  // "except Wednesday", which doesn't say in so many words that it's closed
   | closes_for_good
 
-// One that closes hours and has no days is a break in the hours before it.
 pub data Clause {
   effect: Effect,
   days: List<Days>,
@@ -32,6 +31,9 @@ pub data Clause {
 pub data Inside { own_days: Run, next_hours: Run }
 
 pub fn Clause.opens(self) -> Bool { @effect is :opens | :opens_instead }
+
+// One such as "closed for lunch" or "except 12-1" is a break in the hours before it.
+pub fn Clause.is_dayless_break(self) -> Bool { @effect is :closes | :excepts and @days.is_empty() }
 
 pub fn Clause.weekdays(self) -> List<Weekday> { @days.flat_map(days => days.weekdays()) }
 

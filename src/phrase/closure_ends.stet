@@ -35,10 +35,10 @@ fn may_be_closed_hours(closure: Clause, opening: Clause, earlier: [Clause]) -> B
 
 fn ends_closure(sign: Token, closure: Clause) -> Bool {
   match (sign.word, sign.edge) {
-    (:stop, some(:semicolon)) => closure.days.is_empty() or not gives_hours(closure)
+    (:stop, some(:semicolon)) => closure.is_dayless_break() or not gives_hours(closure)
     (:stop, _) => true
     (:comma, none | some(:line_end)) =>
-      closure.days.is_empty() or closure.place.words().last()?.word is some(:closed)
+      closure.is_dayless_break() or closure.place.words().last()?.word is some(:closed)
     else => false
   }
 }
