@@ -19,6 +19,9 @@ pub type Days =
 pub data Hours { start: Int, end: Int }
   where 0 <= start < minutes_per_day and start < end <= start + minutes_per_day
 
+// Takes both to start on the same day.
+pub fn Hours.overlaps(self, other: Hours) -> Bool { @start < other.end and other.start < @end }
+
 pub const whole_day = Hours { start: 0, end: minutes_per_day }
 
 pub data Opening { days: Days, hours: Hours }

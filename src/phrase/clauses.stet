@@ -1,7 +1,7 @@
 // Reads a phrase as clauses, each of which opens or closes some days or hours. Every word has to
 // fit in one, and where there are two ways to fit them, the phrase is held.
 import time { Date }
-import /src/schedule { Days, Hours, Weekday, whole_day }
+import /src/schedule { Days, Hours, Opening, Weekday, whole_day }
 import ./cursor { Cursor }
 import ./dates { read_dates }
 import ./days { weekdays_between }
@@ -32,10 +32,17 @@ pub data Inside { own_days: Run, next_hours: Run }
 
 pub fn Clause.opens(self) -> Bool { @effect is :opens | :opens_instead }
 
+pub fn Clause.opens_holidays(self) -> Bool { @opens() and @days.has(:holidays) }
+
+pub fn Clause.closes_whole_days(self) -> Bool { not @opens() and @hours.is_empty() }
+
 // One such as "closed for lunch" or "except 12-1" is a break in the hours before it.
 pub fn Clause.is_dayless_break(self) -> Bool { @effect is :closes | :excepts and @days.is_empty() }
 
 pub fn Clause.weekdays(self) -> List<Weekday> { @days.flat_map(days => days.weekdays()) }
+
+// An opening, and the clause that gave it.
+pub data Source { opening: Opening, clause: read Clause }
 
 pub fn hold(problem: Problem, clause: Clause) -> Hold {
   Hold { problem, marks: [clause.place.span()] }
