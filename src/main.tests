@@ -65,9 +65,12 @@ fn start_with_editor(name: Str) -> TestClient {
   log_in(name)
 }
 
-fn editor_names(page: Reply) -> List<Text> {
-  List.filled_by(page.int_at("editors.size"), at => page.text_at("editors.{at}.name"))
+// One field of each item in a reply's list.
+fn column(reply: Reply, list: Str, field: Str) -> List<Text> {
+  List.filled_by(reply.int_at("{list}.size"), at => reply.text_at("{list}.{at}.{field}"))
 }
+
+fn editor_names(page: Reply) -> List<Text> { column(page, "editors", "name") }
 
 test "an editor lists the editors in full pages, which have no clerks" with scenarios {
   with_server(() => {
@@ -163,18 +166,18 @@ test "a date with no year goes by the province's clock" with scenarios {
   })
 }
 
+// Adds a region's districts and its clerk, and returns the clerk, logged in.
+fn add_region(editor: TestClient, region: Str, clerk: Str, districts: [Str]) -> TestClient {
+  for id in districts { expect add_district(editor, id, region).status() == 201 }
+  expect add_clerk(editor, clerk, region).status() == 201
+  log_in(clerk)
+}
+
 // Ann is the clerk of the west, which has hull and aylmer. Bob's is the east, which has gaspe.
 fn set_up_province(scene: fn(TestClient, TestClient, TestClient)) {
   eve = log_in("eve")
-  for (id, region) in [("hull", "west"), ("aylmer", "west"), ("gaspe", "east")] {
-    expect add_district(eve, id, region).status() == 201
-  }
-
-  for (name, region) in [("ann", "west"), ("bob", "east")] {
-    expect add_clerk(eve, name, region).status() == 201
-  }
-
-  scene(eve, log_in("ann"), log_in("bob"))
+  ann = add_region(eve, "west", "ann", ["hull", "aylmer"])
+  scene(eve, ann, add_region(eve, "east", "bob", ["gaspe"]))
 }
 
 fn with_province(scene: fn(TestClient, TestClient, TestClient)) {
@@ -182,11 +185,15 @@ fn with_province(scene: fn(TestClient, TestClient, TestClient)) {
 }
 
 // The clock goes back before anyone logs in, since a session from the future doesn't count.
-fn with_province_on_january_7(scene: fn(TestClient, TestClient, TestClient)) {
+fn with_server_on_january_7(scene: fn()) {
   with_server(() => {
     scenarios.move_clock(-53 * 24h)
-    set_up_province(scene)
+    scene()
   })
+}
+
+fn with_province_on_january_7(scene: fn(TestClient, TestClient, TestClient)) {
+  with_server_on_january_7(() => set_up_province(scene))
 }
 
 data SentRow is json.Json { clinic: Text, name: Text, district: Text, hours: Text }
@@ -206,8 +213,7 @@ fn send(clerk: TestClient, rows: [(Str, Str, Str)]) -> Reply {
 fn upload(clerk: TestClient, rows: [(Str, Str, Str)]) -> Text { send(clerk, rows).text_at("id") }
 
 fn statuses(client: TestClient, id: Str) -> Text {
-  reply = client.get("/uploads/{id}/rows")
-  List.filled_by(reply.int_at("rows.size"), at => reply.text_at("rows.{at}.status")).join(" ")
+  column(client.get("/uploads/{id}/rows"), "rows", "status").join(" ")
 }
 
 test "each row of an upload is clear or held by itself" with scenarios {
@@ -327,8 +333,7 @@ test "a row that's returned for several reasons is given the first of them" with
 
     expect accept(eve, upload(ann, [("a", "hull", "24/7"), ("b", "hull", "24/7")])).status() == 200
     expect accept(eve, id, exclude: [1, 2]).status() == 200
-    decided = ann.get("/uploads/{id}/rows")
-    expect List.filled_by(4, at => decided.text_at("rows.{at}.returned_as"))
+    expect column(ann.get("/uploads/{id}/rows"), "rows", "returned_as")
       == ["superseded", "held", "held", "held"]
   })
 }
@@ -752,12 +757,9 @@ const three_holidays: List<Text> = ["2027-07-01", "2027-09-06", "2027-12-25"]
 // It's January 7. Hull and Aylmer each have a clinic that's closed on holidays, and Chelsea's never
 // closes.
 fn with_holiday_clinics(scene: fn(TestClient, TestClient)) {
-  with_server(() => {
-    scenarios.move_clock(-53 * 24h)
+  with_server_on_january_7(() => {
     eve = log_in("eve")
-    for id in ["hull", "aylmer", "chelsea"] { expect add_district(eve, id, "west").status() == 201 }
-    expect add_clerk(eve, "ann", "west").status() == 201
-    ann = log_in("ann")
+    ann = add_region(eve, "west", "ann", ["hull", "aylmer", "chelsea"])
     id = upload(ann, [
       ("a", "hull", "Mon-Fri 9-5, closed holidays"),
       ("b", "aylmer", "Mon-Fri 9-5, closed holidays"),
@@ -798,10 +800,7 @@ fn change_dates(editor: TestClient, dates: Dates) -> Reply {
   change_dates_with(editor, dates, preview_dates(editor, dates).text_at("preview"))
 }
 
-fn listed_dates() -> List<Text> {
-  page = anonymous().get("/holidays")
-  List.filled_by(page.int_at("holidays.size"), at => page.text_at("holidays.{at}.date"))
-}
+fn listed_dates() -> List<Text> { column(anonymous().get("/holidays"), "holidays", "date") }
 
 test "a holiday's preview shows the districts that would lose coverage, and changes nothing"
     with scenarios {
@@ -1048,23 +1047,12 @@ test "whatever fails, a change to the holidays is saved whole or not at all" wit
   })
 }
 
-// It's January 7. Hull has `main`, and Hull and Levis each have a `parc` that's closed for good.
+// It's January 7. Hull has `main`, and Hull and Gaspe each have a `parc` that's closed for good.
 // The scene is given Eve, Ann, and the upload that listed Hull's two.
 fn with_closed_clinics(scene: fn(TestClient, TestClient, Str)) {
-  with_server(() => {
-    scenarios.move_clock(-53 * 24h)
-    eve = log_in("eve")
-    for (id, region) in [("hull", "west"), ("aylmer", "west"), ("levis", "east")] {
-      expect add_district(eve, id, region).status() == 201
-    }
-
-    for (name, region) in [("ann", "west"), ("bob", "east")] {
-      expect add_clerk(eve, name, region).status() == 201
-    }
-
-    ann = log_in("ann")
+  with_province_on_january_7((eve, ann, bob) => {
     west = upload(ann, [("main", "hull", "Mon-Fri 9-5"), ("parc", "hull", "closed permanently")])
-    east = upload(log_in("bob"), [("parc", "levis", "fermé définitivement")])
+    east = upload(bob, [("parc", "gaspe", "fermé définitivement")])
     expect accept(eve, west).status() == 200 and accept(eve, east).status() == 200
     scene(eve, ann, west)
   })
@@ -1073,8 +1061,7 @@ fn with_closed_clinics(scene: fn(TestClient, TestClient, Str)) {
 fn take_off(client: TestClient, id: Str) -> Reply { client.delete("/regions/west/clinics/{id}") }
 
 fn clinic_ids(district: Str) -> List<Text> {
-  page = anonymous().get("/districts/{district}/clinics")
-  List.filled_by(page.int_at("clinics.size"), at => page.text_at("clinics.{at}.id"))
+  column(anonymous().get("/districts/{district}/clinics"), "clinics", "id")
 }
 
 fn expect_has_hours(reply: Reply) {
@@ -1102,7 +1089,7 @@ test "a clinic that's taken off stays off after a crash, and nothing else change
       expect anonymous().get("/regions/west/clinics/parc/calendar").status() == 404
       expect periods(eve.get("/districts/hull/gaps?days=366"), "gaps")[1..] == gaps[1..]
 
-      expect clinic_ids("levis") == ["parc"]
+      expect clinic_ids("gaspe") == ["parc"]
       calendar = anonymous().get("/regions/east/clinics/parc/calendar")
       expect calendar.status() == 200 and calendar.json_at("open") == "[]"
 
@@ -1121,7 +1108,7 @@ test "a clinic that isn't listed in that region can't be taken off" with scenari
     expect take_off(eve, "p".repeat(4_000)).status() == 404
     expect eve.delete("/regions/east/clinics/main").status() == 404
     expect eve.delete("/regions/north/clinics/parc").status() == 404
-    expect clinic_ids("hull") == ["main", "parc"] and clinic_ids("levis") == ["parc"]
+    expect clinic_ids("hull") == ["main", "parc"] and clinic_ids("gaspe") == ["parc"]
   })
 }
 
@@ -1302,12 +1289,8 @@ test "nobody outside a region can tell that it has an upload waiting" with scena
   set_time_limit(5m)
   two_worlds.run(with_server, worlds => {
     eve = log_in("eve")
-    for (clerk, district, region) in [("ann", "hull", "west"), ("bob", "gaspe", "east")] {
-      _ = add_district(eve, district, region)
-      _ = add_clerk(eve, clerk, region)
-    }
-
-    (ann, bob) = (log_in("ann"), log_in("bob"))
+    ann = add_region(eve, "west", "ann", ["hull"])
+    bob = add_region(eve, "east", "bob", ["gaspe"])
     _ = upload(bob, [("a", "gaspe", "24/7")])
     _ = worlds.secretly(owner: ann, outsiders: [bob, anonymous()], () => send(ann, [
       ("a", "hull", "Mon 9-5"),
