@@ -1,25 +1,39 @@
 import /src/calendar { open_minutes, Window }
+import /src/minutes { Period }
 
 const today = Date { year: 2027, month: 1, day: 6 }
 
-// The open hours from Monday 2027-03-01, the first Monday, through the Sunday after it. An end over
-// 24 is on a later day.
-fn week(phrase: Str) -> Text {
+fn day_of(date: Str) -> Int {
+  (Date.parse("2027-{date}") else panic("it's a date")).day_number()
+}
+
+// Shows the open hours in some days of 2027, as in "Fr 22-26", where an end over 24 is on a later
+// day. The holidays are Thursday July 1, September 6, which is the first Monday, and Saturday
+// December 25. For a held phrase, it shows the problem and the marks.
+fn hours_from(phrase: Str, date: Str, days: Int = 1) -> Text {
   match parse(phrase, today).outcome {
     :held(hold) =>
       "{hold.problem.code()}: {hold.marks.map(it => phrase[it.start..it.end]).join(" | ")}"
     :clear(clear) => {
-      first = Date { year: 2027, month: 3, day: 1 }.day_number()
-      periods = open_minutes(clear.schedule, Set(), Window { first, last: first + 6 }).periods
-      periods
-        .map(period => {
-          day = period.start / 1440
-          name = ["Mo", "Tu", "We", "Th", "Fr", "Sa", "Su"][day - first]
-          "{name} {period.start / 60 - day * 24}-{period.end / 60 - day * 24}"
-        })
-        .join(", ")
+      holidays = Set.of(["07-01", "09-06", "12-25"].map(it => day_of(it)))
+      window = Window { first: day_of(date), last: day_of(date) + days - 1 }
+      open_minutes(clear.schedule, holidays, window).periods.map(show_period).join(", ")
     }
   }
+}
+
+fn show_period(period: Period) -> Text {
+  day = period.start / 1440
+  name = ["Mo", "Tu", "We", "Th", "Fr", "Sa", "Su"][Date.from_day_number(day).weekday() - 1]
+  "{name} {period.start / 60 - day * 24}-{period.end / 60 - day * 24}"
+}
+
+// The same, for the week of Monday, March 1, which is the first Monday.
+fn week(phrase: Str) -> Text { hours_from(phrase, "03-01", days: 7) }
+
+fn clear_of(phrase: Str) -> Clear {
+  :clear(clear) = parse(phrase, today).outcome else panic("it was held")
+  clear
 }
 
 test "the spec's example, in both languages" {
@@ -29,8 +43,7 @@ test "the spec's example, in both languages" {
   )
   expect week(phrase)
     == "Tu 9-12, Tu 13-17, We 9-12, We 13-17, Th 9-12, Th 13-17, Fr 9-12, Fr 13-17"
-  expect parse(phrase, today).outcome is :clear(clear)
-    and clear.assumptions == [:am_or_pm, :lunch_hour, :except_means_closed]
+  expect clear_of(phrase).assumptions == [:am_or_pm, :lunch_hour, :except_means_closed]
 }
 
 test "unknown words hold a phrase, however clear the rest is" {
@@ -72,7 +85,7 @@ test "later hours for fewer days replace those that they overlap, and add to oth
 }
 
 test "later hours that overlap some of a weekday's hours replace the rest too" {
-  expect hours_from("Mon-Sat 9am-5pm; Mon-Fri 6pm-9pm; Fri 6pm-8pm", "01-08") == "18-20"
+  expect hours_from("Mon-Sat 9am-5pm; Mon-Fri 6pm-9pm; Fri 6pm-8pm", "01-08") == "Fr 18-20"
 }
 
 test "a reading lists only what it had to assume" {
@@ -157,42 +170,35 @@ test "hours that have their own break don't get a later clause's too" {
     == "Mo 9-12, Mo 13-15, Mo 16-17, Tu 9-12, Tu 13-14"
 }
 
-fn lists_shared_break(phrase: Str) -> Bool {
-  :clear(clear) = parse(phrase, today).outcome else panic("it was held")
-  clear.assumptions.has(:shared_break)
-}
-
 test "a break that names no days says so if it cuts the hours of several clauses" {
   expect week("Mon-Fri 9-5; Sat 9-3 (closed 12-1)")
     == "Mo 9-12, Mo 13-17, Tu 9-12, Tu 13-17, We 9-12, We 13-17, Th 9-12, Th 13-17, "
       + "Fr 9-12, Fr 13-17, Sa 9-12, Sa 13-15"
-  expect lists_shared_break(
-    each(
-      "Mon-Fri 9-5; Sat 9-3 (closed 12-1)",
-      "lun-ven 9h-17h, sam 9h-15h, fermé pour le dîner",
-      "Mon 9-12; Tue 1-5, closed 10-11 and 2-3",
-      "Mon-Fri 9-5, closed 12-1; Dec 24 9-3",
-      "Mon-Fri 9-5, closed 12-1; first Monday 9-3",
-      "daily 10pm-6am, closed 2am-3am; Dec 24 8pm-4am",
-      "Mon 6am-5pm, closed 7am-8am; Sun 10pm-8am",
-    )
+  phrase = each(
+    "Mon-Fri 9-5; Sat 9-3 (closed 12-1)",
+    "lun-ven 9h-17h, sam 9h-15h, fermé pour le dîner",
+    "Mon 9-12; Tue 1-5, closed 10-11 and 2-3",
+    "Mon-Fri 9-5, closed 12-1; Dec 24 9-3",
+    "Mon-Fri 9-5, closed 12-1; first Monday 9-3",
+    "daily 10pm-6am, closed 2am-3am; Dec 24 8pm-4am",
+    "Mon 6am-5pm, closed 7am-8am; Sun 10pm-8am",
   )
+  expect clear_of(phrase).assumptions.has(:shared_break)
 }
 
 test "a break that cuts one clause's hours, or names its days, isn't shared" {
-  expect not lists_shared_break(
-    each(
-      "Mon-Fri 9-5, closed 12-1; Sat 9-3",
-      "Mon-Fri 9-5; Sat 9-12, closed for lunch",
-      "Mon and Dec 24 9-12:30 and 12:45-5, closed 12-1",
-      "Mon 9-5, closed 12-1, Tue 9-5, closed 12-1",
-      "Mon-Fri 9-5; Sat 9-3; closed Mon-Sat 12-1",
-      "Mon-Fri 9-5, closed 12-1; Wed 10-3",
-      "Mon-Fri 9-5, closed 12-1; Dec 25 9-3",
-      "Dec 24 9-3, closed 12-1; Mon-Fri 9-5",
-      "Mon 6am-5pm, closed 7am-8am; Sat 10pm-8am",
-    )
+  phrase = each(
+    "Mon-Fri 9-5, closed 12-1; Sat 9-3",
+    "Mon-Fri 9-5; Sat 9-12, closed for lunch",
+    "Mon and Dec 24 9-12:30 and 12:45-5, closed 12-1",
+    "Mon 9-5, closed 12-1, Tue 9-5, closed 12-1",
+    "Mon-Fri 9-5; Sat 9-3; closed Mon-Sat 12-1",
+    "Mon-Fri 9-5, closed 12-1; Wed 10-3",
+    "Mon-Fri 9-5, closed 12-1; Dec 25 9-3",
+    "Dec 24 9-3, closed 12-1; Mon-Fri 9-5",
+    "Mon 6am-5pm, closed 7am-8am; Sat 10pm-8am",
   )
+  expect not clear_of(phrase).assumptions.has(:shared_break)
 }
 
 test "clauses that contradict each other are held" {
@@ -247,26 +253,6 @@ test "a phrase has at most 64 rules" {
   expect week(with_closed_dates(64)) == "too_many_rules: "
 }
 
-fn day_of(date: Str) -> Int { (Date.parse(date) else panic("it's a date")).day_number() }
-
-fn clear_of(phrase: Str) -> Clear {
-  :clear(clear) = parse(phrase, today).outcome else panic("it was held")
-  clear
-}
-
-// The open hours in some days of 2027, counted from the start of the first. The holidays are
-// Thursday July 1, September 6, which is the first Monday, and Saturday December 25.
-fn hours_from(phrase: Str, date: Str, days: Int = 1) -> Text {
-  holidays = Set.of(["07-01", "09-06", "12-25"].map(it => day_of("2027-{it}")))
-  first = day_of("2027-{date}")
-  open_minutes(clear_of(phrase).schedule, holidays, Window {
-    first,
-    last: first + days - 1,
-  }).periods
-    .map(it => "{it.start / 60 - first * 24}-{it.end / 60 - first * 24}")
-    .join(", ")
-}
-
 test "a clinic is closed on the listed dates if it says so, and otherwise keeps its hours" {
   phrase = each(
     "Mon-Fri 9-5, closed statutory holidays",
@@ -279,8 +265,8 @@ test "a clinic is closed on the listed dates if it says so, and otherwise keeps 
   )
   expect clear_of(phrase).schedule == clear_of("Mon-Fri 9-5, closed holidays").schedule
   expect hours_from(phrase, each("07-01", "09-06")) == ""
-  expect hours_from(phrase, "07-02") == "9-17"
-  expect hours_from("Mon-Fri 9-5", "07-01") == "9-17"
+  expect hours_from(phrase, "07-02") == "Fr 9-17"
+  expect hours_from("Mon-Fri 9-5", "07-01") == "Th 9-17"
 }
 
 test "holiday hours replace the week's" {
@@ -288,21 +274,22 @@ test "holiday hours replace the week's" {
     "Monday to Friday 8am-8pm, weekends and holidays 9am-4pm",
     "Du lundi au vendredi de 8 h à 20 h; samedi, dimanche et jours fériés de 9 h à 16 h",
   )
-  expect hours_from(phrase, "07-01") == "9-16"
+  expect hours_from(phrase, "07-01") == "Th 9-16"
   expect not clear_of(phrase).assumptions.has(:holiday_any_weekday)
 }
 
 test "holiday hours apply on a closed weekday, and the reading says so" {
   phrase = each("Mon-Fri 9-5; closed Sat; holidays 10-2", "daily 9-5 except Sat; holidays 10-2")
-  expect hours_from(phrase, "12-25") == "10-14"
+  expect hours_from(phrase, "12-25") == "Sa 10-14"
   expect clear_of(phrase).assumptions.has(:holiday_any_weekday)
   expect not clear_of("Mon-Fri 9-5, closed holidays").assumptions.has(:holiday_any_weekday)
 }
 
 test "a closed holiday loses both of its nights, and holiday hours only the one that starts on it" {
-  expect hours_from("daily 8pm-8am, closed holidays", "06-30", days: 3) == "0-8, 20-24, 68-72"
+  expect hours_from("daily 8pm-8am, closed holidays", "06-30", days: 3)
+    == "We 0-8, We 20-24, Fr 20-24"
   expect hours_from("daily 8pm-8am; holidays 9am-4pm", "06-30", days: 3)
-    == "0-8, 20-32, 33-40, 68-72"
+    == "We 0-8, We 20-32, Th 9-16, Fr 20-24"
 }
 
 test "a date that has its own hours is no holiday" {
@@ -311,13 +298,13 @@ test "a date that has its own hours is no holiday" {
     "daily 9-5 except holidays; July 1 10am-2pm",
     "daily 9-5, closed holidays except open July 1 10am-2pm",
   )
-  expect hours_from(phrase, "07-01") == "10-14"
+  expect hours_from(phrase, "07-01") == "Th 10-14"
   expect hours_from(phrase, "09-06") == ""
-  expect hours_from("holidays 9-5, closed 12-1; July 1 10-2", "07-01") == "10-14"
+  expect hours_from("holidays 9-5, closed 12-1; July 1 10-2", "07-01") == "Th 10-14"
 }
 
 test "holiday hours beat a month's hours, but not a closed date or day of the month" {
-  expect hours_from("daily 9-5; first Monday 1pm-8pm; holidays 10-2", "09-06") == "10-14"
+  expect hours_from("daily 9-5; first Monday 1pm-8pm; holidays 10-2", "09-06") == "Mo 10-14"
   (phrase, date) = each(
     ("Monday to Friday 8am-8pm, weekends and holidays 9am-4pm; closed Dec 25", "12-25"),
     ("daily 9-5; holidays 10-2; closed the first Monday", "09-06"),
@@ -356,14 +343,14 @@ test "in a list, holidays go as dates do" {
     == "ambiguous: closed Dec 24, holidays 12-5"
   expect week("daily 9-5, closed Sundays, holidays") == "missing_hours: holidays"
   expect hours_from("daily 9-5, closed holidays, July 2", "07-01", days: 2) == ""
-  expect hours_from("Mon-Fri 9-5, closed holidays, Sat 9-1", "07-01", days: 3) == "33-41, 57-61"
+  expect hours_from("Mon-Fri 9-5, closed holidays, Sat 9-1", "07-01", days: 3) == "Fr 9-17, Sa 9-13"
 }
 
 test "it takes 'and' to join holidays to weekdays" {
   expect week("Sat, Sun, holidays 9-4") == "missing_hours: Sat, Sun,"
   expect week("Sat, Sun and holidays 9-4") == "Sa 9-16, Su 9-16"
-  expect hours_from("Sat, Sun and holidays 9-4", "07-01") == "9-16"
-  expect hours_from("daily 9-5, closed weekends and holidays", "07-01", days: 4) == "33-41"
+  expect hours_from("Sat, Sun and holidays 9-4", "07-01") == "Th 9-16"
+  expect hours_from("daily 9-5, closed weekends and holidays", "07-01", days: 4) == "Fr 9-17"
 }
 
 test "an exception that may be to just the holidays, or to just some of them, is held" {
@@ -377,10 +364,11 @@ test "an exception that may be to just the holidays, or to just some of them, is
 
 test "a break cuts holiday hours as it does a date's" {
   phrase = "Mon-Fri 9-5, closed 12-1; holidays 10-2"
-  expect hours_from(phrase, "07-01") == "10-12, 13-14"
-  expect hours_from(phrase, "12-25") == "10-14"
-  expect lists_shared_break(phrase)
-  expect not lists_shared_break("holidays 10-2, closed 12-1; Mon-Fri 9-5; Dec 24 9-3")
+  expect hours_from(phrase, "07-01") == "Th 10-12, Th 13-14"
+  expect hours_from(phrase, "12-25") == "Sa 10-14"
+  expect clear_of(phrase).assumptions.has(:shared_break)
+  expect not clear_of("holidays 10-2, closed 12-1; Mon-Fri 9-5; Dec 24 9-3").assumptions
+    .has(:shared_break)
 }
 
 fn after_usual_hours(rest: Str) -> Text {
@@ -430,17 +418,17 @@ test "a phrase with hours straight after a closure is held for any plainer fault
 
 test "hours after a closure are read if they say open or closed, or are set apart from it" {
   (rest, date, hours) = each(
-    ("closed Dec 24 1pm-5pm and closed Dec 31 1pm-5pm", "12-24", "9-13"),
-    ("closed Dec 24 1pm-5pm and closed Dec 31 1pm-5pm", "12-31", "9-13"),
-    ("closed Dec 24 1pm-5pm and open Dec 31 9am-noon", "12-24", "9-13"),
-    ("closed Dec 24 1pm-5pm and open Dec 31 9am-noon", "12-31", "9-12"),
-    ("closed Dec 24 1pm-5pm. Dec 31 9am-noon", "12-24", "9-13"),
-    ("closed Dec 24 1pm-5pm. Dec 31 9am-noon", "12-31", "9-12"),
-    ("closed Dec 25; Dec 24 9am-noon", "12-24", "9-12"),
-    ("Sun closed, Dec 24 9am-noon", "12-24", "9-12"),
-    ("closed for lunch, Fri 9am-3pm", "01-08", "9-15"),
-    ("closed Wed 1pm-5pm, Sat 9am-1pm", "01-09", "9-13"),
-    ("closed Wed 1pm-5pm, Sat 9am-1pm", "01-13", "9-13"),
+    ("closed Dec 24 1pm-5pm and closed Dec 31 1pm-5pm", "12-24", "Fr 9-13"),
+    ("closed Dec 24 1pm-5pm and closed Dec 31 1pm-5pm", "12-31", "Fr 9-13"),
+    ("closed Dec 24 1pm-5pm and open Dec 31 9am-noon", "12-24", "Fr 9-13"),
+    ("closed Dec 24 1pm-5pm and open Dec 31 9am-noon", "12-31", "Fr 9-12"),
+    ("closed Dec 24 1pm-5pm. Dec 31 9am-noon", "12-24", "Fr 9-13"),
+    ("closed Dec 24 1pm-5pm. Dec 31 9am-noon", "12-31", "Fr 9-12"),
+    ("closed Dec 25; Dec 24 9am-noon", "12-24", "Fr 9-12"),
+    ("Sun closed, Dec 24 9am-noon", "12-24", "Fr 9-12"),
+    ("closed for lunch, Fri 9am-3pm", "01-08", "Fr 9-15"),
+    ("closed Wed 1pm-5pm, Sat 9am-1pm", "01-09", "Sa 9-13"),
+    ("closed Wed 1pm-5pm, Sat 9am-1pm", "01-13", "We 9-13"),
   )
   expect hours_from(after_usual_hours(rest), date) == hours
 }
@@ -509,7 +497,7 @@ test "a weekday starts opening hours if it's outside the brackets, or doesn't fo
     "closed July 2 1pm-5pm (Sat 9am-noon)",
     "closed July 3 and holidays (Sat 9am-noon)",
   )
-  expect hours_from(after_usual_hours(rest), "01-09") == "9-12"
+  expect hours_from(after_usual_hours(rest), "01-09") == "Sa 9-12"
 }
 
 test "a bare range after a closed date isn't read as opening hours" {
@@ -528,7 +516,7 @@ test "a bare range after a closed date isn't read as opening hours" {
 test "ranges of closed dates are read if each has its month" {
   phrase = after_usual_hours("closed July 5-9, July 12-16, Aug 2")
   expect hours_from(phrase, each("07-12", "08-02")) == ""
-  expect hours_from(phrase, "07-19") == "9-17"
+  expect hours_from(phrase, "07-19") == "Mo 9-17"
 }
 
 test "a range after a closed date is read if it can't be days, or is set apart" {
@@ -542,7 +530,7 @@ test "a range after a closed date is read if it can't be days, or is set apart" 
     "closed holidays, 12-16, weekends",
     "fermé du 5 au 9 juillet, de 12 à 16 h, la fin de semaine",
   )
-  expect hours_from(after_usual_hours(rest), "01-09") == "12-16"
+  expect hours_from(after_usual_hours(rest), "01-09") == "Sa 12-16"
 }
 
 test "an exception to closed dates or holidays is held, unless it names only dates" {
@@ -557,6 +545,6 @@ test "an exception to closed dates or holidays is held, unless it names only dat
   )
   expect is_ambiguous(after_usual_hours(rest))
   expect hours_from(after_usual_hours("closed holidays except open Dec 27 10am-2pm"), "12-27")
-    == "10-14"
+    == "Mo 10-14"
   expect week("Mon 9-5, closed Sundays except open the first Sunday 10-2") == "Mo 9-17, Su 10-14"
 }
