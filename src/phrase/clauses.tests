@@ -1,3 +1,4 @@
+import ./checks { week }
 import ./tokens { language_of, tokenize }
 
 // Shows each clause as its effect, its weekdays or kind of day, and its whole hours.
@@ -122,4 +123,41 @@ test "a word that fits nowhere isn't skipped" {
   expect read("Sat 9-1, open for lunch") == "not_understood: open"
   expect read("open Sat 9-5 and over lunch") == "missing_hours: over lunch"
   expect read("closed May 1 24 hours and 22-2") == "conflict: closed May 1 24 hours and 22-2"
+}
+
+test "hours after a list of closed days are held" {
+  closure = each(
+    "closed Dec 25 and Dec 31 12-5",
+    "closed Dec 24 and 31 12-5",
+    "closed Sundays and Dec 24 12-5",
+    "closed Sunday and Wednesday 1-5",
+    "closed Mon-Wed and Fri 1-5",
+    "closed the first and third Monday 1-5",
+    "closed Sat and Sun for lunch",
+  )
+  expect week("daily 9-5, {closure}") == "ambiguous: {closure}"
+  expect week("tous les jours 9h-17h, fermé le dimanche et le mercredi de 13 h à 17 h")
+    == "ambiguous: fermé le dimanche et le mercredi de 13 h à 17 h"
+}
+
+test "closed hours are read before a list, or after one day, one range or one word" {
+  expect week(
+    each(
+      "daily 9-5, closed 1-5 on Sunday and Wednesday",
+      "daily 9-5, Sunday and Wednesday closed 1-5",
+    )
+  ) == "Mo 9-17, Tu 9-17, We 9-13, Th 9-17, Fr 9-17, Sa 9-17, Su 9-13"
+  expect week("Fri-Sun 9-5, closed weekends 12-1")
+    == "Fr 9-17, Sa 9-12, Sa 13-17, Su 9-12, Su 13-17"
+  expect week("Mon-Wed 9-5, closed March 1-2 12-5") == "Mo 9-12, Tu 9-12, We 9-17"
+  expect week("Mon-Wed 9-5, closed Monday, March 1 12-5") == "Mo 9-12, Tu 9-17, We 9-17"
+  expect week("Mon-Wed 9-5, closed March 1; closed March 3 12-5") == "Tu 9-17, We 9-12"
+}
+
+test "a season that follows some hours isn't taken for the start of a closure" {
+  expect week("Mon 9-5; Sat 9-1 Sept 1 to June 30, Dec 25 closed")
+    == "ambiguous: Sat 9-1 Sept 1 to June 30"
+  expect week("sam 9h-13h (du 1er sept. au 30 juin) 25 déc. fermé")
+    == "ambiguous: sam 9h-13h (du 1er sept. au 30 juin)"
+  expect week(each("Mon-Thu 9-5, Mar 1-3 closed", "Mon-Thu 9-5 (Mar 1-3 closed)")) == "Th 9-17"
 }

@@ -1,3 +1,4 @@
+import ./checks { week }
 import ./findings { Hold }
 import ./tokens { language_of, tokenize }
 
@@ -47,4 +48,32 @@ test "a date that can't be right is held" {
 
 test "a start with no end, or a month alone, isn't a date" {
   expect read(each("from March 3", "March", "12/25", "Mondays March 1")) == "no date"
+}
+
+test "a weekday of the month isn't taken for one more date" {
+  expect week("Mon-Tue 9-5, closed Dec 25 and the first Monday") == "Tu 9-17"
+  expect week("Mon-Tue 9-5, Dec 7, the third Monday closed") == "missing_hours: Dec 7,"
+  expect week("Mon-Tue 9-5, closed March 9, the second Monday closed") == "Mo 9-17, Tu 9-17"
+  expect week("Mon 9-5, closed March 1, 2nd Monday closed") == "ambiguous: , 2nd"
+}
+
+test "a month between two ranges is held if either may be its days" {
+  expect week("24/7, closed 1-3 March 4-6") == "ambiguous: 1-3 March 4-6"
+  expect week("Mon 9-5, closed 1-3 March 2-4pm") == "Mo 9-14, Mo 16-17"
+  expect week("Mon 9-5, closed 1-3 March 11-2") == "Mo 9-11, Mo 14-17"
+}
+
+test "a day's number that may belong to the words beside it is held" {
+  expect week("lun-ven 9h-17h 24 et 25 décembre fermé") == "ambiguous: 9h-17h 24"
+  expect week("daily 9-5, closed Dec 25, 2 Jan 9-12") == "ambiguous: , 2"
+  expect week("7j/7 9h-17h, fermé les 31 et 1er janvier") == "ambiguous: les 31 et 1er janvier"
+}
+
+test "minutes before a date are read if they can't be one of its days" {
+  phrase = each(
+    "lun 9h-17h24, 25 déc. fermé",
+    "lun 9 h à 17 h 30, 25 déc. fermé",
+    "lun 9 h-17 h 00, 2 mai fermé",
+  )
+  expect week(phrase) == "Mo 9-17"
 }

@@ -1,3 +1,4 @@
+import ./checks { week }
 import ./tokens { language_of, tokenize }
 
 fn read(phrase: Str) -> List<Days>? {
@@ -22,4 +23,19 @@ test "a weekday of the month" {
 
 test "days that may mean something else aren't read" {
   expect read(each("every second Monday", "from Monday", "Mon to Mon", "the 6th Monday")) is none
+}
+
+test "words that may not mean all of the listed dates are held" {
+  expect week("daily 9-5, closed on the holidays") == "ambiguous: the holidays"
+  expect week("daily 9-5, closed Monday holidays") == "ambiguous: Monday holidays"
+  expect week("daily 9-5, weekend public holidays 10-2") == "ambiguous: weekend public holidays"
+  expect week("tous les jours 9h-17h, fermé les lundis fériés") == "ambiguous: lundis fériés"
+  expect week("daily 9-5, closed Christmas") == "unknown_words: Christmas"
+  expect week("daily 9-5, closed for the holidays") == "unknown_words: for"
+}
+
+test "holidays aren't read in a range" {
+  expect week("Friday to holidays 9-5") == "missing_hours: Friday"
+  expect week("holidays-Monday 9-5") == "missing_hours: holidays-"
+  expect week("daily 9-5, closed Dec 20 to holidays") == "not_understood: to"
 }

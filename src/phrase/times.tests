@@ -1,3 +1,4 @@
+import ./checks { week }
 import ./findings { Hold }
 import ./tokens { language_of, tokenize }
 
@@ -159,4 +160,19 @@ test "a range with two plain ends is read as written, unless README.md calls it 
       }
     }
   }
+}
+
+test "a range that may be a slip of am and pm is held and marked, open or closed" {
+  (day, range) = each(
+    ("Mon", "9am-5am"),
+    ("Mon", "9pm-5pm"),
+    ("lundi", "13h-5h"),
+    ("Fri", "6pm-8am"),
+    ("Mon", "12am-5pm"),
+    ("Sat", "9am-12am"),
+    ("Sat", "9-12am"),
+    ("Sat", "8:30-12:30am"),
+  )
+  closed = if day == "lundi" { "fermé" } else { "closed" }
+  expect week(each("{day} {range}", "24/7, {closed} {day} {range}")) == "unclear_time: {range}"
 }
