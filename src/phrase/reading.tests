@@ -67,8 +67,8 @@ test "holidays are restated plainly" {
   expect said("24/7 except holidays", :en) == "Open every day around the clock. Closed on holidays."
 }
 
-// A restatement has to mean the same years later. All that it may assume is what the ticket asks
-// of any phrase with holiday hours and a weekday that has none.
+// A restatement has to mean the same years later. So it assumes nothing, but like any phrase, it
+// lists `holiday_any_weekday` if it has holiday hours and a weekday that has none.
 fn expect_reads_back(schedule: Schedule) {
   days = schedule.openings.map(opening => opening.days)
   has_closed_weekday = weekdays_between(1, 7).any(day => days.all(it => not it.weekdays().has(day)))
@@ -282,6 +282,12 @@ fn random_phrase(edit rng: random.Rng, language: Language) -> Text {
   phrase
 }
 
+// A phrase that has this closure, before or after its other clauses.
+fn random_phrase_with(edit rng: random.Rng, language: Language, closure: Str) -> Text {
+  others = random_phrase(edit rng, language)
+  if rng.below(2) == 0 { "{closure}; {others}" } else { "{others}; {closure}" }
+}
+
 fn pick(edit rng: random.Rng, choices: [Text]) -> Text { choices[rng.below(choices.size)] }
 
 test "whatever a phrase is made of, it reads back if it's clear, and can be marked if it's held" {
@@ -347,8 +353,7 @@ test "a phrase that closes a date is never read as open on it" (seed: u32) {
   var rng = random.new(seed)
   date = today.plus_days(rng.below(365)) else panic("that's within a year")
   closure = "closed {Language.en.month_name(date.month)} {date.day}"
-  others = random_phrase(edit rng, :en)
-  phrase = if rng.below(2) == 0 { "{closure}; {others}" } else { "{others}; {closure}" }
+  phrase = random_phrase_with(edit rng, :en, closure)
   if read_checked(phrase, today).outcome is :clear(clear) {
     window = Window { first: date.day_number(), last: date.day_number() }
     holidays = list_of([date].first_items(rng.below(2)))
@@ -356,7 +361,7 @@ test "a phrase that closes a date is never read as open on it" (seed: u32) {
   }
 }
 
-test "nor is one that closes a range of dates, or hours past midnight, in either language" {
+test "a phrase that closes a range of dates, or hours past midnight, is never read as open then" {
   set_time_limit(120s)
   language = each(Language.all)
   var writer = Writer { rng: random.new(4), is_french: language is :fr, is_careful: true }
@@ -364,8 +369,8 @@ test "nor is one that closes a range of dates, or hours past midnight, in either
   for _ in 0..7_000 {
     rule = draw_dated_closure(edit writer.rng, today)
     :dates(first, last) = rule.when else panic("it's dated")
-    (closure, others) = (writer.clause(rule).text, random_phrase(edit writer.rng, language))
-    phrase = if writer.rng.below(2) == 0 { "{closure}; {others}" } else { "{others}; {closure}" }
+    closure = writer.clause(rule).text
+    phrase = random_phrase_with(edit writer.rng, language, closure)
     :clear(clear) = read_checked(phrase, today).outcome else continue
     open = open_times(clear.schedule, draw_holidays(edit writer.rng, first), first)
     closed = rule.closed_times()[0]
@@ -382,7 +387,7 @@ test "nor is one that closes a range of dates, or hours past midnight, in either
   expect nights_in_ranges > 100
 }
 
-test "nor is one that closes on holidays open on a listed date that it doesn't name" {
+test "a phrase that closes on holidays is never read as open on a listed date that it doesn't name" {
   language = each(Language.all)
   var writer = Writer { rng: random.new(11), is_french: language is :fr, is_careful: true }
   var clear_count = 0
@@ -390,8 +395,7 @@ test "nor is one that closes on holidays open on a listed date that it doesn't n
     // The other clauses give hours for no date from April to November.
     date = later(today, 90 + writer.rng.below(200))
     closure = writer.clause(Rule { opens: false, when: :holidays, times: [] }).text
-    others = random_phrase(edit writer.rng, language)
-    phrase = if writer.rng.below(2) == 0 { "{closure}; {others}" } else { "{others}; {closure}" }
+    phrase = random_phrase_with(edit writer.rng, language, closure)
     :clear(clear) = read_checked(phrase, today).outcome else continue
     open = open_times(clear.schedule, [date], date)
     expect (phrase, open.all(times => times.start >= 1440)) == (phrase, true)
