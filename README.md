@@ -240,9 +240,9 @@ didn't, just that row would be held, as `cannot_restate`. That no phrase is held
 tested, on drawn phrases in both languages.
 
 **Only tested:** that a phrase is read as its writer meant it, and what survives a crash. For the
-first, src/phrase/plans.tests draws what a writer means, writer.tests puts it in English or French,
-and reading.tests compares six weeks of open minutes. It also compares clauses that run together
-with the same clauses set apart, and checks that a closure which runs on into more days or hours is
+first, the tests in src/phrase/drawn/ draw what a writer means, put it in English or French, and
+compare six weeks of open minutes. They also compare clauses that run together
+with the same clauses set apart, and check that a closure which runs on into more days or hours is
 held, or else read as it was meant. A wording that those tests don't draw may still be misread, so
 an editor should compare each restatement with its phrase.
 

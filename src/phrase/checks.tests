@@ -2,7 +2,13 @@
 import time { Date }
 import /src/calendar { open_minutes, Window }
 import /src/minutes { Period }
-import ./parse { Clear, parse }
+import /src/schedule { Schedule }
+import ./days { weekdays_between }
+import ./findings { Assumption, Hold }
+import ./parse { Clear, parse, Reading }
+import ./reading { max_phrase_bytes, read_phrase }
+import ./restate { restate }
+import ./vocabulary { Language }
 
 pub const today = Date { year: 2027, month: 1, day: 6 }
 
@@ -37,4 +43,35 @@ pub fn week(phrase: Str) -> Text { hours_from(phrase, "03-01", days: 7) }
 pub fn clear_of(phrase: Str) -> Clear {
   :clear(clear) = parse(phrase, today).outcome else panic("it was held")
   clear
+}
+
+// Such a hold is the service's own fault, so no test may take it for an ordinary one.
+pub fn read_checked(phrase: Str, day: Date) -> Reading {
+  reading = read_phrase(phrase, day)
+  expect reading.outcome is not :held(Hold { problem: :cannot_restate, .. })
+  reading
+}
+
+pub fn said(phrase: Str, language: Language) -> Text {
+  :clear(clear) = read_checked(phrase, today).outcome else return "held"
+  restate(clear.schedule, language)
+}
+
+// A restatement has to mean the same years later. So it assumes nothing, but like any phrase, it
+// lists `holiday_any_weekday` if it has holiday hours and a weekday that has none.
+pub fn expect_reads_back(schedule: Schedule) {
+  days = schedule.openings.map(opening => opening.days)
+  has_closed_weekday = weekdays_between(1, 7).any(day => days.all(it => not it.weekdays().has(day)))
+  assumptions: List<Assumption> = if days.has(:holidays) and has_closed_weekday {
+    [:holiday_any_weekday]
+  } else {
+    []
+  }
+
+  for language in Language.all {
+    phrase = restate(schedule, language)
+    expect phrase.size <= max_phrase_bytes
+    expect parse(phrase, Date { year: 2040, month: 7, day: 1 }).outcome
+      == :clear(Clear { schedule, assumptions })
+  }
 }
