@@ -32,7 +32,12 @@ data Return is Json { note: Note = "" }
 fn return_all(editor: Staff<Text>, request: Request, id: Str, form: Return) -> Response {
   database.write(request, editor, (state, tx) => {
     upload = error.found(state.uploads.get(id))
-    proposal = propose(state, id, upload, List.filled_by(upload.row_count, at => at + 1))
+
+    // Returning an upload is accepting none of it. Proposing that refuses one that's been decided,
+    // and gives each row its reason: `held`, `superseded`, or else `excluded`. There's nothing to
+    // publish, so it needs no preview.
+    every_row = List.filled_by(upload.row_count, at => at + 1)
+    proposal = propose(state, id, upload, excluded: every_row)
     decide(edit state, tx, id, upload, proposal, form.note)
   })
 }

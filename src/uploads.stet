@@ -1,12 +1,14 @@
 // The routes by which clerks send hours, and follow what becomes of them.
 import csv
 import error
+import format { Flat }
 import json { Json }
 import server/http { Created, Reply, Request, Response, SignedIn }
+import server/store
 import server/verbs { Verbs }
 import ./access
 import ./local_time
-import ./paging { default_page_size, PageSize, Paging }
+import ./paging { Paging }
 import ./phrase/parse { Reading }
 import ./phrase/reading { Phrase, read_phrase }
 import ./state { Code, database, Name, Row, RowFault, State, Upload, Verdict }
@@ -79,13 +81,20 @@ fn read_sheet(text: Str) -> List<NewRow> {
 }
 
 fn save_upload(caller: SignedIn<Text>, request: Request, sent: [NewRow]) -> Response {
-  error.check(1 <= sent.size <= max_rows, "an upload has 1 to 1,000 rows", code: "row_count")
+  error.check(
+    1 <= sent.size <= max_rows,
+    "an upload has 1 to {with_commas(max_rows)} rows",
+    code: "row_count",
+  )
   today = local_time.today()
   readings = request.compute(() => sent.map(row => read_phrase(row.hours, today)))
   database.write(request, caller, (state, tx) => {
     region = access.upload_region(state, tx)
     if state.uploads.count_by(it => it.pending_in, region) >= max_pending_per_region {
-      fail error.conflict("20 uploads are already waiting for an editor", code: "too_many_pending")
+      fail error.conflict(
+        "{max_pending_per_region} uploads are already waiting for an editor",
+        code: "too_many_pending",
+      )
     }
 
     rows = checked_rows(state, region, sent, readings)
@@ -96,6 +105,14 @@ fn save_upload(caller: SignedIn<Text>, request: Request, sent: [NewRow]) -> Resp
     for at, row in take rows { state.rows.insert((id, at + 1), row) }
     Created(view_upload(id, upload)).respond()
   })
+}
+
+// A message takes numbers but no text, so it can't take `Int.with_commas`.
+fn with_commas(count: Size) -> error.Sentence {
+  require count < 1_000_000
+
+  if count < 1_000 { return "{count}" }
+  "{count / 1_000},{count / 100 % 10}{count / 10 % 10}{count % 10}"
 }
 
 fn checked_rows(state: State, region: Str, sent: [NewRow], readings: [Reading]) -> List<Row> {
@@ -150,32 +167,25 @@ pub fn view_upload(id: Str, upload: Upload) -> UploadView {
 
 data UploadPage is Json { uploads: List<UploadView>, next: Text? }
 
-data Filter is http.Query {
-  pending: Bool = false,
-  cursor: Text = "",
-  limit: PageSize = default_page_size,
-}
+data Filter is http.Query { pending: Bool = false, paging: Flat<Paging> }
 
-// The newest come first.
 fn list(caller: SignedIn<Text>, request: Request, filter: Filter) -> UploadPage {
-  database.read(request, state => {
-    page = match access.scope(state, caller) {
-      :province => {
-        uploads = state.uploads.all().reversed()
-        uploads.page(filter.cursor, filter.limit, (id, upload) => filter.view(id, upload))
-      }
-      :region(region) => {
-        uploads = state.uploads.all_with_key(it => it.region, region).reversed()
-        uploads.page(filter.cursor, filter.limit, (id, upload) => filter.view(id, upload))
-      }
-    }
-
-    UploadPage { uploads: page.items, next: page.next }
+  database.read(request, state => match access.scope(state, caller) {
+    :province => newest_first(state.uploads.all(), filter)
+    :region(region) => newest_first(state.uploads.all_with_key(it => it.region, region), filter)
   })
 }
 
-fn Filter.view(self, id: Str, upload: Upload) -> UploadView? {
-  if @pending and upload.decision is not none { none } else { view_upload(id, upload) }
+fn newest_first<O: store.Order<Text, Upload, store.InMemory>>(
+  take uploads: store.Iter<Text, Upload, store.InMemory, O>,
+  filter: Filter,
+) -> UploadPage {
+  Paging { cursor, limit } = filter.paging.value
+  page = uploads.reversed().page(cursor, limit, (id, upload) => {
+    if filter.pending and upload.decision is not none { none } else { view_upload(id, upload) }
+  })
+
+  UploadPage { uploads: page.items, next: page.next }
 }
 
 fn show(caller: SignedIn<Text>, id: Str) -> UploadView {
