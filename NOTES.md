@@ -144,6 +144,8 @@ Taking a clinic off
 - Accepting a waiting row that was sent after the upload that closed the clinic lists the clinic
   again, even if the row only says "closed".
 
-Editors
+Accounts and districts
 - Any editor can remove any other.
+- A removed clerk's waiting uploads can still be accepted, and no reply says which clerk sent one.
+- A district can't be changed or removed once it's added.
 - Starting the service with a name that's in use changes nothing, even if it's now a clerk's.

@@ -105,6 +105,10 @@ the region.
 A list takes `limit` and `cursor`, and has a `next` cursor until its last page.
 
 ## Phrases
+### What a clerk should write
+The service reads phrases like these, and src/phrase/vocabulary.stet has every word that it knows.
+A clerk can try a phrase with `POST /readings` before uploading it.
+
 | | English | French |
 |-|-|-|
 | Weekly | `Mon-Fri 8:30-12 and 1-5, Sat 9am-noon` | `du lundi au vendredi de 8 h 30 à 17 h` |
@@ -115,72 +119,87 @@ A list takes `limit` and `cursor`, and has a `next` cursor until its last page.
 | Holidays | `Mon-Fri 8am-8pm, weekends and holidays 9-4`, `24/7, closed statutory holidays` | `lun-ven 9h-17h, fermé les jours fériés` |
 | Never open | `closed permanently` | `fermé jusqu'à nouvel ordre` |
 
-**"The holidays" is held** as `ambiguous`, since it often means the Christmas break. So is `Monday
-holidays`. Write `statutory holidays` or `Mondays and holidays`, or give the dates.
+A few habits avoid most holds and misreadings:
+- Write a sentence for each part, and start it with "Open" or "Closed".
+- Give each time its am or pm, and write `noon` or `midnight` for 12 o'clock.
+- Give each date its month and year. A date with no year isn't yearly, and means only its next
+  occurrence. The reading says so.
+- Write "and" between weekdays and "holidays", as in `closed weekends and holidays`.
+- Give weekly hours only if they apply all year. For a season, list the dates that are open, and
+  close the others, as in `closed July 1-2 and July 4-9. Open July 3 9am-noon`.
 
-**Write "and" before "holidays"** when they follow weekdays, as in `Sat, Sun and holidays 9-4` or
-`closed weekends and holidays`. With only a comma, `Sat, Sun, holidays 9-4` is held.
+### What's held
+A held row can't be accepted, and its reading marks the words at fault. A phrase is held if it has a
+word that the service doesn't know, contradicts itself or could mean two things. These are the
+wordings that a clerk is likeliest to meet, and NOTES.md says how the other unclear cases are
+settled. An example that only closes is meant to follow the clinic's usual hours, such as `Mon-Fri
+9am-5pm,`.
 
-**Hours after a list of closed days are held** as `ambiguous`. That's "closed", then two or more
-days or dates, and then hours, as in `closed Dec 25 and Dec 31 12-5`. Put the hours first, as in
-`closed 12-5 on Dec 25 and Dec 31`, or write a closure for each. A single range, or one word such as
-`weekends`, is no list.
+| What's held | Example | Write this instead |
+|-|-|-|
+| "The holidays", which often means the Christmas break | `closed the holidays` | `closed statutory holidays`, or the dates |
+| Holidays after weekdays, with only a space or a comma | `closed Monday holidays`, `Sat, Sun, holidays 9-4` | `closed Mondays and holidays`, `Sat, Sun and holidays 9-4` |
+| Hours after "closed" and a list of two or more days or dates. A single range, or one word such as "weekends", is no list | `closed Dec 25 and Dec 31 12-5` | `closed 12-5 on Dec 25 and Dec 31`, or a closure for each |
+| Hours straight after a closure that say neither "open" nor "closed", whether they come before or after their own days. The next section has four exceptions | `closed Dec 24 1pm-5pm and Dec 31 1pm-5pm` | `closed Dec 24 1pm-5pm and closed Dec 31 1pm-5pm`, or `closed Dec 24 1pm-5pm and open Dec 31 9am-noon` |
+| A bare range straight after a closed date, even across a comma, that could be more days of its month | `closed July 5-9, 12-16, weekends` | `closed July 5-9, July 12-16 and weekends`, or `closed July 5-9, open 12-16 weekends` |
+| Hours that start with a weekday in brackets, straight after a closed date | `closed July 3 (Saturday) 9am-noon` | `closed Saturday, July 3 9am-noon`, or for every Saturday, `closed July 3. Open Saturdays 9am-noon` |
+| "Except open" straight after closed dates or holidays, unless it names only dates | `closed July 1 to July 31, except open Saturdays 9am-noon` | A season's dates, as above, or just dates, as in `closed holidays except open Dec 27 10am-2pm` |
 
-**Hours straight after a closure are held** as `ambiguous` unless they say "open" or "closed",
-whether they come before or after their own days. So `closed Dec 24 1pm-5pm and Dec 31 1pm-5pm` is
-held. Repeat "closed", as in `closed Dec 24 1pm-5pm and closed Dec 31 1pm-5pm`, or add "open", as in
-`closed Dec 24 1pm-5pm and open Dec 31 9am-noon`. In just four cases they need neither word, and
-**are read as opening hours, even if the clerk meant them as closed**:
+Those are held as `ambiguous`, except that holidays after only a comma get `missing_hours`. Likely
+slips of am and pm are held as `unclear_time`, in closures too:
+
+| What's held | Example | Write this instead |
+|-|-|-|
+| A range of over 12 hours that runs past midnight, unless it says "the next day" or "le lendemain" | `Mon 9am-5am` | `Mon 9am-5pm`, or `Mon 9am-5am the next day` |
+| A range of over 12 hours that starts or ends at exactly 12 am, written with "am". But "12am-12am" is the whole day | `Mon 9am-12am` | `Mon 9am-noon`, or `Mon 9am-midnight` |
+| A range that ends from 12 am to 12:59 am, written with "am", whose start could be in either half of the day, unless it says "the next day" | `Mon 9-12am` | `Mon 9am-noon`, or `Mon 9pm-midnight` |
+
+### What an editor must check
+A clear row can still be misread, so an editor should compare each restatement with its phrase. The
+limits below are known, and most of them can show a clinic as open when its clerk meant closed.
+
+In four cases, hours straight after a closure need neither "open" nor "closed". They're read as
+opening hours, even if the clerk meant them as closed:
 
 | When | Example, after `Mon-Fri 9am-5pm,` |
 |-|-|
 | A full stop comes between | `closed Dec 24 1pm-5pm. Dec 31 9am-noon` |
 | A semicolon comes between, and the closure doesn't have both days and hours | `closed Dec 25; Dec 24 9am-noon` |
 | A comma or a line break comes between, and the closure is a break that names no days, or ends with "closed" | `closed for lunch, Fri 9am-3pm` or `Sun closed, Dec 24 9am-noon` |
-| They're only for weekdays that have no hours yet | `closed Wed 1pm-5pm, Sat 9am-1pm` |
+| They're only for weekdays that have no hours yet | `closed Wed 1pm-5pm, Sat 9am-1pm`. So `July 1 to August 31: closed Saturdays 9am-noon` opens the other Saturdays |
 
-**A bare range that could be more days of a closed date's month is never read as opening hours**
-straight after that date, even across a comma. So `closed July 5-9, 12-16, weekends` is held. Repeat
-the month, as in `closed July 5-9, July 12-16 and weekends`, or write `open 12-16 weekends`.
+Other words beside a closure can become opening hours too:
+- Hours that say "open" without "except" apply all year. `Closed July 1-31. Open Saturdays 9am-noon`
+  opens every Saturday but July's.
+- Hours that follow other opening hours are open. `closed Dec 24 1pm-5pm, Sat 9am-1pm and Dec 31
+  1pm-5pm` opens the afternoon of December 31.
+- So are hours that come before the word "closed", which should go first. `July 1, 12-16, Aug 2
+  closed` opens July 1 from noon to 4 pm. `Mon-Fri 9am-5pm, Wed 12pm-1pm closed for lunch` takes
+  noon to 1 pm for Wednesday's only hours, and so closes all of that day.
+- `Closed Sundays, 24 hours` and `Fermé du 1er au 31 juillet en tout temps`, as whole phrases, list
+  the clinic as open around the clock at all other times.
 
-**A weekday in brackets, straight after a closed date, never starts opening hours**, so `closed July
-3 (Saturday) 9am-noon` is held. Write `closed Saturday, July 3 9am-noon`, or for every Saturday,
-`closed July 3. Open Saturdays 9am-noon`.
+A closure can cover less than was meant:
+- A slash is a comma. `closed 2027-12-20/2027-12-31` leaves the days between open, and `closed July
+  1/28` takes the 28 for a day and not a year.
+- `closed 12-24` closes every afternoon, and leaves the morning of December 24 open.
+- `closed Dec 25` leaves later Christmases open. Sent on January 7, `closed Dec 24 to Jan 10` closes
+  the next few days, and leaves next December open.
+- A year covers only its own date. Sent in 2027, `closed Dec 24 and Dec 31, 2028` leaves December 24
+  of 2028 open.
+- `closed July 1 and the first and last Friday` leaves the first Friday open, so the date should go
+  last.
+- In `Fri 10pm-6am, closed Fri 2am-3am`, the closure falls before the night starts, and closes
+  nothing.
 
-**"Except open", straight after a closure of dates or holidays, is held unless it names only
-dates.** So `closed July 1 to July 31, except open Saturdays 9am-noon` is held, and `closed holidays
-except open Dec 27 10am-2pm` is read. Weekly hours always apply all year, so list the dates that are
-open, and close the others, as in `closed July 1-2 and July 4-9. Open July 3 9am-noon`.
-
-**Those rules don't catch every closure that runs on**, so an editor should check these:
-- The four cases above. `July 1 to August 31: closed Saturdays 9am-noon` opens the other Saturdays,
-  if they had no hours.
-- Hours that say "open" without "except". `Closed July 1-31. Open Saturdays 9am-noon` opens every
-  Saturday but July's.
-- Hours that follow other opening hours. `closed Dec 24 1pm-5pm, Sat 9am-1pm and Dec 31 1pm-5pm`
-  opens the afternoon of December 31.
-- Hours that come before the word "closed". `Wed 12pm-1pm closed for lunch` and `July 1, 12-16, Aug
-  2 closed` both start with opening hours. Put "closed" first.
-
-**Likely slips of am and pm are held** as `unclear_time`, in closures too:
-- A range of over 12 hours that runs past midnight, as in `9am-5am`, unless it says `the next day`
-  or `le lendemain`.
-- A range of over 12 hours that starts or ends at exactly 12 am, written with "am", as in
-  `9am-12am`. Write `midnight`. `12am-12am` is still the whole day.
-- A range that ends from 12 am to 12:59 am, written with "am", whose start could be in either half
-  of the day, as in `9-12am`, unless it says `the next day`.
-
-**Two more wordings are known to be misread.** `closed July 1 and the first and last Friday` leaves
-the first Friday open, so put the date last. `Mon-Fri 8am-noon, except open Fri and Sat 1pm-5pm`
-keeps Friday morning, so write `Mon-Thu 8am-noon, Fri and Sat 1pm-5pm`.
-
-**A date with no year isn't yearly.** It's only its next occurrence, and the reading says so.
-
-src/phrase/vocabulary.stet has every word, and NOTES.md says how the unclear cases are settled.
+Hours can be kept or moved:
+- `Mon-Fri 8am-noon, except open Fri and Sat 1pm-5pm` keeps Friday morning. The clerk should write
+  `Mon-Thu 8am-noon, Fri and Sat 1pm-5pm`.
+- `sam 1h30-16h30` opens at 1:30 am, and `Fri 6-12pm` is open from 6 am to noon.
 
 ## What's proved, and what isn't
 **Proved.** The proofs about open hours start from a clinic's schedule, as the service read it. They
-don't show that the phrase was read rightly, and REVIEWS.md lists some that aren't.
+don't show that the phrase was read rightly, and "What an editor must check" has some that aren't.
 
 Calendars and gaps
 - A calendar has exactly the minutes that the schedule opens and doesn't close. A date's hours
