@@ -1,35 +1,37 @@
 # Clinic Opening Hours Intake
 
-An HTTP service that reads clinics' loosely written opening hours, in English or French, into
-calendars. Regional clerks upload rows. An editor previews which districts would lose coverage, and
-then accepts the clear rows and returns the rest. Editors also keep the province's list of holidays.
+This is an HTTP service for a provincial health portal that lists walk-in clinics. The clinics'
+opening hours arrive as loose phrases in English or French, such as "weekdays 9 to 5, closed for
+lunch". The service reads them into calendars, and shows when a district would have nothing open.
 
-## Running it
-Build it with `stet build`, and start it with a first editor:
+Each region's clerks upload the phrases, with a row for each clinic. A row is *clear* if the service
+could read it, and otherwise it's *held*. An editor previews which districts would lose coverage,
+and then accepts the clear rows into the public directory and returns the rest. Editors also keep
+the province's list of holidays.
 
+## A first run
+Build the service, and start it with a first editor:
+
+    stet build
     EDITOR_NAME=eve EDITOR_PASSWORD='a long password' tmp/main
 
-It listens on `HOST` and `PORT` (127.0.0.1:8080), and keeps its data in `DATA` (data/). All times
-are on the wall clock of `TIME_ZONE` (America/Toronto). To add another editor, start it once with
-another name and password.
-
-**After removing an editor, take their name out of `EDITOR_NAME`.** Starting the service with a
-removed editor's name and a password adds them afresh, though without their old sessions.
-
-In a second shell, set up a district and its clerk:
+It listens on 127.0.0.1:8080, and keeps its data in data/. The examples need curl and Python 3, and
+each builds on those before it. Run them in a second shell, starting with these helpers:
 
     api=127.0.0.1:8080
     field() { python3 -c "import json, sys; print(json.load(sys.stdin)['$1'])"; }
-    post() { curl -s "$api$2" -H "Authorization: Bearer $1" -H 'Content-Type: application/json' -d "$3"; }
-    get() { curl -s "$api$2" -H "Authorization: Bearer $1"; }
+    get() { curl -s -w '\n' "$api$2" -H "Authorization: Bearer $1"; }
+    post() { curl -s -w '\n' "$api$2" -H "Authorization: Bearer $1" -H 'Content-Type: application/json' -d "$3"; }
     log_in() { curl -s $api/login -d "name=$1&password=$2" | field token; }
+
+Eve, the editor, adds a district and a clerk for its region:
 
     eve=$(log_in eve 'a long password')
     post $eve /districts '{"id": "hull", "name": "Hull", "region": "west"}'
     post $eve /clerks '{"name": "ann", "password": "another password", "region": "west"}'
     ann=$(log_in ann 'another password')
 
-Upload two rows, look at them, and accept the one that's clear:
+Ann, the clerk, uploads two rows, and Eve looks at how they were read:
 
     id=$(post $ann /uploads '{"rows": [
       {"clinic": "main", "name": "Main Street", "district": "hull",
@@ -37,26 +39,27 @@ Upload two rows, look at them, and accept the one that's clear:
       {"clinic": "parc", "name": "Clinique du Parc", "district": "hull",
        "hours": "samedi de 9 h à 13 h, sur rendez-vous"}]}' | field id)
     get $eve /uploads/$id/rows
+
+The first row is restated as "Open Monday to Friday from 9 am to 5 pm. Closed Monday to Friday from
+noon to 1 pm. Closed the first Monday of each month.", with a list of what was assumed. The second
+is held, and its unknown words are marked: `samedi de 9 h à 13 h, [[sur]] [[rendez]]-[[vous]]`.
+
+Eve previews the upload, and sees that no district is `losing` coverage. She accepts it with that
+preview's token, which lists Main Street and returns the other row. Hull's gaps are then the times
+when Main Street is closed:
+
+    get $eve /uploads/$id/preview
     token=$(get $eve /uploads/$id/preview | field preview)
     post $eve /uploads/$id/accept "{\"preview\": \"$token\"}"
     get $eve '/districts/hull/gaps?days=7'
 
-The first row is restated as "Open Monday to Friday from 9 am to 5 pm. Closed Monday to Friday from
-noon to 1 pm. Closed the first Monday of each month.", with a list of what was assumed. The second
-is held, as `samedi de 9 h à 13 h, [[sur]] [[rendez]]-[[vous]]`.
-
-**Before upgrading the service, return the uploads that are waiting.** A stored row keeps the
-reading that it was given, so one that the new release would hold could still be accepted. Likewise,
-a row that was held for saying "holidays" stays held, and a listed clinic keeps any misread hours,
-until it's uploaded again. Back up the data too, since an earlier release won't open data that uses
-something newer, such as a holiday or a clinic that's been taken off.
+An upload changes only the clinics that it names, so a clerk needn't send the others again.
 
 ## Holidays
-The province has one list of holidays, which is empty at first. **Editors must keep it filled.** On
-a date that isn't listed, a clinic that's "closed holidays" is shown with its usual hours. Previews
-and gaps give `last_holiday`, the list's latest date or null, to show when it's running out.
-
-**A phrase that doesn't mention holidays keeps its usual hours on them.**
+The province has one list of holidays, which is empty at first. Editors must keep it filled, since
+a clinic that's "closed holidays" is shown with its usual hours on any date that isn't listed.
+Previews and gaps give `last_holiday`, the list's latest date or null, to show when it's running
+out. A phrase that doesn't mention holidays keeps its usual hours on them.
 
 An editor previews a change, and then makes it. It reaches listed clinics and waiting uploads at
 once. It has 1 to 50 dates, each from today to the preview's last day, which is 365 days later:
@@ -65,14 +68,19 @@ once. It has 1 to 50 dates, each from today to the preview's last day, which is 
     add="\"add\": [{\"date\": \"$day\", \"name\": \"Founders' Day\"}]"
     token=$(post $eve /holidays/preview "{$add}" | field preview)
     post $eve /holidays "{$add, \"preview\": \"$token\"}"
-    curl -s $api/holidays
+    get $eve /holidays
 
 ## Taking a clinic off
-An editor can take off a clinic that has closed for good, or was listed under a mistyped id. **Its
-clerk has to upload it as closed first**, as in `closed permanently`, and that upload has to be
-accepted. The clinic then has no opening hours to lose, so taking it off needs no preview:
+An editor can take off a clinic that has closed for good, or was listed under a mistyped id. Its
+clerk has to upload it as closed first, and that upload has to be accepted. The clinic then has no
+opening hours to lose, so taking it off needs no preview of its own:
 
+    id=$(post $ann /uploads '{"rows": [{"clinic": "main", "name": "Main Street",
+      "district": "hull", "hours": "closed permanently"}]}' | field id)
+    token=$(get $eve /uploads/$id/preview | field preview)
+    post $eve /uploads/$id/accept "{\"preview\": \"$token\"}"
     curl -s -X DELETE $api/regions/west/clinics/main -H "Authorization: Bearer $eve"
+    get $eve /districts/hull/clinics
 
 It leaves its district's list, and its calendar gets 404. Decided uploads still show its rows. An
 upload that was sent before the one that closed it can't bring it back, since that row is returned
@@ -197,9 +205,32 @@ Hours can be kept or moved:
   `Mon-Thu 8am-noon, Fri and Sat 1pm-5pm`.
 - `sam 1h30-16h30` opens at 1:30 am, and `Fri 6-12pm` is open from 6 am to noon.
 
+## Operating it
+The service takes its settings from the environment:
+
+| Setting | Default | What it's for |
+|-|-|-|
+| `HOST`, `PORT` | 127.0.0.1, 8080 | Where it listens |
+| `DATA` | data/ | Where it keeps its data |
+| `TIME_ZONE` | America/Toronto | The wall clock that all times are on |
+| `EDITOR_NAME`, `EDITOR_PASSWORD` | | An editor to add as it starts |
+
+To add another editor, start it once with another name and password. After removing an editor, take
+their name out of `EDITOR_NAME`. Otherwise the next start adds them afresh, though without their old
+sessions.
+
+Before upgrading the service, return the uploads that are waiting. A stored row keeps the reading
+that it was given, so one that the new release would hold could still be accepted. Likewise, a held
+row stays held, and a listed clinic keeps any misread hours, until it's uploaded again. Back up the
+data too, since an earlier release won't open data that uses something newer, such as a holiday or a
+clinic that's been taken off.
+
 ## What's proved, and what isn't
-**Proved.** The proofs about open hours start from a clinic's schedule, as the service read it. They
-don't show that the phrase was read rightly, and "What an editor must check" has some that aren't.
+`stet prove` checks the proofs, and `stet test --scripts` runs the tests.
+
+### Proved
+The proofs about open hours start from a clinic's schedule, as the service read it. They don't show
+that the phrase was read rightly, and "What an editor must check" has some that aren't.
 
 Calendars and gaps
 - A calendar has exactly the minutes that the schedule opens and doesn't close. A date's hours
@@ -215,7 +246,7 @@ Previews
 - An upload's preview counts just its clear rows that aren't excluded or superseded. A clinic that
   moves counts in both districts.
 - The preview of an upload, or of a change to the holidays, names as `losing` exactly the districts
-  that would lose an open minute by its last day. **It looks only 366 days ahead**, so a later loss
+  that would lose an open minute by its last day. It looks only 366 days ahead, so a later loss
   isn't shown.
 - Accepting an upload, or changing the holidays, needs a matching preview token, and then makes just
   the change that the token was worked out for. A clerk's preview has no token.
@@ -242,8 +273,16 @@ Phrases
 - A range of times is never read as over 12 hours and past midnight, unless it was found to say "the
   next day". Finding those words, and the other reasons for holding a phrase, are only tested.
 
-The proofs are about calls that return, and take the store's word for what its tables do. These jobs
-around them are only tested:
+The proofs are about calls that return, and take the store's word for what its tables do.
+
+### Checked on every call
+Before a phrase counts as clear, both of its restatements are parsed, and have to give the very same
+schedule, and so the same minutes whatever holidays are listed. If one didn't, just that row would
+be held, as `cannot_restate`. That no phrase is held this way is only tested, on drawn phrases in
+both languages.
+
+### Only tested
+These jobs around the proved code are only tested:
 - Signing in, and who becomes an editor or a clerk.
 - Reading the clock, and handing the proved code the right caller, clinic, rows and days. That
   includes giving a clinic's calendar the stored list of holidays.
@@ -253,17 +292,13 @@ around them are only tested:
 - Writing the replies: the periods that are open, `lost`, `gained` or `gaps`, their counts,
   `last_holiday`, the marked words, which refusal is given, and what became of each row.
 
-**Checked on every call:** before a phrase counts as clear, both of its restatements are parsed, and
-have to give the very same schedule, and so the same minutes whatever holidays are listed. If one
-didn't, just that row would be held, as `cannot_restate`. That no phrase is held this way is only
-tested, on drawn phrases in both languages.
+That a phrase is read as its writer meant it is only tested. The tests in src/phrase/drawn/ draw
+what a writer means, put it in English or French, and compare six weeks of open minutes. They also
+compare clauses that run together with the same clauses set apart, and check that a closure which
+runs on into more days or hours is held, or else read as it was meant. A wording that they don't
+draw may still be misread.
 
-**Only tested:** that a phrase is read as its writer meant it, and what survives a crash. For the
-first, the tests in src/phrase/drawn/ draw what a writer means, put it in English or French, and
-compare six weeks of open minutes. They also compare clauses that run together
-with the same clauses set apart, and check that a closure which runs on into more days or hours is
-held, or else read as it was meant. A wording that those tests don't draw may still be misread, so
-an editor should compare each restatement with its phrase.
+What survives a crash is only tested, by the scenes in src/scenes/, which run the whole service.
 
 It's also only tested that a removed editor can do nothing, even after a restart, and that one of
 two editors who remove each other remains. Both rest on the store, which refuses a change whose
