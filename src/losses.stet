@@ -85,6 +85,7 @@ pub proof fn no_loss_is_left_out(
     show_a_loss(comparisons, district, upcoming) == would_lose(current, updated, district, upcoming)
   }
 
+  // A district that's compared loses just what its comparison shows, and any other loses nothing.
   prove every comparison in comparisons {
     comparison.loses(upcoming) == would_lose(current, updated, comparison.district, upcoming)
   } by {
